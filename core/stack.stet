@@ -1,0 +1,111 @@
+// A stack of bits that's written and read by a range asymmetric numeral system (rANS).
+//
+// Each symbol owns a span of 65,536 slots. Pushing it adds about log2(65,536 / span.size) bits, and
+// popping it takes them off again. Pushing also undoes popping, whatever bits were there, and
+// that's what lets a bits-back coder borrow them.
+
+must not panic
+
+const precision = 16
+
+// The frequencies of a table add up to this.
+pub const slot_count = 1 << precision
+
+// The head takes a word from the list whenever it falls below this.
+const head_floor: u64 = 1 << 32
+
+// The slots that one symbol owns. Its size is the symbol's frequency.
+pub data Span { start: u32, size: u32 } where size >= 1 and Int(start) + size <= slot_count
+
+pub fn Span.has(self, slot: u16) -> Bool { @start <= slot < @start + @size }
+
+// The stack is one large number, with `head` as its highest digits. It can't run dry, since the
+// number just shrinks toward zero.
+pub type Stack { head: u64, words: List<u32> }
+  claim @words.is_empty() or @head >= head_floor
+
+Stack is Equal
+
+pub fn Stack.new() -> Stack { Stack.of_word(0) }
+
+pub fn Stack.of_word(word: u32) -> Stack { Stack { head: word, words: [] } }
+
+// Returns the slot that decides which symbol is popped next.
+internal inline fn Stack.slot(self) -> u16 { u16.wrap(@head) }
+
+internal inline fn Stack.push(edit self, span: Span) {
+  if (@head >> (64 - precision)) >= span.size {
+    @words.push(u32.wrap(@head))
+    @head >>= 32
+  }
+
+  @head = @head / span.size * slot_count + @head % span.size + span.start
+}
+
+internal inline fn Stack.pop(edit self, span: Span) {
+  require span.has(@slot())
+
+  @head = (@head >> precision) * span.size + (@slot() - span.start)
+  if @head < head_floor and @words.pop() is some(word) { @head = @head * head_floor + word }
+}
+
+// Pushes bytes at eight bits each, such as data of your own for a coder to borrow.
+pub fn Stack.push_bytes(edit self, bytes: [u8]) {
+  for byte in reverse bytes { @push(byte_span(byte)) }
+}
+
+// Undoes `push_bytes`. A stack doesn't know how much was pushed, so popping more gives zeros.
+pub fn Stack.pop_bytes(edit self, count: Size) -> List<u8> {
+  var bytes = List<u8>()
+  for _ in 0..count {
+    byte = u8(@slot() / 256)
+    @pop(byte_span(byte))
+    bytes.push(byte)
+  }
+
+  bytes
+}
+
+fn byte_span(byte: u8) -> Span { Span { start: u32(byte) * 256, size: 256 } }
+
+// Returns the stack's number, lowest byte first, in as few bytes as it takes.
+pub fn Stack.to_bytes(self) -> List<u8> {
+  var bytes = List<u8>()
+  for word in @words { bytes.put_le32(word) }
+  bytes.extend(@head.le_bytes()[..(@head.bit_width() + 7) / 8])
+  bytes
+}
+
+// Undoes `to_bytes`. It returns none if the last byte is zero, since that byte would be lost.
+pub fn Stack.from_bytes(bytes: [u8]) -> Stack? {
+  claim (result is none) == (bytes.last() == 0)
+
+  if bytes.last() == 0 { return none }
+
+  // A head that has words under it takes five to eight bytes.
+  head_start = max(bytes.size - 5, 0) / 4 * 4
+  head = bytes[head_start..].load_le64_padded()
+  Stack { head, words: bytes[..head_start].load_le32s(word => word) }
+}
+
+// These two are here for their claims, which cover every stack and every span.
+
+pub fn pop_undoes_push(stack: Stack, span: Span) -> Bool {
+  claim result
+
+  var changed = copy stack
+  changed.push(span)
+  if not span.has(changed.slot()) { return false }
+  changed.pop(span)
+  changed == stack
+}
+
+pub fn push_undoes_pop(stack: Stack, span: Span) -> Bool {
+  require span.has(stack.slot())
+  claim result
+
+  var changed = copy stack
+  changed.pop(span)
+  changed.push(span)
+  changed == stack
+}
