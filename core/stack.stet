@@ -17,7 +17,9 @@ const head_floor: u64 = 1 << 32
 // The slots that one symbol owns. Its size is the symbol's frequency.
 pub data Span { start: u32, size: u32 } where size >= 1 and Int(start) + size <= slot_count
 
-pub fn Span.has(self, slot: u16) -> Bool { @start <= slot < @start + @size }
+pub fn Span.end(self) -> u32 { @start + @size }
+
+pub fn Span.has(self, slot: u16) -> Bool { @start <= slot < @end() }
 
 // The stack is one large number, with `head` as its highest digits. It can't run dry, since the
 // number just shrinks toward zero.

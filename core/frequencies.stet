@@ -1,0 +1,117 @@
+// Tables of integer frequencies, in which no entry is ever zero.
+
+must not panic
+
+import ./stack { Span, Stack, slot_count }
+
+// A table's guide has an entry for each run of this many slots.
+const slots_per_guide = 64
+
+// Divides the slots among up to 256 symbols, in order, with no gap and no overlap.
+pub type Table { pub readonly spans: List<Span>, guide: List<u8> }
+  claim 1 <= @spans.size <= 256
+  claim @spans[0].start == 0 and @spans[@spans.size - 1].end() == slot_count
+  claim every i in 1..@spans.size { @spans[i].start == @spans[i - 1].end() }
+  claim @guide.size == slot_count / slots_per_guide
+  claim every i, symbol in @guide {
+    symbol < @spans.size and @spans[symbol].start <= i * slots_per_guide
+  }
+
+Table is Equal
+
+// Returns none unless the frequencies are all positive, and add up to `slot_count`.
+pub fn Table.of_frequencies(frequencies: [u32]) -> Table? {
+  require frequencies.size <= 256
+  claim (result is not none) == (frequencies.all(f => f >= 1) and frequencies.sum() == slot_count)
+  claim if result is some(table) {
+    table.spans.size == frequencies.size
+      and every i, frequency in frequencies { table.spans[i].size == frequency }
+  }
+
+  var spans = List<Span>(), guide = List<u8>(), start = u32(0)
+  for symbol, size in frequencies {
+    invariant spans.size == symbol and start == frequencies[..symbol].sum() and start <= slot_count
+    invariant every i in 0..symbol { spans[i].size == frequencies[i] }
+    invariant every i in 1..symbol { spans[i].start == spans[i - 1].end() }
+    invariant symbol == 0 or (spans[0].start == 0 and spans[symbol - 1].end() == start)
+    invariant guide.size == Int(start).ceil_div(slots_per_guide)
+    invariant every i, first in guide {
+      first < symbol and spans[first].start <= i * slots_per_guide
+    }
+
+    if size == 0 or size > slot_count - start { return none }
+    spans.push(Span { start, size })
+    start += size
+    guide.grow_to(Int(start).ceil_div(slots_per_guide), u8(symbol))
+  }
+
+  if start != slot_count { return none }
+  Table { spans, guide }
+}
+
+// Returns a table whose frequencies are about in proportion to the weights.
+pub fn Table.of_weights(weights: [u32]) -> Table {
+  require 1 <= weights.size <= 256
+  claim result.spans.size == weights.size
+
+  Table.of_frequencies(round(weights)) else never
+}
+
+// Gives each symbol one slot, and shares out the rest by weight. If every weight is zero, the
+// symbols count as equal.
+fn round(weights: [u32]) -> List<u32> {
+  require 1 <= weights.size <= 256
+  claim result.size == weights.size
+  claim result.all(frequency => frequency >= 1) and result.sum() == slot_count
+
+  // Each share is taken from what's left, so the last one uses up whatever rounding left over.
+  var frequencies = List<u32>()
+  var slots_left = slot_count - weights.size, weight_left = weights.sum(weight => Int(weight))
+  for i, weight in weights {
+    invariant weight_left == weights[i..].sum() and 0 <= slots_left < slot_count
+    invariant frequencies.size == i and frequencies.all(frequency => frequency >= 1)
+    invariant frequencies.sum() + slots_left + weights.size - i == slot_count
+    invariant i < weights.size or slots_left == 0
+
+    share = if weight_left == 0 {
+      share_of(slots_left, 1, weights.size - i)
+    } else {
+      share_of(slots_left, weight, weight_left)
+    }
+
+    frequencies.push(u32(1 + share))
+    slots_left -= share
+    weight_left -= weight
+  }
+
+  frequencies
+}
+
+// Returns `slots * part / whole`, rounded to the nearest.
+fn share_of(slots: Int, part: u32, whole: Int) -> Int {
+  require 0 <= slots < slot_count, part <= whole, 1 <= whole <= 1 << 40
+  claim 0 <= result <= slots
+  claim if part == whole { result == slots }
+
+  (slots * part + whole / 2) / whole
+}
+
+pub fn Table.frequencies(self) -> List<u32> { @spans.map(span => span.size) }
+
+// Returns the symbol that owns a slot.
+pub inline fn Table.symbol_at(self, slot: u16) -> u8 {
+  claim result < @spans.size and @spans[result].has(slot)
+
+  var symbol = @guide[slot / slots_per_guide]
+  while slot >= @spans[symbol].end() { symbol += 1 }
+  symbol
+}
+
+// Pops the symbol that's on top of the stack.
+internal inline fn Table.pop(self, edit from: Stack) -> u8 {
+  claim result < @spans.size
+
+  symbol = @symbol_at(from.slot())
+  from.pop(@spans[symbol])
+  symbol
+}
