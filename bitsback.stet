@@ -2,6 +2,8 @@
 
 pub module
 
+import ./core/bits_back
+import ./core/likeliest
 import ./core/model
 import ./core/stack
 
@@ -9,3 +11,20 @@ pub type Model = model.Model
 pub type Stack = stack.Stack
 pub type StateCount = model.StateCount
 pub type StateWeights = model.StateWeights
+
+// Pushes one block of symbols by bits-back coding, and draws its path from the bits that are
+// already on the stack. It needs 32 bytes of memory for each symbol.
+pub fn push_block(edit onto: Stack, by: Model, symbols: [u8]) {
+  bits_back.push(edit onto, by, symbols)
+}
+
+// Undoes a `push_block` of `count` symbols with the same model, and gives back every borrowed bit.
+// Nothing is checked: any stack pops as some symbols.
+pub fn pop_block(edit from: Stack, by: Model, count: Size) -> List<u8> {
+  bits_back.pop(edit from, by, count)
+}
+
+// Returns the state that outputs each symbol, on the single likeliest path.
+pub fn likeliest_states(by: Model, symbols: [u8]) -> List<u8> {
+  copy likeliest.path(by, symbols)[1..]
+}

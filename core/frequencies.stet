@@ -115,3 +115,14 @@ internal inline fn Table.pop(self, edit from: Stack) -> u8 {
   from.pop(@spans[symbol])
   symbol
 }
+
+// The same as `pop`, but faster when the guess is usually right, since the processor can go on to
+// the next step before it knows.
+internal inline fn Table.pop_guessing(self, edit from: Stack, guess: u8) -> u8 {
+  require guess < @spans.size
+  claim result < @spans.size
+
+  if not @spans[guess].has(from.slot()) { return @pop(edit from) }
+  from.pop(@spans[guess])
+  guess
+}

@@ -51,6 +51,16 @@ internal inline fn Stack.pop(edit self, span: Span) {
   if @head < head_floor and @words.pop() is some(word) { @head = @head * head_floor + word }
 }
 
+// Mixes higher bits into the slot, or takes them out again. Just after a push, the slot is always
+// in the span that was pushed, so without this it would make a poor random draw.
+internal inline fn Stack.stir(edit self) { @head = stirred(@head) }
+
+inline fn stirred(head: u64) -> u64 {
+  claim (result >= head_floor) == (head >= head_floor) by bits
+
+  head ^ ((head >> precision) & (slot_count - 1))
+}
+
 // Pushes bytes at eight bits each, such as data of your own for a coder to borrow.
 pub fn Stack.push_bytes(edit self, bytes: [u8]) {
   for byte in reverse bytes { @push(byte_span(byte)) }
@@ -90,7 +100,7 @@ pub fn Stack.from_bytes(bytes: [u8]) -> Stack? {
   Stack { head, words: bytes[..head_start].load_le32s(word => word) }
 }
 
-// These two are here for their claims, which cover every stack and every span.
+// These are here for their claims, which cover every stack and every span.
 
 pub fn pop_undoes_push(stack: Stack, span: Span) -> Bool {
   claim result
@@ -109,5 +119,14 @@ pub fn push_undoes_pop(stack: Stack, span: Span) -> Bool {
   var changed = copy stack
   changed.pop(span)
   changed.push(span)
+  changed == stack
+}
+
+pub fn stirring_undoes_itself(stack: Stack) -> Bool {
+  claim result
+
+  var changed = copy stack
+  changed.stir()
+  changed.stir()
   changed == stack
 }
