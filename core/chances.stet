@@ -17,7 +17,7 @@ pub const zeros: Row = [0.0; max_states]
 
 // A power of two, so that multiplying by it rounds nothing.
 pub const boost_bits = 64
-const boost = F32(2.0.powi(boost_bits))
+pub const boost = F32(2.0.powi(boost_bits))
 
 pub data Chances {
   first: Row = zeros,
