@@ -3,14 +3,26 @@
 pub module
 
 import ./core/bits_back
+import ./core/fitting
 import ./core/likeliest
 import ./core/model
 import ./core/stack
 
 pub type Model = model.Model
+pub type SampleSize = fitting.SampleSize
 pub type Stack = stack.Stack
 pub type StateCount = model.StateCount
 pub type StateWeights = model.StateWeights
+
+// Fits a model to some symbols, or to `sample_size` of them that are taken from all over. Unless
+// you give `states`, it adds states for as long as they pay for their own bytes.
+pub fn fit(
+  training: [u8],
+  states: StateCount? = none,
+  sample_size: SampleSize = fitting.default_sample_size,
+) -> Model {
+  fitting.fit(training, states, sample_size)
+}
 
 // Pushes one block of symbols by bits-back coding, and draws its path from the bits that are
 // already on the stack. It needs 32 bytes of memory for each symbol.

@@ -25,6 +25,23 @@ pub fn train(take model: Model, pieces: [[u8]], rounds: Size, min_gain: F64) -> 
   best
 }
 
+// Returns a model that has forgotten the outputs that are too rare to pay for their own bytes.
+pub fn prune(model: Model, pieces: [[u8]]) -> Trained {
+  var counts = Counts.of(model, pieces)
+  for state in 0..model.states() {
+    for symbol, edit row in counts.outputs {
+      bits_saved = row[state] * F64(model.output_frequency(state, u8(symbol))).log2()
+      if bits_saved < bits_per_frequency { row[state] = 0.0 }
+    }
+  }
+
+  pruned = counts.to_model(model.states())
+  Trained { model: pruned, bits: Counts.of(pruned, pieces).bits }
+}
+
+// About what one more frequency adds to a model's bytes.
+const bits_per_frequency = 16.0
+
 data Counts {
   bits: F64 = 0.0,
   transitions: [[F64; max_states]; max_states] = [[0.0; max_states]; max_states],

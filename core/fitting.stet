@@ -1,0 +1,128 @@
+// Finds a model for a sequence. Training only climbs to the nearest peak, so this grows the model
+// one state at a time, and tries several ways to add each.
+
+import parallel
+import random
+import ./frequencies { Table }
+import ./model { Model, StateCount, alphabet_size, max_states }
+import ./training { Trained, model_of, prune, train }
+
+pub type SampleSize = Int where it >= 1
+
+pub const default_sample_size = 65_536
+
+const piece_size = 1024
+
+// Every way to add a state gets a short trial, and only the best is trained to the end.
+const trial_rounds = 10
+const final_rounds = 100
+
+// A round that saves fewer bits than this ends the training.
+const min_gain = 0.5
+
+// Unless `states` is given, it returns the model for which the sample and the model's own bytes are
+// smallest together. The same input gives the same model, on any number of cores.
+pub fn fit(symbols: [u8], states: StateCount?, sample_size: SampleSize) -> Model {
+  pieces = sample(symbols, sample_size)
+  flat = model_of([[1.0]], [List.filled(alphabet_size, 1.0)])
+
+  // Noise is best left to the flat model, which is the smallest there is.
+  var best = train(flat, pieces, 0, min_gain)
+  var latest = train(flat, pieces, 1, min_gain)
+  loop {
+    count = latest.model.states()
+    candidate = smaller(latest, prune(latest.model, pieces))
+    if count == states { return candidate.model }
+    best = smaller(best, candidate)
+
+    // One state that doesn't help is no reason to stop, as the next may complete a pattern.
+    if states is none and (count == max_states or count >= best.model.states() + 2) {
+      return best.model
+    }
+
+    latest = add_state(latest.model, pieces)
+  }
+}
+
+fn smaller(a: Trained, b: Trained) -> Trained {
+  if total_bits(b) < total_bits(a) { b } else { a }
+}
+
+fn total_bits(trained: Trained) -> F64 { trained.bits + 8.0 * F64(trained.model.to_bytes().size) }
+
+// Returns all the symbols, or pieces of them that are evenly spread and make up `size`.
+fn sample(symbols: [u8], size: SampleSize) -> List<[u8]> {
+  if symbols.size <= size { return symbols.chunks(piece_size).list() }
+
+  count = size.ceil_div(piece_size)
+  gap = (symbols.size - size) / max(count - 1, 1)
+  List.filled_by(
+    count,
+    i => symbols[i * (piece_size + gap)..].first_items(min(piece_size, size - i * piece_size)),
+  )
+}
+
+// How the two halves of a split state take turns, as the chance that each follows itself.
+table Split   | stays: F64 {
+  lasting     | 0.95
+  alternating | 0.2
+}
+
+fn add_state(model: Model, pieces: [[u8]]) -> Trained {
+  var rng = random.new(model.states()), guesses = List<Model>()
+  for state in 0..model.states() {
+    for how in Split.all { guesses.push(split(model, state, how, edit rng)) }
+  }
+
+  for _ in 0..2 { guesses.push(ring(model, edit rng)) }
+
+  trials = parallel.map(guesses, guess => train(guess, pieces, trial_rounds, min_gain))
+  winner = trials.min_by(trial => trial.bits) else panic("a model has a state to split")
+  train(winner.model, pieces, final_rounds, min_gain)
+}
+
+// Returns the model with a twin of one state. The twins lean in opposite directions on each
+// output, since training could never tell equal ones apart.
+fn split(model: Model, state: Size, how: Split, edit rng: random.Rng) -> Model {
+  twin = model.states()
+  var transitions = model.transitions.map(weights_of), outputs = model.outputs.map(weights_of)
+  transitions.push(transitions[state])
+  outputs.push(outputs[state])
+
+  for from, edit row in transitions {
+    kept = if from == state { how.stays } else if from == twin { 1.0 - how.stays } else { 0.5 }
+    row.push(row[state] * (1.0 - kept))
+    row[state] *= kept
+  }
+
+  for symbol in 0..alphabet_size {
+    amount = lean(edit rng)
+    outputs[state][symbol] *= 1.0 + amount
+    outputs[twin][symbol] *= 1.0 - amount
+  }
+
+  model_of(transitions, outputs)
+}
+
+// Returns a new model with one more state, whose states mostly follow each other in a ring.
+// Splitting seldom finds a cycle, since it only helps once its length is right.
+fn ring(model: Model, edit rng: random.Rng) -> Model {
+  count = model.states() + 1
+  tables = model.outputs.map(weights_of)
+  model_of(
+    List.filled_by(count, from => {
+      List.filled_by(count, to => if to == (from + 1) % count { 100.0 } else { 1.0 })
+    }),
+    List.filled_by(count, _ => {
+      List.filled_by(
+        alphabet_size,
+        symbol => tables.sum(row => row[symbol]) * (1.0 + lean(edit rng)),
+      )
+    }),
+  )
+}
+
+fn lean(edit rng: random.Rng) -> F64 { 1.6 * (rng.float() - 0.5) }
+
+// Leaves out the slot that rounding gives to everything.
+fn weights_of(table: Table) -> List<F64> { table.spans.map(span => F64(span.size - 1)) }

@@ -1,0 +1,51 @@
+import random
+import ./model { StateWeights }
+import ./plain
+import ./samples
+
+test "it finds how many moods there are, and codes as well as the true model" {
+  truth = Model.of_weights([
+    StateWeights { transitions: [96, 3, 1], outputs: [('a', 9), ('b', 1)] },
+    StateWeights { transitions: [4, 94, 2], outputs: [('a', 2), ('b', 7), ('c', 1)] },
+    StateWeights { transitions: [5, 1, 94], outputs: [('b', 1), ('c', 4), ('d', 5)] },
+  ]) else never
+
+  symbols = samples.outputs_of(truth, 4000, 1)
+  found = fit(symbols, none, default_sample_size)
+  expect found.states() == 3
+  expect plain.information(found, symbols) < plain.information(truth, symbols) + 8.0
+}
+
+test "it finds a cycle" {
+  symbols = "aab".repeat(400)
+  found = fit(symbols, none, default_sample_size)
+  expect found.states() == 3 and plain.information(found, symbols) < 20.0
+}
+
+test "noise, and nothing at all, get the flat model" {
+  var rng = random.new(1)
+  found = fit(rng.bytes(each(0, 1, 2000)), none, default_sample_size)
+  expect found.states() == 1 and found.output_frequency(0, 0) == 256
+}
+
+test "it has the states that were asked for, and a slot for what it never saw" {
+  states = each(1, 2, 8)
+  found = fit("abcaab".repeat(each(0, 40)), states, default_sample_size)
+  expect found.states() == states
+  expect found.output_frequency(states - 1, 'z') >= 1
+}
+
+test "a symbol that's too rare to pay for its frequency is left out" {
+  found = fit("a".repeat(20_000) + "x" + "c".repeat(50), 1, default_sample_size)
+  expect found.output_frequency(0, 'x') == 1 and found.output_frequency(0, 'c') > 100
+}
+
+test "a sample has the size that was asked for, and runs from the start to the end" {
+  symbols = List.filled_by(each(0, 1, 1025, 3000, 10_000), i => u8(i / 40))
+  size = each(1, 1024, 1025, 2999, 4096)
+  pieces = sample(symbols, size)
+  expect pieces.sum(piece => piece.size) == min(size, symbols.size)
+  expect pieces.all(piece => 1 <= piece.size <= piece_size)
+  expect pieces.first()?.first() == symbols.first()
+  if pieces.size > 1 { expect pieces.last()?.last() == symbols.last() }
+}
