@@ -7,9 +7,15 @@
 
 part of model
 
+const max_table_size = alphabet_size * (leb128.max_size + 1)
+
 pub fn Model.to_bytes(self) -> List<u8> {
+  claim result.size < 1 << 16
+
   var out: List<u8> = [u8(@states())]
   for state in 0..@states() {
+    invariant out.size <= 1 + 2 * state * max_table_size
+
     put_table(edit out, @transitions[state])
     put_table(edit out, @outputs[state])
   }
@@ -18,9 +24,11 @@ pub fn Model.to_bytes(self) -> List<u8> {
 }
 
 fn put_table(edit out: List<u8>, table: Table) {
+  claim out.size <= old out.size + max_table_size
+
   var repeats = u8(0)
   for i, span in table.spans {
-    invariant repeats <= i
+    invariant repeats <= i and out.size <= old out.size + i * (leb128.max_size + 1)
 
     if table.spans.get(i + 1)?.size == span.size {
       repeats += 1

@@ -1,0 +1,35 @@
+import ./samples
+
+test "a header reads back, and any less of it is incomplete" (block_size: BlockSize) {
+  header = Header { model: samples.blurry_model(), block_size }
+  bytes = header.to_bytes()
+  expect read_header(bytes + [9]) == :whole(header, bytes.size)
+  for size in 0..bytes.size { expect read_header(bytes[..size]) is :incomplete }
+}
+
+test "impossible headers are invalid" {
+  flat: List<u8> = [7, 0, 1, 0xfe, 0xff, 7, 0xff, 3, 255]
+  expect read_header(concat([magic, [0, 0, 0, 1], flat])) is :whole(_, 16)
+  expect read_header(concat([magic, [1, 0, 0, 1], flat])) is :invalid
+  expect read_header(concat([magic, [0, 0, 0, 0], flat])) is :invalid
+  expect read_header(concat([magic, [1, 0, 0, 0], [1, 0, 1]])) is :invalid
+  expect read_header("x") is :invalid and read_header(['B', 'B', 2]) is :invalid
+}
+
+test "frames, worked by hand" {
+  full = Frame { method: :bits_back, count: 500, is_last: false, payload: "xy" }
+  last = Frame { method: :likeliest_path, count: 200, is_last: true, payload: "z" }
+  expect full.to_bytes() == [9, 'x', 'y'] and last.to_bytes() == [6, 0xc8, 1, 'z']
+
+  frame = each(full, last)
+  bytes = frame.to_bytes()
+  expect read_frame(bytes + [9], 500) == :whole(frame, bytes.size)
+  for size in 0..bytes.size { expect read_frame(bytes[..size], 500) is :incomplete }
+}
+
+test "impossible frames are invalid" {
+  // A block of 2 symbols has at most 14 bytes.
+  expect read_frame([4 * 14], 2) is :incomplete and read_frame([4 * 15], 2) is :invalid
+  expect read_frame([2, 1], 2) is :whole(_, 2) and read_frame([2, 2], 2) is :invalid
+  expect read_frame(List.filled(10, u8(0xff)), 2) is :invalid
+}
