@@ -3,16 +3,38 @@
 pub module
 
 import ./core/bits_back
+import ./core/encoder
 import ./core/fitting
+import ./core/format
 import ./core/likeliest
 import ./core/model
 import ./core/stack
 
+pub type BlockSize = format.BlockSize
+pub type Compressed = encoder.Compressed
+pub type Encoder = encoder.Encoder
 pub type Model = model.Model
 pub type SampleSize = fitting.SampleSize
+pub type Sizes = encoder.Sizes
 pub type Stack = stack.Stack
 pub type StateCount = model.StateCount
 pub type StateWeights = model.StateWeights
+
+// Returns a stream that has all that's needed to decode it. Unless you give a model, it fits one.
+// For more symbols than you can hold at once, use an Encoder.
+pub fn compress(
+  symbols: [u8],
+  by: Model? = none,
+  block_size: BlockSize = encoder.default_block_size,
+) -> Compressed {
+  claim result.sizes.kept == result.bytes.size
+  claim result.sizes.kept <= min(result.sizes.bits_back, result.sizes.likeliest_path)
+
+  var writer = Encoder.new(by else fit(symbols), block_size)
+  start = writer.write(symbols)
+  rest = writer.finish()
+  Compressed { bytes: start + rest.bytes, sizes: rest.sizes }
+}
 
 // Fits a model to some symbols, or to `sample_size` of them that are taken from all over. Unless
 // you give `states`, it adds states for as long as they pay for their own bytes.
