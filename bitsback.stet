@@ -2,7 +2,9 @@
 
 pub module
 
+import system
 import ./core/bits_back
+import ./core/decoder
 import ./core/encoder
 import ./core/fitting
 import ./core/format
@@ -12,6 +14,8 @@ import ./core/stack
 
 pub type BlockSize = format.BlockSize
 pub type Compressed = encoder.Compressed
+pub type DecodeError = decoder.DecodeError
+pub type Decoder = decoder.Decoder
 pub type Encoder = encoder.Encoder
 pub type Model = model.Model
 pub type SampleSize = fitting.SampleSize
@@ -34,6 +38,17 @@ pub fn compress(
   start = writer.write(symbols)
   rest = writer.finish()
   Compressed { bytes: start + rest.bytes, sizes: rest.sizes }
+}
+
+// Undoes `compress`. A byte can stand for over a thousand symbols, so give a limit for a stream
+// that you don't trust.
+pub fn decompress(bytes: [u8], max_symbols: Size = system.default_decode_limit) -> List<u8>
+    fails DecodeError {
+  var reader = Decoder.new(max_symbols), symbols = List<u8>()
+  reader.write(bytes)
+  while reader.next() is some(more) { symbols.extend(more) }
+  reader.finish()
+  symbols
 }
 
 // Fits a model to some symbols, or to `sample_size` of them that are taken from all over. Unless
