@@ -30,12 +30,12 @@ pub simd fn push(edit onto: Stack, model: Model, symbols: [u8]) {
   var state = borrow(edit onto, posterior.ends(belief, end_of_block), likely: 0)
   for i, symbol in reverse symbols {
     previous = borrow(edit onto, posterior.ends(beliefs[i], state), likely: state)
-    onto.push(model.outputs[state].spans[symbol])
-    onto.push(model.transitions[previous].spans[state])
+    model.outputs[state].push(edit onto, symbol)
+    model.transitions[previous].push(edit onto, state)
     state = previous
   }
 
-  onto.push(model.first.spans[state])
+  model.first.push(edit onto, state)
 }
 
 // Undoes a `push` of `count` symbols with the same model, and leaves the stack as it was before.

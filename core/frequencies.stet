@@ -8,10 +8,12 @@ import ./stack { Span, Stack, slot_count }
 const slots_per_guide = 64
 
 // Divides the slots among up to 256 symbols, in order, with no gap and no overlap.
-pub type Table { pub readonly spans: List<Span>, guide: List<u8> }
+pub type Table { pub readonly spans: List<Span>, guide: List<u8>, reciprocals: List<u64> }
   claim 1 <= @spans.size <= 256
   claim @spans[0].start == 0 and @spans[@spans.size - 1].end() == slot_count
   claim every i in 1..@spans.size { @spans[i].start == @spans[i - 1].end() }
+  claim @reciprocals.size == @spans.size
+  claim every i, span in @spans { @reciprocals[i] == span.reciprocal() }
   claim @guide.size == slot_count / slots_per_guide
   claim every i, symbol in @guide {
     symbol < @spans.size and @spans[symbol].start <= i * slots_per_guide
@@ -46,7 +48,7 @@ pub fn Table.of_frequencies(frequencies: [u32]) -> Table? {
   }
 
   if start != slot_count { return none }
-  Table { spans, guide }
+  Table { reciprocals: spans.map(span => span.reciprocal()), spans, guide }
 }
 
 // Returns a table whose frequencies are about in proportion to the weights.
@@ -105,6 +107,12 @@ pub inline fn Table.symbol_at(self, slot: u16) -> u8 {
   var symbol = @guide[slot / slots_per_guide]
   while slot >= @spans[symbol].end() { symbol += 1 }
   symbol
+}
+
+internal inline fn Table.push(self, edit onto: Stack, symbol: Size) {
+  require symbol < @spans.size
+
+  onto.push_by_reciprocal(@spans[symbol], @reciprocals[symbol])
 }
 
 // Pops the symbol that's on top of the stack.

@@ -8,11 +8,11 @@ import ./stack { Span, Stack, slot_count }
 pub fn push(edit onto: Stack, model: Model, symbols: [u8]) {
   states = path(model, symbols)
   for i, symbol in reverse symbols {
-    onto.push(model.outputs[states[i + 1]].spans[symbol])
-    onto.push(model.transitions[states[i]].spans[states[i + 1]])
+    model.outputs[states[i + 1]].push(edit onto, symbol)
+    model.transitions[states[i]].push(edit onto, states[i + 1])
   }
 
-  onto.push(model.first.spans[states[0]])
+  model.first.push(edit onto, states[0])
 }
 
 // Undoes a `push` of `count` symbols with the same model.

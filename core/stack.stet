@@ -6,6 +6,8 @@
 
 must not panic
 
+import hint
+
 const precision = 16
 
 // The frequencies of a table add up to this.
@@ -18,6 +20,8 @@ const head_floor: u64 = 1 << 32
 pub data Span { start: u32, size: u32 } where size >= 1 and Int(start) + size <= slot_count
 
 pub fn Span.end(self) -> u32 { @start + @size }
+
+pub fn Span.reciprocal(self) -> u64 { u64.max_value() / @size }
 
 pub fn Span.has(self, slot: u16) -> Bool { @start <= slot < @end() }
 
@@ -36,12 +40,41 @@ pub fn Stack.of_word(word: u32) -> Stack { Stack { head: word, words: [] } }
 internal inline fn Stack.slot(self) -> u16 { u16.wrap(@head) }
 
 internal inline fn Stack.push(edit self, span: Span) {
-  if (@head >> (64 - precision)) >= span.size {
-    @words.push(u32.wrap(@head))
-    @head >>= 32
-  }
-
+  make_room(edit @head, edit @words, span)
   @head = @head / span.size * slot_count + @head % span.size + span.start
+}
+
+// The same as `push`, but it multiplies in place of dividing, which is about twice as fast.
+internal inline fn Stack.push_by_reciprocal(edit self, span: Span, reciprocal: u64) {
+  proved require reciprocal == span.reciprocal()
+
+  make_room(edit @head, edit @words, span)
+  @head += quotient(@head, span.size, reciprocal) * (slot_count - span.size) + span.start
+}
+
+inline fn quotient(n: u64, by: u32, reciprocal: u64) -> u64 {
+  proved require by >= 1 and reciprocal == u64.max_value() / by
+  claim result == n / by
+
+  // The estimate is right, or seldom one too small.
+  estimate = n.mul_high(reciprocal)
+  prove n * reciprocal * by >= n * ((1 << 64) - by)
+  prove n * reciprocal * by <= n * (1 << 64)
+  prove estimate * (1 << 64) * by <= n * reciprocal * by
+  prove (estimate + 1) * (1 << 64) * by > n * reciprocal * by
+  prove n * by < (1 << 64) * by
+  prove estimate * by <= n < (estimate + 2) * by
+  if n - estimate * by < by { return estimate }
+  hint.cold_path()
+  estimate + 1
+}
+
+// Moves a word out of the head if pushing the span would overflow it.
+inline fn make_room(edit head: u64, edit words: List<u32>, span: Span) {
+  if (head >> (64 - precision)) >= span.size {
+    words.push(u32.wrap(head))
+    head >>= 32
+  }
 }
 
 internal inline fn Stack.pop(edit self, span: Span) {
@@ -120,6 +153,15 @@ pub fn push_undoes_pop(stack: Stack, span: Span) -> Bool {
   changed.pop(span)
   changed.push(span)
   changed == stack
+}
+
+pub fn both_pushes_agree(stack: Stack, span: Span) -> Bool {
+  claim result
+
+  var divided = copy stack, multiplied = copy stack
+  divided.push(span)
+  multiplied.push_by_reciprocal(span, span.reciprocal())
+  divided == multiplied
 }
 
 pub fn stirring_undoes_itself(stack: Stack) -> Bool {
