@@ -44,7 +44,7 @@ test "a stream that was written earlier still decodes" {
   stored = "42420132000000230002ca9907b266016080b00680cc01019ce6cc0196b306016080cc0180e404"
     + "80cc01019b309c101f95ec61a92869dc0b1c1e07052f74d44ad723"
   expect codec.hex(compress(symbols, samples.blurry_model(), 50).bytes) == stored
-  expect decompress(codec.from_hex(stored) else never) == symbols.bytes
+  expect decompress(codec.from_hex(stored) else never, 1000) == symbols.bytes
 }
 
 test "a block borrows the caller's own bits, and gives them back" {
@@ -86,4 +86,10 @@ test "a stream that's cut short anywhere, or that goes on, is refused" {
 test "the limit on symbols is exact" {
   expect decompress(three_blocks(), 100).size == 100
   expect decompress(three_blocks(), 99) fails :too_many_symbols(99)
+}
+
+test "a huge block is refused by the limit, before any work is done on it" {
+  var bytes = three_blocks()
+  bytes.store_le32(3, 1 << 24)
+  expect decompress(bytes, 1000) fails :too_many_symbols(1000)
 }

@@ -1,0 +1,47 @@
+// Runs the sizes that are too slow for an ordinary test.
+
+import bitsback { Decoder, Encoder }
+import crc
+import random
+import ../demo/machine { Machine }
+
+const largest_block = 1 << 24
+
+fn main() {
+  var machine = Machine.new(7)
+  model = bitsback.fit(machine.run(20_000))
+
+  // The largest block that the format allows, ending in noise that the model has never seen.
+  var rng = random.new(7)
+  symbols = machine.run(largest_block - 1000) + rng.bytes(2000)
+  packed = bitsback.compress(symbols, model, largest_block)
+  check(packed.sizes.blocks == 2 and packed.sizes.bits_back_blocks >= 1, "the blocks")
+  check(bitsback.decompress(packed.bytes) == symbols, "the largest block")
+
+  // A forged frame that claims the largest block, with one byte of payload.
+  header_size = 9 + packed.sizes.model_bytes
+  check(is_bad_block(packed.bytes[..header_size] + [5, 1]), "a forged frame")
+
+  // A stream that's never held whole, by either end.
+  var encoder = Encoder.new(model), decoder = Decoder.new(), sent = u32(0), received = u32(0)
+  for _ in 0..40 {
+    piece = machine.run(300_000)
+    sent = crc.crc32(sent, piece)
+    decoder.write(encoder.write(piece))
+    while decoder.next() is some(more) { received = crc.crc32(received, more) }
+  }
+
+  decoder.write(encoder.finish().bytes)
+  while decoder.next() is some(more) { received = crc.crc32(received, more) }
+  decoder.finish()
+  check(received == sent, "a long stream")
+}
+
+fn is_bad_block(bytes: [u8]) -> Bool {
+  _ = bitsback.decompress(bytes) catch e { return e is :bad_block(_) }
+  false
+}
+
+fn check(is_right: Bool, what: Str) {
+  if not is_right { panic("{what} went wrong") }
+}
