@@ -10,6 +10,10 @@ import ./stack { Stack }
 
 pub const default_block_size = 65_536
 
+// How many blocks are coded side by side, so that a long write needs no more memory than its
+// result.
+const batch_size = 256
+
 // The first three are the bytes of a whole stream, with its header, model and starting bits.
 pub data Sizes {
   kept: Int,            // What was written.
@@ -59,7 +63,13 @@ pub fn Encoder.write(edit self, symbols: [u8]) -> List<u8> {
   } else {
     first = replace(edit @waiting, []) + symbols[..room]
     end = symbols.size - (symbols.size - room) % block_size
-    @add_blocks([first[..]] + symbols[room..end].chunks(block_size).list())
+    var batch: List<[u8]> = [first[..]]
+    for block in symbols[room..end].chunks(block_size) {
+      batch.push(block)
+      if batch.size == batch_size { @add_blocks(replace(edit batch, [])) }
+    }
+
+    @add_blocks(batch)
     @waiting.extend(symbols[end..])
   }
 

@@ -74,3 +74,11 @@ test "a stream can use both methods" {
   sizes = encode(model, "aab".repeat(100) + "c".repeat(299), 300).sizes
   expect sizes.blocks == 2 and sizes.bits_back_blocks == 1 and sizes.kept < sizes.likeliest_path
 }
+
+test "a write of more than one batch gives the same bytes as many small ones" {
+  model = samples.blurry_model()
+  symbols = samples.outputs_of(model, each(batch_size, batch_size + 1, 2 * batch_size + 3), 1)
+  var encoder = Encoder.new(model, 1), bytes = List<u8>()
+  for symbol in symbols { bytes += encoder.write([symbol]) }
+  expect bytes + encoder.finish().bytes == encode(model, symbols, 1).bytes
+}
