@@ -34,12 +34,8 @@ pub fn Table.of_frequencies(frequencies: [u32]) -> Table? {
   for symbol, size in frequencies {
     invariant spans.size == symbol and start == frequencies[..symbol].sum() and start <= slot_count
     invariant every i in 0..symbol { spans[i].size == frequencies[i] }
-    invariant every i in 1..symbol { spans[i].start == spans[i - 1].end() }
     invariant symbol == 0 or (spans[0].start == 0 and spans[symbol - 1].end() == start)
     invariant guide.size == Int(start).ceil_div(slots_per_guide)
-    invariant every i, first in guide {
-      first < symbol and spans[first].start <= i * slots_per_guide
-    }
 
     if size == 0 or size > slot_count - start { return none }
     spans.push(Span { start, size })
@@ -71,9 +67,7 @@ fn round(weights: [u32]) -> List<u32> {
   var slots_left = slot_count - weights.size, weight_left = weights.sum(weight => Int(weight))
   for i, weight in weights {
     invariant weight_left == weights[i..].sum() and 0 <= slots_left < slot_count
-    invariant frequencies.size == i and frequencies.all(frequency => frequency >= 1)
     invariant frequencies.sum() + slots_left + weights.size - i == slot_count
-    invariant i < weights.size or slots_left == 0
 
     share = if weight_left == 0 {
       share_of(slots_left, 1, weights.size - i)

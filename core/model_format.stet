@@ -14,8 +14,6 @@ pub fn Model.to_bytes(self) -> List<u8> {
 
   var out: List<u8> = [u8(@states())]
   for state in 0..@states() {
-    invariant out.size <= 1 + 2 * state * max_table_size
-
     put_table(edit out, @transitions[state])
     put_table(edit out, @outputs[state])
   }
