@@ -5,7 +5,6 @@
 // only IEEE sums, products and quotients are used, and nothing comes near underflow. So the order
 // of the sums here is part of the format.
 
-import hint
 import ./model { Model, alphabet_size, max_states }
 import ./stack { slot_count }
 
@@ -52,7 +51,6 @@ pub inline fn Chances.advance(self, edit belief: Row, symbol: u8) -> Bool {
 
   is_faint = expected[0] < 1.0
   if is_faint {
-    hint.cold_path()
     for k in 0..max_states { belief[k] *= boost }
   }
 

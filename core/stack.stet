@@ -6,8 +6,6 @@
 
 must not panic
 
-import hint
-
 const precision = 16
 
 // The frequencies of a table add up to this.
@@ -56,17 +54,19 @@ inline fn quotient(n: u64, by: u32, reciprocal: u64) -> u64 {
   proved require by >= 1 and reciprocal == u64.max_value() / by
   claim result == n / by
 
-  // The estimate is right, or seldom one too small.
-  estimate = n.mul_high(reciprocal)
-  prove n * reciprocal * by >= n * ((1 << 64) - by)
+  var estimate = n.mul_high(reciprocal)
   prove n * reciprocal * by <= n * (1 << 64)
   prove estimate * (1 << 64) * by <= n * reciprocal * by
-  prove (estimate + 1) * (1 << 64) * by > n * reciprocal * by
-  prove n * by < (1 << 64) * by
-  prove estimate * by <= n < (estimate + 2) * by
-  if n - estimate * by < by { return estimate }
-  hint.cold_path()
-  estimate + 1
+
+  // The estimate is right, or seldom one too small. An `if` would compile to a conditional move,
+  // which the next push would have to wait for.
+  while n - estimate * by >= by {
+    invariant estimate * by <= n
+
+    estimate += 1
+  }
+
+  estimate
 }
 
 // Moves a word out of the head if pushing the span would overflow it.
