@@ -13,3 +13,14 @@
 5. What's kept is never larger than bits-back coding alone, or than the likeliest path alone.
 6. The memory that a stream needs depends on its block size, and not on its length.
 7. Damaged input is refused, and never crashes my program.
+
+## Other rules
+- When the two methods tie, the likeliest path is kept, since it's faster to decode.
+- Both methods use the same model, which is fitted to make the symbols likely over all paths.
+- A block has 1 to 16,777,216 symbols, so that a header can't ask its reader for more memory than that.
+- There's no way to store symbols uncoded. Noise gets a flat model, and grows by 16 bytes, and about 8 more for each block.
+- A symbol that's too rare in the sample to pay for its place in the model gets the lowest frequency, and costs 16 bits.
+- A decoder returns no symbol of a block until the block has passed its check. It returns every block before a damaged one, and then fails on every call.
+- Bytes after the last block are an error.
+- With the same model and block size, the same symbols give the same bytes, however they're divided among writes and cores.
+- A stream that was written by an earlier version has to decode, or the version in the header has to change.
