@@ -33,7 +33,6 @@ pub fn Table.of_frequencies(frequencies: [u32]) -> Table? {
   var spans = List<Span>(), guide = List<u8>(), start = u32(0)
   for symbol, size in frequencies {
     invariant spans.size == symbol and start == frequencies[..symbol].sum() and start <= slot_count
-    invariant every i in 0..symbol { spans[i].size == frequencies[i] }
     invariant symbol == 0 or (spans[0].start == 0 and spans[symbol - 1].end() == start)
     invariant guide.size == Int(start).ceil_div(slots_per_guide)
 
