@@ -1,3 +1,4 @@
+import ./decoder { Decoder }
 import ./model { StateCount, StateWeights }
 import ./samples
 
@@ -10,28 +11,54 @@ fn encode(model: Model, symbols: [u8], block_size: BlockSize) -> Compressed {
   Compressed { bytes: start + rest.bytes, sizes: rest.sizes }
 }
 
-test "the sizes are those of whole streams, and each block is the smaller" (
-  states: StateCount,
-  seed: u32,
-  count: u8,
-  block_size: SmallBlock,
-) {
-  model = samples.random_model(states, seed)
-  symbols = samples.outputs_of(model, count, seed)
+// The next three functions follow format.stet's description, and share no code with the writers of
+// headers and frames.
 
-  // Write the stream three ways, straight from the format's description.
-  header = Header { model, block_size }
-  var drawn = header.to_bytes(), named = header.to_bytes(), kept = header.to_bytes(), wins = 0
+fn plain_number(n: Int) -> List<u8> {
+  if n < 128 { [u8(n)] } else { [u8(128 + n % 128)] + plain_number(n / 128) }
+}
+
+fn plain_header(model: Model, block_size: BlockSize) -> List<u8> {
+  saved = model.to_bytes()
+  concat(["BB", [1], u32(block_size).le_bytes(), u16(saved.size).le_bytes(), saved])
+}
+
+fn plain_frame(stack: Stack, is_bits_back: Bool, count: Size, is_last: Bool) -> List<u8> {
+  payload = stack.to_bytes()
+  tag = plain_number(4 * payload.size + 2 * Int(is_last) + Int(is_bits_back))
+  if is_last { tag + plain_number(count) + payload } else { tag + payload }
+}
+
+fn decoded(bytes: [u8]) -> List<u8> {
+  var decoder = Decoder.new(), symbols = List<u8>()
+  decoder.write(bytes)
+  while decoder.next() is some(more) { symbols += more }
+  decoder.finish()
+  symbols
+}
+
+// Writes the stream three ways, and expects the encoder to agree with them.
+fn expect_real_sizes(model: Model, symbols: [u8], block_size: BlockSize) {
+  header = plain_header(model, block_size)
+  var drawn = copy header, named = copy header, kept = copy header, wins = 0
   for start in 0..=symbols.size by block_size {
     block = symbols[start..].first_items(block_size)
-    checksum = crc.crc32(0, header.to_bytes() + symbols[..start + block.size])
-    a = frame_by(:bits_back, header, block, checksum)
-    b = frame_by(:likeliest_path, header, block, checksum)
+    checksum = crc.crc32(0, header + symbols[..start + block.size])
+    var drawn_stack = Stack.of_word(checksum), named_stack = Stack.of_word(checksum)
+    bits_back.push(edit drawn_stack, model, block)
+    likeliest.push(edit named_stack, model, block)
+
+    is_last = start + block_size > symbols.size
+    a = plain_frame(drawn_stack, is_bits_back: true, count: block.size, is_last: is_last)
+    b = plain_frame(named_stack, is_bits_back: false, count: block.size, is_last: is_last)
     drawn += a
     named += b
     kept += if a.size < b.size { a } else { b }
     if a.size < b.size { wins += 1 }
   }
+
+  // The two that weren't kept are real streams too.
+  expect decoded(drawn) == symbols and decoded(named) == symbols
 
   blocks = symbols.size / block_size + 1
   expect encode(model, symbols, block_size) == Compressed {
@@ -47,6 +74,22 @@ test "the sizes are those of whole streams, and each block is the smaller" (
       bits_back_blocks: wins,
     },
   }
+}
+
+test "the sizes are those of whole streams, and each block is the smaller" (
+  states: StateCount,
+  seed: u32,
+  count: u8,
+  block_size: SmallBlock,
+) {
+  model = samples.random_model(states, seed)
+  expect_real_sizes(model, samples.outputs_of(model, count, seed), block_size)
+}
+
+test "the sizes are real when a frame's numbers take several bytes" {
+  model = samples.blurry_model()
+  symbols = samples.outputs_of(model, 1000, 1) + "?".repeat(2000).bytes
+  expect_real_sizes(model, symbols, each(128, 800, 70_000))
 }
 
 test "how the symbols arrive makes no difference, and at most a block waits" (
