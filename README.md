@@ -83,6 +83,7 @@ bench/main.stet times 64 million of those symbols. On four cores of an AMD EPYC,
 - The bits-back encoder writes what a plain version does, a block costs its information to within a few bytes, and paths are drawn as often as they should be.
 - The likeliest path and training's counts agree with a search of every path.
 - Each reported size is that of a stream that's really written that way.
-- Streams with a flipped bit, or a cut, or lost, repeated or forged blocks, are refused without a panic. The check is a CRC-32, which is no defense against someone who means to change the symbols.
+- Streams with a cut, or with lost, repeated or forged blocks, are refused without a panic.
+- A stream with a flipped bit is refused, or else gives the right symbols. The check covers the header and the symbols, and not how they were coded. So a flip is accepted if it names the other method where both write the same bytes, or another path that outputs the same symbols. The check is a CRC-32, which is no defense against someone who means to change the symbols.
 
 A path's chances are worked out in floats, using only operations that round the same way everywhere. That each state then has a slot is checked at run time. Memory was measured by hand: encoding and decoding a stream of 9 billion symbols together took 40 MB.

@@ -100,13 +100,52 @@ fn three_blocks() -> List<u8> {
   compress(samples.outputs_of(model, 100, 1), model, 40).bytes
 }
 
-test "a stream with any bit flipped is refused" {
-  bytes = three_blocks()
-  for bit in 0..8 * bytes.size {
-    var damaged = copy bytes
-    damaged[bit / 8] ^= u8(1) << (bit % 8)
-    expect decompress(damaged, 1000) fails _
+// Flips each bit of a stream in turn, and returns those that `decompress` accepts, as a byte's
+// offset and a bit of it. None of them may change the symbols.
+fn harmless_flips(bytes: [u8]) -> List<(Int, Int)> {
+  symbols = decompress(bytes)
+  var flips = List<(Int, Int)>()
+  for offset in 0..bytes.size {
+    for bit in 0..8 {
+      var damaged = copy bytes
+      damaged[offset] ^= u8(1) << bit
+      found = decompress(damaged, 1000) catch _ { continue }
+      expect found == symbols
+      flips.push((offset, bit))
+    }
   }
+
+  flips
+}
+
+test "this stream is refused with any bit flipped" {
+  expect harmless_flips(three_blocks()).is_empty()
+}
+
+test "with one state, both methods write the same payload, so the method's bit can flip" {
+  bytes = compress("a").bytes
+  expect codec.hex(bytes) == "42420100000100070001feff07ff03ff16013b617914f2"
+  expect harmless_flips(bytes) == [(16, 0)]
+}
+
+test "a flipped bit can name another path that outputs the same symbols" {
+  twin = StateWeights { transitions: [1, 1], outputs: [('a', 1), ('b', 1)] }
+  bytes = compress("a", Model.of_weights([twin, twin]) else never).bytes
+
+  // One bit chooses each of the path's two states.
+  expect harmless_flips(bytes) == [(37, 7), (38, 0)]
+}
+
+type FewStates = Int where 1 <= it <= 3
+
+test "a flipped bit never gives other symbols" (
+  states: FewStates,
+  seed: u32,
+  count: SmallBlock,
+  block_size: SmallBlock,
+) {
+  model = samples.random_model(states, seed)
+  _ = harmless_flips(compress(samples.outputs_of(model, count, seed), model, block_size).bytes)
 }
 
 test "a stream that's cut short anywhere, or that goes on, is refused" {
