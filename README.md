@@ -82,6 +82,7 @@ bench/main.stet times 64 million of those symbols. On four cores of an AMD EPYC,
 - Symbols and borrowed bits come back exactly, for generated models, inputs and block sizes, and for the largest block.
 - The bits-back encoder writes what a plain version does, a block costs its information to within a few bytes, and paths are drawn as often as they should be.
 - The likeliest path and training's counts agree with a search of every path.
+- Memory doesn't grow with a stream's length. On one core, 60 million symbols go through an encoder and a decoder within 3 MB, and 200,000 tiny blocks within 200 KB. On all cores, 160 million symbols add less than 4 MB to the process.
 - Each reported size is that of a stream that's really written that way.
 - Streams with a cut, or with lost, repeated or forged blocks, are refused without a panic.
 - A stream with a flipped bit is refused, or else gives the right symbols. The check covers the header and the symbols, and not how they were coded. So a flip is accepted if it names the other method where both write the same bytes, or another path that outputs the same symbols. The check is a CRC-32, which is no defense against someone who means to change the symbols.
