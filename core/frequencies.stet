@@ -21,6 +21,23 @@ pub type Table { pub readonly spans: List<Span>, guide: List<u8>, reciprocals: L
 
 Table is Equal
 
+// A span starts after each earlier one has ended, and those between them have a slot each.
+proof fn spans_are_in_order(table: Table, i: Int, j: Int) {
+  require 0 <= i < j < table.spans.size
+  decreases j
+  claim table.spans[i].end() + (j - i - 1) <= table.spans[j].start
+
+  if i + 1 < j { spans_are_in_order(table, i, j - 1) }
+}
+
+pub proof fn leaves_a_slot_each(table: Table, symbol: Int) {
+  require 0 <= symbol < table.spans.size
+  claim table.spans[symbol].size <= slot_count - (table.spans.size - 1)
+
+  if symbol > 0 { spans_are_in_order(table, 0, symbol) }
+  if symbol < table.spans.size - 1 { spans_are_in_order(table, symbol, table.spans.size - 1) }
+}
+
 // Returns none unless the frequencies are all positive, and add up to `slot_count`.
 pub fn Table.of_frequencies(frequencies: [u32]) -> Table? {
   require frequencies.size <= 256
