@@ -11,25 +11,35 @@
 // length needs only a few starting bits. (Townsend and Murray, "Lossless compression with state
 // space models using bits back coding", 2021.)
 
-import ./chances { Chances, Matrix, Row, times_matrix, zeros }
+part proofs/posterior
+
+must not panic
+
+import arrays
+import ./chances { Chances, Matrix, Row, is_belief, lane_sum, times_matrix, zeros }
 import ./model { Model, StateCount, max_states }
 import ./stack { Span, Stack, slot_count }
 
 // Pushes a block of symbols. It needs 32 bytes of memory for each.
 pub simd fn push(edit onto: Stack, model: Model, symbols: [u8]) {
   chances = Chances.of(model)
-  posterior = Posterior.of(chances, model.states())
+  posterior = Posterior.of(chances)
 
   var beliefs = List<Row>(), belief = copy chances.first
   beliefs.reserve(symbols.size)
-  for symbol in symbols {
+  for i, symbol in symbols {
+    invariant beliefs.size == i and is_belief(belief, model.states())
+    invariant every earlier in beliefs { is_belief(earlier, model.states()) }
+
     beliefs.push(belief)
     _ = chances.advance(edit belief, symbol)
   }
 
-  var state = borrow(edit onto, posterior.ends(belief, end_of_block), likely: 0)
+  var state = posterior.borrow(edit onto, belief, end_of_block, likely: 0)
   for i, symbol in reverse symbols {
-    previous = borrow(edit onto, posterior.ends(beliefs[i], state), likely: state)
+    invariant state < model.states()
+
+    previous = posterior.borrow(edit onto, beliefs[i], state, likely: state)
     model.outputs[state].push(edit onto, symbol)
     model.transitions[previous].push(edit onto, state)
     state = previous
@@ -41,19 +51,21 @@ pub simd fn push(edit onto: Stack, model: Model, symbols: [u8]) {
 // Undoes a `push` of `count` symbols with the same model, and leaves the stack as it was before.
 pub simd fn pop(edit from: Stack, model: Model, count: Size) -> List<u8> {
   chances = Chances.of(model)
-  posterior = Posterior.of(chances, model.states())
+  posterior = Posterior.of(chances)
 
   var symbols = List.filled(count, u8(0)), belief = copy chances.first
   var previous = model.first.pop(edit from)
   for edit symbol in symbols {
+    invariant previous < model.states() and is_belief(belief, model.states())
+
     state = model.transitions[previous].pop_guessing(edit from, previous)
     symbol = model.outputs[state].pop(edit from)
-    give_back(edit from, posterior.ends(belief, state), previous)
+    posterior.give_back(edit from, belief, state, previous)
     _ = chances.advance(edit belief, symbol)
     previous = state
   }
 
-  give_back(edit from, posterior.ends(belief, end_of_block), previous)
+  posterior.give_back(edit from, belief, end_of_block, previous)
   symbols
 }
 
@@ -63,34 +75,93 @@ const end_of_block = max_states
 // Where each state's span ends. The model's last state ends at `slot_count`.
 type Ends = [u32; max_states]
 
+// Each of the model's states has at least one slot, and together they have them all.
+spec fn are_ends(ends: Ends, states: Int) -> Bool {
+  1 <= states <= max_states
+    and ends[0] >= 1
+    and ends[states - 1] == slot_count
+    and (every k in 1..states { ends[k - 1] < ends[k] <= slot_count })
+}
+
 // Works out the chance of each state, given the symbols up to it and the state after it.
 type Posterior {
+  states: StateCount,
   // For each next state, the matrix that turns a belief into running totals of those chances.
   totals: [Matrix; max_states + 1],
   // The slots that are left once each state has been given one.
   spare_slots: F32,
 }
+  claim identical(@spare_slots, F32(slot_count - @states))
+  claim every next in 0..=max_states {
+    if next < @states or next == end_of_block { makes_running_totals(@totals[next], @states) }
+  }
 
-fn Posterior.of(chances: Chances, states: StateCount) -> Posterior {
+fn Posterior.of(chances: Chances) -> Posterior {
+  claim result.states == chances.states
+
+  states = chances.states
   var totals = [[zeros; max_states]; max_states + 1]
+  for next in 0..states {
+    invariant every done in 0..next { makes_running_totals(totals[done], states) }
+
+    totals[next] = running_totals(arrays.map(chances.transitions, row => row[next]), states)
+  }
+
+  totals[end_of_block] = running_totals([1.0; max_states], states)
+  Posterior { states, totals, spare_slots: F32(slot_count - states) }
+}
+
+// Returns the matrix in which each state's chance counts toward its own lane and all later ones.
+fn running_totals(chances: Row, states: StateCount) -> Matrix {
+  proved require every state in 0..states { 1.5e-5 <= chances[state] <= 1.0 }
+  claim makes_running_totals(result, states)
+
+  var matrix = [zeros; max_states]
   for state in 0..states {
+    invariant every i in 0..max_states {
+      every k in 0..max_states {
+        identical(matrix[i][k], if i < state and i <= k { chances[i] } else { 0.0 })
+      }
+    }
+
     for lane in state..max_states {
-      for next in 0..states { totals[next][state][lane] = chances.transitions[state][next] }
-      totals[end_of_block][state][lane] = 1.0
+      invariant every i in 0..max_states {
+        every k in 0..max_states {
+          identical(
+            matrix[i][k],
+            if i <= k and (i < state or (i == state and k < lane)) { chances[i] } else { 0.0 },
+          )
+        }
+      }
+
+      matrix[state][lane] = chances[state]
     }
   }
 
-  Posterior { totals, spare_slots: F32(slot_count - states) }
+  matrix
+}
+
+spec fn Posterior.can_follow(self, belief: Row, next: Int) -> Bool {
+  is_belief(belief, @states) and (0 <= next < @states or next == end_of_block)
 }
 
 // Every lane adds in the same order, so rounding can't make a running total fall, and each state
 // keeps its one slot.
 inline fn Posterior.ends(self, belief: Row, next: Size) -> Ends {
+  require next <= end_of_block
+  proved require @can_follow(belief, next)
+  claim are_ends(result, @states)
+
   totals = times_matrix(belief, @totals[next])
   scale = @spare_slots / totals[max_states - 1]
 
   var ends = [u32(0); max_states]
   for k in 0..max_states { ends[k] = nearest_integer(totals[k] * scale) + u32(k + 1) }
+  proof {
+    totals_rise(belief, @totals[next], @states, totals)
+    rising_totals_give_ends(totals, @states, ends)
+  }
+
   ends
 }
 
@@ -103,20 +174,30 @@ inline fn span_of(ends: Ends, state: Size) -> Span {
 }
 
 // Pops a state. Trying the likely one first lets the processor start on the next step early.
-inline fn borrow(edit from: Stack, ends: Ends, likely: Size) -> Size {
+inline fn Posterior.borrow(self, edit from: Stack, belief: Row, next: Size, likely: Size) -> Size {
+  proved require @can_follow(belief, next), likely < @states
+  claim result < @states
+
+  ends = @ends(belief, next)
   from.stir()
 
   var state = likely
   if not span_of(ends, state).has(from.slot()) {
     state = 0
-    while from.slot() >= ends[state] { state += 1 }
+    while from.slot() >= ends[state] {
+      invariant state < @states and (state == 0 or from.slot() >= ends[state - 1])
+
+      state += 1
+    }
   }
 
   from.pop(span_of(ends, state))
   state
 }
 
-inline fn give_back(edit onto: Stack, ends: Ends, state: Size) {
-  onto.push(span_of(ends, state))
+inline fn Posterior.give_back(self, edit onto: Stack, belief: Row, next: Size, state: Size) {
+  proved require @can_follow(belief, next), state < @states
+
+  onto.push(span_of(@ends(belief, next), state))
   onto.stir()
 }

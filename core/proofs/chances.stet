@@ -136,6 +136,38 @@ pub proof fn lane_is_bounded(w: Row, m: Matrix, k: Int) {
   claim 0.0 <= w[0] * m[0][k] <= lane_sum(w, m, k) <= 2e25
 }
 
+// Rounding never turns a larger product or sum into a smaller one.
+pub proof fn a_larger_lane_has_a_larger_sum(w: Row, m: Matrix, j: Int, k: Int) {
+  require 0 <= j < max_states, 0 <= k < max_states
+  require every i in 0..max_states { 0.0 <= w[i] <= 2e24 and 0.0 <= m[i][j] <= m[i][k] <= 1.0 }
+  claim lane_sum(w, m, j) <= lane_sum(w, m, k)
+
+  prove every i in 0..max_states {
+    0.0 <= terms_of(w, m, j)[i] <= terms_of(w, m, k)[i] <= 2e24
+  } by {
+    products_keep_order(w[i], m[i][j], m[i][k])
+  }
+
+  sums_keep_order(terms_of(w, m, j), terms_of(w, m, k))
+}
+
+proof fn products_keep_order(weight: F32, less: F32, more: F32) {
+  require 0.0 <= weight <= 2e24, 0.0 <= less <= more <= 1.0
+  claim 0.0 <= weight * less <= weight * more <= 2e24
+}
+
+proof fn sums_keep_order(a: Row, b: Row) {
+  require every i in 0..max_states { 0.0 <= a[i] <= b[i] <= 2e24 }
+  claim tree_sum(a) <= tree_sum(b)
+
+  prove 0.0 <= a[0] + a[1] <= b[0] + b[1] <= 4.1e24
+  prove 0.0 <= a[2] + a[3] <= b[2] + b[3] <= 4.1e24
+  prove 0.0 <= a[4] + a[5] <= b[4] + b[5] <= 4.1e24
+  prove 0.0 <= a[6] + a[7] <= b[6] + b[7] <= 4.1e24
+  prove 0.0 <= (a[0] + a[1]) + (a[2] + a[3]) <= (b[0] + b[1]) + (b[2] + b[3]) <= 9e24
+  prove 0.0 <= (a[4] + a[5]) + (a[6] + a[7]) <= (b[4] + b[5]) + (b[6] + b[7]) <= 9e24
+}
+
 // The chances of a table add up to 1, apart from rounding.
 proof fn a_row_adds_up(table: Table, row: Row) {
   require table.spans.size <= max_states
