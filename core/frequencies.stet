@@ -2,7 +2,7 @@
 
 must not panic
 
-import ./stack { Span, Stack, slot_count }
+import ./stack { Bits, Span, Stack, slot_count }
 
 // A table's guide has an entry for each run of this many slots.
 const slots_per_guide = 64
@@ -113,21 +113,50 @@ pub fn Table.frequencies(self) -> List<u32> { @spans.map(span => span.size) }
 // Returns the symbol that owns a slot.
 pub inline fn Table.symbol_at(self, slot: u16) -> u8 {
   claim result < @spans.size and @spans[result].has(slot)
+  claim terminates
 
   var symbol = @guide[slot / slots_per_guide]
   while slot >= @spans[symbol].end() { symbol += 1 }
   symbol
 }
 
+proof fn a_slot_has_one_owner(table: Table, slot: u16, symbol: Int) {
+  require 0 <= symbol < table.spans.size, table.spans[symbol].has(slot)
+  claim table.symbol_at(slot) == symbol
+
+  found = table.symbol_at(slot)
+  if found < symbol { spans_are_in_order(table, found, symbol) }
+  if symbol < found { spans_are_in_order(table, symbol, found) }
+}
+
+// The symbol that's on top of a stack, and what's under it.
+internal spec fn Table.top(self, bits: Bits) -> u8 {
+  opaque
+
+  claim result < @spans.size
+
+  @symbol_at(bits.slot())
+}
+
+internal spec fn Table.under(self, bits: Bits) -> Bits {
+  opaque
+
+  bits.popped(@spans[@top(bits)])
+}
+
 internal inline fn Table.push(self, edit onto: Stack, symbol: Size) {
   require symbol < @spans.size
+  claim @top(onto.bits()) == symbol and @under(onto.bits()) == (old onto).bits()
 
+  proof stack.pop_undoes_push(onto, @spans[symbol])
   onto.push_by_reciprocal(@spans[symbol], @reciprocals[symbol])
+  proof a_slot_has_one_owner(self, onto.slot(), symbol)
 }
 
 // Pops the symbol that's on top of the stack.
 internal inline fn Table.pop(self, edit from: Stack) -> u8 {
   claim result < @spans.size
+  claim result == @top((old from).bits()) and from.bits() == @under((old from).bits())
 
   symbol = @symbol_at(from.slot())
   from.pop(@spans[symbol])
@@ -139,8 +168,10 @@ internal inline fn Table.pop(self, edit from: Stack) -> u8 {
 internal inline fn Table.pop_guessing(self, edit from: Stack, guess: u8) -> u8 {
   require guess < @spans.size
   claim result < @spans.size
+  claim result == @top((old from).bits()) and from.bits() == @under((old from).bits())
 
   if not @spans[guess].has(from.slot()) { return @pop(edit from) }
+  proof a_slot_has_one_owner(self, from.slot(), guess)
   from.pop(@spans[guess])
   guess
 }

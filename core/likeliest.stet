@@ -2,12 +2,37 @@
 // Viterbi algorithm finds, and then the symbols. It borrows nothing, and gets nothing back.
 
 import ./model { Model, alphabet_size, max_states }
-import ./stack { Span, Stack, slot_count }
+import ./stack { Bits, Popped, Span, Stack, slot_count }
+
+// What a stack holds, if its top is a block of `count` symbols that was coded by this method.
+internal spec fn popped(bits: Bits, model: Model, count: Int) -> Popped {
+  opaque
+
+  popped_after(model.first.under(bits), model, model.first.top(bits), count)
+}
+
+spec fn popped_after(bits: Bits, model: Model, previous: Int, count: Int) -> Popped {
+  require 0 <= previous < model.states()
+  decreases count
+
+  if count <= 0 { return Popped { symbols: [], rest: bits } }
+  state = model.transitions[previous].top(bits)
+  moved = model.transitions[previous].under(bits)
+  later = popped_after(model.outputs[state].under(moved), model, state, count - 1)
+  later.after([model.outputs[state].top(moved)])
+}
 
 // Pushes a block of symbols. It needs 9 bytes of memory for each.
 pub fn push(edit onto: Stack, model: Model, symbols: [u8]) {
+  claim popped(onto.bits(), model, symbols.size) == Popped { symbols, rest: (old onto).bits() }
+
   states = path(model, symbols)
   for i, symbol in reverse symbols {
+    invariant if states[i] < model.states() {
+      popped_after(onto.bits(), model, states[i], symbols.size - i)
+        == Popped { symbols: symbols[i..], rest: (old onto).bits() }
+    }
+
     model.outputs[states[i + 1]].push(edit onto, symbol)
     model.transitions[states[i]].push(edit onto, states[i + 1])
   }
@@ -17,8 +42,17 @@ pub fn push(edit onto: Stack, model: Model, symbols: [u8]) {
 
 // Undoes a `push` of `count` symbols with the same model.
 pub fn pop(edit from: Stack, model: Model, count: Size) -> List<u8> {
+  claim popped((old from).bits(), model, count) == Popped { symbols: result, rest: from.bits() }
+  claim result.size == count
+  claim never panics
+  claim terminates
+
   var symbols = List.filled(count, u8(0)), state = model.first.pop(edit from)
-  for edit symbol in symbols {
+  for i, edit symbol in symbols {
+    invariant state < model.states()
+    invariant popped((old from).bits(), model, count)
+      == popped_after(from.bits(), model, state, count - i).after(symbols[..i])
+
     state = model.transitions[state].pop_guessing(edit from, state)
     symbol = model.outputs[state].pop(edit from)
   }
@@ -28,6 +62,8 @@ pub fn pop(edit from: Stack, model: Model, count: Size) -> List<u8> {
 
 // Returns the state before the first symbol, and then the state that outputs each symbol.
 pub simd fn path(model: Model, symbols: [u8]) -> List<u8> {
+  claim result.size == symbols.size + 1
+
   costs = Costs.of(model)
 
   // The cost of the best path to each state, less that of an earlier step, so that it stays small.
@@ -104,4 +140,13 @@ inline fn cheapest_arrivals(best: CostRow, t: [CostRow; max_states]) -> CostRow 
   }
 
   cheapest
+}
+
+// This is here for its claim, which covers every stack, model and block.
+pub fn pop_undoes_push(stack: Stack, model: Model, symbols: [u8]) -> Bool {
+  claim result
+
+  var changed = copy stack
+  push(edit changed, model, symbols)
+  pop(edit changed, model, symbols.size) == symbols and changed == stack
 }

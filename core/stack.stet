@@ -30,6 +30,46 @@ pub type Stack { head: u64, words: List<u32> }
 
 Stack is Equal
 
+// A stack as proofs see it, with no limit on its size. Its steps are the textbook ones.
+internal spec data Bits { head: u64, words: List<u32> }
+
+internal spec fn Stack.bits(self) -> Bits { Bits { head: @head, words: @words } }
+
+internal spec fn Bits.slot(self) -> u16 { u16.wrap(@head) }
+
+internal spec fn Bits.pushed(self, span: Span) -> Bits {
+  opaque
+
+  is_full = (@head >> (64 - precision)) >= span.size
+  head = if is_full { @head >> 32 } else { @head }
+  Bits {
+    head: head / span.size * slot_count + head % span.size + span.start,
+    words: if is_full { @words + [u32.wrap(@head)] } else { @words },
+  }
+}
+
+internal spec fn Bits.popped(self, span: Span) -> Bits {
+  opaque
+
+  if not span.has(@slot()) { return self }
+  head = (@head >> precision) * span.size + (@slot() - span.start)
+  if head >= head_floor or @words.size == 0 { return Bits { head, words: @words } }
+  Bits { head: head * head_floor + @words[@words.size - 1], words: @words[..@words.size - 1] }
+}
+
+internal spec fn Bits.stirred(self) -> Bits {
+  opaque
+
+  Bits { head: stirred(@head), words: @words }
+}
+
+// Some symbols that were popped, and the stack that they left.
+internal spec data Popped { symbols: List<u8>, rest: Bits }
+
+internal spec fn Popped.after(self, earlier: [u8]) -> Popped {
+  Popped { symbols: earlier + @symbols, rest: @rest }
+}
+
 pub fn Stack.new() -> Stack { Stack.of_word(0) }
 
 pub fn Stack.of_word(word: u32) -> Stack { Stack { head: word, words: [] } }
@@ -38,6 +78,8 @@ pub fn Stack.of_word(word: u32) -> Stack { Stack { head: word, words: [] } }
 internal inline fn Stack.slot(self) -> u16 { u16.wrap(@head) }
 
 internal inline fn Stack.push(edit self, span: Span) {
+  claim @bits() == (old self).bits().pushed(span)
+
   make_room(edit @head, edit @words, span)
   @head = @head / span.size * slot_count + @head % span.size + span.start
 }
@@ -45,6 +87,7 @@ internal inline fn Stack.push(edit self, span: Span) {
 // The same as `push`, but it multiplies in place of dividing, which is about twice as fast.
 internal inline fn Stack.push_by_reciprocal(edit self, span: Span, reciprocal: u64) {
   proved require reciprocal == span.reciprocal()
+  claim @bits() == (old self).bits().pushed(span)
 
   make_room(edit @head, edit @words, span)
   @head += quotient(@head, span.size, reciprocal) * (slot_count - span.size) + span.start
@@ -79,6 +122,7 @@ inline fn make_room(edit head: u64, edit words: List<u32>, span: Span) {
 
 internal inline fn Stack.pop(edit self, span: Span) {
   require span.has(@slot())
+  claim @bits() == (old self).bits().popped(span)
 
   @head = (@head >> precision) * span.size + (@slot() - span.start)
   if @head < head_floor and @words.pop() is some(word) { @head = @head * head_floor + word }
@@ -86,7 +130,11 @@ internal inline fn Stack.pop(edit self, span: Span) {
 
 // Mixes higher bits into the slot, or takes them out again. Just after a push, the slot is always
 // in the span that was pushed, so without this it would make a poor random draw.
-internal inline fn Stack.stir(edit self) { @head = stirred(@head) }
+internal inline fn Stack.stir(edit self) {
+  claim @bits() == (old self).bits().stirred()
+
+  @head = stirred(@head)
+}
 
 inline fn stirred(head: u64) -> u64 {
   claim (result >= head_floor) == (head >= head_floor) by bits
@@ -133,42 +181,22 @@ pub fn Stack.from_bytes(bytes: [u8]) -> Stack? {
   Stack { head, words: bytes[..head_start].load_le32s(word => word) }
 }
 
-// These are here for their claims, which cover every stack and every span.
+internal proof fn pop_undoes_push(stack: Stack, span: Span) {
+  claim span.has(stack.bits().pushed(span).slot())
+  claim stack.bits().pushed(span).popped(span) == stack.bits()
 
-pub fn pop_undoes_push(stack: Stack, span: Span) -> Bool {
-  claim result
-
-  var changed = copy stack
-  changed.push(span)
-  if not span.has(changed.slot()) { return false }
-  changed.pop(span)
-  changed == stack
+  unfold stack.bits().pushed(span)
+  unfold stack.bits().pushed(span).popped(span)
 }
 
-pub fn push_undoes_pop(stack: Stack, span: Span) -> Bool {
-  require span.has(stack.slot())
-  claim result
+internal proof fn push_undoes_pop(stack: Stack, span: Span) {
+  require span.has(stack.bits().slot())
+  claim stack.bits().popped(span).pushed(span) == stack.bits()
 
-  var changed = copy stack
-  changed.pop(span)
-  changed.push(span)
-  changed == stack
+  unfold stack.bits().popped(span)
+  unfold stack.bits().popped(span).pushed(span)
 }
 
-pub fn both_pushes_agree(stack: Stack, span: Span) -> Bool {
-  claim result
-
-  var divided = copy stack, multiplied = copy stack
-  divided.push(span)
-  multiplied.push_by_reciprocal(span, span.reciprocal())
-  divided == multiplied
-}
-
-pub fn stirring_undoes_itself(stack: Stack) -> Bool {
-  claim result
-
-  var changed = copy stack
-  changed.stir()
-  changed.stir()
-  changed == stack
+internal proof fn stirring_undoes_itself(stack: Stack) {
+  claim stack.bits().stirred().stirred() == stack.bits()
 }
