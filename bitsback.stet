@@ -64,12 +64,18 @@ pub fn fit(
 // Pushes one block of symbols by bits-back coding, and draws its path from the bits that are
 // already on the stack. It needs 32 bytes of memory for each symbol.
 pub fn push_block(edit onto: Stack, by: Model, symbols: [u8]) {
+  claim never panics
+  claim terminates
+
   bits_back.push(edit onto, by, symbols)
 }
 
 // Undoes a `push_block` of `count` symbols with the same model, and gives back every borrowed bit.
 // Nothing is checked: any stack pops as some symbols.
 pub fn pop_block(edit from: Stack, by: Model, count: Size) -> List<u8> {
+  claim never panics
+  claim terminates
+
   bits_back.pop(edit from, by, count)
 }
 

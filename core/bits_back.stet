@@ -18,18 +18,51 @@ must not panic
 import arrays
 import ./chances { Chances, Matrix, Row, is_belief, lane_sum, times_matrix, zeros }
 import ./model { Model, StateCount, max_states }
-import ./stack { Span, Stack, slot_count }
+import ./stack { Bits, Popped, Span, Stack, slot_count }
+
+// What a stack holds, if its top is a block of `count` symbols that was coded by this method.
+internal spec fn popped(bits: Bits, model: Model, count: Int) -> Popped {
+  opaque
+
+  popped_after(
+    model.first.under(bits),
+    model,
+    Chances.of(model).first,
+    model.first.top(bits),
+    count,
+  )
+}
+
+// The same, partway through a block: after the state `previous`, and with a belief about it.
+spec fn popped_after(bits: Bits, model: Model, belief: Row, previous: Int, count: Int) -> Popped {
+  require 0 <= previous < model.states(), is_belief(belief, model.states())
+  decreases count
+
+  chances = Chances.of(model)
+  posterior = Posterior.of(chances)
+  if count <= 0 {
+    return Popped { symbols: [], rest: posterior.given_back(bits, belief, end_of_block, previous) }
+  }
+
+  state = model.transitions[previous].top(bits)
+  moved = model.transitions[previous].under(bits)
+  symbol = model.outputs[state].top(moved)
+  rest = posterior.given_back(model.outputs[state].under(moved), belief, state, previous)
+  popped_after(rest, model, chances.advanced(belief, symbol), state, count - 1).after([symbol])
+}
 
 // Pushes a block of symbols. It needs 32 bytes of memory for each.
 pub simd fn push(edit onto: Stack, model: Model, symbols: [u8]) {
+  claim popped(onto.bits(), model, symbols.size) == Popped { symbols, rest: (old onto).bits() }
+
   chances = Chances.of(model)
   posterior = Posterior.of(chances)
 
   var beliefs = List<Row>(), belief = copy chances.first
   beliefs.reserve(symbols.size)
   for i, symbol in symbols {
-    invariant beliefs.size == i and is_belief(belief, model.states())
-    invariant every earlier in beliefs { is_belief(earlier, model.states()) }
+    invariant beliefs.size == i and identical(belief, belief_at(chances, symbols, i))
+    invariant every k in 0..i { identical(beliefs[k], belief_at(chances, symbols, k)) }
 
     beliefs.push(belief)
     _ = chances.advance(edit belief, symbol)
@@ -38,6 +71,13 @@ pub simd fn push(edit onto: Stack, model: Model, symbols: [u8]) {
   var state = posterior.borrow(edit onto, belief, end_of_block, likely: 0)
   for i, symbol in reverse symbols {
     invariant state < model.states()
+    invariant popped_after(
+      onto.bits(),
+      model,
+      belief_at(chances, symbols, i),
+      state,
+      symbols.size - i,
+    ) == Popped { symbols: symbols[i..], rest: (old onto).bits() }
 
     previous = posterior.borrow(edit onto, beliefs[i], state, likely: state)
     model.outputs[state].push(edit onto, symbol)
@@ -48,15 +88,30 @@ pub simd fn push(edit onto: Stack, model: Model, symbols: [u8]) {
   model.first.push(edit onto, state)
 }
 
+// The belief after the first `count` symbols.
+spec fn belief_at(chances: Chances, symbols: [u8], count: Int) -> Row {
+  require 0 <= count <= symbols.size
+  decreases count
+  claim is_belief(result, chances.states)
+
+  if count == 0 { return chances.first }
+  chances.advanced(belief_at(chances, symbols, count - 1), symbols[count - 1])
+}
+
 // Undoes a `push` of `count` symbols with the same model, and leaves the stack as it was before.
 pub simd fn pop(edit from: Stack, model: Model, count: Size) -> List<u8> {
+  claim popped((old from).bits(), model, count) == Popped { symbols: result, rest: from.bits() }
+  claim result.size == count
+
   chances = Chances.of(model)
   posterior = Posterior.of(chances)
 
   var symbols = List.filled(count, u8(0)), belief = copy chances.first
   var previous = model.first.pop(edit from)
-  for edit symbol in symbols {
+  for i, edit symbol in symbols {
     invariant previous < model.states() and is_belief(belief, model.states())
+    invariant popped((old from).bits(), model, count)
+      == popped_after(from.bits(), model, belief, previous, count - i).after(symbols[..i])
 
     state = model.transitions[previous].pop_guessing(edit from, previous)
     symbol = model.outputs[state].pop(edit from)
@@ -177,8 +232,10 @@ inline fn span_of(ends: Ends, state: Size) -> Span {
 inline fn Posterior.borrow(self, edit from: Stack, belief: Row, next: Size, likely: Size) -> Size {
   proved require @can_follow(belief, next), likely < @states
   claim result < @states
+  claim @given_back(from.bits(), belief, next, result) == (old from).bits()
 
   ends = @ends(belief, next)
+  proof stack.stirring_undoes_itself(from)
   from.stir()
 
   var state = likely
@@ -191,13 +248,23 @@ inline fn Posterior.borrow(self, edit from: Stack, belief: Row, next: Size, like
     }
   }
 
+  proof stack.push_undoes_pop(from, span_of(ends, state))
   from.pop(span_of(ends, state))
   state
 }
 
 inline fn Posterior.give_back(self, edit onto: Stack, belief: Row, next: Size, state: Size) {
   proved require @can_follow(belief, next), state < @states
+  claim onto.bits() == @given_back((old onto).bits(), belief, next, state)
 
   onto.push(span_of(@ends(belief, next), state))
   onto.stir()
+}
+
+spec fn Posterior.given_back(self, bits: Bits, belief: Row, next: Int, state: Int) -> Bits {
+  opaque
+
+  require @can_follow(belief, next), 0 <= state < @states
+
+  bits.pushed(span_of(@ends(belief, next), state)).stirred()
 }

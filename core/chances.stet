@@ -153,6 +153,16 @@ pub inline fn Chances.advance(self, edit belief: Row, symbol: u8) -> Bool {
   is_faint
 }
 
+pub spec fn Chances.advanced(self, belief: Row, symbol: u8) -> Row {
+  opaque
+
+  claim if is_belief(belief, @states) { is_belief(result, @states) }
+
+  var next = belief
+  _ = @advance(edit next, symbol)
+  next
+}
+
 pub inline fn times(a: Row, b: Row) -> Row {
   claim every k in 0..max_states { identical(result[k], a[k] * b[k]) }
 

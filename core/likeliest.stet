@@ -141,12 +141,3 @@ inline fn cheapest_arrivals(best: CostRow, t: [CostRow; max_states]) -> CostRow 
 
   cheapest
 }
-
-// This is here for its claim, which covers every stack, model and block.
-pub fn pop_undoes_push(stack: Stack, model: Model, symbols: [u8]) -> Bool {
-  claim result
-
-  var changed = copy stack
-  push(edit changed, model, symbols)
-  pop(edit changed, model, symbols.size) == symbols and changed == stack
-}
