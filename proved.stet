@@ -20,3 +20,13 @@ pub fn a_block_comes_back_by_its_likeliest_path(stack: Stack, model: Model, symb
   likeliest.push(edit changed, model, symbols)
   likeliest.pop(edit changed, model, symbols.size) == symbols and changed == stack
 }
+
+// What's pushed onto a stack is still there once the stack has been saved and read back.
+pub fn a_saved_stack_comes_back(stack: Stack, bytes: [u8]) -> Bool {
+  claim result
+
+  var changed = copy stack
+  changed.push_bytes(bytes)
+  var restored = Stack.from_bytes(changed.to_bytes()) else return false
+  restored.pop_bytes(bytes.size) == bytes and restored == stack
+}

@@ -144,13 +144,25 @@ inline fn stirred(head: u64) -> u64 {
 
 // Pushes bytes at eight bits each, such as data of your own for a coder to borrow.
 pub fn Stack.push_bytes(edit self, bytes: [u8]) {
-  for byte in reverse bytes { @push(byte_span(byte)) }
+  claim @bits().popped_bytes(bytes.size) == Popped { symbols: bytes, rest: (old self).bits() }
+
+  for i, byte in reverse bytes {
+    invariant @bits().popped_bytes(bytes.size - i)
+      == Popped { symbols: bytes[i..], rest: (old self).bits() }
+
+    proof pop_undoes_push(self, byte_span(byte))
+    @push(byte_span(byte))
+  }
 }
 
 // Undoes `push_bytes`. A stack doesn't know how much was pushed, so popping more gives zeros.
 pub fn Stack.pop_bytes(edit self, count: Size) -> List<u8> {
+  claim (old self).bits().popped_bytes(count) == Popped { symbols: result, rest: @bits() }
+
   var bytes = List<u8>()
-  for _ in 0..count {
+  for i in 0..count {
+    invariant (old self).bits().popped_bytes(count) == @bits().popped_bytes(count - i).after(bytes)
+
     byte = u8(@slot() / 256)
     @pop(byte_span(byte))
     bytes.push(byte)
@@ -159,14 +171,53 @@ pub fn Stack.pop_bytes(edit self, count: Size) -> List<u8> {
   bytes
 }
 
+spec fn Bits.popped_bytes(self, count: Int) -> Popped {
+  decreases count
+
+  if count <= 0 { return Popped { symbols: [], rest: self } }
+  byte = u8(@slot() / 256)
+  @popped(byte_span(byte)).popped_bytes(count - 1).after([byte])
+}
+
 fn byte_span(byte: u8) -> Span { Span { start: u32(byte) * 256, size: 256 } }
 
 // Returns the stack's number, lowest byte first, in as few bytes as it takes.
 pub fn Stack.to_bytes(self) -> List<u8> {
+  claim Stack.from_bytes(result) == self
+  claim result.size == @bits().byte_count()
+
   var bytes = List<u8>()
-  for word in @words { bytes.put_le32(word) }
-  bytes.extend(@head.le_bytes()[..(@head.bit_width() + 7) / 8])
+  for i, word in @words {
+    invariant bytes.size == 4 * i and every k in 0..i { bytes.load_le32(4 * k) == @words[k] }
+
+    bytes.put_le32(word)
+  }
+
+  bytes.extend(head_bytes(@head))
+  prove bytes[4 * @words.size..] == head_bytes(@head)
   bytes
+}
+
+// Leaves off the highest bytes if they're zero.
+fn head_bytes(head: u64) -> List<u8> {
+  claim result.size == bytes_in(head) and result.last() != 0 and result.load_le64_padded() == head
+
+  copy head.le_bytes()[..(head.bit_width() + 7) / 8]
+}
+
+internal spec fn Bits.byte_count(self) -> Int { 4 * @words.size + bytes_in(@head) }
+
+spec fn bytes_in(n: u64) -> Int {
+  claim 0 <= result <= 8
+
+  Int(n >= 1)
+    + Int(n >= 1 << 8)
+    + Int(n >= 1 << 16)
+    + Int(n >= 1 << 24)
+    + Int(n >= 1 << 32)
+    + Int(n >= 1 << 40)
+    + Int(n >= 1 << 48)
+    + Int(n >= 1 << 56)
 }
 
 // Undoes `to_bytes`. It returns none if the last byte is zero, since that byte would be lost.
