@@ -30,3 +30,7 @@ pub fn a_saved_stack_comes_back(stack: Stack, bytes: [u8]) -> Bool {
   var restored = Stack.from_bytes(changed.to_bytes()) else return false
   restored.pop_bytes(bytes.size) == bytes and restored == stack
 }
+
+pub proof fn a_saved_model_comes_back(model: Model) {
+  claim Model.from_bytes(model.to_bytes()) == model
+}

@@ -16,7 +16,7 @@ pub type Table { pub readonly spans: List<Span>, guide: List<u8>, reciprocals: L
   claim every i, span in @spans { @reciprocals[i] == span.reciprocal() }
   claim @guide.size == slot_count / slots_per_guide
   claim every i, symbol in @guide {
-    symbol < @spans.size and @spans[symbol].start <= i * slots_per_guide
+    symbol < @spans.size and @spans[symbol].start <= i * slots_per_guide < @spans[symbol].end()
   }
 
 Table is Equal
@@ -36,6 +36,32 @@ pub proof fn leaves_a_slot_each(table: Table, symbol: Int) {
 
   if symbol > 0 { spans_are_in_order(table, 0, symbol) }
   if symbol < table.spans.size - 1 { spans_are_in_order(table, symbol, table.spans.size - 1) }
+}
+
+// So a table's frequencies are all that has to be saved.
+pub proof fn frequencies_decide_a_table(a: Table, b: Table) {
+  require a.spans.size == b.spans.size, every i, span in a.spans { span.size == b.spans[i].size }
+  claim a == b
+
+  prove every i in 0..a.spans.size { a.spans[i].start == b.spans[i].start }
+  prove a.spans == b.spans
+  prove every i in 0..a.guide.size { a.guide[i] == b.guide[i] } by {
+    a_slot_has_one_owner(a, u16(i * slots_per_guide), a.guide[i])
+    a_slot_has_one_owner(a, u16(i * slots_per_guide), b.guide[i])
+  }
+
+  prove a.guide == b.guide
+  prove a.reciprocals == b.reciprocals
+}
+
+pub proof fn frequencies_give_the_table_back(table: Table, frequencies: [u32]) {
+  require frequencies.size == table.spans.size,
+    every i, span in table.spans { frequencies[i] == span.size }
+  claim Table.of_frequencies(frequencies) == table
+
+  prove every i in 0..frequencies.size { frequencies[..i + 1].sum() == table.spans[i].end() }
+
+  if Table.of_frequencies(frequencies) is some(built) { frequencies_decide_a_table(built, table) }
 }
 
 // Returns none unless the frequencies are all positive, and add up to `slot_count`.

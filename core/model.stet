@@ -9,7 +9,7 @@ part model_format
 must not panic
 
 import leb128
-import ./frequencies { Table }
+import ./frequencies { Table, frequencies_give_the_table_back }
 import ./stack { slot_count }
 
 // The chances of eight states fill one 32-byte vector.
@@ -31,6 +31,7 @@ pub type Model {
 }
   claim 1 <= @transitions.size <= max_states
   claim @outputs.size == @transitions.size and @first.spans.size == @transitions.size
+  claim @first == even_table(@transitions.size)
   claim every table in @transitions { table.spans.size == @transitions.size }
   claim every table in @outputs { table.spans.size == alphabet_size }
 
@@ -42,9 +43,10 @@ fn Model.of_tables(take transitions: List<Table>, take outputs: List<Table>) -> 
   require outputs.all(table => table.spans.size == alphabet_size)
   claim result.transitions == old transitions and result.outputs == old outputs
 
-  first = Table.of_weights(List.filled(transitions.size, u32(1)))
-  Model { first, transitions, outputs }
+  Model { first: even_table(transitions.size), transitions, outputs }
 }
+
+fn even_table(states: StateCount) -> Table { Table.of_weights(List.filled(states, u32(1))) }
 
 // Rounds a model that you already know. It returns none unless there are 1 to 8 states, each with
 // a transition to every state. If a symbol is listed twice, its last weight counts.
