@@ -2,6 +2,7 @@
 // for its claim, which covers every input.
 
 import ./bitsback { Model, Stack }
+import ./core/format { BlockSize, Frame, Header }
 import ./core/likeliest
 
 // Popping a block restores its symbols, and every bit that it borrowed.
@@ -33,4 +34,25 @@ pub fn a_saved_stack_comes_back(stack: Stack, bytes: [u8]) -> Bool {
 
 pub proof fn a_saved_model_comes_back(model: Model) {
   claim Model.from_bytes(model.to_bytes()) == model
+}
+
+// A header or a frame reads back, whatever follows it.
+
+pub proof fn a_header_comes_back(header: Header, later: [u8]) {
+  claim if header.to_bytes() returns bytes {
+    format.header_at(bytes + later) == :whole(header, bytes.size)
+  }
+
+  format.read_header_is_header_at(header.to_bytes())
+  format.more_bytes_keep_a_header(header.to_bytes(), later)
+}
+
+pub proof fn a_frame_comes_back(frame: Frame, block_size: BlockSize, later: [u8]) {
+  require frame.fits(block_size)
+  claim if frame.to_bytes() returns bytes {
+    format.frame_at(bytes + later, block_size) == :whole(frame, bytes.size)
+  }
+
+  format.read_frame_is_frame_at(frame.to_bytes(), block_size)
+  format.more_bytes_keep_a_frame(frame.to_bytes(), later, block_size)
 }

@@ -14,6 +14,8 @@
 // A block's stack starts with 32 bits: the CRC-32 of the header and of all the symbols up to the
 // block's end. So the bits that the decoder gives back are also its check.
 
+part proofs/format
+
 must not panic
 
 import leb128
@@ -21,6 +23,7 @@ import ./model { Model }
 
 const magic: [u8; 3] = ['B', 'B', 1]
 const fixed_header_size = 9
+pub const max_header_size = fixed_header_size + 65_535
 
 pub const starting_bits = 32
 
@@ -37,6 +40,8 @@ pub data Frame { method: Method, count: Size, is_last: Bool, payload: [u8] }
 pub type Reading<T> = whole(T, Size) | incomplete | invalid
 
 pub fn Header.to_bytes(self) -> List<u8> {
+  claim read_header(result) == :whole(self, result.size)
+
   model = @model.to_bytes()
   var out = copy magic[..]
   out.put_le32(u32(@block_size))
@@ -46,7 +51,8 @@ pub fn Header.to_bytes(self) -> List<u8> {
 }
 
 pub fn read_header(bytes: [u8]) -> Reading<Header> {
-  claim if result is :whole(_, size) { size <= bytes.size }
+  claim if result is :whole(_, size) { 1 <= size <= min(bytes.size, max_header_size) }
+  claim if result is :incomplete { bytes.size < max_header_size }
 
   if not magic.starts_with(bytes.first_items(magic.size)) { return :invalid }
   if bytes.size < fixed_header_size { return :incomplete }
@@ -57,20 +63,36 @@ pub fn read_header(bytes: [u8]) -> Reading<Header> {
   :whole(Header { model, block_size }, end)
 }
 
+// Whether a stream with this block size can have the frame.
+pub spec fn Frame.fits(self, block_size: BlockSize) -> Bool {
+  @count <= block_size
+    and @is_last == (@count < block_size)
+    and @payload.size <= max_payload_size(@count)
+}
+
 pub fn Frame.to_bytes(self) -> List<u8> {
+  claim every block_size: BlockSize {
+    if @fits(block_size) { read_frame(result, block_size) == :whole(self, result.size) }
+  }
+
+  tag = u64(4 * @payload.size + 2 * Int(@is_last) + Int(@method == :bits_back))
   var out = List<u8>()
-  leb128.put(edit out, u64(4 * @payload.size + 2 * Int(@is_last) + Int(@method == :bits_back)))
+  leb128.put(edit out, tag)
+  spec tag_size = out.size
   if @is_last { leb128.put(edit out, u64(@count)) }
   out.extend(@payload)
+  proof leb128.reads_back(out, tag)
+  proof if @is_last { leb128.reads_back(out[tag_size..], u64(@count)) }
   out
 }
 
 pub fn read_frame(bytes: [u8], block_size: BlockSize) -> Reading<Frame> {
   // A frame can't make its reader hold more than a block's worth, or wait for more.
-  claim if result is :whole(frame, size) { frame.count <= block_size and 1 <= size <= bytes.size }
-  claim if result is :incomplete {
-    bytes.size < 2 * leb128.max_size + max_payload_size(block_size)
+  claim if result is :whole(frame, size) {
+    frame.fits(block_size) and 1 <= size <= min(bytes.size, max_frame_size(frame.count))
   }
+
+  claim if result is :incomplete { bytes.size < max_frame_size(block_size) }
 
   var at = 0
   tag = leb128.read(bytes, edit at) else return unreadable_number(bytes)
@@ -96,3 +118,27 @@ fn unreadable_number(bytes: [u8]) -> Reading<Frame> {
 // The likeliest path takes at most 16 bits for each state and each symbol, and what's kept is never
 // larger.
 fn max_payload_size(count: Size) -> Int { starting_bits / 8 + 2 + 4 * count }
+
+pub spec fn max_frame_size(count: Size) -> Int { 2 * leb128.max_size + max_payload_size(count) }
+
+const longest_frame = 2 * leb128.max_size + max_payload_size(max_block_size)
+
+// What the readers find at the start of any number of bytes, even more than a list can hold.
+
+pub spec fn header_at(bytes: [u8]) -> Reading<Header> {
+  opaque
+
+  claim if result is :whole(_, size) { 1 <= size <= min(bytes.size, max_header_size) }
+
+  read_header(bytes[..min(bytes.size, max_header_size)])
+}
+
+pub spec fn frame_at(bytes: [u8], block_size: BlockSize) -> Reading<Frame> {
+  opaque
+
+  claim if result is :whole(frame, size) {
+    frame.fits(block_size) and 1 <= size <= min(bytes.size, max_frame_size(frame.count))
+  }
+
+  read_frame(bytes[..min(bytes.size, longest_frame)], block_size)
+}

@@ -1,0 +1,85 @@
+// Why it doesn't matter how many bytes have arrived, once a reader has enough to decide.
+
+part of format
+
+pub proof fn read_header_is_header_at(bytes: [u8]) {
+  claim read_header(bytes) == header_at(bytes)
+
+  a_longer_input_has_the_same_header(bytes[..min(bytes.size, max_header_size)], bytes)
+  unfold header_at(bytes)
+}
+
+pub proof fn more_bytes_keep_a_header(bytes: [u8], more: [u8]) {
+  claim header_at(bytes) is :incomplete or header_at(bytes + more) == header_at(bytes)
+
+  all = bytes + more
+  a_longer_input_has_the_same_header(
+    bytes[..min(bytes.size, max_header_size)],
+    all[..min(all.size, max_header_size)],
+  )
+  unfold header_at(bytes)
+  unfold header_at(all)
+}
+
+proof fn a_longer_input_has_the_same_header(short: [u8], long: [u8]) {
+  require short.is_prefix_of(long)
+  claim read_header(short) is :incomplete or read_header(long) == read_header(short)
+}
+
+pub proof fn read_frame_is_frame_at(bytes: [u8], block_size: BlockSize) {
+  claim read_frame(bytes, block_size) == frame_at(bytes, block_size)
+
+  a_longer_input_has_the_same_frame(bytes[..min(bytes.size, longest_frame)], bytes, block_size)
+  unfold frame_at(bytes, block_size)
+}
+
+pub proof fn more_bytes_keep_a_frame(bytes: [u8], more: [u8], block_size: BlockSize) {
+  claim frame_at(bytes, block_size) is :incomplete
+    or frame_at(bytes + more, block_size) == frame_at(bytes, block_size)
+
+  all = bytes + more
+  a_longer_input_has_the_same_frame(
+    bytes[..min(bytes.size, longest_frame)],
+    all[..min(all.size, longest_frame)],
+    block_size,
+  )
+  unfold frame_at(bytes, block_size)
+  unfold frame_at(all, block_size)
+}
+
+proof fn a_longer_input_has_the_same_frame(short: [u8], long: [u8], block_size: BlockSize) {
+  require short.is_prefix_of(long)
+  claim read_frame(short, block_size) is :incomplete
+    or read_frame(long, block_size) == read_frame(short, block_size)
+
+  a_longer_input_has_the_same_number(short, long)
+  at = leb128.end(short, 0)
+  a_longer_input_has_the_same_number(short[at..], long[at..])
+}
+
+proof fn a_longer_input_has_the_same_number(short: [u8], long: [u8]) {
+  require short.is_prefix_of(long)
+  claim if leb128.end(short, 0) > 0 or short.size >= leb128.max_size {
+    leb128.end(long, 0) == leb128.end(short, 0) and leb128.first(long) == leb128.first(short)
+  }
+
+  same_end(short, long, 0)
+  same_value(short, long, leb128.end(short, 0))
+}
+
+proof fn same_end(short: [u8], long: [u8], at: Int) {
+  require short.is_prefix_of(long), at >= 0
+  decreases 10 - at
+  claim if leb128.end(short, at) > 0 or short.size >= leb128.max_size {
+    leb128.end(long, at) == leb128.end(short, at)
+  }
+
+  if at < 10 { same_end(short, long, at + 1) }
+}
+
+proof fn same_value(short: [u8], long: [u8], size: Int) {
+  require short.is_prefix_of(long), 0 <= size <= short.size
+  claim leb128.value(long, size) == leb128.value(short, size)
+
+  if size > 0 { same_value(short, long, size - 1) }
+}
