@@ -11,6 +11,7 @@ import ./core/format
 import ./core/likeliest
 import ./core/model
 import ./core/stack
+import ./core/stream
 
 pub type BlockSize = format.BlockSize
 pub type Compressed = encoder.Compressed
@@ -31,6 +32,7 @@ pub fn compress(
   by: Model? = none,
   block_size: BlockSize = encoder.default_block_size,
 ) -> Compressed {
+  claim stream.symbols_of(result.bytes) == some(symbols)
   claim result.sizes.kept == result.bytes.size
   claim result.sizes.kept <= min(result.sizes.bits_back, result.sizes.likeliest_path)
 

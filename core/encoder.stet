@@ -1,12 +1,15 @@
 // Writes a stream a block at a time. Each block is coded by both methods, and the smaller is kept.
 
-import crc
+part proofs/encoder
+
+import crc { crc32_of }
 import parallel
 import ./bits_back
-import ./format { BlockSize, Frame, Header, Method, starting_bits }
+import ./format { BlockSize, Frame, Header, Method, header_at, starting_bits }
 import ./likeliest
 import ./model { Model }
-import ./stack { Stack }
+import ./stack { Bits, Popped, Stack }
+import ./stream { symbols_in, symbols_of }
 
 pub const default_block_size = 65_536
 
@@ -40,13 +43,30 @@ pub unique type Encoder {
   claim @sizes.kept == @sent + @unsent.size
   claim @sizes.kept <= min(@sizes.bits_back, @sizes.likeliest_path)
 
+// All the symbols that an encoder has been given, and all the bytes that it has returned.
+internal spec data Past { symbols: List<u8>, bytes: List<u8> }
+
+// Those bytes and the unsent ones begin a stream, which has all but the waiting symbols.
+internal spec fn Encoder.follows(self, past: Past) -> Bool {
+  opaque
+
+  bytes = past.bytes + @unsent
+  :whole(header, size) = header_at(bytes) else return false
+  first = crc32_of(0, bytes[..size])
+  coded = symbols_in(header, first, bytes[size..], has_end: false) else return false
+  header == @header and past.symbols == coded + @waiting and @checksum == crc32_of(first, coded)
+}
+
 pub fn Encoder.new(take model: Model, block_size: BlockSize = default_block_size) -> Encoder {
   claim result.sent == 0
+  claim result.follows(Past { symbols: [], bytes: [] })
 
   model_bytes = model.to_bytes().size
   header = Header { model, block_size }
   unsent = header.to_bytes()
   size = unsent.size
+  proof format.read_header_is_header_at(unsent)
+  proof crc.crc32_of_concatenation(crc32_of(0, unsent), [], [])
   sizes = Sizes { kept: size, bits_back: size, likeliest_path: size, model_bytes }
   Encoder { header, waiting: [], checksum: crc.crc32(0, unsent), unsent, sizes, sent: 0 }
 }
@@ -55,48 +75,103 @@ pub fn Encoder.new(take model: Model, block_size: BlockSize = default_block_size
 // symbols are divided among calls, but the blocks of one call are coded on several cores.
 pub fn Encoder.write(edit self, symbols: [u8]) -> List<u8> {
   claim @sent == old @sent + result.size
+  claim every past: Past {
+    if (old self).follows(past) {
+      @follows(Past { symbols: past.symbols + symbols, bytes: past.bytes + result })
+    }
+  }
 
   block_size = @header.block_size
   room = block_size - @waiting.size
+  spec var coded = List<u8>()
+  proof nothing_is_added(@output())
   if symbols.size < room {
     @waiting.extend(symbols)
   } else {
     first = replace(edit @waiting, []) + symbols[..room]
-    end = symbols.size - (symbols.size - room) % block_size
-    var batch: List<[u8]> = [first[..]]
-    for block in symbols[room..end].chunks(block_size) {
-      batch.push(block)
-      if batch.size == batch_size { @add_blocks(replace(edit batch, [])) }
+    var batch: List<[u8]> = [first[..]], rest = symbols[room..]
+    while rest.size >= block_size {
+      invariant adds((old self).output(), coded, @output(), has_end: false)
+      invariant coded + all_of(batch) + rest == old @waiting + symbols
+      invariant @header == old @header and @waiting.is_empty() and @sent == old @sent
+      invariant every block in batch { block.size == block_size }
+
+      batch.push(rest[..block_size])
+      rest = rest[block_size..]
+      if batch.size == batch_size {
+        spec before = @output()
+        spec added = all_of(batch)
+        @add_blocks(replace(edit batch, []))
+        proof additions_join((old self).output(), coded, before, added, @output())
+        spec coded += added
+      }
     }
 
+    spec before = @output()
     @add_blocks(batch)
-    @waiting.extend(symbols[end..])
+    proof additions_join((old self).output(), coded, before, all_of(batch), @output())
+    spec coded += all_of(batch)
+    @waiting.extend(rest)
   }
 
+  spec output = @output()
   @sent += @unsent.size
-  replace(edit @unsent, [])
+  bytes = replace(edit @unsent, [])
+  proof a_write_follows(old self, symbols, coded, output, self)
+  bytes
 }
 
 // Returns the stream's remaining bytes, and the sizes of all of it.
 pub fn Encoder.finish(take self) -> Compressed {
   claim result.sizes.kept == old @sent + result.bytes.size
   claim result.sizes.kept <= min(result.sizes.bits_back, result.sizes.likeliest_path)
+  claim every past: Past {
+    if (old self).follows(past) { symbols_of(past.bytes + result.bytes) == some(past.symbols) }
+  }
 
   last = replace(edit @waiting, [])
   @add_blocks([last[..]])
+  proof the_stream_is_whole(old self, @output())
   Compressed { bytes: @unsent, sizes: @sizes }
 }
 
 fn Encoder.add_blocks(edit self, blocks: [[u8]]) {
+  spec has_end = blocks.size > 0 and blocks[blocks.size - 1].size < old @header.block_size
+  proved require every i, block in blocks {
+    block.size <= @header.block_size and (block.size == @header.block_size or i == blocks.size - 1)
+  }
+
+  claim adds((old self).output(), all_of(blocks), @output(), has_end)
+  claim @header == old @header and @waiting == old @waiting and @sent == old @sent
+
   var starts = List<u32>()
-  for block in blocks {
+  for i, block in blocks {
+    invariant starts.size == i and @checksum == checksum_after(old @checksum, blocks, i)
+    invariant every k in 0..i { starts[k] == checksum_after(old @checksum, blocks, k + 1) }
+
     @checksum = crc.crc32(@checksum, block)
     starts.push(@checksum)
   }
 
   header = @header
   choices = parallel.filled_by(blocks.size, i => code_block(header, blocks[i], starts[i]))
+  proof nothing_is_added((old self).output())
   for i, choice in choices {
+    spec so_far = Output {
+      header,
+      unsent: @unsent,
+      checksum: checksum_after(old @checksum, blocks, i),
+    }
+
+    invariant adds((old self).output(), all_of(blocks[..i]), so_far, has_end and i == blocks.size)
+
+    proof a_block_is_added(
+      (old self).output(),
+      all_of(blocks[..i]),
+      so_far,
+      choice.frame,
+      blocks[i],
+    )
     @unsent.extend(choice.frame)
     @sizes.kept += choice.frame.size
     @sizes.bits_back += choice.bits_back_size
@@ -113,6 +188,9 @@ type Choice { frame: List<u8>, bits_back_size: Size, likeliest_path_size: Size }
 
 // A tie goes to the likeliest path, which is faster to decode.
 fn code_block(header: Header, symbols: [u8], start: u32) -> Choice {
+  proved require symbols.size <= header.block_size
+  claim is_frame_of(result.frame, header, symbols, start)
+
   drawn = frame_by(:bits_back, header, symbols, start)
   named = frame_by(:likeliest_path, header, symbols, start)
   Choice {
@@ -123,6 +201,13 @@ fn code_block(header: Header, symbols: [u8], start: u32) -> Choice {
 }
 
 fn frame_by(method: Method, header: Header, symbols: [u8], start: u32) -> List<u8> {
+  spec longest = format.longest_written(symbols.size, symbols.size < header.block_size)
+  proved require symbols.size <= header.block_size
+
+  // Bits-back coding isn't proved to fit in a frame. But if it doesn't, it loses.
+  claim if method == :likeliest_path { result.size <= longest }
+  claim if result.size <= longest { is_frame_of(result, header, symbols, start) }
+
   var stack = Stack.of_word(start)
   match method {
     :bits_back => bits_back.push(edit stack, header.model, symbols)
@@ -131,5 +216,7 @@ fn frame_by(method: Method, header: Header, symbols: [u8], start: u32) -> List<u
 
   payload = stack.to_bytes()
   is_last = symbols.size < header.block_size
-  Frame { method, count: symbols.size, is_last, payload }.to_bytes()
+  bytes = Frame { method, count: symbols.size, is_last, payload }.to_bytes()
+  proof format.read_frame_is_frame_at(bytes, header.block_size)
+  bytes
 }

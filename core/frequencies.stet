@@ -173,8 +173,10 @@ internal spec fn Table.under(self, bits: Bits) -> Bits {
 internal inline fn Table.push(self, edit onto: Stack, symbol: Size) {
   require symbol < @spans.size
   claim @top(onto.bits()) == symbol and @under(onto.bits()) == (old onto).bits()
+  claim onto.bits().byte_count() <= (old onto).bits().byte_count() + 2
 
   proof stack.pop_undoes_push(onto, @spans[symbol])
+  proof stack.a_push_adds_at_most_two_bytes(onto.bits(), @spans[symbol])
   onto.push_by_reciprocal(@spans[symbol], @reciprocals[symbol])
   proof a_slot_has_one_owner(self, onto.slot(), symbol)
 }

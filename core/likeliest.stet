@@ -25,9 +25,11 @@ spec fn popped_after(bits: Bits, model: Model, previous: Int, count: Int) -> Pop
 // Pushes a block of symbols. It needs 9 bytes of memory for each.
 pub fn push(edit onto: Stack, model: Model, symbols: [u8]) {
   claim popped(onto.bits(), model, symbols.size) == Popped { symbols, rest: (old onto).bits() }
+  claim onto.bits().byte_count() <= (old onto).bits().byte_count() + 4 * symbols.size + 2
 
   states = path(model, symbols)
   for i, symbol in reverse symbols {
+    invariant onto.bits().byte_count() <= (old onto).bits().byte_count() + 4 * (symbols.size - i)
     invariant if states[i] < model.states() {
       popped_after(onto.bits(), model, states[i], symbols.size - i)
         == Popped { symbols: symbols[i..], rest: (old onto).bits() }

@@ -251,3 +251,10 @@ internal proof fn push_undoes_pop(stack: Stack, span: Span) {
 internal proof fn stirring_undoes_itself(stack: Stack) {
   claim stack.bits().stirred().stirred() == stack.bits()
 }
+
+// No frequency is below 1 in 65,536.
+internal proof fn a_push_adds_at_most_two_bytes(bits: Bits, span: Span) {
+  claim bits.pushed(span).byte_count() <= bits.byte_count() + 2
+
+  unfold bits.pushed(span)
+}

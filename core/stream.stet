@@ -1,0 +1,99 @@
+// What a stream means, for proofs. The encoder claims to write a stream that means its symbols, and
+// the decoder claims to return what a stream means. None of this is compiled.
+
+import crc { crc32_of }
+import ./bits_back
+import ./format { Frame, Header, frame_at, header_at }
+import ./likeliest
+import ./stack { Bits, Popped, Stack }
+
+// The symbols of a whole stream, or none if the bytes are anything else.
+pub spec fn symbols_of(bytes: [u8]) -> List<u8>? {
+  :whole(header, size) = header_at(bytes) else return none
+  symbols_in(header, crc32_of(0, bytes[..size]), bytes[size..], has_end: true)
+}
+
+// The symbols of some whole frames, which all have to pass their checks. `checksum` is that of the
+// stream before them, and `has_end` says whether they finish it.
+pub spec fn symbols_in(header: Header, checksum: u32, bytes: [u8], has_end: Bool) -> List<u8>? {
+  decreases bytes.size
+
+  if bytes.size == 0 {
+    return if has_end { none } else { [] }
+  }
+
+  :whole(frame, size) = frame_at(bytes, header.block_size) else return none
+  block = try block_in(header, checksum, frame)
+  if frame.is_last {
+    return if has_end and size == bytes.size { block } else { none }
+  }
+
+  joined(block, symbols_in(header, crc32_of(checksum, block), bytes[size..], has_end))
+}
+
+// The symbols of a frame, if popping them leaves their checksum and nothing else.
+pub spec fn block_in(header: Header, checksum: u32, frame: Frame) -> List<u8>? {
+  popped = try popped_from(header, frame)
+  start = Bits { head: crc32_of(checksum, popped.symbols), words: [] }
+  if popped.rest == start { popped.symbols } else { none }
+}
+
+pub spec fn popped_from(header: Header, frame: Frame) -> Popped? {
+  opaque
+
+  bits = (try Stack.from_bytes(frame.payload)).bits()
+  match frame.method {
+    :bits_back => bits_back.popped(bits, header.model, frame.count)
+    :likeliest_path => likeliest.popped(bits, header.model, frame.count)
+  }
+}
+
+pub spec fn joined(first: [u8], later: List<u8>?) -> List<u8>? { first + try later }
+
+// Frames that follow each other mean their symbols in turn.
+pub proof fn frames_join(
+  header: Header,
+  checksum: u32,
+  first: [u8],
+  symbols: [u8],
+  later: [u8],
+  has_end: Bool,
+) {
+  require symbols_in(header, checksum, first, has_end: false) == some(symbols)
+  decreases first.size
+  claim symbols_in(header, checksum, first + later, has_end)
+    == joined(symbols, symbols_in(header, crc32_of(checksum, symbols), later, has_end))
+
+  crc.crc32_of_concatenation(checksum, [], [])
+  if first.size == 0 { return }
+  format.more_bytes_keep_a_frame(first, later, header.block_size)
+  if frame_at(first, header.block_size) is :whole(frame, size)
+      and block_in(header, checksum, frame) is some(block) {
+    rest = symbols[block.size..]
+    prove symbols == block + rest
+    prove (first + later)[size..] == first[size..] + later
+    crc.crc32_of_concatenation(checksum, block, rest)
+    frames_join(header, crc32_of(checksum, block), first[size..], rest, later, has_end)
+  }
+}
+
+// Adds one frame that has passed its check to some that have.
+pub proof fn one_more_frame(
+  header: Header,
+  checksum: u32,
+  first: [u8],
+  symbols: [u8],
+  bytes: [u8],
+  frame: Frame,
+  block: [u8],
+) {
+  require symbols_in(header, checksum, first, has_end: false) == some(symbols)
+  require frame_at(bytes, header.block_size) == :whole(frame, bytes.size)
+  require block_in(header, crc32_of(checksum, symbols), frame) == some(block)
+  claim symbols_in(header, checksum, first + bytes, frame.is_last) == some(symbols + block)
+  claim crc32_of(crc32_of(checksum, symbols), block) == crc32_of(checksum, symbols + block)
+
+  frames_join(header, checksum, first, symbols, bytes, frame.is_last)
+  crc.crc32_of_concatenation(checksum, symbols, block)
+  unfold symbols_in(header, crc32_of(checksum, symbols), bytes, frame.is_last) 2
+}
