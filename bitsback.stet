@@ -46,9 +46,20 @@ pub fn compress(
 // that you don't trust.
 pub fn decompress(bytes: [u8], max_symbols: Size = system.default_decode_limit) -> List<u8>
     fails DecodeError {
+  claim stream.symbols_within(bytes, max_symbols) == if succeeds { some(result) } else { none }
+  claim never panics
+  claim terminates
+
   var reader = Decoder.new(max_symbols), symbols = List<u8>()
   reader.write(bytes)
-  while reader.next() is some(more) { symbols.extend(more) }
+  while reader.next() is some(more) {
+    invariant stream.symbols_within(bytes, max_symbols)
+      == stream.joined(symbols, reader.to_come([]))
+    decreases reader.pending()
+
+    symbols.extend(more)
+  }
+
   reader.finish()
   symbols
 }

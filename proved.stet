@@ -56,3 +56,17 @@ pub proof fn a_frame_comes_back(frame: Frame, block_size: BlockSize, later: [u8]
   format.read_frame_is_frame_at(frame.to_bytes(), block_size)
   format.more_bytes_keep_a_frame(frame.to_bytes(), later, block_size)
 }
+
+// With any model or none, any block size and any limit that's high enough.
+pub fn a_stream_comes_back(
+  symbols: [u8],
+  model: Model?,
+  block_size: BlockSize,
+  max_symbols: Size,
+) -> Bool {
+  require symbols.size <= max_symbols
+  claim succeeds and result
+
+  bytes = bitsback.compress(symbols, model, block_size).bytes
+  bitsback.decompress(bytes, max_symbols) == symbols
+}

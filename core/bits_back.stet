@@ -24,6 +24,8 @@ import ./stack { Bits, Popped, Span, Stack, slot_count }
 internal spec fn popped(bits: Bits, model: Model, count: Int) -> Popped {
   opaque
 
+  claim result.symbols.size == max(count, 0)
+
   popped_after(
     model.first.under(bits),
     model,
@@ -37,6 +39,7 @@ internal spec fn popped(bits: Bits, model: Model, count: Int) -> Popped {
 spec fn popped_after(bits: Bits, model: Model, belief: Row, previous: Int, count: Int) -> Popped {
   require 0 <= previous < model.states(), is_belief(belief, model.states())
   decreases count
+  claim result.symbols.size == max(count, 0)
 
   chances = Chances.of(model)
   posterior = Posterior.of(chances)

@@ -1,12 +1,15 @@
 // Reads a stream as its bytes arrive, and checks each block before returning it.
 
-import crc
+part proofs/decoder
+
+import crc { crc32_of }
 import parallel
 import system
 import ./bits_back
-import ./format { Frame, Header, read_frame, read_header }
+import ./format { Frame, Header, frame_at, max_header_size, read_frame, read_header }
 import ./likeliest
-import ./stack { Stack }
+import ./stack { Popped, Stack }
+import ./stream { joined, symbols_in, symbols_of }
 
 // How many blocks are decoded side by side. It also limits what one call can return.
 const batch_size = 16
@@ -41,15 +44,45 @@ pub type Decoder {
   symbols: Int = 0,
   has_ended: Bool = false,
 }
+  claim @used <= @input.size and 0 <= @symbols <= @max_symbols and @dropped >= 0
+  claim if @header is none { @used == 0 and @dropped == 0 and not @has_ended }
+
+  // A frame takes at most 30 bytes for each symbol, so an offset can't overflow.
+  claim @dropped + @used <= max_header_size + 30 * (@symbols + Int(@has_ended))
+
+// The symbols that are still to be returned, if `later` is the rest of the stream. It's none if
+// that stream is damaged, or has too many symbols.
+pub spec fn Decoder.to_come(self, later: [u8]) -> List<u8>? {
+  opaque
+
+  bytes = @input[@used..] + later
+  symbols = try match @header {
+    none => symbols_of(bytes)
+    some(_) if @has_ended => if bytes.size == 0 { some(List<u8>()) } else { none }
+    some(header) => symbols_in(header, @checksum, bytes, has_end: true)
+  }
+
+  if @symbols + symbols.size <= @max_symbols { symbols } else { none }
+}
+
+// How many bytes have arrived, and haven't been decoded.
+pub spec fn Decoder.pending(self) -> Int { @input.size - @used }
 
 // A byte can stand for over a thousand symbols, so give a limit for a stream that you don't trust.
 pub fn Decoder.new(max_symbols: Size = system.default_decode_limit) -> Decoder {
+  claim every bytes: List<u8> {
+    result.to_come(bytes) == stream.symbols_within(bytes, max_symbols)
+  }
+
   Decoder { max_symbols }
 }
 
 // Takes the stream's next bytes. Call `next` until it returns none before you write more, or they
 // pile up.
 pub fn Decoder.write(edit self, bytes: [u8]) {
+  claim every later: List<u8> { @to_come(later) == (old self).to_come(bytes + later) }
+  claim never panics
+
   @input.remove_range(0, @used)
   @dropped += @used
   @used = 0
@@ -59,45 +92,59 @@ pub fn Decoder.write(edit self, bytes: [u8]) {
 // Returns the symbols of the next few blocks, or none if no whole block is waiting. Every block
 // before a damaged one is returned first, and from then on each call fails.
 pub fn Decoder.next(edit self) -> List<u8>? fails DecodeError {
+  claim every later: List<u8> {
+    (old self).to_come(later)
+      == if succeeds { joined(result else [], @to_come(later)) } else { none }
+  }
+
+  // It returns none only at the end, or when it needs more bytes.
+  claim if succeeds and result is none {
+    @to_come([]) == if @is_finished() { some(List<u8>()) } else { none }
+  }
+
+  claim if succeeds and result is not none { @pending() < (old self).pending() }
+  claim never panics
+  claim terminates
+
   if @header is none { @start() }
-  header = try @header
+  if @header is none { return none }
   if @has_ended {
     if @used < @input.size { fail :trailing_bytes(@offset()) }
     return none
   }
 
-  frames = @whole_frames(header)
-  if frames.is_empty() { return none }
-
-  var output = List<u8>()
-  for i, block in parallel.map(frames, ((frame, size)) => decode(header, frame, size)) {
-    checksum = crc.crc32(@checksum, block.symbols)
-    if block.given_back != Stack.of_word(checksum) {
-      if i > 0 { break }
-      fail :bad_block(@offset())
-    }
-
-    output.extend(block.symbols)
-    @checksum = checksum
-    @symbols += block.symbols.size
-    @used += block.frame_size
-    @has_ended = block.symbols.size < header.block_size
-  }
-
+  spec started = self
+  output = @next_blocks()
+  proof if output is some(symbols) { checked_symbols_come_first(started, symbols, self) }
   output
 }
 
 // Call this when the input has ended and `next` has returned none. It fails unless that was the end
 // of the stream.
 pub fn Decoder.finish(self) fails DecodeError {
+  claim succeeds == @is_finished()
+  claim never panics
+
   if not @has_ended { fail :truncated }
   if @used < @input.size { fail :trailing_bytes(@offset()) }
 }
+
+pub spec fn Decoder.is_finished(self) -> Bool { @has_ended and @pending() == 0 }
 
 fn Decoder.offset(self) -> Int { @dropped + @used }
 
 // Reads the header, if all of it has arrived.
 fn Decoder.start(edit self) fails DecodeError {
+  proved require @header is none
+  claim every later: List<u8> {
+    (old self).to_come(later) == if succeeds { @to_come(later) } else { none }
+  }
+
+  claim if @header is none { @to_come([]) is none }
+  claim @pending() <= (old self).pending()
+
+  proof format.read_header_is_header_at(@input)
+  proof a_header_decides(self)
   match read_header(@input) {
     :invalid => fail :bad_header
     :incomplete => {}
@@ -109,10 +156,81 @@ fn Decoder.start(edit self) fails DecodeError {
   }
 }
 
+// Decodes the next batch of blocks, and returns those before the first that fails its check.
+fn Decoder.next_blocks(edit self) -> List<u8>? fails DecodeError {
+  proved require @header is not none and not @has_ended
+  claim if succeeds and result is some(output) {
+    @has_checked(old self, output) and @used > old @used
+  } else {
+    self == old self
+  }
+
+  claim if fails {
+    every later: List<u8> { @to_come(later) is none }
+  }
+
+  claim if succeeds and result is none { @to_come([]) is none }
+
+  header = @header else never
+  frames = @whole_frames(header)
+  if frames.is_empty() { return none }
+
+  var output = List<u8>()
+  spec batch = frames
+  proof nothing_is_checked(self)
+  for i, block in parallel.map(frames, ((frame, size)) => decode(header, frame, size)) {
+    invariant @has_checked(old self, output) and (i > 0 or self == old self)
+    invariant @input == old @input
+      and @header == old @header
+      and @max_symbols == old @max_symbols
+      and @dropped == old @dropped
+    invariant @used == old @used + size_of(batch, i)
+      and @symbols == old @symbols + symbols_for(batch, i)
+    invariant @has_ended == (i > 0 and batch[i - 1].0.is_last)
+    invariant @dropped + @used <= max_header_size + 30 * (@symbols + Int(@has_ended))
+
+    checksum = crc.crc32(@checksum, block.symbols)
+    if block.given_back != Stack.of_word(checksum) {
+      if i > 0 { break }
+      proof a_bad_frame_is_final(self)
+      fail :bad_block(@offset())
+    }
+
+    spec before = self
+    spec earlier = output
+    output.extend(block.symbols)
+    @checksum = checksum
+    @symbols += block.symbols.size
+    @used += block.frame_size
+    @has_ended = block.symbols.size < header.block_size
+    proof a_block_is_checked(old self, earlier, before, block.symbols, self)
+  }
+
+  output
+}
+
 // Returns the next batch of frames, each with its size. Only a problem with the first is a failure.
 fn Decoder.whole_frames(self, header: Header) -> List<(Frame, Size)> fails DecodeError {
+  proved require @header == header and not @has_ended
+  claim if succeeds {
+    every i in 0..result.size { @has_frame(header, result, i) }
+  }
+
+  claim if succeeds and result.is_empty() { @to_come([]) is none }
+  claim if fails {
+    every later: List<u8> { @to_come(later) is none }
+  }
+
+  proof a_bad_frame_is_final(self)
   var frames = List<(Frame, Size)>(), at = @used, symbols = @symbols
   while frames.size < batch_size {
+    invariant at == @used + size_of(frames, frames.size) and at <= @input.size
+    invariant symbols == @symbols + symbols_for(frames, frames.size) and symbols <= @max_symbols
+    invariant every i in 0..frames.size {
+      @has_frame(header, frames, i) and not frames[i].0.is_last
+    }
+
+    proof format.read_frame_is_frame_at(@input[at..], header.block_size)
     reading = read_frame(@input[at..], header.block_size)
     if reading is :invalid and frames.is_empty() { fail :bad_block(@offset()) }
     :whole(frame, size) = reading else break
@@ -135,6 +253,14 @@ fn Decoder.whole_frames(self, header: Header) -> List<(Frame, Size)> fails Decod
 data Block { symbols: List<u8>, given_back: Stack?, frame_size: Size }
 
 fn decode(header: Header, frame: Frame, frame_size: Size) -> Block {
+  claim result.frame_size == frame_size
+  claim match result.given_back {
+    some(stack) => result.symbols.size == frame.count
+      and stream.popped_from(header, frame)
+        == some(Popped { symbols: result.symbols, rest: stack.bits() })
+    none => stream.popped_from(header, frame) is none
+  }
+
   var stack = Stack.from_bytes(frame.payload)
     else return Block { symbols: [], given_back: none, frame_size }
 

@@ -8,12 +8,15 @@ import ./stack { Bits, Popped, Span, Stack, slot_count }
 internal spec fn popped(bits: Bits, model: Model, count: Int) -> Popped {
   opaque
 
+  claim result.symbols.size == max(count, 0)
+
   popped_after(model.first.under(bits), model, model.first.top(bits), count)
 }
 
 spec fn popped_after(bits: Bits, model: Model, previous: Int, count: Int) -> Popped {
   require 0 <= previous < model.states()
   decreases count
+  claim result.symbols.size == max(count, 0)
 
   if count <= 0 { return Popped { symbols: [], rest: bits } }
   state = model.transitions[previous].top(bits)

@@ -13,6 +13,12 @@ pub spec fn symbols_of(bytes: [u8]) -> List<u8>? {
   symbols_in(header, crc32_of(0, bytes[..size]), bytes[size..], has_end: true)
 }
 
+// The same, but also none if there are more than `max_symbols`.
+pub spec fn symbols_within(bytes: [u8], max_symbols: Int) -> List<u8>? {
+  symbols = try symbols_of(bytes)
+  if symbols.size <= max_symbols { symbols } else { none }
+}
+
 // The symbols of some whole frames, which all have to pass their checks. `checksum` is that of the
 // stream before them, and `has_end` says whether they finish it.
 pub spec fn symbols_in(header: Header, checksum: u32, bytes: [u8], has_end: Bool) -> List<u8>? {
@@ -40,6 +46,8 @@ pub spec fn block_in(header: Header, checksum: u32, frame: Frame) -> List<u8>? {
 
 pub spec fn popped_from(header: Header, frame: Frame) -> Popped? {
   opaque
+
+  claim if result is some(popped) { popped.symbols.size == frame.count }
 
   bits = (try Stack.from_bytes(frame.payload)).bits()
   match frame.method {
@@ -74,6 +82,21 @@ pub proof fn frames_join(
     prove (first + later)[size..] == first[size..] + later
     crc.crc32_of_concatenation(checksum, block, rest)
     frames_join(header, crc32_of(checksum, block), first[size..], rest, later, has_end)
+  }
+}
+
+// Nothing can follow the last frame.
+pub proof fn the_end_is_final(header: Header, checksum: u32, bytes: [u8], later: [u8]) {
+  require symbols_in(header, checksum, bytes, has_end: true) is not none, later.size > 0
+  decreases bytes.size
+  claim symbols_in(header, checksum, bytes + later, has_end: true) is none
+
+  format.more_bytes_keep_a_frame(bytes, later, header.block_size)
+  if frame_at(bytes, header.block_size) is :whole(frame, size)
+      and not frame.is_last
+      and block_in(header, checksum, frame) is some(block) {
+    prove (bytes + later)[size..] == bytes[size..] + later
+    the_end_is_final(header, crc32_of(checksum, block), bytes[size..], later)
   }
 }
 

@@ -47,6 +47,31 @@ pub proof fn more_bytes_keep_a_frame(bytes: [u8], more: [u8], block_size: BlockS
   unfold frame_at(all, block_size)
 }
 
+pub proof fn a_frame_needs_only_its_own_bytes(bytes: [u8], block_size: BlockSize) {
+  claim if frame_at(bytes, block_size) is :whole(_, size) {
+    frame_at(bytes[..size], block_size) == frame_at(bytes, block_size)
+  }
+
+  if frame_at(bytes, block_size) is :whole(_, size) {
+    long = bytes[..min(bytes.size, longest_frame)]
+    unfold frame_at(bytes, block_size)
+    unfold frame_at(bytes[..size], block_size)
+    a_number_needs_only_its_own_bytes(long[..size], long)
+    at = leb128.end(long, 0)
+    a_number_needs_only_its_own_bytes(long[..size][at..], long[at..])
+  }
+}
+
+proof fn a_number_needs_only_its_own_bytes(short: [u8], long: [u8]) {
+  require short.is_prefix_of(long)
+  claim if 0 < leb128.end(long, 0) <= short.size {
+    leb128.end(short, 0) == leb128.end(long, 0) and leb128.first(short) == leb128.first(long)
+  }
+
+  same_end(short, long, 0)
+  a_longer_input_has_the_same_number(short, long)
+}
+
 proof fn a_longer_input_has_the_same_frame(short: [u8], long: [u8], block_size: BlockSize) {
   require short.is_prefix_of(long)
   claim read_frame(short, block_size) is :incomplete
@@ -70,7 +95,10 @@ proof fn a_longer_input_has_the_same_number(short: [u8], long: [u8]) {
 proof fn same_end(short: [u8], long: [u8], at: Int) {
   require short.is_prefix_of(long), at >= 0
   decreases 10 - at
-  claim if leb128.end(short, at) > 0 or short.size >= leb128.max_size {
+  claim leb128.end(long, at) == 0 or leb128.end(long, at) > at
+  claim if leb128.end(short, at) > 0
+      or short.size >= leb128.max_size
+      or 0 < leb128.end(long, at) <= short.size {
     leb128.end(long, at) == leb128.end(short, at)
   }
 

@@ -1,0 +1,137 @@
+// Why a decoder returns what its stream means, however the bytes arrive.
+
+part of decoder
+
+// The bytes, and the symbols, of the first `count` frames.
+
+spec fn size_of(frames: [(Frame, Size)], count: Int) -> Int {
+  require 0 <= count <= frames.size
+  claim result >= 0
+
+  frames[..count].sum(frame => frame.1)
+}
+
+spec fn symbols_for(frames: [(Frame, Size)], count: Int) -> Int {
+  require 0 <= count <= frames.size
+  claim result >= 0
+
+  frames[..count].sum(frame => frame.0.count)
+}
+
+// Whether the input has this frame after the ones before it, within the limit on symbols.
+spec fn Decoder.has_frame(self, header: Header, frames: [(Frame, Size)], i: Int) -> Bool {
+  require 0 <= i < frames.size
+
+  at = @used + size_of(frames, i)
+  at <= @input.size
+    and frame_at(@input[at..], header.block_size) == :whole(frames[i].0, frames[i].1)
+    and @symbols + symbols_for(frames, i) + frames[i].0.count <= @max_symbols
+    and (i == 0 or not frames[i - 1].0.is_last)
+}
+
+// Whether this is `before`, moved past frames that pass their checks and hold these symbols.
+spec fn Decoder.has_checked(self, before: Decoder, symbols: [u8]) -> Bool {
+  opaque
+
+  header = before.header else return false
+  @header == before.header
+    and @input == before.input
+    and @max_symbols == before.max_symbols
+    and not before.has_ended
+    and before.used <= @used <= @input.size
+    and symbols_in(header, before.checksum, @input[before.used..@used], @has_ended) == some(symbols)
+    and @checksum == crc32_of(before.checksum, symbols)
+    and @symbols == before.symbols + symbols.size
+}
+
+proof fn nothing_is_checked(decoder: Decoder) {
+  require decoder.header is not none, not decoder.has_ended
+  claim decoder.has_checked(decoder, [])
+
+  crc.crc32_of_concatenation(decoder.checksum, [], [])
+  unfold decoder.has_checked(decoder, [])
+}
+
+proof fn a_block_is_checked(
+  first: Decoder,
+  symbols: [u8],
+  before: Decoder,
+  block: [u8],
+  after: Decoder,
+) {
+  require before.has_checked(first, symbols), not before.has_ended
+  require before.header is some(header)
+    and frame_at(before.input[before.used..], header.block_size) is :whole(frame, size)
+    and stream.block_in(header, before.checksum, frame) == some(block)
+    and after.used == before.used + size
+    and after.has_ended == frame.is_last
+  require after.header == before.header,
+    after.input == before.input,
+    after.max_symbols == before.max_symbols
+  require after.checksum == crc32_of(before.checksum, block),
+    after.symbols == before.symbols + block.size
+  claim after.has_checked(first, symbols + block)
+
+  unfold before.has_checked(first, symbols)
+  if before.header is some(header)
+      and frame_at(before.input[before.used..], header.block_size) is :whole(frame, size) {
+    (earlier, bytes) = (before.input[first.used..before.used], before.input[before.used..][..size])
+    format.a_frame_needs_only_its_own_bytes(before.input[before.used..], header.block_size)
+    prove after.input[first.used..after.used] == earlier + bytes
+    stream.one_more_frame(header, first.checksum, earlier, symbols, bytes, frame, block)
+  }
+
+  unfold after.has_checked(first, symbols + block)
+}
+
+proof fn checked_symbols_come_first(before: Decoder, symbols: [u8], after: Decoder) {
+  require after.has_checked(before, symbols)
+  claim after.input == before.input
+  claim every later: List<u8> {
+    before.to_come(later) == joined(symbols, after.to_come(later))
+  } by {
+    unfold after.has_checked(before, symbols)
+    unfold before.to_come(later)
+    unfold after.to_come(later)
+    (used, rest) = (before.input[before.used..after.used], after.input[after.used..] + later)
+    prove before.input[before.used..] + later == used + rest
+    if before.header is some(header) {
+      if not after.has_ended {
+        stream.frames_join(header, before.checksum, used, symbols, rest, has_end: true)
+      } else if rest.size > 0 {
+        stream.the_end_is_final(header, before.checksum, used, rest)
+      }
+    }
+  }
+}
+
+// Once a header has arrived, later bytes can't change what it is.
+proof fn a_header_decides(decoder: Decoder) {
+  require decoder.header is none
+  claim every later: List<u8> {
+    format.header_at(decoder.input) is :incomplete
+      or format.header_at(decoder.input + later) == format.header_at(decoder.input)
+  } by {
+    format.more_bytes_keep_a_header(decoder.input, later)
+  }
+}
+
+// Nor can they mend a frame that's invalid, fails its check or has too many symbols.
+proof fn a_bad_frame_is_final(decoder: Decoder) {
+  require not decoder.has_ended
+  claim every later: List<u8> {
+    if decoder.header is some(header) and decoder.to_come(later) is not none {
+      match frame_at(decoder.input[decoder.used..], header.block_size) {
+        :invalid => false
+        :incomplete => later.size > 0
+        :whole(frame, _) => stream.block_in(header, decoder.checksum, frame) is not none
+          and decoder.symbols + frame.count <= decoder.max_symbols
+      }
+    }
+  } by {
+    unfold decoder.to_come(later)
+    if decoder.header is some(header) {
+      format.more_bytes_keep_a_frame(decoder.input[decoder.used..], later, header.block_size)
+    }
+  }
+}
