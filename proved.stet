@@ -1,9 +1,11 @@
 // The rules that take several calls to state. Each function makes the real calls, and is only here
 // for its claim, which covers every input.
 
-import ./bitsback { Model, Stack }
+import system
+import ./bitsback { Decoder, Encoder, Model, Stack }
 import ./core/format { BlockSize, Frame, Header }
 import ./core/likeliest
+import ./core/stream { joined, symbols_of }
 
 // Popping a block restores its symbols, and every bit that it borrowed.
 pub fn a_block_comes_back(stack: Stack, model: Model, symbols: [u8]) -> Bool {
@@ -69,4 +71,67 @@ pub fn a_stream_comes_back(
 
   bytes = bitsback.compress(symbols, model, block_size).bytes
   bitsback.decompress(bytes, max_symbols) == symbols
+}
+
+// The symbols can be written in pieces of any sizes, and so can the bytes.
+pub fn a_stream_comes_back_in_pieces(
+  symbols: [u8],
+  model: Model,
+  block_size: BlockSize,
+  symbol_pieces: [Size],
+  byte_pieces: [Size],
+) -> Bool {
+  claim succeeds and result
+
+  decode_in_pieces(encode_in_pieces(symbols, model, block_size, symbol_pieces), byte_pieces)
+    == symbols
+}
+
+fn encode_in_pieces(symbols: [u8], model: Model, block_size: BlockSize, sizes: [Size]) -> List<u8> {
+  claim symbols_of(result) == some(symbols)
+
+  var encoder = Encoder.new(model, block_size), bytes = List<u8>(), at = 0
+  for size in sizes {
+    invariant 0 <= at <= symbols.size and encoder.has_written(symbols[..at], bytes)
+
+    piece = symbols[at..].first_items(size)
+    prove symbols[..at] + piece == symbols[..at + piece.size]
+    bytes += encoder.write(piece)
+    at += piece.size
+  }
+
+  bytes += encoder.write(symbols[at..])
+  bytes + encoder.finish().bytes
+}
+
+fn decode_in_pieces(bytes: [u8], sizes: [Size]) -> List<u8> {
+  claim stream.symbols_within(bytes, system.default_decode_limit)
+    == if succeeds { some(result) } else { none }
+  claim never panics
+
+  spec meaning = stream.symbols_within(bytes, system.default_decode_limit)
+  var decoder = Decoder.new(), symbols = List<u8>(), rest = bytes
+  for size in sizes {
+    invariant meaning == joined(symbols, decoder.to_come(rest))
+
+    piece = rest.first_items(size)
+    prove rest == piece + rest[piece.size..]
+    rest = rest[piece.size..]
+    decoder.write(piece)
+    while decoder.next() is some(more) {
+      invariant meaning == joined(symbols, decoder.to_come(rest))
+
+      symbols.extend(more)
+    }
+  }
+
+  decoder.write(rest)
+  while decoder.next() is some(more) {
+    invariant meaning == joined(symbols, decoder.to_come([]))
+
+    symbols.extend(more)
+  }
+
+  decoder.finish()
+  symbols
 }

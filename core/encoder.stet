@@ -57,6 +57,11 @@ internal spec fn Encoder.follows(self, past: Past) -> Bool {
   header == @header and past.symbols == coded + @waiting and @checksum == crc32_of(first, coded)
 }
 
+// The same, for proofs outside this folder.
+pub spec fn Encoder.has_written(self, symbols: [u8], bytes: [u8]) -> Bool {
+  @follows(Past { symbols, bytes })
+}
+
 pub fn Encoder.new(take model: Model, block_size: BlockSize = default_block_size) -> Encoder {
   claim result.sent == 0
   claim result.follows(Past { symbols: [], bytes: [] })
