@@ -68,6 +68,12 @@ pub spec fn Decoder.to_come(self, later: [u8]) -> List<u8>? {
 // How many bytes have arrived, and haven't been decoded.
 pub spec fn Decoder.pending(self) -> Int { @input.size - @used }
 
+spec fn Decoder.block_size(self) -> Int { @header?.block_size else 0 }
+
+spec fn Decoder.most_pending(self) -> Int {
+  if @header is some(header) { format.max_frame_size(header.block_size) } else { max_header_size }
+}
+
 // A byte can stand for over a thousand symbols, so give a limit for a stream that you don't trust.
 pub fn Decoder.new(max_symbols: Size = system.default_decode_limit) -> Decoder {
   claim every bytes: List<u8> {
@@ -81,6 +87,7 @@ pub fn Decoder.new(max_symbols: Size = system.default_decode_limit) -> Decoder {
 // pile up.
 pub fn Decoder.write(edit self, bytes: [u8]) {
   claim every later: List<u8> { @to_come(later) == (old self).to_come(bytes + later) }
+  claim @input.size == (old self).pending() + bytes.size
   claim never panics
 
   @input.remove_range(0, @used)
@@ -103,6 +110,10 @@ pub fn Decoder.next(edit self) -> List<u8>? fails DecodeError {
   }
 
   claim if succeeds and result is not none { @pending() < (old self).pending() }
+
+  // However long the stream is, a call returns a few blocks, and less than a frame is left waiting.
+  claim if succeeds { (result else []).size <= batch_size * @block_size() }
+  claim if succeeds and result is none { @pending() < @most_pending() }
   claim never panics
   claim terminates
 
@@ -141,6 +152,7 @@ fn Decoder.start(edit self) fails DecodeError {
   }
 
   claim if @header is none { @to_come([]) is none }
+  claim if succeeds and @header is none { @pending() < @most_pending() }
   claim @pending() <= (old self).pending()
 
   proof format.read_header_is_header_at(@input)
@@ -169,7 +181,8 @@ fn Decoder.next_blocks(edit self) -> List<u8>? fails DecodeError {
     every later: List<u8> { @to_come(later) is none }
   }
 
-  claim if succeeds and result is none { @to_come([]) is none }
+  claim if succeeds and result is none { @to_come([]) is none and @pending() < @most_pending() }
+  claim if succeeds { (result else []).size <= batch_size * @block_size() }
 
   header = @header else never
   frames = @whole_frames(header)
@@ -186,6 +199,7 @@ fn Decoder.next_blocks(edit self) -> List<u8>? fails DecodeError {
       and @dropped == old @dropped
     invariant @used == old @used + size_of(batch, i)
       and @symbols == old @symbols + symbols_for(batch, i)
+    invariant output.size <= i * header.block_size
     invariant @has_ended == (i > 0 and batch[i - 1].0.is_last)
     invariant @dropped + @used <= max_header_size + 30 * (@symbols + Int(@has_ended))
 
@@ -216,7 +230,8 @@ fn Decoder.whole_frames(self, header: Header) -> List<(Frame, Size)> fails Decod
     every i in 0..result.size { @has_frame(header, result, i) }
   }
 
-  claim if succeeds and result.is_empty() { @to_come([]) is none }
+  claim if succeeds and result.is_empty() { @to_come([]) is none and @pending() < @most_pending() }
+  claim if succeeds { result.size <= batch_size }
   claim if fails {
     every later: List<u8> { @to_come(later) is none }
   }

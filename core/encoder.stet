@@ -79,7 +79,7 @@ pub fn Encoder.new(take model: Model, block_size: BlockSize = default_block_size
 // Takes the next symbols, and returns the bytes that are ready. They don't depend on how the
 // symbols are divided among calls, but the blocks of one call are coded on several cores.
 pub fn Encoder.write(edit self, symbols: [u8]) -> List<u8> {
-  claim @sent == old @sent + result.size
+  claim @sent == old @sent + result.size and @unsent.is_empty()
   claim every past: Past {
     if (old self).follows(past) {
       @follows(Past { symbols: past.symbols + symbols, bytes: past.bytes + result })
