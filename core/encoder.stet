@@ -195,6 +195,8 @@ type Choice { frame: List<u8>, bits_back_size: Size, likeliest_path_size: Size }
 fn code_block(header: Header, symbols: [u8], start: u32) -> Choice {
   proved require symbols.size <= header.block_size
   claim is_frame_of(result.frame, header, symbols, start)
+  claim never panics except [likeliest.cost_of]
+  claim terminates
 
   drawn = frame_by(:bits_back, header, symbols, start)
   named = frame_by(:likeliest_path, header, symbols, start)

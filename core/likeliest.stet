@@ -1,6 +1,8 @@
 // The method that bits-back coding is compared with: send the single likeliest path, which the
 // Viterbi algorithm finds, and then the symbols. It borrows nothing, and gets nothing back.
 
+part proofs/likeliest
+
 import ./model { Model, alphabet_size, max_states }
 import ./stack { Bits, Popped, Span, Stack, slot_count }
 
@@ -29,6 +31,8 @@ spec fn popped_after(bits: Bits, model: Model, previous: Int, count: Int) -> Pop
 pub fn push(edit onto: Stack, model: Model, symbols: [u8]) {
   claim popped(onto.bits(), model, symbols.size) == Popped { symbols, rest: (old onto).bits() }
   claim onto.bits().byte_count() <= (old onto).bits().byte_count() + 4 * symbols.size + 2
+  claim never panics except [cost_of]
+  claim terminates
 
   states = path(model, symbols)
   for i, symbol in reverse symbols {
@@ -67,7 +71,7 @@ pub fn pop(edit from: Stack, model: Model, count: Size) -> List<u8> {
 
 // Returns the state before the first symbol, and then the state that outputs each symbol.
 pub simd fn path(model: Model, symbols: [u8]) -> List<u8> {
-  claim result.size == symbols.size + 1
+  claim result.size == symbols.size + 1 and every state in result { state < model.states() }
 
   costs = Costs.of(model)
 
@@ -75,17 +79,28 @@ pub simd fn path(model: Model, symbols: [u8]) -> List<u8> {
   var best = copy costs.first
   var came_from = List.filled(symbols.size, [u8(0); max_states])
   for i, symbol in symbols {
+    invariant are_best_costs(best, model.states()) and came_from.size == symbols.size
+    invariant every row in came_from {
+      every k in 0..max_states { row[k] < model.states() }
+    }
+
     arrivals = cheapest_arrivals(best, costs.transitions)
+    spec before = best
     baseline = best[0]
     for k in 0..max_states { came_from[i][k] = u8.wrap(arrivals[k] & state_mask) }
     for k in 0..max_states {
       best[k] = (arrivals[k] & ~state_mask) +% (costs.outputs[symbol][k] -% baseline)
     }
+
+    proof a_step_stays_in_range(costs, model.states(), symbol, before, arrivals, best)
   }
 
   var state = u8(best[..model.states()].find_min_by(cost => cost) else never)
   var states = List.filled(symbols.size + 1, state)
   for i in reverse 0..symbols.size {
+    invariant state < model.states() and states.size == symbols.size + 1
+    invariant every known in states { known < model.states() }
+
     state = came_from[i][state]
     states[i] = state
   }
@@ -113,28 +128,51 @@ data Costs {
 }
 
 fn Costs.of(model: Model) -> Costs {
+  claim result.are_for(model.states(), marked: max_states)
+
   var costs = Costs {}
   for state in 0..model.states() {
+    invariant costs.are_for(model.states(), marked: 0)
+
     costs.first[state] = cost_of(model.first.spans[state])
-    for to, span in model.transitions[state].spans { costs.transitions[state][to] = cost_of(span) }
+    for to, span in model.transitions[state].spans {
+      invariant costs.are_for(model.states(), marked: 0)
+
+      costs.transitions[state][to] = cost_of(span)
+    }
+
     for symbol, span in model.outputs[state].spans {
+      invariant costs.are_for(model.states(), marked: 0)
+
       if span.size > 1 { costs.outputs[symbol][state] = cost_of(span) }
     }
   }
 
-  for state, edit row in costs.transitions {
-    for edit cost in row { cost |= i32(state) }
+  for state in 0..max_states {
+    invariant costs.are_for(model.states(), marked: state)
+
+    for k in 0..max_states { costs.transitions[state][k] += i32(state) }
   }
 
   costs
 }
 
 fn cost_of(span: Span) -> i32 {
+  claim is_cost(result, is_in_model: true)
+
   bits = (F64(slot_count) / F64(span.size)).log2()
-  i32((bits * F64(one_bit)).to_int() else panic("a cost is 0 to 16 bits")) & ~state_mask
+  cost = (bits * F64(one_bit)).to_int(0, 16 * one_bit) else panic("a cost is 0 to 16 bits")
+  i32(cost) & ~state_mask
 }
 
 inline fn cheapest_arrivals(best: CostRow, t: [CostRow; max_states]) -> CostRow {
+  proved require every i in 0..max_states {
+    -32 * one_bit <= best[i] <= 32 * one_bit
+      and every k in 0..max_states { 0 <= t[i][k] <= 17 * one_bit }
+  }
+
+  claim every k in 0..max_states { is_cheapest(result[k], best, t, k) }
+
   var cheapest = [i32(0); max_states]
   for k in 0..max_states {
     a = min(best[0] +% t[0][k], best[1] +% t[1][k])

@@ -31,6 +31,16 @@ test "a long path costs what a plain search finds, however unlikely its symbols"
   expect (found - (best.min_by(cost => cost) else never)).abs() < 0.01
 }
 
+// The prover doesn't follow log2, so this is what shows that `cost_of` never panics.
+test "every frequency has a cost, and a higher one costs less" {
+  var last = 16 * one_bit + 1
+  for size in 1..=slot_count {
+    cost = cost_of(Span { start: 0, size: u32(size) })
+    expect 0 <= cost < last
+    last = cost
+  }
+}
+
 test "popping restores the symbols and the stack" (
   states: StateCount,
   seed: u32,
