@@ -82,10 +82,17 @@ pub fn Chances.of(model: Model) -> Chances {
     transitions[state] = row_of(model.transitions[state])
   }
 
-  for symbol in 0..alphabet_size {
-    invariant every done in 0..symbol { are_chances(outputs[done], states, max_output_chance) }
+  for state, table in model.outputs {
+    invariant every row in outputs { are_chances(row, state, max_output_chance) }
 
-    outputs[symbol] = output_row(model, u8(symbol))
+    for symbol, span in table.spans {
+      invariant every i, row in outputs {
+        are_chances(row, state + Int(i < symbol), max_output_chance)
+      }
+
+      proof leaves_a_slot_each(table, symbol)
+      outputs[symbol][state] = chance_of(span)
+    }
   }
 
   Chances { states, first: row_of(model.first), transitions, outputs }
@@ -104,20 +111,6 @@ fn row_of(table: Table) -> Row {
   }
 
   proof a_row_adds_up(table, row)
-  row
-}
-
-fn output_row(model: Model, symbol: u8) -> Row {
-  claim are_chances(result, model.states(), max_output_chance)
-
-  var row = zeros
-  for state, table in model.outputs {
-    invariant are_chances(row, state, max_output_chance)
-
-    proof leaves_a_slot_each(table, symbol)
-    row[state] = chance_of(table.spans[symbol])
-  }
-
   row
 }
 
