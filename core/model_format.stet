@@ -96,12 +96,18 @@ pub fn Model.from_bytes(bytes: [u8]) -> Model? {
     if bytes == [u8(model.states())] + states_from(model, 0) { result == model }
   }
 
+  claim never panics
+  claim terminates
+
   states = Int(try bytes.first())
   if not (1 <= states <= max_states) { return none }
 
   var transitions = List<Table>(), outputs = List<Table>(), at = 1
   for state in 0..states {
-    invariant 1 <= at <= bytes.size
+    // These keep the proof that no bytes can make the decoder panic from needing a long search.
+    invariant 1 <= at <= bytes.size and transitions.size == state and outputs.size == state
+    invariant transitions.all(table => table.spans.size == states)
+    invariant outputs.all(table => table.spans.size == alphabet_size)
     invariant every model: Model {
       if bytes == [u8(model.states())] + states_from(model, 0) {
         transitions == model.transitions[..state]
