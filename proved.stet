@@ -44,9 +44,6 @@ pub proof fn a_header_comes_back(header: Header, later: [u8]) {
   claim if header.to_bytes() returns bytes {
     format.header_at(bytes + later) == :whole(header, bytes.size)
   }
-
-  format.read_header_is_header_at(header.to_bytes())
-  format.more_bytes_keep_a_header(header.to_bytes(), later)
 }
 
 pub proof fn a_frame_comes_back(frame: Frame, block_size: BlockSize, later: [u8]) {
@@ -54,9 +51,6 @@ pub proof fn a_frame_comes_back(frame: Frame, block_size: BlockSize, later: [u8]
   claim if frame.to_bytes() returns bytes {
     format.frame_at(bytes + later, block_size) == :whole(frame, bytes.size)
   }
-
-  format.read_frame_is_frame_at(frame.to_bytes(), block_size)
-  format.more_bytes_keep_a_frame(frame.to_bytes(), later, block_size)
 }
 
 // With any model or none, any block size and any limit that's high enough.
@@ -95,7 +89,6 @@ fn encode_in_pieces(symbols: [u8], model: Model, block_size: BlockSize, sizes: [
     invariant 0 <= at <= symbols.size and encoder.has_written(symbols[..at], bytes)
 
     piece = symbols[at..].first_items(size)
-    prove symbols[..at] + piece == symbols[..at + piece.size]
     bytes += encoder.write(piece)
     at += piece.size
   }
@@ -115,7 +108,6 @@ fn decode_in_pieces(bytes: [u8], sizes: [Size]) -> List<u8> {
     invariant meaning == joined(symbols, decoder.to_come(rest))
 
     piece = rest.first_items(size)
-    prove rest == piece + rest[piece.size..]
     rest = rest[piece.size..]
     decoder.write(piece)
     while decoder.next() is some(more) {

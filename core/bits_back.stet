@@ -176,12 +176,6 @@ fn running_totals(chances: Row, states: StateCount) -> Matrix {
 
   var matrix = [zeros; max_states]
   for state in 0..states {
-    invariant every i in 0..max_states {
-      every k in 0..max_states {
-        identical(matrix[i][k], if i < state and i <= k { chances[i] } else { 0.0 })
-      }
-    }
-
     for lane in state..max_states {
       invariant every i in 0..max_states {
         every k in 0..max_states {

@@ -83,8 +83,6 @@ pub fn Chances.of(model: Model) -> Chances {
   }
 
   for state, table in model.outputs {
-    invariant every row in outputs { are_chances(row, state, max_output_chance) }
-
     for symbol, span in table.spans {
       invariant every i, row in outputs {
         are_chances(row, state + Int(i < symbol), max_output_chance)

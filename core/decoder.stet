@@ -193,10 +193,6 @@ fn Decoder.next_blocks(edit self) -> List<u8>? fails DecodeError {
   proof nothing_is_checked(self)
   for i, block in parallel.map(frames, ((frame, size)) => decode(header, frame, size)) {
     invariant @has_checked(old self, output) and (i > 0 or self == old self)
-    invariant @input == old @input
-      and @header == old @header
-      and @max_symbols == old @max_symbols
-      and @dropped == old @dropped
     invariant @used == old @used + size_of(batch, i)
       and @symbols == old @symbols + symbols_for(batch, i)
     invariant output.size <= i * header.block_size

@@ -71,7 +71,6 @@ pub fn Encoder.new(take model: Model, block_size: BlockSize = default_block_size
   unsent = header.to_bytes()
   size = unsent.size
   proof format.read_header_is_header_at(unsent)
-  proof crc.crc32_of_concatenation(crc32_of(0, unsent), [], [])
   sizes = Sizes { kept: size, bits_back: size, likeliest_path: size, model_bytes }
   Encoder { header, waiting: [], checksum: crc.crc32(0, unsent), unsent, sizes, sent: 0 }
 }
@@ -89,17 +88,15 @@ pub fn Encoder.write(edit self, symbols: [u8]) -> List<u8> {
   block_size = @header.block_size
   room = block_size - @waiting.size
   spec var coded = List<u8>()
-  proof nothing_is_added(@output())
   if symbols.size < room {
     @waiting.extend(symbols)
   } else {
     first = replace(edit @waiting, []) + symbols[..room]
     var batch: List<[u8]> = [first[..]], rest = symbols[room..]
     while rest.size >= block_size {
+      // Each symbol has been coded, or is in the batch, or is still to come.
       invariant adds((old self).output(), coded, @output(), has_end: false)
-      invariant coded + all_of(batch) + rest == old @waiting + symbols
-      invariant @header == old @header and @waiting.is_empty() and @sent == old @sent
-      invariant every block in batch { block.size == block_size }
+        and coded + all_of(batch) + rest == old @waiting + symbols
 
       batch.push(rest[..block_size])
       rest = rest[block_size..]
@@ -112,9 +109,7 @@ pub fn Encoder.write(edit self, symbols: [u8]) -> List<u8> {
       }
     }
 
-    spec before = @output()
     @add_blocks(batch)
-    proof additions_join((old self).output(), coded, before, all_of(batch), @output())
     spec coded += all_of(batch)
     @waiting.extend(rest)
   }

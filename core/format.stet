@@ -95,7 +95,6 @@ pub fn Frame.to_bytes(self) -> List<u8> {
   out.extend(@payload)
   proof a_larger_number_is_no_shorter(tag, 4 * max_payload_size(@count) + 3)
   proof a_larger_number_is_no_shorter(4 * max_payload_size(@count) + 3, tag)
-  proof leb128.reads_back(out, tag)
   proof if @is_last { leb128.reads_back(out[tag_size..], u64(@count)) }
   out
 }

@@ -44,14 +44,9 @@ pub proof fn frequencies_decide_a_table(a: Table, b: Table) {
   claim a == b
 
   prove every i in 0..a.spans.size { a.spans[i].start == b.spans[i].start }
-  prove a.spans == b.spans
   prove every i in 0..a.guide.size { a.guide[i] == b.guide[i] } by {
-    a_slot_has_one_owner(a, u16(i * slots_per_guide), a.guide[i])
     a_slot_has_one_owner(a, u16(i * slots_per_guide), b.guide[i])
   }
-
-  prove a.guide == b.guide
-  prove a.reciprocals == b.reciprocals
 }
 
 pub proof fn frequencies_give_the_table_back(table: Table, frequencies: [u32]) {

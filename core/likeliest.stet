@@ -58,7 +58,6 @@ pub fn pop(edit from: Stack, model: Model, count: Size) -> List<u8> {
 
   var symbols = List.filled(count, u8(0)), state = model.first.pop(edit from)
   for i, edit symbol in symbols {
-    invariant state < model.states()
     invariant popped((old from).bits(), model, count)
       == popped_after(from.bits(), model, state, count - i).after(symbols[..i])
 
@@ -99,7 +98,6 @@ pub simd fn path(model: Model, symbols: [u8]) -> List<u8> {
   var states = List.filled(symbols.size + 1, state)
   for i in reverse 0..symbols.size {
     invariant state < model.states() and states.size == symbols.size + 1
-    invariant every known in states { known < model.states() }
 
     state = came_from[i][state]
     states[i] = state
@@ -135,15 +133,9 @@ fn Costs.of(model: Model) -> Costs {
     invariant costs.are_for(model.states(), marked: 0)
 
     costs.first[state] = cost_of(model.first.spans[state])
-    for to, span in model.transitions[state].spans {
-      invariant costs.are_for(model.states(), marked: 0)
-
-      costs.transitions[state][to] = cost_of(span)
-    }
+    for to, span in model.transitions[state].spans { costs.transitions[state][to] = cost_of(span) }
 
     for symbol, span in model.outputs[state].spans {
-      invariant costs.are_for(model.states(), marked: 0)
-
       if span.size > 1 { costs.outputs[symbol][state] = cost_of(span) }
     }
   }

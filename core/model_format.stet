@@ -55,7 +55,6 @@ pub fn Model.to_bytes(self) -> List<u8> {
 
   var out: List<u8> = [u8(@states())]
   for state in 0..@states() {
-    invariant out.size <= 1 + 2 * state * max_table_size
     invariant out + states_from(self, state) == [u8(@states())] + states_from(self, 0)
 
     put_table(edit out, @transitions[state])
@@ -104,7 +103,8 @@ pub fn Model.from_bytes(bytes: [u8]) -> Model? {
 
   var transitions = List<Table>(), outputs = List<Table>(), at = 1
   for state in 0..states {
-    // These keep the proof that no bytes can make the decoder panic from needing a long search.
+    // These show that no bytes can make this panic or fill memory, so a proof knows that it
+    // returns. Keep them apart: the prover doesn't find that from one long invariant.
     invariant 1 <= at <= bytes.size and transitions.size == state and outputs.size == state
     invariant transitions.all(table => table.spans.size == states)
     invariant outputs.all(table => table.spans.size == alphabet_size)
@@ -136,7 +136,6 @@ fn read_table(bytes: [u8], edit at: Int, size: Size) -> Table? {
 
   var frequencies = List<u32>()
   while frequencies.size < size {
-    invariant 0 <= old at <= at <= bytes.size
     invariant every table: Table {
       if table.spans.size == size and runs_from(table, 0).is_prefix_of(bytes[old at..]) {
         frequencies.size <= size

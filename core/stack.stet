@@ -103,11 +103,7 @@ inline fn quotient(n: u64, by: u32, reciprocal: u64) -> u64 {
 
   // The estimate is right, or seldom one too small. An `if` would compile to a conditional move,
   // which the next push would have to wait for.
-  while n - estimate * by >= by {
-    invariant estimate * by <= n
-
-    estimate += 1
-  }
+  while n - estimate * by >= by { estimate += 1 }
 
   estimate
 }
@@ -146,10 +142,7 @@ inline fn stirred(head: u64) -> u64 {
 pub fn Stack.push_bytes(edit self, bytes: [u8]) {
   claim @bits().popped_bytes(bytes.size) == Popped { symbols: bytes, rest: (old self).bits() }
 
-  for i, byte in reverse bytes {
-    invariant @bits().popped_bytes(bytes.size - i)
-      == Popped { symbols: bytes[i..], rest: (old self).bits() }
-
+  for byte in reverse bytes {
     proof pop_undoes_push(self, byte_span(byte))
     @push(byte_span(byte))
   }
@@ -235,9 +228,6 @@ pub fn Stack.from_bytes(bytes: [u8]) -> Stack? {
 internal proof fn pop_undoes_push(stack: Stack, span: Span) {
   claim span.has(stack.bits().pushed(span).slot())
   claim stack.bits().pushed(span).popped(span) == stack.bits()
-
-  unfold stack.bits().pushed(span)
-  unfold stack.bits().pushed(span).popped(span)
 }
 
 internal proof fn push_undoes_pop(stack: Stack, span: Span) {
@@ -245,7 +235,6 @@ internal proof fn push_undoes_pop(stack: Stack, span: Span) {
   claim stack.bits().popped(span).pushed(span) == stack.bits()
 
   unfold stack.bits().popped(span)
-  unfold stack.bits().popped(span).pushed(span)
 }
 
 internal proof fn stirring_undoes_itself(stack: Stack) {
@@ -255,6 +244,4 @@ internal proof fn stirring_undoes_itself(stack: Stack) {
 // No frequency is below 1 in 65,536.
 internal proof fn a_push_adds_at_most_two_bytes(bits: Bits, span: Span) {
   claim bits.pushed(span).byte_count() <= bits.byte_count() + 2
-
-  unfold bits.pushed(span)
 }

@@ -72,13 +72,11 @@ pub proof fn frames_join(
   claim symbols_in(header, checksum, first + later, has_end)
     == joined(symbols, symbols_in(header, crc32_of(checksum, symbols), later, has_end))
 
-  crc.crc32_of_concatenation(checksum, [], [])
   if first.size == 0 { return }
   format.more_bytes_keep_a_frame(first, later, header.block_size)
   if frame_at(first, header.block_size) is :whole(frame, size)
       and block_in(header, checksum, frame) is some(block) {
     rest = symbols[block.size..]
-    prove symbols == block + rest
     prove (first + later)[size..] == first[size..] + later
     crc.crc32_of_concatenation(checksum, block, rest)
     frames_join(header, crc32_of(checksum, block), first[size..], rest, later, has_end)
@@ -95,7 +93,6 @@ pub proof fn the_end_is_final(header: Header, checksum: u32, bytes: [u8], later:
   if frame_at(bytes, header.block_size) is :whole(frame, size)
       and not frame.is_last
       and block_in(header, checksum, frame) is some(block) {
-    prove (bytes + later)[size..] == bytes[size..] + later
     the_end_is_final(header, crc32_of(checksum, block), bytes[size..], later)
   }
 }
@@ -117,6 +114,4 @@ pub proof fn one_more_frame(
   claim crc32_of(crc32_of(checksum, symbols), block) == crc32_of(checksum, symbols + block)
 
   frames_join(header, checksum, first, symbols, bytes, frame.is_last)
-  crc.crc32_of_concatenation(checksum, symbols, block)
-  unfold symbols_in(header, crc32_of(checksum, symbols), bytes, frame.is_last) 2
 }

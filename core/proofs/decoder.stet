@@ -47,9 +47,6 @@ spec fn Decoder.has_checked(self, before: Decoder, symbols: [u8]) -> Bool {
 proof fn nothing_is_checked(decoder: Decoder) {
   require decoder.header is not none, not decoder.has_ended
   claim decoder.has_checked(decoder, [])
-
-  crc.crc32_of_concatenation(decoder.checksum, [], [])
-  unfold decoder.has_checked(decoder, [])
 }
 
 proof fn a_block_is_checked(
@@ -72,16 +69,12 @@ proof fn a_block_is_checked(
     after.symbols == before.symbols + block.size
   claim after.has_checked(first, symbols + block)
 
-  unfold before.has_checked(first, symbols)
   if before.header is some(header)
       and frame_at(before.input[before.used..], header.block_size) is :whole(frame, size) {
     (earlier, bytes) = (before.input[first.used..before.used], before.input[before.used..][..size])
     format.a_frame_needs_only_its_own_bytes(before.input[before.used..], header.block_size)
-    prove after.input[first.used..after.used] == earlier + bytes
     stream.one_more_frame(header, first.checksum, earlier, symbols, bytes, frame, block)
   }
-
-  unfold after.has_checked(first, symbols + block)
 }
 
 proof fn checked_symbols_come_first(before: Decoder, symbols: [u8], after: Decoder) {
@@ -90,11 +83,7 @@ proof fn checked_symbols_come_first(before: Decoder, symbols: [u8], after: Decod
   claim every later: List<u8> {
     before.to_come(later) == joined(symbols, after.to_come(later))
   } by {
-    unfold after.has_checked(before, symbols)
-    unfold before.to_come(later)
-    unfold after.to_come(later)
     (used, rest) = (before.input[before.used..after.used], after.input[after.used..] + later)
-    prove before.input[before.used..] + later == used + rest
     if before.header is some(header) {
       if not after.has_ended {
         stream.frames_join(header, before.checksum, used, symbols, rest, has_end: true)
@@ -111,8 +100,6 @@ proof fn a_header_decides(decoder: Decoder) {
   claim every later: List<u8> {
     format.header_at(decoder.input) is :incomplete
       or format.header_at(decoder.input + later) == format.header_at(decoder.input)
-  } by {
-    format.more_bytes_keep_a_header(decoder.input, later)
   }
 }
 
@@ -129,7 +116,6 @@ proof fn a_bad_frame_is_final(decoder: Decoder) {
       }
     }
   } by {
-    unfold decoder.to_come(later)
     if decoder.header is some(header) {
       format.more_bytes_keep_a_frame(decoder.input[decoder.used..], later, header.block_size)
     }

@@ -41,12 +41,7 @@ spec fn adds(before: Output, symbols: [u8], after: Output, has_end: Bool) -> Boo
     and after.checksum == crc32_of(before.checksum, symbols)
 }
 
-proof fn nothing_is_added(output: Output) {
-  claim adds(output, [], output, has_end: false)
-
-  crc.crc32_of_concatenation(output.checksum, [], [])
-  unfold adds(output, [], output, has_end: false)
-}
+proof fn nothing_is_added(output: Output) { claim adds(output, [], output, has_end: false) }
 
 proof fn a_block_is_added(first: Output, symbols: [u8], before: Output, bytes: [u8], block: [u8]) {
   spec checksum = crc32_of(before.checksum, block)
@@ -57,28 +52,18 @@ proof fn a_block_is_added(first: Output, symbols: [u8], before: Output, bytes: [
 
   claim adds(first, symbols + block, after, block.size < before.header.block_size)
 
-  unfold adds(first, symbols, before, has_end: false)
-  unfold is_frame_of(bytes, before.header, block, checksum)
   earlier = before.unsent[first.unsent.size..]
-  prove after.unsent[first.unsent.size..] == earlier + bytes
   if format.frame_at(bytes, before.header.block_size) is :whole(frame, _) {
     stream.one_more_frame(first.header, first.checksum, earlier, symbols, bytes, frame, block)
   }
-
-  unfold adds(first, symbols + block, after, block.size < before.header.block_size)
 }
 
 proof fn additions_join(first: Output, earlier: [u8], middle: Output, later: [u8], last: Output) {
   require adds(first, earlier, middle, has_end: false), adds(middle, later, last, has_end: false)
   claim adds(first, earlier + later, last, has_end: false)
 
-  unfold adds(first, earlier, middle, has_end: false)
-  unfold adds(middle, later, last, has_end: false)
   (a, b) = (middle.unsent[first.unsent.size..], last.unsent[middle.unsent.size..])
-  prove last.unsent[first.unsent.size..] == a + b
   stream.frames_join(first.header, first.checksum, a, earlier, b, has_end: false)
-  crc.crc32_of_concatenation(first.checksum, earlier, later)
-  unfold adds(first, earlier + later, last, has_end: false)
 }
 
 proof fn a_write_follows(
@@ -97,11 +82,6 @@ proof fn a_write_follows(
     }
   } by {
     the_stream_goes_on(before, past, coded, output, has_end: false)
-    unfold before.follows(past)
-    unfold after.follows(Past {
-      symbols: past.symbols + symbols,
-      bytes: past.bytes + output.unsent,
-    })
   }
 }
 
@@ -111,7 +91,6 @@ proof fn the_stream_is_whole(encoder: Encoder, output: Output) {
     if encoder.follows(past) { symbols_of(past.bytes + output.unsent) == some(past.symbols) }
   } by {
     the_stream_goes_on(encoder, past, encoder.waiting, output, has_end: true)
-    unfold encoder.follows(past)
   }
 }
 
@@ -133,15 +112,11 @@ proof fn the_stream_goes_on(
       == some(earlier + symbols)
     and output.checksum == crc32_of(crc32_of(0, bytes[..size]), earlier + symbols)
 
-  unfold encoder.follows(past)
-  unfold adds(encoder.output(), symbols, output, has_end)
   (start, frames) = (past.bytes + encoder.unsent, output.unsent[encoder.unsent.size..])
   prove bytes == start + frames
   format.more_bytes_keep_a_header(start, frames)
   if header_at(start) is :whole(_, end) {
     first = crc32_of(0, start[..end])
-    prove bytes[..end] == start[..end] and bytes[end..] == start[end..] + frames
     stream.frames_join(encoder.header, first, start[end..], earlier, frames, has_end)
-    crc.crc32_of_concatenation(first, earlier, symbols)
   }
 }

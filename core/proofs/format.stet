@@ -2,35 +2,16 @@
 
 part of format
 
-pub proof fn read_header_is_header_at(bytes: [u8]) {
-  claim read_header(bytes) == header_at(bytes)
-
-  a_longer_input_has_the_same_header(bytes[..min(bytes.size, max_header_size)], bytes)
-  unfold header_at(bytes)
-}
+pub proof fn read_header_is_header_at(bytes: [u8]) { claim read_header(bytes) == header_at(bytes) }
 
 pub proof fn more_bytes_keep_a_header(bytes: [u8], more: [u8]) {
   claim header_at(bytes) is :incomplete or header_at(bytes + more) == header_at(bytes)
-
-  all = bytes + more
-  a_longer_input_has_the_same_header(
-    bytes[..min(bytes.size, max_header_size)],
-    all[..min(all.size, max_header_size)],
-  )
-  unfold header_at(bytes)
-  unfold header_at(all)
-}
-
-proof fn a_longer_input_has_the_same_header(short: [u8], long: [u8]) {
-  require short.is_prefix_of(long)
-  claim read_header(short) is :incomplete or read_header(long) == read_header(short)
 }
 
 pub proof fn read_frame_is_frame_at(bytes: [u8], block_size: BlockSize) {
   claim read_frame(bytes, block_size) == frame_at(bytes, block_size)
 
   a_longer_input_has_the_same_frame(bytes[..min(bytes.size, longest_frame)], bytes, block_size)
-  unfold frame_at(bytes, block_size)
 }
 
 pub proof fn more_bytes_keep_a_frame(bytes: [u8], more: [u8], block_size: BlockSize) {
@@ -43,8 +24,6 @@ pub proof fn more_bytes_keep_a_frame(bytes: [u8], more: [u8], block_size: BlockS
     all[..min(all.size, longest_frame)],
     block_size,
   )
-  unfold frame_at(bytes, block_size)
-  unfold frame_at(all, block_size)
 }
 
 pub proof fn a_frame_needs_only_its_own_bytes(bytes: [u8], block_size: BlockSize) {
@@ -54,8 +33,6 @@ pub proof fn a_frame_needs_only_its_own_bytes(bytes: [u8], block_size: BlockSize
 
   if frame_at(bytes, block_size) is :whole(_, size) {
     long = bytes[..min(bytes.size, longest_frame)]
-    unfold frame_at(bytes, block_size)
-    unfold frame_at(bytes[..size], block_size)
     a_number_needs_only_its_own_bytes(long[..size], long)
     at = leb128.end(long, 0)
     a_number_needs_only_its_own_bytes(long[..size][at..], long[at..])
@@ -68,7 +45,6 @@ proof fn a_number_needs_only_its_own_bytes(short: [u8], long: [u8]) {
     leb128.end(short, 0) == leb128.end(long, 0) and leb128.first(short) == leb128.first(long)
   }
 
-  same_end(short, long, 0)
   a_longer_input_has_the_same_number(short, long)
 }
 
@@ -77,7 +53,6 @@ proof fn a_longer_input_has_the_same_frame(short: [u8], long: [u8], block_size: 
   claim read_frame(short, block_size) is :incomplete
     or read_frame(long, block_size) == read_frame(short, block_size)
 
-  a_longer_input_has_the_same_number(short, long)
   at = leb128.end(short, 0)
   a_longer_input_has_the_same_number(short[at..], long[at..])
 }

@@ -59,33 +59,10 @@ proof fn a_step_stays_in_range(
   claim every k in 0..max_states { 0 <= arrivals[k] & state_mask < states }
 
   least = best[..].min() else 0
-  prove every k in 0..max_states { is_arrival(arrivals[k], least, states) } by {
-    an_arrival(costs, states, best, least, arrivals[k], k)
-  }
 
-  prove every k in 0..max_states { k < states or arrivals[k] >= arrivals[0] }
-  prove -32 * one_bit <= least <= best[0] <= least + 32 * one_bit
   prove every k in 0..max_states {
     next[k] == (arrivals[k] & ~state_mask) + costs.outputs[symbol][k] - best[0]
       and least - best[0] <= next[k] <= least - best[0] + 32 * one_bit
       and next[k] % max_states == 0
   }
-
-  prove every k in 0..max_states { k < states or next[k] >= next[0] }
-}
-
-spec fn is_arrival(cost: i32, least: Int, states: Int) -> Bool {
-  0 <= cost & state_mask < states
-    and least <= cost & ~state_mask <= least + 16 * one_bit
-    and (cost & ~state_mask) % max_states == 0
-}
-
-proof fn an_arrival(costs: Costs, states: Int, best: CostRow, least: Int, cost: i32, k: Int) {
-  require 1 <= states <= max_states,
-    costs.are_for(states, marked: max_states),
-    are_best_costs(best, states)
-  require 0 <= k < max_states, is_cheapest(cost, best, costs.transitions, k)
-  require (every i in 0..max_states { least <= best[i] }),
-    any i in 0..max_states { least == best[i] }
-  claim is_arrival(cost, least, states)
 }

@@ -36,10 +36,6 @@ proof fn totals_rise(belief: Row, matrix: Matrix, states: Int, totals: Row) {
     a_product_is_not_tiny(belief[0], matrix[0][last])
   }
 
-  prove every k in 0..max_states { totals[k] <= totals[last] } by {
-    chances.a_larger_lane_has_a_larger_sum(belief, matrix, k, last)
-  }
-
   prove every k in 1..max_states { totals[k - 1] <= totals[k] } by {
     chances.a_larger_lane_has_a_larger_sum(belief, matrix, k - 1, k)
   }
@@ -77,13 +73,7 @@ proof fn rising_totals_give_ends(totals: Row, states: Int, ends: Ends) {
 
   the_whole_gets_every_slot(whole, spare)
   more_gets_no_fewer(totals[0], whole, whole, spare)
-  prove every k in 1..states { ends[k - 1] < ends[k] <= slot_count } by {
-    more_gets_no_fewer(totals[k - 1], totals[k], whole, spare)
-    more_gets_no_fewer(totals[k], whole, whole, spare)
-  }
-
-  more_gets_no_fewer(totals[states - 1], whole, whole, spare)
-  more_gets_no_fewer(whole, totals[states - 1], whole, spare)
+  prove every k in 1..states { ends[k - 1] < ends[k] <= slot_count }
 }
 
 proof fn more_gets_no_fewer(less: F32, more: F32, whole: F32, spare: Int) {
@@ -92,11 +82,7 @@ proof fn more_gets_no_fewer(less: F32, more: F32, whole: F32, spare: Int) {
   claim 0 <= slots_for(less, whole, spare) <= slots_for(more, whole, spare)
 
   scale = F32(spare) / whole
-  scaling_is_close(whole, spare)
-  prove 0.0 <= less * scale <= more * scale <= whole * scale
   rounding_keeps_order(less * scale, more * scale)
-  unfold slots_for(less, whole, spare)
-  unfold slots_for(more, whole, spare)
 }
 
 // Scaling is off by much less than half a slot, so rounding makes it exact.
@@ -107,9 +93,7 @@ proof fn the_whole_gets_every_slot(whole: F32, spare: Int) {
   scaled = whole * (F32(spare) / whole)
   scaling_is_close(whole, spare)
   rounding_keeps_order(F32(spare) - 0.25, scaled)
-  rounding_keeps_order(scaled, F32(spare) + 0.25)
   a_quarter_is_rounded_off()
-  unfold slots_for(whole, whole, spare)
 }
 
 proof fn scaling_is_close(whole: F32, spare: Int) {
@@ -129,14 +113,4 @@ proof fn rounding_keeps_order(x: F32, y: F32) {
   claim nearest_integer(x) <= nearest_integer(y)
 
   prove 8_388_608.0 <= x + F32(1 << 23) <= y + F32(1 << 23) <= 9e6
-
-  bits_keep_order(x + F32(1 << 23), y + F32(1 << 23))
-  prove nearest_integer(x) == (x + F32(1 << 23)).bits() - 0x4b00_0000
-  prove nearest_integer(y) == (y + F32(1 << 23)).bits() - 0x4b00_0000
-}
-
-// From 2^23 to 2^24, floats have the same exponent.
-proof fn bits_keep_order(x: F32, y: F32) {
-  require 8_388_608.0 <= x <= y <= 9e6
-  claim 0x4b00_0000 <= x.bits() <= y.bits() < 0x4b80_0000
 }
