@@ -65,6 +65,18 @@ pub spec fn Decoder.to_come(self, later: [u8]) -> List<u8>? {
   if @symbols + symbols.size <= @max_symbols { symbols } else { none }
 }
 
+// The symbols of the waiting frames up to an index of `input`, if they all pass their checks.
+spec fn Decoder.checked_up_to(self, end: Int, has_end: Bool) -> List<u8>? {
+  if not (@used <= end <= @input.size) { return none }
+  if @header is some(header) {
+    return symbols_in(header, @checksum, @input[@used..end], has_end)
+  }
+
+  :whole(header, size) = format.header_at(@input) else return none
+  if end < size { return none }
+  symbols_in(header, crc32_of(0, @input[..size]), @input[size..end], has_end)
+}
+
 // How many bytes have arrived, and haven't been decoded.
 pub spec fn Decoder.pending(self) -> Int { @input.size - @used }
 
@@ -102,6 +114,11 @@ pub fn Decoder.next(edit self) -> List<u8>? fails DecodeError {
   claim every later: List<u8> {
     (old self).to_come(later)
       == if succeeds { joined(result else [], @to_come(later)) } else { none }
+  }
+
+  // Even if the stream is damaged further on, what's returned has passed its checks.
+  claim if succeeds and result is some(symbols) {
+    (old self).checked_up_to(@used, @has_ended) == some(symbols)
   }
 
   // It returns none only at the end, or when it needs more bytes.
