@@ -12,7 +12,7 @@
 4. The sizes that I'm told are real ones, which include the model and the starting bits.
 5. What's kept is never larger than bits-back coding alone, or than the likeliest path alone.
 6. The memory that a stream needs depends on its block size, and not on its length.
-7. Damaged input never crashes my program, and I never get a block whose symbols don't match its CRC-32. So damage that changes a symbol is refused, but for a chance of about 1 in 2^32. Damage that changes none may be accepted.
+7. Damaged input never crashes my program, and I never get a block whose symbols don't match its CRC-32. So an accident that changes a symbol is refused, but for a chance of about 1 in 2^32. Damage that changes none may be accepted.
 
 ## Other rules
 - When the two methods tie, the likeliest path is kept, since it's faster to decode.

@@ -72,19 +72,41 @@ It prints the moods that it found, and then:
 bench/main.stet times 64 million of those symbols. On four cores of an AMD EPYC, it compresses about 95 million a second by both methods, and decompresses about 160 million. One core does about 24 and 50 million. Fitting takes 0.1 to 0.7 seconds.
 
 ## What's proved
+proved.stet states the round trips, and core/stream.stet says what a stream means.
+
+**Everything comes back.**
+- `decompress` accepts what `compress` returns, and gives exactly the same symbols, for any model and block size, if `max_symbols` allows that many. So do an `Encoder` and a `Decoder`, however the symbols and the bytes are cut into pieces.
+- On any stack, `pop_block` undoes `push_block`: it returns the symbols, and every borrowed bit is back in its place. The same holds for the likeliest path, and for `push_bytes`.
+- A stack, a model, a header and a frame each read back from their bytes.
+
+**Any symbol can be coded.**
 - In every model, whether fitted, given or read from bytes, each symbol and each transition has a frequency of at least 1, and each table fills its 65,536 slots with no gap or overlap.
-- On any stack, popping one symbol undoes pushing it, and pushing it undoes popping it. That's the single step by which bits are borrowed and given back. The whole block is only tested.
-- `sizes.kept` is the number of bytes that were returned, and is no more than either of the other two sizes. That those two are right is only tested.
-- An encoder keeps less than one block of symbols between calls.
-- No bytes can make the reading of a header, a model or a frame panic, and no frame that's read has more symbols than the header's block size.
+- The floats that draw a path give every state a slot, however they round and however long the block is.
+- `push_block` can't panic. Nor can coding a block by both methods, apart from one check that's described below.
 
-## What's tested
-- Symbols and borrowed bits come back exactly, for generated models, inputs and block sizes, and for the largest block.
+**Damaged input is safe.**
+- No input can make `decompress`, a `Decoder`, `pop_block`, `Model.from_bytes` or `Stack.from_bytes` panic, and `decompress` and `Decoder.next` always end.
+- `decompress` succeeds only on a whole stream with nothing after it, with at most `max_symbols` symbols, in which every block gives back the CRC-32 of the header and the symbols so far. A `Decoder` returns a block only once it has passed that check.
+
+**Sizes and buffers are bounded.**
+- `sizes.kept` is the number of bytes that were returned, and is no more than either of the other two sizes.
+- Between calls, an encoder keeps less than one block of symbols, and none of its frames. A call of `Decoder.next` returns at most 16 blocks, and when it returns none, the bytes that wait are fewer than the longest header or frame.
+
+### Where the proofs stop
+- They don't cover running out of memory or time. A few forged bytes can ask for 16 blocks of 16 million symbols, unless you pass `max_symbols`.
+- The round trips are about calls of the encoder that return. That `fit` never panics is only tested, and the encoder's 64-bit counts of bytes and symbols are checked for overflow at run time.
+- The likeliest path's costs come from `log2`. That each is 0 to 16 bits is checked at run time, and tested for all 65,536 frequencies.
+- They show that this version's decoder undoes this version's encoder, given IEEE floats. A change to both could keep them true, and only the stored streams would notice.
+- They don't say that the output is small, or that `sizes.bits_back` and `sizes.likeliest_path` are right.
+
+## What's only tested
+- Eleven stored streams still decode, and are still written byte for byte. They cover every number of states, and stored/ has the ten that are long enough to pin the order of the float sums.
 - The bits-back encoder writes what a plain version does, a block costs its information to within a few bytes, and paths are drawn as often as they should be.
-- The likeliest path and training's counts agree with a search of every path.
-- Memory doesn't grow with a stream's length. On one core, 60 million symbols go through an encoder and a decoder within 3 MB, and 200,000 tiny blocks within 200 KB. On all cores, 160 million symbols add less than 4 MB to the process.
-- Each reported size is that of a stream that's really written that way.
-- Streams with a cut, or with lost, repeated or forged blocks, are refused without a panic.
+- The likeliest path and training's counts agree with a search of every path, and fitting finds known models.
+- Each reported size is that of a stream that the test lays out by itself, and that decodes.
+- The same symbols give the same bytes, however they're divided among writes.
+- Streams with a cut, or with lost, repeated or forged blocks, are refused, and a `Decoder` first returns the blocks before the damage.
 - A stream with a flipped bit is refused, or else gives the right symbols. The check covers the header and the symbols, and not how they were coded. So a flip is accepted if it names the other method where both write the same bytes, or another path that outputs the same symbols. The check is a CRC-32, which is no defense against someone who means to change the symbols.
+- Memory doesn't grow with a stream's length. On one core, 60 million symbols go through an encoder and a decoder within 3 MB, and 200,000 tiny blocks within 200 KB. On all cores, 160 million symbols add less than 4 MB to the process.
 
-A path's chances are worked out in floats, using only operations that round the same way everywhere. That each state then has a slot is checked at run time. Memory was measured by hand: encoding and decoding a stream of 9 billion symbols together took 40 MB.
+On several cores, the system may show the process growing slowly, since the allocator keeps some of the pages that were freed. Measured by hand on four, it went from 20 to 29 MB over 6 billion symbols. The memory in use peaked at about 9.5 MB, for 6 million symbols and for 1.8 billion alike.
