@@ -15,7 +15,6 @@ part proofs/posterior
 
 must not panic
 
-import arrays
 import ./chances { Chances, Matrix, Row, is_belief, lane_sum, times_matrix, zeros }
 import ./model { Model, StateCount, max_states }
 import ./stack { Bits, Popped, Span, Stack, slot_count }
@@ -162,7 +161,9 @@ fn Posterior.of(chances: Chances) -> Posterior {
   for next in 0..states {
     invariant every done in 0..next { makes_running_totals(totals[done], states) }
 
-    totals[next] = running_totals(arrays.map(chances.transitions, row => row[next]), states)
+    var arrivals = zeros
+    for from in 0..max_states { arrivals[from] = chances.transitions[from][next] }
+    totals[next] = running_totals(arrivals, states)
   }
 
   totals[end_of_block] = running_totals([1.0; max_states], states)
