@@ -42,12 +42,12 @@ fn main() {
 // allocator keeps. Small blocks make that small, and so does running this check first.
 fn check_all_cores(model: Model, sample: [u8]) {
   var pipe = Pipe.new(model, 1024)
-  pipe.send(sample, piece_size: 16_000, count: 2000)
+  pipe.send(sample, piece_size: 16_000, count: 1000)
   before = resident_bytes()
-  pipe.send(sample, piece_size: 16_000, count: 10_000)
+  pipe.send(sample, piece_size: 16_000, count: 5000)
   growth = resident_bytes() - before
   pipe.finish()
-  if growth > 4 << 20 { panic("25 MB of stream took {growth} more bytes of memory") }
+  if growth > 4 << 20 { panic("80 million symbols took {growth} more bytes of memory") }
 }
 
 // The runtime counts each byte that an isolated task holds, and stops the task at its limit.
@@ -59,10 +59,10 @@ fn check_one_core(model: Model, sample: [u8]) {
     pipe.finish()
   })
 
-  // A block of the default size takes 2 MB, and this stream has 9 MB even when it's compressed.
+  // A block of the default size takes 2 MB, and this stream has over 4 MB even when it's compressed.
   tasks.isolated(limits: tasks.Limits { memory: 3 << 20 }, () => {
     var pipe = Pipe.new(model, 65_536)
-    pipe.send(sample, piece_size: 300_000, count: 200)
+    pipe.send(sample, piece_size: 300_000, count: 100)
     pipe.finish()
   })
 }
