@@ -47,7 +47,9 @@ fn check_all_cores(model: Model, sample: [u8]) {
   pipe.send(sample, piece_size: 16_000, count: 5000)
   growth = resident_bytes() - before
   pipe.finish()
-  if growth > 4 << 20 { panic("80 million symbols took {growth} more bytes of memory") }
+  if growth > 4 << 20 {
+    panic("80 million symbols took {growth} more bytes of memory")
+  }
 }
 
 // The runtime counts each byte that an isolated task holds, and stops the task at its limit.
@@ -59,7 +61,8 @@ fn check_one_core(model: Model, sample: [u8]) {
     pipe.finish()
   })
 
-  // A block of the default size takes 2 MB, and this stream has over 4 MB even when it's compressed.
+  // A block of the default size takes 2 MB, and this stream has over 4 MB even when it's
+  // compressed.
   tasks.isolated(limits: tasks.Limits { memory: 3 << 20 }, () => {
     var pipe = Pipe.new(model, 65_536)
     pipe.send(sample, piece_size: 300_000, count: 100)
