@@ -34,6 +34,19 @@ test "a stream of moods is fitted, and bits-back coding wins" {
   expect decompress(packed.bytes) == symbols
 }
 
+// The machine is idle at night, and busy for half of each day.
+fn days(count: Size) -> Text {
+  (".".repeat(2500) + "o".repeat(5000) + ".".repeat(2500)).repeat(count)
+}
+
+test "nine weeks of a daily rhythm are fitted by day as well as by night" {
+  expect fit(days(63), states: 1).output_frequency(0, 'o') > 65_536 / 4
+}
+
+test "a small sample isn't just the start" {
+  expect fit(days(1), states: 1, sample_size: 1000).output_frequency(0, 'o') > 65_536 / 4
+}
+
 test "noise grows by only a few bytes" {
   var rng = random.new(1)
   expect compress(rng.bytes(1000)).bytes.size <= 1000 + 16 + 4 + 4
