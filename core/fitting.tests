@@ -49,3 +49,14 @@ test "a sample has the size that was asked for, and runs from the start to the e
   expect pieces.first()?.first() == symbols.first()
   if pieces.size > 1 { expect pieces.last()?.last() == symbols.last() }
 }
+
+test "a mood that fills half of each period has about half of the sample, with any rhythm" {
+  half = each(1, 700, 5000)
+  size = each(256, 4096, default_sample_size)
+  period = ".".repeat(half / 2) + "o".repeat(half) + ".".repeat(half - half / 2)
+  for periods in 1..=130 {
+    symbols = period.repeat(periods)
+    busy = sample(symbols, size).sum(piece => piece.count(symbol => symbol == 'o'))
+    expect 0.25 <= F64(busy) / F64(min(size, symbols.size)) <= 0.75
+  }
+}
