@@ -19,6 +19,7 @@
 - Both methods use the same model, which is fitted to make the symbols likely over all paths.
 - A block has 1 to 16,777,216 symbols, so that a header can't ask its reader for more memory than that.
 - There's no way to store symbols uncoded. Noise gets a flat model, and grows by 16 bytes, and about 8 more for each block.
+- A sample has at least 64 pieces, or one for each of its symbols, at uneven gaps from the start to the end. The same input always gives the same sample.
 - A symbol that's too rare in the sample to pay for its place in the model gets the lowest frequency, and costs 16 bits.
 - A decoder returns no symbol of a block until the block has passed its check. It returns every block before a damaged one, and then fails on every call.
 - Bytes after the last block are an error.

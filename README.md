@@ -65,9 +65,9 @@ An encoder needs about 32 bytes for each symbol of a block, on each core that it
 It prints the moods that it found, and then:
 
     as they came         86,400 bytes
-    likeliest path       14,635 bytes
-    bits-back            13,884 bytes
-    kept                 13,884 bytes
+    likeliest path       14,637 bytes
+    bits-back            13,883 bytes
+    kept                 13,883 bytes
 
 bench/main.stet times 64 million of those symbols. On four cores of an AMD EPYC, it compresses about 95 million a second by both methods, and decompresses about 160 million. One core does about 24 and 50 million. Fitting takes 0.1 to 0.7 seconds.
 

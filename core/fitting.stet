@@ -11,7 +11,9 @@ pub type SampleSize = Int where it >= 1
 
 pub const default_sample_size = 65_536
 
-const piece_size = 1024
+// A sample is made of pieces, and a few long ones could miss a common mood by chance.
+const max_piece_size = 1024
+const min_pieces = 64
 
 // Every way to add a state gets a short trial, and only the best is trained to the end.
 const trial_rounds = 10
@@ -50,16 +52,30 @@ fn smaller(a: Trained, b: Trained) -> Trained {
 
 fn total_bits(trained: Trained) -> F64 { trained.bits + 8.0 * F64(trained.model.to_bytes().size) }
 
-// Returns all the symbols, or pieces of them that are evenly spread and make up `size`.
+// Returns all the symbols, or pieces of them that make up `size` and run from the start to the end.
 fn sample(symbols: [u8], size: SampleSize) -> List<[u8]> {
-  if symbols.size <= size { return symbols.chunks(piece_size).list() }
+  if symbols.size <= size { return symbols.chunks(max_piece_size).list() }
 
-  count = size.ceil_div(piece_size)
-  gap = (symbols.size - size) / max(count - 1, 1)
-  List.filled_by(
-    count,
-    i => symbols[i * (piece_size + gap)..].first_items(min(piece_size, size - i * piece_size)),
-  )
+  count = max(size.ceil_div(max_piece_size), min(size, min_pieces))
+  left_out = symbols.size - size
+  gap = left_out / max(count - 1, 1)
+  var rng = random.new(0), pieces = List<[u8]>(), taken = 0
+  for i in 0..count {
+    skipped = if i == 0 {
+      0
+    } else if i == count - 1 {
+      left_out
+    } else {
+      // Evenly spaced pieces could fall in step with a daily rhythm, and see only its nights.
+      i * gap - gap / 2 + rng.below(gap + 1)
+    }
+
+    length = (size - taken) / (count - i)
+    pieces.push(symbols[taken + skipped..][..length])
+    taken += length
+  }
+
+  pieces
 }
 
 // How the two halves of a split state take turns, as the chance that each follows itself.

@@ -45,9 +45,14 @@ test "a sample has the size that was asked for, and runs from the start to the e
   size = each(1, 1024, 1025, 2999, 4096)
   pieces = sample(symbols, size)
   expect pieces.sum(piece => piece.size) == min(size, symbols.size)
-  expect pieces.all(piece => 1 <= piece.size <= piece_size)
+  expect pieces.all(piece => 1 <= piece.size <= max_piece_size)
   expect pieces.first()?.first() == symbols.first()
   if pieces.size > 1 { expect pieces.last()?.last() == symbols.last() }
+}
+
+test "a sample takes no symbol twice, and keeps their order" (count: u8, size: SampleSize) {
+  taken = sample(List.filled_by(count, i => u8(i)), size).flat_map(piece => copy piece)
+  expect taken.size == min(size, count) and taken.is_sorted() and Set.of(taken).size == taken.size
 }
 
 test "a mood that fills half of each period has about half of the sample, with any rhythm" {
