@@ -22,6 +22,12 @@ test "it finds a cycle" {
   expect found.states() == 3 and plain.information(found, symbols) < 20.0
 }
 
+test "it finds a cycle that two or three states do nothing for" {
+  symbols = "aabb".repeat(100)
+  found = fit(symbols, none, default_sample_size)
+  expect found.states() == 4 and plain.information(found, symbols) < 20.0
+}
+
 test "noise, and nothing at all, get the flat model" {
   var rng = random.new(1)
   found = fit(rng.bytes(each(0, 1, 2000)), none, default_sample_size)
