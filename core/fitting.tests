@@ -28,6 +28,26 @@ test "it finds a cycle that two or three states do nothing for" {
   expect found.states() == 4 and plain.information(found, symbols) < 20.0
 }
 
+type Period = Int where 1 <= it <= 8
+
+// What some symbols and their model take together.
+fn bits_with(model: Model, symbols: [u8]) -> F64 {
+  plain.information(model, symbols) + 8.0 * F64(model.to_bytes().size)
+}
+
+test "giving the number of states never beats leaving it out" (
+  states: StateCount,
+  period: Period,
+  seed: u32,
+) {
+  var rng = random.new(seed)
+  cycle = List.filled_by(period, _ => u8(rng.below(2)))
+  symbols = List.filled_by(1000, i => if rng.below(200) == 0 { u8(9) } else { cycle[i % period] })
+  chosen = fit(symbols, none, default_sample_size)
+  given = fit(symbols, states, default_sample_size)
+  expect bits_with(chosen, symbols) <= bits_with(given, symbols) + 0.01
+}
+
 test "noise, and nothing at all, get the flat model" {
   var rng = random.new(1)
   found = fit(rng.bytes(each(0, 1, 2000)), none, default_sample_size)
