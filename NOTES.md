@@ -18,7 +18,7 @@
 - When the two methods tie, the likeliest path is kept, since it's faster to decode.
 - Both methods use the same model, which is fitted to make the symbols likely over all paths.
 - A block has 1 to 16,777,216 symbols, so that a header can't ask its reader for more memory than that.
-- There's no way to store symbols uncoded. Noise gets a flat model, and grows by 16 bytes, and about 8 more for each block.
+- There's no way to store symbols uncoded. Unless I give `states`, noise gets a flat model, and grows by 16 bytes, and about 8 more for each block. A model that doesn't suit the symbols can double their size.
 - A sample has at least 64 pieces, or one for each of its symbols, at uneven gaps from the start to the end. The same input always gives the same sample.
 - A symbol that's too rare in the sample to pay for its place in the model gets the lowest frequency, and costs 16 bits.
 - A decoder returns no symbol of a block until the block has passed its check. It returns every block before a damaged one, and then fails on every call.

@@ -21,7 +21,7 @@ fn main() {
 |-|-|
 | `compress(symbols)` | Returns `bytes` and `sizes`. You can also give it a model and a block size. |
 | `decompress(bytes)` | Returns the symbols, or fails with a `DecodeError`. Pass `max_symbols` for bytes that you don't trust, since a few can ask for millions of symbols. |
-| `fit(training)` | Returns a `Model`, from a sample of 65,536 symbols. You can set `states` and `sample_size`. The search can miss a long cycle unless you give `states`. |
+| `fit(training)` | Returns a `Model`, from a sample of 65,536 symbols. You can set `states` and `sample_size`. Without `states`, it tries 1 to 8 and keeps the best. |
 | `Model.of_weights(states)` | Rounds a model that you already know. `to_bytes` and `from_bytes` save one. |
 | `likeliest_states(model, symbols)` | Guesses the mood behind each symbol. |
 | `Encoder`, `Decoder` | Handle a stream that's too long to hold. |
@@ -69,7 +69,7 @@ It prints the moods that it found, and then:
     bits-back            13,883 bytes
     kept                 13,883 bytes
 
-bench/main.stet times 64 million of those symbols. On four cores of an AMD EPYC, it compresses about 95 million a second by both methods, and decompresses about 160 million. One core does about 24 and 50 million. Fitting takes 0.1 to 0.7 seconds.
+bench/main.stet times 64 million of those symbols. On four cores of an AMD EPYC, it compresses about 95 million a second by both methods, and decompresses about 160 million. One core does about 24 and 50 million. Fitting takes 0.3 to 0.8 seconds on four cores, and about 4 ms even for a few symbols, so fit one model for many short messages.
 
 ## What's proved
 proved.stet states the round trips, and core/stream.stet says what a stream means.
@@ -102,7 +102,8 @@ proved.stet states the round trips, and core/stream.stet says what a stream mean
 ## What's only tested
 - Eleven stored streams still decode, and are still written byte for byte. They cover every number of states, and stored/ has the ten that are long enough to pin the order of the float sums.
 - The bits-back encoder writes what a plain version does, a block costs its information to within a few bytes, and paths are drawn as often as they should be.
-- The likeliest path and training's counts agree with a search of every path, and fitting finds known models.
+- The likeliest path and training's counts agree with a search of every path.
+- Fitting finds known models and cycles, and giving `states` never beats leaving it out. Its sample is fair to the moods of a regular rhythm. It's still a local search, which may not find the best model there is.
 - Each reported size is that of a stream that the test lays out by itself, and that decodes.
 - The same symbols give the same bytes, however they're divided among writes.
 - Streams with a cut, or with lost, repeated or forged blocks, are refused, and a `Decoder` first returns the blocks before the damage.

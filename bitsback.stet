@@ -65,7 +65,7 @@ pub fn decompress(bytes: [u8], max_symbols: Size = system.default_decode_limit) 
 }
 
 // Fits a model to some symbols, or to `sample_size` of them that are taken from all over. Unless
-// you give `states`, it adds states for as long as they pay for their own bytes.
+// you give `states`, it tries each number of them, and counts the model's own bytes against it.
 pub fn fit(
   training: [u8],
   states: StateCount? = none,

@@ -22,8 +22,9 @@ const final_rounds = 100
 // A round that saves fewer bits than this ends the training.
 const min_gain = 0.5
 
-// Unless `states` is given, it returns the model for which the sample and the model's own bytes are
-// smallest together. The same input gives the same model, on any number of cores.
+// Unless `states` is given, it tries each number of them, and returns the model for which the
+// sample and the model's own bytes are smallest together. The same input gives the same model, on
+// any number of cores.
 pub fn fit(symbols: [u8], states: StateCount?, sample_size: SampleSize) -> Model {
   pieces = sample(symbols, sample_size)
   flat = model_of([[1.0]], [List.filled(alphabet_size, 1.0)])
@@ -31,19 +32,16 @@ pub fn fit(symbols: [u8], states: StateCount?, sample_size: SampleSize) -> Model
   // Noise is best left to the flat model, which is the smallest there is.
   var best = train(flat, pieces, 0, min_gain)
   var latest = train(flat, pieces, 1, min_gain)
-  loop {
-    count = latest.model.states()
+
+  // States that don't help are no reason to stop, since a cycle only pays once its length is right.
+  for count in 1..=max_states {
+    if count > 1 { latest = add_state(latest.model, pieces) }
     candidate = smaller(latest, prune(latest.model, pieces))
     if count == states { return candidate.model }
     best = smaller(best, candidate)
-
-    // One state that doesn't help is no reason to stop, as the next may complete a pattern.
-    if states is none and (count == max_states or count >= best.model.states() + 2) {
-      return best.model
-    }
-
-    latest = add_state(latest.model, pieces)
   }
+
+  best.model
 }
 
 fn smaller(a: Trained, b: Trained) -> Trained {
