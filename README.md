@@ -90,7 +90,7 @@ proved.stet states the round trips, and core/stream.stet says what a stream mean
 
 **Sizes and buffers are bounded.**
 - `sizes.kept` is the number of bytes that were returned, and is no more than either of the other two sizes.
-- Between calls, an encoder keeps less than one block of symbols, and none of its frames. A call of `Decoder.next` returns at most 16 blocks, and when it returns none, the bytes that wait are fewer than the longest header or frame.
+- Between calls, an encoder keeps less than one block of symbols, and none of its frames. A call of `Decoder.next` returns at most 16 blocks, and when it returns none, fewer bytes wait than the longest frame has, which is 26 plus 4 for each symbol of a block. Until the header is whole, fewer than 65,544 do.
 
 ### Where the proofs stop
 - They don't cover running out of memory or time. A few forged bytes can ask for 16 blocks of 16 million symbols, unless you pass `max_symbols`.

@@ -82,8 +82,9 @@ pub spec fn Decoder.pending(self) -> Int { @input.size - @used }
 
 spec fn Decoder.block_size(self) -> Int { @header?.block_size else 0 }
 
+// The longest frame, or at first the longest header.
 spec fn Decoder.most_pending(self) -> Int {
-  if @header is some(header) { format.max_frame_size(header.block_size) } else { max_header_size }
+  if @header is some(header) { 4 * header.block_size + 26 } else { 65_544 }
 }
 
 // A byte can stand for over a thousand symbols, so give a limit for a stream that you don't trust.
@@ -129,7 +130,8 @@ pub fn Decoder.next(edit self) -> List<u8>? fails DecodeError {
   claim if succeeds and result is not none { @pending() < (old self).pending() }
 
   // However long the stream is, a call returns a few blocks, and less than a frame is left waiting.
-  claim if succeeds { (result else []).size <= batch_size * @block_size() }
+  // The README gives these numbers, so they mustn't come from the code's own constants.
+  claim if succeeds { (result else []).size <= 16 * @block_size() }
   claim if succeeds and result is none { @pending() < @most_pending() }
   claim never panics
   claim terminates
