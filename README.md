@@ -90,6 +90,7 @@ proved.stet states the round trips, and core/stream.stet says what a stream mean
 
 **Sizes and buffers are bounded.**
 - `sizes.kept` is the number of bytes that were returned, and is no more than either of the other two sizes.
+- Both methods write a frame that decodes to its block, even the one that isn't kept.
 - Between calls, an encoder keeps less than one block of symbols, and none of its frames. A call of `Decoder.next` returns at most 16 blocks, and when it returns none, fewer bytes wait than the longest frame has, which is 26 plus 4 for each symbol of a block. Until the header is whole, fewer than 65,544 do.
 
 ### Where the proofs stop
@@ -97,7 +98,7 @@ proved.stet states the round trips, and core/stream.stet says what a stream mean
 - The round trips are about calls of the encoder that return. That `fit` never panics is only tested, and the encoder's 64-bit counts of bytes and symbols are checked for overflow at run time.
 - The likeliest path's costs come from `log2`. That each is 0 to 16 bits is checked at run time, and tested for all 65,536 frequencies.
 - They show that this version's decoder undoes this version's encoder, given IEEE floats. A change to both could keep them true, and only the stored streams would notice.
-- They don't say that the output is small, or that `sizes.bits_back` and `sizes.likeliest_path` are right.
+- They don't say that the output is small, or that `sizes.bits_back` and `sizes.likeliest_path` add up the right frames.
 
 ## What's only tested
 - Eleven stored streams still decode, and are still written byte for byte. They cover every number of states, and stored/ has the ten that are long enough to pin the order of the float sums.

@@ -56,6 +56,7 @@ spec fn popped_after(bits: Bits, model: Model, belief: Row, previous: Int, count
 // Pushes a block of symbols. It needs 32 bytes of memory for each.
 pub simd fn push(edit onto: Stack, model: Model, symbols: [u8]) {
   claim popped(onto.bits(), model, symbols.size) == Popped { symbols, rest: (old onto).bits() }
+  claim onto.bits().byte_count() <= (old onto).bits().byte_count() + 4 * symbols.size + 2
 
   chances = Chances.of(model)
   posterior = Posterior.of(chances)
@@ -73,6 +74,7 @@ pub simd fn push(edit onto: Stack, model: Model, symbols: [u8]) {
   var state = posterior.borrow(edit onto, belief, end_of_block, likely: 0)
   for i, symbol in reverse symbols {
     invariant state < model.states()
+    invariant onto.bits().byte_count() <= (old onto).bits().byte_count() + 4 * (symbols.size - i)
     invariant popped_after(
       onto.bits(),
       model,
@@ -231,9 +233,11 @@ inline fn Posterior.borrow(self, edit from: Stack, belief: Row, next: Size, like
   proved require @can_follow(belief, next), likely < @states
   claim result < @states
   claim @given_back(from.bits(), belief, next, result) == (old from).bits()
+  claim from.bits().byte_count() <= (old from).bits().byte_count()
 
   ends = @ends(belief, next)
   proof stack.stirring_undoes_itself(from)
+  proof stack.stirring_adds_no_bytes(from)
   from.stir()
 
   var state = likely
@@ -247,6 +251,7 @@ inline fn Posterior.borrow(self, edit from: Stack, belief: Row, next: Size, like
   }
 
   proof stack.push_undoes_pop(from, span_of(ends, state))
+  proof stack.a_pop_adds_no_bytes(from, span_of(ends, state))
   from.pop(span_of(ends, state))
   state
 }

@@ -203,12 +203,10 @@ fn code_block(header: Header, symbols: [u8], start: u32) -> Choice {
 }
 
 fn frame_by(method: Method, header: Header, symbols: [u8], start: u32) -> List<u8> {
-  spec longest = format.longest_written(symbols.size, symbols.size < header.block_size)
   proved require symbols.size <= header.block_size
 
-  // Bits-back coding isn't proved to fit in a frame. But if it doesn't, it loses.
-  claim if method == :likeliest_path { result.size <= longest }
-  claim if result.size <= longest { is_frame_of(result, header, symbols, start) }
+  // So the size that's reported for the method that loses is that of a real frame too.
+  claim is_frame_of(result, header, symbols, start)
 
   var stack = Stack.of_word(start)
   match method {

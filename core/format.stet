@@ -70,19 +70,7 @@ pub spec fn Frame.fits(self, block_size: BlockSize) -> Bool {
     and @payload.size <= max_payload_size(@count)
 }
 
-// The size of a frame that has the largest payload there can be.
-pub spec fn longest_written(count: Size, is_last: Bool) -> Int {
-  opaque
-
-  payload_size = max_payload_size(count)
-  leb128.encoding(4 * payload_size + 3).size
-    + (if is_last { leb128.encoding(count).size } else { 0 })
-    + payload_size
-}
-
 pub fn Frame.to_bytes(self) -> List<u8> {
-  claim (result.size <= longest_written(@count, @is_last))
-    == (@payload.size <= max_payload_size(@count))
   claim every block_size: BlockSize {
     if @fits(block_size) { read_frame(result, block_size) == :whole(self, result.size) }
   }
@@ -93,8 +81,6 @@ pub fn Frame.to_bytes(self) -> List<u8> {
   spec tag_size = out.size
   if @is_last { leb128.put(edit out, u64(@count)) }
   out.extend(@payload)
-  proof a_larger_number_is_no_shorter(tag, 4 * max_payload_size(@count) + 3)
-  proof a_larger_number_is_no_shorter(4 * max_payload_size(@count) + 3, tag)
   proof if @is_last { leb128.reads_back(out[tag_size..], u64(@count)) }
   out
 }
@@ -128,8 +114,7 @@ fn unreadable_number(bytes: [u8]) -> Reading<Frame> {
   if bytes.size < leb128.max_size { :incomplete } else { :invalid }
 }
 
-// The likeliest path takes at most 16 bits for each state and each symbol, and what's kept is never
-// larger.
+// Either method takes at most 16 bits for each state and each symbol.
 fn max_payload_size(count: Size) -> Int { starting_bits / 8 + 2 + 4 * count }
 
 pub spec fn max_frame_size(count: Size) -> Int { 2 * leb128.max_size + max_payload_size(count) }

@@ -134,6 +134,7 @@ internal inline fn Stack.stir(edit self) {
 
 inline fn stirred(head: u64) -> u64 {
   claim (result >= head_floor) == (head >= head_floor) by bits
+  claim result >> 16 == head >> 16 and (head >= 1 << 16 or result == head) by bits
 
   head ^ ((head >> precision) & (slot_count - 1))
 }
@@ -244,4 +245,12 @@ internal proof fn stirring_undoes_itself(stack: Stack) {
 // No frequency is below 1 in 65,536.
 internal proof fn a_push_adds_at_most_two_bytes(bits: Bits, span: Span) {
   claim bits.pushed(span).byte_count() <= bits.byte_count() + 2
+}
+
+internal proof fn a_pop_adds_no_bytes(stack: Stack, span: Span) {
+  claim stack.bits().popped(span).byte_count() <= stack.bits().byte_count()
+}
+
+internal proof fn stirring_adds_no_bytes(stack: Stack) {
+  claim stack.bits().stirred().byte_count() == stack.bits().byte_count()
 }

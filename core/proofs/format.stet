@@ -86,11 +86,3 @@ proof fn same_value(short: [u8], long: [u8], size: Int) {
 
   if size > 0 { same_value(short, long, size - 1) }
 }
-
-proof fn a_larger_number_is_no_shorter(a: Int, b: Int) {
-  require a >= 0, b >= 0
-  decreases a
-  claim if a <= b { leb128.encoding(a).size <= leb128.encoding(b).size }
-
-  if a >= 128 { a_larger_number_is_no_shorter(a / 128, b / 128) }
-}
