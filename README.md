@@ -107,8 +107,8 @@ proved.stet states the round trips, and core/stream.stet says what a stream mean
 - Fitting finds known models and cycles, and giving `states` never beats leaving it out. Its sample is fair to the moods of a regular rhythm. It's still a local search, which may not find the best model there is.
 - Each reported size is that of a stream that the test lays out by itself, and that decodes.
 - The same symbols give the same bytes, however they're divided among writes.
-- Streams with a cut, or with lost, repeated or forged blocks, are refused, and a `Decoder` first returns the blocks before the damage.
-- A stream with a flipped bit is refused, or else gives the right symbols. The check covers the header and the symbols, and not how they were coded. So a flip is accepted if it names the other method where both write the same bytes, or another path that outputs the same symbols. The check is a CRC-32, which is no defense against someone who means to change the symbols.
+- Streams with a cut, or with lost, repeated or garbled blocks, are refused, and a `Decoder` first returns the blocks before the damage.
+- A stream with a flipped bit is refused, or else gives the right symbols. The check covers the header and the symbols, and not how they were coded. So a flip is accepted if it names the other method where both write the same bytes, or another path that outputs the same symbols. The check is a CRC-32, which is no defense against someone who means to change the symbols. Nor can it tell apart records that end in their own CRC-32, so if your blocks are made of those, a mix of two streams with the same header can be accepted.
 - Memory doesn't grow with a stream's length. On one core, 30 million symbols go through an encoder and a decoder within 3 MB, and 200,000 tiny blocks within 200 KB. On all cores, 80 million symbols add less than 4 MB to the process.
 
 On several cores, the system may show the process growing slowly, since the allocator keeps some of the pages that were freed. Measured by hand on four, it went from 20 to 29 MB over 6 billion symbols. The memory in use peaked at about 9.5 MB, for 6 million symbols and for 1.8 billion alike.

@@ -149,6 +149,28 @@ test "a flipped bit can name another path that outputs the same symbols" {
   expect harmless_flips(bytes) == [(37, 7), (38, 0)]
 }
 
+// Returns a stream of two blocks, cut between them. Each block is a record that ends in a checksum.
+fn two_records(text: Str, checksum: fn([u8]) -> u32) -> (List<u8>, List<u8>) {
+  record = concat([text, checksum(text).le_bytes()])
+  var writer = Encoder.new(samples.blurry_model(), record.size)
+  start = writer.write(record)
+  (start, writer.write(record) + writer.finish().bytes)
+}
+
+test "a block from another stream is refused" {
+  (start, _) = two_records("aaaa", _ => 0)
+  (_, rest) = two_records("bbbb", _ => 0)
+  expect decompress(start + rest) fails :bad_block(_)
+}
+
+// This is a weakness of version 1, which NOTES.md asks the owner about.
+test "records that end in their own CRC-32 look alike to the check, so two streams can be mixed" {
+  (start, _) = two_records("aaaa", text => crc.crc32(0, text))
+  (_, rest) = two_records("bbbb", text => crc.crc32(0, text))
+  mixed = decompress(start + rest)
+  expect mixed[..4] == "aaaa".bytes and mixed[8..12] == "bbbb".bytes
+}
+
 type FewStates = Int where 1 <= it <= 3
 
 test "a flipped bit never gives other symbols" (
