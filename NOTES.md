@@ -23,7 +23,7 @@
 - There's no way to store symbols uncoded. Unless I give `states`, noise gets a flat model, and grows by 16 bytes, and about 8 more for each block. A model that doesn't suit the symbols can double their size.
 - A sample has at least 64 pieces, or one for each of its symbols, at uneven gaps from the start to the end. The same input always gives the same sample.
 - A symbol that's too rare in the sample to pay for its place in the model gets the lowest frequency, and costs 16 bits.
-- A decoder returns no symbol of a block until the block has passed its check. It returns every block before a damaged one, and then fails on every call.
+- A decoder returns no symbol of a block until the block has passed its check. It returns every block before a damaged one, and then fails on every call. If the damage makes a frame look longer, the decoder waits for the rest, and `finish` says that the stream is incomplete.
 - Bytes after the last block are an error.
 - With the same model and block size, the same symbols give the same bytes, however they're divided among writes and cores.
 - A stream that was written by an earlier version has to decode, or the version in the header has to change.

@@ -55,7 +55,7 @@ fn main() {
   Console.print(stack.pop_bytes(6).utf8_lossy())
 }
 ```
-An encoder needs about 32 bytes for each symbol of a block, on each core that it uses. That's 2 MB at the default block size of 65,536. A decoder holds up to 16 blocks of symbols.
+An encoder needs about 32 bytes for each symbol of a block, on each core that it uses. That's 2 MB at the default block size of 65,536. A decoder works on up to 16 blocks at once, and needs about 3 bytes for each of their symbols.
 
 ## The demo
     stet build demo/main.stet -o tmp/demo
@@ -94,7 +94,7 @@ proved.stet states the round trips, and core/stream.stet says what a stream mean
 - Between calls, an encoder keeps less than one block of symbols, and none of its frames. A call of `Decoder.next` returns at most 16 blocks, and when it returns none, fewer bytes wait than the longest frame has, which is 26 plus 4 for each symbol of a block. Until the header is whole, fewer than 65,544 do.
 
 ### Where the proofs stop
-- They don't cover running out of memory or time. A few forged bytes can ask for 16 blocks of 16 million symbols, unless you pass `max_symbols`.
+- They don't cover running out of memory or time. A few forged bytes can ask for 16 blocks of 16 million symbols, unless you pass `max_symbols`. Even then, a `Decoder` keeps a frame's bytes until they have all arrived, which can be 64 MB.
 - The round trips are about calls of the encoder that return. That `fit` never panics is only tested, and the encoder's 64-bit counts of bytes and symbols are checked for overflow at run time.
 - The likeliest path's costs come from `log2`. That each is 0 to 16 bits is checked at run time, and tested for all 65,536 frequencies.
 - They show that this version's decoder undoes this version's encoder, given IEEE floats. A change to both could keep them true, and only the stored streams would notice.
@@ -102,7 +102,7 @@ proved.stet states the round trips, and core/stream.stet says what a stream mean
 
 ## What's only tested
 - Eleven stored streams still decode, and are still written byte for byte. They cover every number of states, and stored/ has the ten that are long enough to pin the order of the float sums.
-- The bits-back encoder writes what a plain version does, a block costs its information to within a few bytes, and paths are drawn as often as they should be.
+- The bits-back encoder writes what a plain version does, a block of 8,000 symbols costs its information to within 6 bytes, and paths are drawn as often as they should be. That waste grows with the block if some states are nearly impossible, and was up to 60 bytes for 65,536 symbols.
 - The likeliest path and training's counts agree with a search of every path.
 - Fitting finds known models and cycles, and giving `states` never beats leaving it out. Its sample is fair to the moods of a regular rhythm. It's still a local search, which may not find the best model there is.
 - Each reported size is that of a stream that the test lays out by itself, and that decodes.
@@ -111,4 +111,4 @@ proved.stet states the round trips, and core/stream.stet says what a stream mean
 - A stream with a flipped bit is refused, or else gives the right symbols. The check covers the header and the symbols, and not how they were coded. So a flip is accepted if it names the other method where both write the same bytes, or another path that outputs the same symbols. The check is a CRC-32, which is no defense against someone who means to change the symbols. Nor can it tell apart records that end in their own CRC-32, so if your blocks are made of those, a mix of two streams with the same header can be accepted.
 - Memory doesn't grow with a stream's length. On one core, 30 million symbols go through an encoder and a decoder within 3 MB, and 200,000 tiny blocks within 200 KB. On all cores, 80 million symbols add less than 4 MB to the process.
 
-On several cores, the system may show the process growing slowly, since the allocator keeps some of the pages that were freed. Measured by hand on four, it went from 20 to 29 MB over 6 billion symbols. The memory in use peaked at about 9.5 MB, for 6 million symbols and for 1.8 billion alike.
+On several cores, the system may show the process growing slowly, since the allocator keeps some of the pages that were freed. Measured by hand on four, with writes of a million symbols, it reached 48 MB after 12 billion symbols, and stayed between 48 and 55 MB up to 40 billion. In another run, the memory in use peaked at about 9.5 MB, for 6 million symbols and for 1.8 billion alike.
