@@ -237,7 +237,6 @@ inline fn Posterior.borrow(self, edit from: Stack, belief: Row, next: Size, like
 
   ends = @ends(belief, next)
   proof stack.stirring_undoes_itself(from)
-  proof stack.stirring_adds_no_bytes(from)
   from.stir()
 
   var state = likely

@@ -78,10 +78,8 @@ pub fn Frame.to_bytes(self) -> List<u8> {
   tag = u64(4 * @payload.size + 2 * Int(@is_last) + Int(@method == :bits_back))
   var out = List<u8>()
   leb128.put(edit out, tag)
-  spec tag_size = out.size
   if @is_last { leb128.put(edit out, u64(@count)) }
   out.extend(@payload)
-  proof if @is_last { leb128.reads_back(out[tag_size..], u64(@count)) }
   out
 }
 

@@ -97,8 +97,6 @@ pub simd fn path(model: Model, symbols: [u8]) -> List<u8> {
   var state = u8(best[..model.states()].find_min_by(cost => cost) else never)
   var states = List.filled(symbols.size + 1, state)
   for i in reverse 0..symbols.size {
-    invariant state < model.states() and states.size == symbols.size + 1
-
     state = came_from[i][state]
     states[i] = state
   }

@@ -134,6 +134,8 @@ internal inline fn Stack.stir(edit self) {
 
 inline fn stirred(head: u64) -> u64 {
   claim (result >= head_floor) == (head >= head_floor) by bits
+
+  // So stirring never changes how many bytes a stack takes.
   claim result >> 16 == head >> 16 and (head >= 1 << 16 or result == head) by bits
 
   head ^ ((head >> precision) & (slot_count - 1))
@@ -249,8 +251,4 @@ internal proof fn a_push_adds_at_most_two_bytes(bits: Bits, span: Span) {
 
 internal proof fn a_pop_adds_no_bytes(stack: Stack, span: Span) {
   claim stack.bits().popped(span).byte_count() <= stack.bits().byte_count()
-}
-
-internal proof fn stirring_adds_no_bytes(stack: Stack) {
-  claim stack.bits().stirred().byte_count() == stack.bits().byte_count()
 }

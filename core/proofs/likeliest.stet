@@ -58,6 +58,7 @@ proof fn a_step_stays_in_range(
   claim are_best_costs(next, states)
   claim every k in 0..max_states { 0 <= arrivals[k] & state_mask < states }
 
+  // Nothing wraps, since each new cost is within one step of the cheapest old one.
   least = best[..].min() else 0
 
   prove every k in 0..max_states {
