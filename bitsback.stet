@@ -26,17 +26,19 @@ pub type StateCount = model.StateCount
 pub type StateWeights = model.StateWeights
 
 // Returns a stream that has all that's needed to decode it. Unless you give a model, it fits one.
+// With `adapt`, that's only the starting model, and the stream can change it when the symbols do.
 // For more symbols than you can hold at once, use an Encoder.
 pub fn compress(
   symbols: [u8],
   by: Model? = none,
   block_size: BlockSize = encoder.default_block_size,
+  adapt: Bool = false,
 ) -> Compressed {
   claim stream.symbols_of(result.bytes) == some(symbols)
   claim result.sizes.kept == result.bytes.size
   claim result.sizes.kept <= min(result.sizes.bits_back, result.sizes.likeliest_path)
 
-  var writer = Encoder.new(by else fit(symbols), block_size)
+  var writer = Encoder.new(by else fit(symbols), block_size, adapt)
   start = writer.write(symbols)
   rest = writer.finish()
   Compressed { bytes: start + rest.bytes, sizes: rest.sizes }

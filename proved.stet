@@ -46,45 +46,55 @@ pub proof fn a_header_comes_back(header: Header, later: [u8]) {
   }
 }
 
-pub proof fn a_frame_comes_back(frame: Frame, block_size: BlockSize, later: [u8]) {
-  require frame.fits(block_size)
-  claim if frame.to_bytes() returns bytes {
-    format.frame_at(bytes + later, block_size) == :whole(frame, bytes.size)
+pub proof fn a_frame_comes_back(frame: Frame, block_size: BlockSize, adapts: Bool, later: [u8]) {
+  require frame.fits(block_size, adapts)
+  claim if frame.to_bytes(adapts) returns bytes {
+    format.frame_at(bytes + later, block_size, adapts) == :whole(frame, bytes.size)
   }
 }
 
-// With any model or none, any block size and any limit that's high enough.
+// With any model or none, any block size and any limit that's high enough, adapting or not.
 pub fn a_stream_comes_back(
   symbols: [u8],
   model: Model?,
   block_size: BlockSize,
+  adapt: Bool,
   max_symbols: Size,
 ) -> Bool {
   require symbols.size <= max_symbols
   claim succeeds and result
 
-  bytes = bitsback.compress(symbols, model, block_size).bytes
+  bytes = bitsback.compress(symbols, model, block_size, adapt).bytes
   bitsback.decompress(bytes, max_symbols) == symbols
 }
 
 // The symbols can be written in pieces of any sizes, and so can the bytes.
 pub fn a_stream_comes_back_in_pieces(
   symbols: [u8],
-  model: Model,
+  model: Model?,
   block_size: BlockSize,
+  adapt: Bool,
   symbol_pieces: [Size],
   byte_pieces: [Size],
 ) -> Bool {
+  require adapt or model is not none
   claim succeeds and result
 
-  decode_in_pieces(encode_in_pieces(symbols, model, block_size, symbol_pieces), byte_pieces)
+  decode_in_pieces(encode_in_pieces(symbols, model, block_size, adapt, symbol_pieces), byte_pieces)
     == symbols
 }
 
-fn encode_in_pieces(symbols: [u8], model: Model, block_size: BlockSize, sizes: [Size]) -> List<u8> {
+fn encode_in_pieces(
+  symbols: [u8],
+  model: Model?,
+  block_size: BlockSize,
+  adapt: Bool,
+  sizes: [Size],
+) -> List<u8> {
+  require adapt or model is not none
   claim symbols_of(result) == some(symbols)
 
-  var encoder = Encoder.new(model, block_size), bytes = List<u8>(), at = 0
+  var encoder = Encoder.new(model, block_size, adapt), bytes = List<u8>(), at = 0
   for size in sizes {
     invariant 0 <= at <= symbols.size and encoder.has_written(symbols[..at], bytes)
 

@@ -47,8 +47,8 @@ pub type Decoder {
   claim @used <= @input.size and 0 <= @symbols <= @max_symbols and @dropped >= 0
   claim if @header is none { @used == 0 and @dropped == 0 and not @has_ended }
 
-  // A frame takes at most 30 bytes for each symbol, so an offset can't overflow.
-  claim @dropped + @used <= max_header_size + 30 * (@symbols + Int(@has_ended))
+  // A frame takes at most 31 bytes for each symbol, so an offset can't overflow.
+  claim @dropped + @used <= max_header_size + 31 * (@symbols + Int(@has_ended))
 
 // The symbols that are still to be returned, if `later` is the rest of the stream. It's none if
 // that stream is damaged, or has too many symbols.
@@ -74,7 +74,7 @@ spec fn Decoder.checked_up_to(self, end: Int, has_end: Bool) -> List<u8>? {
 
   :whole(header, size) = format.header_at(@input) else return none
   if end < size { return none }
-  symbols_in(header, crc32_of(0, @input[..size]), @input[size..end], has_end)
+  symbols_in(header, format.checksum_of_header(@input[..size]), @input[size..end], has_end)
 }
 
 // How many bytes have arrived, and haven't been decoded.
@@ -84,7 +84,7 @@ spec fn Decoder.block_size(self) -> Int { @header?.block_size else 0 }
 
 // The longest frame, or at first the longest header.
 spec fn Decoder.most_pending(self) -> Int {
-  if @header is some(header) { 4 * header.block_size + 26 } else { 65_544 }
+  if @header is some(header) { 4 * header.block_size + 26 + Int(header.adapts) } else { 65_544 }
 }
 
 // A byte can stand for over a thousand symbols, so give a limit for a stream that you don't trust.
@@ -181,7 +181,7 @@ fn Decoder.start(edit self) fails DecodeError {
     :incomplete => {}
     :whole(header, size) => {
       @header = header
-      @checksum = crc.crc32(0, @input[..size])
+      @checksum = format.header_checksum(@input[..size])
       @used = size
     }
   }
@@ -216,7 +216,7 @@ fn Decoder.next_blocks(edit self) -> List<u8>? fails DecodeError {
       and @symbols == old @symbols + symbols_for(batch, i)
     invariant output.size <= i * header.block_size
     invariant @has_ended == (i > 0 and batch[i - 1].0.is_last)
-    invariant @dropped + @used <= max_header_size + 30 * (@symbols + Int(@has_ended))
+    invariant @dropped + @used <= max_header_size + 31 * (@symbols + Int(@has_ended))
 
     checksum = crc.crc32(@checksum, block.symbols)
     if block.given_back != Stack.of_word(checksum) {
@@ -260,8 +260,8 @@ fn Decoder.whole_frames(self, header: Header) -> List<(Frame, Size)> fails Decod
       @has_frame(header, frames, i) and not frames[i].0.is_last
     }
 
-    proof format.read_frame_is_frame_at(@input[at..], header.block_size)
-    reading = read_frame(@input[at..], header.block_size)
+    proof format.read_frame_is_frame_at(@input[at..], header.block_size, header.adapts)
+    reading = read_frame(@input[at..], header.block_size, header.adapts)
     if reading is :invalid and frames.is_empty() { fail :bad_block(@offset()) }
     :whole(frame, size) = reading else break
 
@@ -283,12 +283,18 @@ fn Decoder.whole_frames(self, header: Header) -> List<(Frame, Size)> fails Decod
 data Block { symbols: List<u8>, given_back: Stack?, frame_size: Size }
 
 fn decode(header: Header, frame: Frame, frame_size: Size) -> Block {
+  proved require frame.fits(header.block_size, header.adapts)
   claim result.frame_size == frame_size
   claim match result.given_back {
     some(stack) => result.symbols.size == frame.count
       and stream.popped_from(header, frame)
         == some(Popped { symbols: result.symbols, rest: stack.bits() })
     none => stream.popped_from(header, frame) is none
+  }
+
+  if frame.source is :stored {
+    start = Stack.of_word(frame.payload.load_le32(0))
+    return Block { symbols: frame.payload[4..], given_back: start, frame_size }
   }
 
   var stack = Stack.from_bytes(frame.payload)

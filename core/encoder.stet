@@ -1,11 +1,13 @@
 // Writes a stream a block at a time. Each block is coded by both methods, and the smaller is kept.
+// If the stream adapts, a block is stored when that's smaller still.
 
 part proofs/encoder
 
 import crc { crc32_of }
 import parallel
 import ./bits_back
-import ./format { BlockSize, Frame, Header, Method, header_at, starting_bits }
+import ./fitting
+import ./format { BlockSize, Frame, Header, Method, Source, header_at, starting_bits }
 import ./likeliest
 import ./model { Model }
 import ./stack { Bits, Popped, Stack }
@@ -17,16 +19,18 @@ pub const default_block_size = 65_536
 // result.
 const batch_size = 256
 
-// The first three are the bytes of a whole stream, with its header, model and starting bits.
+// The first three are the bytes of a whole stream, with its header, models and starting bits.
 pub data Sizes {
   kept: Int,            // What was written.
-  bits_back: Int,       // If every block had used bits-back coding.
-  likeliest_path: Int,  // If every block had sent its likeliest path.
+  bits_back: Int,       // If every coded block had used bits-back coding.
+  likeliest_path: Int,  // If every coded block had sent its likeliest path.
   model_bytes: Int,
   starting_bits: Int = 0,
   symbols: Int = 0,
   blocks: Int = 0,
   bits_back_blocks: Int = 0,  // The blocks for which bits-back coding was smaller.
+  stored_blocks: Int = 0,
+  without_adapting: Int = 0,  // What would have been written with only the starting model.
 }
 
 pub data Compressed { bytes: List<u8>, sizes: Sizes }
@@ -52,7 +56,7 @@ internal spec fn Encoder.follows(self, past: Past) -> Bool {
 
   bytes = past.bytes + @unsent
   :whole(header, size) = header_at(bytes) else return false
-  first = crc32_of(0, bytes[..size])
+  first = format.checksum_of_header(bytes[..size])
   coded = symbols_in(header, first, bytes[size..], has_end: false) else return false
   header == @header and past.symbols == coded + @waiting and @checksum == crc32_of(first, coded)
 }
@@ -62,17 +66,31 @@ pub spec fn Encoder.has_written(self, symbols: [u8], bytes: [u8]) -> Bool {
   @follows(Past { symbols, bytes })
 }
 
-pub fn Encoder.new(take model: Model, block_size: BlockSize = default_block_size) -> Encoder {
+// With `adapt`, the model is only the one to start with. It may then be none, and all symbols start
+// out equally likely.
+pub fn Encoder.new(
+  take model: Model?,
+  block_size: BlockSize = default_block_size,
+  adapt: Bool = false,
+) -> Encoder {
+  require adapt or model is not none
   claim result.sent == 0
   claim result.follows(Past { symbols: [], bytes: [] })
 
-  model_bytes = model.to_bytes().size
-  header = Header { model, block_size }
+  header = Header { model: model else fitting.flat_model(), block_size, adapts: adapt }
+  model_bytes = header.model.to_bytes().size
   unsent = header.to_bytes()
   size = unsent.size
   proof format.read_header_is_header_at(unsent)
-  sizes = Sizes { kept: size, bits_back: size, likeliest_path: size, model_bytes }
-  Encoder { header, waiting: [], checksum: crc.crc32(0, unsent), unsent, sizes, sent: 0 }
+  sizes = Sizes {
+    kept: size,
+    bits_back: size,
+    likeliest_path: size,
+    model_bytes,
+    without_adapting: size,
+  }
+
+  Encoder { header, waiting: [], checksum: format.header_checksum(unsent), unsent, sizes, sent: 0 }
 }
 
 // Takes the next symbols, and returns the bytes that are ready. They don't depend on how the
@@ -154,9 +172,9 @@ fn Encoder.add_blocks(edit self, blocks: [[u8]]) {
   }
 
   header = @header
-  choices = parallel.filled_by(blocks.size, i => code_block(header, blocks[i], starts[i]))
+  choices = parallel.filled_by(blocks.size, i => best_choice(header, blocks[i], starts[i]))
   proof nothing_is_added((old self).output())
-  for i, choice in choices {
+  for i, (choice, plain_size) in choices {
     spec so_far = Output {
       header,
       unsent: @unsent,
@@ -180,43 +198,74 @@ fn Encoder.add_blocks(edit self, blocks: [[u8]]) {
     @sizes.symbols += blocks[i].size
     @sizes.blocks += 1
     @sizes.bits_back_blocks += Int(choice.bits_back_size < choice.likeliest_path_size)
+    @sizes.stored_blocks += Int(choice.source is :stored)
+    @sizes.without_adapting += plain_size
   }
 }
 
-type Choice { frame: List<u8>, bits_back_size: Size, likeliest_path_size: Size }
+// One way to write a block. A stored block has the same size by both methods.
+type Choice { source: Source, frame: List<u8>, bits_back_size: Size, likeliest_path_size: Size }
   claim @frame.size == min(@bits_back_size, @likeliest_path_size)
 
-// A tie goes to the likeliest path, which is faster to decode.
-fn code_block(header: Header, symbols: [u8], start: u32) -> Choice {
+// Returns the smallest way to write a block, and the size of its frame without adapting.
+fn best_choice(header: Header, symbols: [u8], start: u32) -> (Choice, Size) {
   proved require symbols.size <= header.block_size
-  claim is_frame_of(result.frame, header, symbols, start)
+  claim is_frame_of(result.0.frame, header, symbols, start)
   claim never panics except [likeliest.cost_of]
   claim terminates
 
-  drawn = frame_by(:bits_back, header, symbols, start)
-  named = frame_by(:likeliest_path, header, symbols, start)
+  coded = code_block(header, symbols, start)
+  plain = coded.choice(:starting, adapts: false)
+  plain_size = plain.frame.size
+  if not header.adapts { return (plain, plain_size) }
+
+  best = coded.choice(:starting, adapts: true)
+  stored = store_block(header, symbols, start)
+  (if stored.frame.size < best.frame.size { stored } else { best }, plain_size)
+}
+
+fn store_block(header: Header, symbols: [u8], start: u32) -> Choice {
+  proved require symbols.size <= header.block_size and header.adapts
+  claim is_frame_of(result.frame, header, symbols, start)
+
+  payload = concat([start.le_bytes(), symbols])
+  is_last = symbols.size < header.block_size
+  frame = Frame { source: :stored, count: symbols.size, is_last, payload }.to_bytes(adapts: true)
+  Choice { source: :stored, bits_back_size: frame.size, likeliest_path_size: frame.size, frame }
+}
+
+// A block's payload by each method.
+type Coded { count: Size, is_last: Bool, drawn: List<u8>, named: List<u8> }
+
+fn code_block(header: Header, symbols: [u8], start: u32) -> Coded {
+  var drawn = Stack.of_word(start), named = Stack.of_word(start)
+  bits_back.push(edit drawn, header.model, symbols)
+  likeliest.push(edit named, header.model, symbols)
+  Coded {
+    count: symbols.size,
+    is_last: symbols.size < header.block_size,
+    drawn: drawn.to_bytes(),
+    named: named.to_bytes(),
+  }
+}
+
+// A tie goes to the likeliest path, which is faster to decode.
+fn Coded.choice(self, source: Source, adapts: Bool) -> Choice {
+  drawn = @frame(:bits_back, source).to_bytes(adapts)
+  named = @frame(:likeliest_path, source).to_bytes(adapts)
   Choice {
+    source,
     bits_back_size: drawn.size,
     likeliest_path_size: named.size,
     frame: if drawn.size < named.size { drawn } else { named },
   }
 }
 
-fn frame_by(method: Method, header: Header, symbols: [u8], start: u32) -> List<u8> {
-  proved require symbols.size <= header.block_size
-
-  // So the size that's reported for the method that loses is that of a real frame too.
-  claim is_frame_of(result, header, symbols, start)
-
-  var stack = Stack.of_word(start)
-  match method {
-    :bits_back => bits_back.push(edit stack, header.model, symbols)
-    :likeliest_path => likeliest.push(edit stack, header.model, symbols)
+fn Coded.frame(self, method: Method, source: Source) -> Frame {
+  payload = match method {
+    :bits_back => @drawn[..]
+    :likeliest_path => @named[..]
   }
 
-  payload = stack.to_bytes()
-  is_last = symbols.size < header.block_size
-  bytes = Frame { method, count: symbols.size, is_last, payload }.to_bytes()
-  proof format.read_frame_is_frame_at(bytes, header.block_size)
-  bytes
+  Frame { source, method, count: @count, is_last: @is_last, payload }
 }

@@ -72,6 +72,7 @@ fn expect_real_sizes(model: Model, symbols: [u8], block_size: BlockSize) {
       symbols: symbols.size,
       blocks,
       bits_back_blocks: wins,
+      without_adapting: kept.size,
     },
   }
 }

@@ -27,7 +27,7 @@ const min_gain = 0.5
 // any number of cores.
 pub fn fit(symbols: [u8], states: StateCount?, sample_size: SampleSize) -> Model {
   pieces = sample(symbols, sample_size)
-  flat = model_of([[1.0]], [List.filled(alphabet_size, 1.0)])
+  flat = flat_model()
 
   // Noise is best left to the flat model, which is the smallest there is.
   var best = train(flat, pieces, 0, min_gain)
@@ -43,6 +43,9 @@ pub fn fit(symbols: [u8], states: StateCount?, sample_size: SampleSize) -> Model
 
   best.model
 }
+
+// Returns the model in which all symbols are equally likely.
+pub fn flat_model() -> Model { model_of([[1.0]], [List.filled(alphabet_size, 1.0)]) }
 
 fn smaller(a: Trained, b: Trained) -> Trained {
   if total_bits(b) < total_bits(a) { b } else { a }

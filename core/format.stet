@@ -1,6 +1,6 @@
 // The bytes of a compressed stream. It begins with a header:
 //
-//   3 bytes   'B', 'B' and the version, 1
+//   3 bytes   'B', 'B' and the version, which is 2 if the stream adapts, and otherwise 1
 //   4 bytes   the block size, lowest byte first
 //   2 bytes   the size of the model, likewise
 //   the rest  the model (model_format.stet)
@@ -12,20 +12,35 @@
 //   the rest  the payload, which is a stack
 //
 // A block's stack starts with 32 bits: the CRC-32 of the header and of all the symbols up to the
-// block's end. So the bits that the decoder gives back are also its check.
+// block's end. So the bits that the decoder gives back are also its check. The version counts as 1
+// there, so that a block has the same payload as it would have had without adapting.
+//
+// In a stream that adapts, a first byte under 16 is a mark, which says how its frame goes on:
+//
+//   0         as above. This is only needed if the frame would otherwise seem to begin with a mark
+//   8         stored: 4 bytes for the starting bits, and then the symbols
+//   9         stored, and the last block: 4 bytes for the number of symbols, and then the same
 
 part proofs/format
 
 must not panic
 
+import crc { crc32_of }
 import leb128
 import ./model { Model }
 
 const magic: [u8; 3] = ['B', 'B', 1]
+const adapting_magic: [u8; 3] = ['B', 'B', 2]
 const fixed_header_size = 9
 pub const max_header_size = fixed_header_size + 65_535
 
 pub const starting_bits = 32
+
+const stored_mark = 8
+const last_stored_mark = 9
+
+// A frame that begins with a lower byte has under 4 bytes of payload, which is rare.
+const mark_count = 16
 
 // A header can't ask its reader for more memory than this for a block.
 pub const max_block_size = 1 << 24
@@ -33,8 +48,19 @@ pub const max_block_size = 1 << 24
 pub type BlockSize = Int where 1 <= it <= max_block_size
 pub type Method = likeliest_path | bits_back
 
-pub data Header { model: Model, block_size: BlockSize }
-pub data Frame { method: Method, count: Size, is_last: Bool, payload: [u8] }
+// Where a block's model comes from.
+pub type Source = starting | stored
+
+pub data Header { model: Model, block_size: BlockSize, adapts: Bool = false }
+
+// A stored block has no method, and its payload is its starting bits and then its symbols.
+pub data Frame {
+  source: Source = :starting,
+  method: Method = :likeliest_path,
+  count: Size,
+  is_last: Bool,
+  payload: [u8],
+}
 
 // What was found at the start of some bytes. A whole one comes with its size.
 pub type Reading<T> = whole(T, Size) | incomplete | invalid
@@ -43,7 +69,7 @@ pub fn Header.to_bytes(self) -> List<u8> {
   claim read_header(result) == :whole(self, result.size)
 
   model = @model.to_bytes()
-  var out = copy magic[..]
+  var out = copy (if @adapts { adapting_magic } else { magic })[..]
   out.put_le32(u32(@block_size))
   out.put_le16(u16(model.size))
   out.extend(model)
@@ -54,43 +80,100 @@ pub fn read_header(bytes: [u8]) -> Reading<Header> {
   claim if result is :whole(_, size) { 1 <= size <= min(bytes.size, max_header_size) }
   claim if result is :incomplete { bytes.size < max_header_size }
 
-  if not magic.starts_with(bytes.first_items(magic.size)) { return :invalid }
+  adapts = bytes.starts_with(adapting_magic)
+  if not adapts and not magic.starts_with(bytes.first_items(magic.size)) { return :invalid }
   if bytes.size < fixed_header_size { return :incomplete }
   block_size = BlockSize.of(bytes.load_le32(3)) else return :invalid
   end = fixed_header_size + Int(bytes.load_le16(7))
   if end > bytes.size { return :incomplete }
   model = Model.from_bytes(bytes[fixed_header_size..end]) else return :invalid
-  :whole(Header { model, block_size }, end)
+  :whole(Header { model, block_size, adapts }, end)
+}
+
+// Returns the checksum that a stream's blocks go on from, given the bytes of its header.
+pub fn header_checksum(bytes: [u8]) -> u32 {
+  claim result == checksum_of_header(bytes)
+
+  crc.crc32(crc.crc32(0, magic), bytes[min(magic.size, bytes.size)..])
+}
+
+pub spec fn checksum_of_header(bytes: [u8]) -> u32 {
+  crc32_of(crc32_of(0, magic), bytes[min(magic.size, bytes.size)..])
 }
 
 // Whether a stream with this block size can have the frame.
-pub spec fn Frame.fits(self, block_size: BlockSize) -> Bool {
+pub spec fn Frame.fits(self, block_size: BlockSize, adapts: Bool) -> Bool {
   @count <= block_size
     and @is_last == (@count < block_size)
     and @payload.size <= max_payload_size(@count)
+    and (adapts or @source is :starting)
+    and (@source is not :stored or (@method == :likeliest_path and @payload.size == 4 + @count))
 }
 
-pub fn Frame.to_bytes(self) -> List<u8> {
+pub fn Frame.to_bytes(self, adapts: Bool = false) -> List<u8> {
+  require @count <= max_block_size
   claim every block_size: BlockSize {
-    if @fits(block_size) { read_frame(result, block_size) == :whole(self, result.size) }
+    if @fits(block_size, adapts) {
+      read_frame(result, block_size, adapts) == :whole(self, result.size)
+    }
   }
 
   tag = u64(4 * @payload.size + 2 * Int(@is_last) + Int(@method == :bits_back))
   var out = List<u8>()
-  leb128.put(edit out, tag)
-  if @is_last { leb128.put(edit out, u64(@count)) }
+  match @source {
+    :starting => if adapts and tag < mark_count { out.push(0) }
+    :stored => out.push(if @is_last { last_stored_mark } else { stored_mark })
+  }
+
+  if @source is :stored {
+    if @is_last { out.put_le32(u32(@count)) }
+  } else {
+    leb128.put(edit out, tag)
+    if @is_last { leb128.put(edit out, u64(@count)) }
+  }
+
   out.extend(@payload)
   out
 }
 
-pub fn read_frame(bytes: [u8], block_size: BlockSize) -> Reading<Frame> {
+pub fn read_frame(bytes: [u8], block_size: BlockSize, adapts: Bool = false) -> Reading<Frame> {
   // A frame can't make its reader hold more than a block's worth, or wait for more.
   claim if result is :whole(frame, size) {
-    frame.fits(block_size) and 1 <= size <= min(bytes.size, max_frame_size(frame.count))
+    frame.fits(block_size, adapts)
+      and 1 <= size <= min(bytes.size, max_frame_size(frame.count, adapts))
   }
 
-  claim if result is :incomplete { bytes.size < max_frame_size(block_size) }
+  claim if result is :incomplete { bytes.size < max_frame_size(block_size, adapts) }
 
+  mark = bytes.first() else return :incomplete
+  if not adapts or mark >= mark_count { return read_coded(bytes, block_size) }
+  match mark {
+    0 => marked(read_coded(bytes[1..], block_size), :starting, 1)
+    format.stored_mark => read_stored(bytes, 1, block_size, is_last: false)
+    format.last_stored_mark => {
+      count = bytes.le32(1) else return :incomplete
+      if count >= block_size { :invalid } else { read_stored(bytes, 5, count, is_last: true) }
+    }
+    else => :invalid
+  }
+}
+
+// Adds what was read from the `size` bytes before a frame.
+fn marked(reading: Reading<Frame>, take source: Source, size: Size) -> Reading<Frame> {
+  require size <= max_mark_size
+
+  :whole(frame, rest) = reading else return reading
+  :whole(Frame { ..frame, source }, size + rest)
+}
+
+fn read_stored(bytes: [u8], at: Size, count: Size, is_last: Bool) -> Reading<Frame> {
+  end = at + starting_bits / 8 + count
+  if end > bytes.size { return :incomplete }
+  :whole(Frame { source: :stored, count, is_last, payload: bytes[at..end] }, end)
+}
+
+// Reads a frame that has no mark.
+fn read_coded(bytes: [u8], block_size: BlockSize) -> Reading<Frame> {
   var at = 0
   tag = leb128.read(bytes, edit at) else return unreadable_number(bytes)
   is_last = (tag & 2) != 0
@@ -115,9 +198,13 @@ fn unreadable_number(bytes: [u8]) -> Reading<Frame> {
 // Either method takes at most 16 bits for each state and each symbol.
 fn max_payload_size(count: Size) -> Int { starting_bits / 8 + 2 + 4 * count }
 
-pub spec fn max_frame_size(count: Size) -> Int { 2 * leb128.max_size + max_payload_size(count) }
+const max_mark_size = 1
 
-const longest_frame = 2 * leb128.max_size + max_payload_size(max_block_size)
+pub spec fn max_frame_size(count: Size, adapts: Bool) -> Int {
+  (if adapts { max_mark_size } else { 0 }) + 2 * leb128.max_size + max_payload_size(count)
+}
+
+const longest_frame = max_mark_size + 2 * leb128.max_size + max_payload_size(max_block_size)
 
 // What the readers find at the start of any number of bytes, even more than a list can hold.
 
@@ -129,12 +216,13 @@ pub spec fn header_at(bytes: [u8]) -> Reading<Header> {
   read_header(bytes[..min(bytes.size, max_header_size)])
 }
 
-pub spec fn frame_at(bytes: [u8], block_size: BlockSize) -> Reading<Frame> {
+pub spec fn frame_at(bytes: [u8], block_size: BlockSize, adapts: Bool) -> Reading<Frame> {
   opaque
 
   claim if result is :whole(frame, size) {
-    frame.fits(block_size) and 1 <= size <= min(bytes.size, max_frame_size(frame.count))
+    frame.fits(block_size, adapts)
+      and 1 <= size <= min(bytes.size, max_frame_size(frame.count, adapts))
   }
 
-  read_frame(bytes[..min(bytes.size, longest_frame)], block_size)
+  read_frame(bytes[..min(bytes.size, longest_frame)], block_size, adapts)
 }

@@ -1,7 +1,7 @@
 import ./samples
 
-test "a header reads back, and any less of it is incomplete" (block_size: BlockSize) {
-  header = Header { model: samples.blurry_model(), block_size }
+test "a header reads back, and any less of it is incomplete" (block_size: BlockSize, adapts: Bool) {
+  header = Header { model: samples.blurry_model(), block_size, adapts }
   bytes = header.to_bytes()
   expect read_header(bytes + [9]) == :whole(header, bytes.size)
   for size in 0..bytes.size { expect read_header(bytes[..size]) is :incomplete }
@@ -13,7 +13,7 @@ test "impossible headers are invalid" {
   expect read_header(concat([magic, [1, 0, 0, 1], flat])) is :invalid
   expect read_header(concat([magic, [0, 0, 0, 0], flat])) is :invalid
   expect read_header(concat([magic, [1, 0, 0, 0], [1, 0, 1]])) is :invalid
-  expect read_header("x") is :invalid and read_header(['B', 'B', 2]) is :invalid
+  expect read_header("x") is :invalid and read_header(['B', 'B', 3]) is :invalid
 }
 
 test "frames, worked by hand" {
@@ -32,4 +32,32 @@ test "impossible frames are invalid" {
   expect read_frame([4 * 14], 2) is :incomplete and read_frame([4 * 15], 2) is :invalid
   expect read_frame([2, 1], 2) is :whole(_, 2) and read_frame([2, 2], 2) is :invalid
   expect read_frame(List.filled(10, u8(0xff)), 2) is :invalid
+}
+
+fn expect_marked(frame: Frame, bytes: [u8]) {
+  expect frame.to_bytes(adapts: true) == bytes
+  expect read_frame(bytes + [9], 2, adapts: true) == :whole(frame, bytes.size)
+  for size in 0..bytes.size {
+    expect read_frame(bytes[..size], 2, adapts: true) is :incomplete
+  }
+}
+
+test "the starting model needs a mark only if its payload is short" {
+  expect_marked(Frame { count: 2, is_last: false, payload: "wxyz" }, concat([[16], "wxyz"]))
+  expect_marked(Frame { method: :bits_back, count: 1, is_last: true, payload: "xyz" }, concat([
+    [0, 15, 1],
+    "xyz",
+  ]))
+}
+
+test "stored frames, worked by hand" {
+  full = Frame { source: :stored, count: 2, is_last: false, payload: "wxyzab" }
+  last = Frame { source: :stored, count: 1, is_last: true, payload: "wxyza" }
+  expect_marked(full, concat([[8], "wxyzab"]))
+  expect_marked(last, concat([[9, 1, 0, 0, 0], "wxyza"]))
+}
+
+test "impossible marks are invalid" {
+  expect read_frame([9, 2, 0, 0, 0], 2, adapts: true) is :invalid
+  expect read_frame([15], 2, adapts: true) is :invalid
 }

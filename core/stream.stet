@@ -10,7 +10,7 @@ import ./stack { Bits, Popped, Stack }
 // The symbols of a whole stream, or none if the bytes are anything else.
 pub spec fn symbols_of(bytes: [u8]) -> List<u8>? {
   :whole(header, size) = header_at(bytes) else return none
-  symbols_in(header, crc32_of(0, bytes[..size]), bytes[size..], has_end: true)
+  symbols_in(header, format.checksum_of_header(bytes[..size]), bytes[size..], has_end: true)
 }
 
 // The same, but also none if there are more than `max_symbols`.
@@ -28,7 +28,7 @@ pub spec fn symbols_in(header: Header, checksum: u32, bytes: [u8], has_end: Bool
     return if has_end { none } else { [] }
   }
 
-  :whole(frame, size) = frame_at(bytes, header.block_size) else return none
+  :whole(frame, size) = frame_at(bytes, header.block_size, header.adapts) else return none
   block = try block_in(header, checksum, frame)
   if frame.is_last {
     return if has_end and size == bytes.size { block } else { none }
@@ -48,6 +48,12 @@ pub spec fn popped_from(header: Header, frame: Frame) -> Popped? {
   opaque
 
   claim if result is some(popped) { popped.symbols.size == frame.count }
+
+  if frame.source is :stored {
+    if frame.payload.size != 4 + frame.count { return none }
+    start = Bits { head: frame.payload.load_le32(0), words: [] }
+    return Popped { symbols: frame.payload[4..], rest: start }
+  }
 
   bits = (try Stack.from_bytes(frame.payload)).bits()
   match frame.method {
@@ -73,8 +79,8 @@ pub proof fn frames_join(
     == joined(symbols, symbols_in(header, crc32_of(checksum, symbols), later, has_end))
 
   if first.size == 0 { return }
-  format.more_bytes_keep_a_frame(first, later, header.block_size)
-  if frame_at(first, header.block_size) is :whole(frame, size)
+  format.more_bytes_keep_a_frame(first, later, header.block_size, header.adapts)
+  if frame_at(first, header.block_size, header.adapts) is :whole(frame, size)
       and block_in(header, checksum, frame) is some(block) {
     rest = symbols[block.size..]
     prove (first + later)[size..] == first[size..] + later
@@ -89,8 +95,8 @@ pub proof fn the_end_is_final(header: Header, checksum: u32, bytes: [u8], later:
   decreases bytes.size
   claim symbols_in(header, checksum, bytes + later, has_end: true) is none
 
-  format.more_bytes_keep_a_frame(bytes, later, header.block_size)
-  if frame_at(bytes, header.block_size) is :whole(frame, size)
+  format.more_bytes_keep_a_frame(bytes, later, header.block_size, header.adapts)
+  if frame_at(bytes, header.block_size, header.adapts) is :whole(frame, size)
       and not frame.is_last
       and block_in(header, checksum, frame) is some(block) {
     the_end_is_final(header, crc32_of(checksum, block), bytes[size..], later)
@@ -108,7 +114,7 @@ pub proof fn one_more_frame(
   block: [u8],
 ) {
   require symbols_in(header, checksum, first, has_end: false) == some(symbols)
-  require frame_at(bytes, header.block_size) == :whole(frame, bytes.size)
+  require frame_at(bytes, header.block_size, header.adapts) == :whole(frame, bytes.size)
   require block_in(header, crc32_of(checksum, symbols), frame) == some(block)
   claim symbols_in(header, checksum, first + bytes, frame.is_last) == some(symbols + block)
   claim crc32_of(crc32_of(checksum, symbols), block) == crc32_of(checksum, symbols + block)

@@ -24,7 +24,7 @@ spec fn Decoder.has_frame(self, header: Header, frames: [(Frame, Size)], i: Int)
 
   at = @used + size_of(frames, i)
   at <= @input.size
-    and frame_at(@input[at..], header.block_size) == :whole(frames[i].0, frames[i].1)
+    and frame_at(@input[at..], header.block_size, header.adapts) == :whole(frames[i].0, frames[i].1)
     and @symbols + symbols_for(frames, i) + frames[i].0.count <= @max_symbols
     and (i == 0 or not frames[i - 1].0.is_last)
 }
@@ -58,7 +58,8 @@ proof fn a_block_is_checked(
 ) {
   require before.has_checked(first, symbols), not before.has_ended
   require before.header is some(header)
-    and frame_at(before.input[before.used..], header.block_size) is :whole(frame, size)
+    and frame_at(before.input[before.used..], header.block_size, header.adapts)
+      is :whole(frame, size)
     and stream.block_in(header, before.checksum, frame) == some(block)
     and after.used == before.used + size
     and after.has_ended == frame.is_last
@@ -70,9 +71,14 @@ proof fn a_block_is_checked(
   claim after.has_checked(first, symbols + block)
 
   if before.header is some(header)
-      and frame_at(before.input[before.used..], header.block_size) is :whole(frame, size) {
+      and frame_at(before.input[before.used..], header.block_size, header.adapts)
+        is :whole(frame, size) {
     (earlier, bytes) = (before.input[first.used..before.used], before.input[before.used..][..size])
-    format.a_frame_needs_only_its_own_bytes(before.input[before.used..], header.block_size)
+    format.a_frame_needs_only_its_own_bytes(
+      before.input[before.used..],
+      header.block_size,
+      header.adapts,
+    )
     stream.one_more_frame(header, first.checksum, earlier, symbols, bytes, frame, block)
   }
 }
@@ -108,7 +114,7 @@ proof fn a_bad_frame_is_final(decoder: Decoder) {
   require not decoder.has_ended
   claim every later: List<u8> {
     if decoder.header is some(header) and decoder.to_come(later) is not none {
-      match frame_at(decoder.input[decoder.used..], header.block_size) {
+      match frame_at(decoder.input[decoder.used..], header.block_size, header.adapts) {
         :invalid => false
         :incomplete => later.size > 0
         :whole(frame, _) => stream.block_in(header, decoder.checksum, frame) is not none
@@ -117,7 +123,12 @@ proof fn a_bad_frame_is_final(decoder: Decoder) {
     }
   } by {
     if decoder.header is some(header) {
-      format.more_bytes_keep_a_frame(decoder.input[decoder.used..], later, header.block_size)
+      format.more_bytes_keep_a_frame(
+        decoder.input[decoder.used..],
+        later,
+        header.block_size,
+        header.adapts,
+      )
     }
   }
 }

@@ -6,7 +6,7 @@ part of encoder
 spec fn is_frame_of(bytes: [u8], header: Header, symbols: [u8], start: u32) -> Bool {
   opaque
 
-  :whole(frame, size) = format.frame_at(bytes, header.block_size) else return false
+  :whole(frame, size) = format.frame_at(bytes, header.block_size, header.adapts) else return false
   size == bytes.size
     and frame.is_last == (symbols.size < header.block_size)
     and stream.popped_from(header, frame)
@@ -53,7 +53,7 @@ proof fn a_block_is_added(first: Output, symbols: [u8], before: Output, bytes: [
   claim adds(first, symbols + block, after, block.size < before.header.block_size)
 
   earlier = before.unsent[first.unsent.size..]
-  if format.frame_at(bytes, before.header.block_size) is :whole(frame, _) {
+  if format.frame_at(bytes, before.header.block_size, before.header.adapts) is :whole(frame, _) {
     stream.one_more_frame(first.header, first.checksum, earlier, symbols, bytes, frame, block)
   }
 }
@@ -108,15 +108,15 @@ proof fn the_stream_goes_on(
 
   claim header_at(bytes) is :whole(header, size)
     and header == encoder.header
-    and symbols_in(header, crc32_of(0, bytes[..size]), bytes[size..], has_end)
+    and symbols_in(header, format.checksum_of_header(bytes[..size]), bytes[size..], has_end)
       == some(earlier + symbols)
-    and output.checksum == crc32_of(crc32_of(0, bytes[..size]), earlier + symbols)
+    and output.checksum == crc32_of(format.checksum_of_header(bytes[..size]), earlier + symbols)
 
   (start, frames) = (past.bytes + encoder.unsent, output.unsent[encoder.unsent.size..])
   prove bytes == start + frames
   format.more_bytes_keep_a_header(start, frames)
   if header_at(start) is :whole(_, end) {
-    first = crc32_of(0, start[..end])
+    first = format.checksum_of_header(start[..end])
     stream.frames_join(encoder.header, first, start[end..], earlier, frames, has_end)
   }
 }

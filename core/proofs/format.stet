@@ -8,30 +8,36 @@ pub proof fn more_bytes_keep_a_header(bytes: [u8], more: [u8]) {
   claim header_at(bytes) is :incomplete or header_at(bytes + more) == header_at(bytes)
 }
 
-pub proof fn read_frame_is_frame_at(bytes: [u8], block_size: BlockSize) {
-  claim read_frame(bytes, block_size) == frame_at(bytes, block_size)
+pub proof fn read_frame_is_frame_at(bytes: [u8], block_size: BlockSize, adapts: Bool) {
+  claim read_frame(bytes, block_size, adapts) == frame_at(bytes, block_size, adapts)
 
-  a_longer_input_has_the_same_frame(bytes[..min(bytes.size, longest_frame)], bytes, block_size)
+  a_longer_input_has_the_same_frame(
+    bytes[..min(bytes.size, longest_frame)],
+    bytes,
+    block_size,
+    adapts,
+  )
 }
 
-pub proof fn more_bytes_keep_a_frame(bytes: [u8], more: [u8], block_size: BlockSize) {
-  claim frame_at(bytes, block_size) is :incomplete
-    or frame_at(bytes + more, block_size) == frame_at(bytes, block_size)
+pub proof fn more_bytes_keep_a_frame(bytes: [u8], more: [u8], block_size: BlockSize, adapts: Bool) {
+  claim frame_at(bytes, block_size, adapts) is :incomplete
+    or frame_at(bytes + more, block_size, adapts) == frame_at(bytes, block_size, adapts)
 
   all = bytes + more
   a_longer_input_has_the_same_frame(
     bytes[..min(bytes.size, longest_frame)],
     all[..min(all.size, longest_frame)],
     block_size,
+    adapts,
   )
 }
 
-pub proof fn a_frame_needs_only_its_own_bytes(bytes: [u8], block_size: BlockSize) {
-  claim if frame_at(bytes, block_size) is :whole(_, size) {
-    frame_at(bytes[..size], block_size) == frame_at(bytes, block_size)
+pub proof fn a_frame_needs_only_its_own_bytes(bytes: [u8], block_size: BlockSize, adapts: Bool) {
+  claim if frame_at(bytes, block_size, adapts) is :whole(_, size) {
+    frame_at(bytes[..size], block_size, adapts) == frame_at(bytes, block_size, adapts)
   }
 
-  if frame_at(bytes, block_size) is :whole(_, size) {
+  if frame_at(bytes, block_size, adapts) is :whole(_, size) {
     long = bytes[..min(bytes.size, longest_frame)]
     a_number_needs_only_its_own_bytes(long[..size], long)
     at = leb128.end(long, 0)
@@ -48,10 +54,15 @@ proof fn a_number_needs_only_its_own_bytes(short: [u8], long: [u8]) {
   a_longer_input_has_the_same_number(short, long)
 }
 
-proof fn a_longer_input_has_the_same_frame(short: [u8], long: [u8], block_size: BlockSize) {
+proof fn a_longer_input_has_the_same_frame(
+  short: [u8],
+  long: [u8],
+  block_size: BlockSize,
+  adapts: Bool,
+) {
   require short.is_prefix_of(long)
-  claim read_frame(short, block_size) is :incomplete
-    or read_frame(long, block_size) == read_frame(short, block_size)
+  claim read_frame(short, block_size, adapts) is :incomplete
+    or read_frame(long, block_size, adapts) == read_frame(short, block_size, adapts)
 
   at = leb128.end(short, 0)
   a_longer_input_has_the_same_number(short[at..], long[at..])
