@@ -6,7 +6,8 @@ import crc { crc32_of }
 import parallel
 import system
 import ./bits_back
-import ./format { Frame, Header, frame_at, max_header_size, read_frame, read_header }
+import ./context { Context }
+import ./format { Frame, Source, frame_at, read_frame, read_header }
 import ./likeliest
 import ./stack { Popped, Stack }
 import ./stream { joined, symbols_in, symbols_of }
@@ -39,16 +40,13 @@ pub type Decoder {
   input: List<u8> = [],
   used: Size = 0,    // How much of `input` has been decoded.
   dropped: Int = 0,  // How many bytes came before `input`.
-  header: Header? = none,
+  context: Context? = none,
   checksum: u32 = 0,
   symbols: Int = 0,
   has_ended: Bool = false,
 }
   claim @used <= @input.size and 0 <= @symbols <= @max_symbols and @dropped >= 0
-  claim if @header is none { @used == 0 and @dropped == 0 and not @has_ended }
-
-  // A frame takes at most 31 bytes for each symbol, so an offset can't overflow.
-  claim @dropped + @used <= max_header_size + 31 * (@symbols + Int(@has_ended))
+  claim if @context is none { @used == 0 and @dropped == 0 and not @has_ended }
 
 // The symbols that are still to be returned, if `later` is the rest of the stream. It's none if
 // that stream is damaged, or has too many symbols.
@@ -56,10 +54,10 @@ pub spec fn Decoder.to_come(self, later: [u8]) -> List<u8>? {
   opaque
 
   bytes = @input[@used..] + later
-  symbols = try match @header {
+  symbols = try match @context {
     none => symbols_of(bytes)
     some(_) if @has_ended => if bytes.size == 0 { some(List<u8>()) } else { none }
-    some(header) => symbols_in(header, @checksum, bytes, has_end: true)
+    some(context) => symbols_in(context, @checksum, bytes, has_end: true)
   }
 
   if @symbols + symbols.size <= @max_symbols { symbols } else { none }
@@ -68,23 +66,29 @@ pub spec fn Decoder.to_come(self, later: [u8]) -> List<u8>? {
 // The symbols of the waiting frames up to an index of `input`, if they all pass their checks.
 spec fn Decoder.checked_up_to(self, end: Int, has_end: Bool) -> List<u8>? {
   if not (@used <= end <= @input.size) { return none }
-  if @header is some(header) {
-    return symbols_in(header, @checksum, @input[@used..end], has_end)
+  if @context is some(context) {
+    return symbols_in(context, @checksum, @input[@used..end], has_end)
   }
 
   :whole(header, size) = format.header_at(@input) else return none
   if end < size { return none }
-  symbols_in(header, format.checksum_of_header(@input[..size]), @input[size..end], has_end)
+  symbols_in(
+    Context.of(header),
+    format.checksum_of_header(@input[..size]),
+    @input[size..end],
+    has_end,
+  )
 }
 
 // How many bytes have arrived, and haven't been decoded.
 pub spec fn Decoder.pending(self) -> Int { @input.size - @used }
 
-spec fn Decoder.block_size(self) -> Int { @header?.block_size else 0 }
+spec fn Decoder.block_size(self) -> Int { @context?.block_size else 0 }
 
 // The longest frame, or at first the longest header.
 spec fn Decoder.most_pending(self) -> Int {
-  if @header is some(header) { 4 * header.block_size + 26 + Int(header.adapts) } else { 65_544 }
+  context = @context else return 65_544
+  4 * context.block_size + 26 + if context.adapts { 65_539 } else { 0 }
 }
 
 // A byte can stand for over a thousand symbols, so give a limit for a stream that you don't trust.
@@ -103,8 +107,8 @@ pub fn Decoder.write(edit self, bytes: [u8]) {
   claim @input.size == (old self).pending() + bytes.size
   claim never panics
 
+  @dropped = @offset()
   @input.remove_range(0, @used)
-  @dropped += @used
   @used = 0
   @input.extend(bytes)
 }
@@ -136,8 +140,8 @@ pub fn Decoder.next(edit self) -> List<u8>? fails DecodeError {
   claim never panics
   claim terminates
 
-  if @header is none { @start() }
-  if @header is none { return none }
+  if @context is none { @start() }
+  if @context is none { return none }
   if @has_ended {
     if @used < @input.size { fail :trailing_bytes(@offset()) }
     return none
@@ -161,17 +165,19 @@ pub fn Decoder.finish(self) fails DecodeError {
 
 pub spec fn Decoder.is_finished(self) -> Bool { @has_ended and @pending() == 0 }
 
-fn Decoder.offset(self) -> Int { @dropped + @used }
+// An offset is only for error messages, so it stops at 2^63 - 1 and doesn't end a forged stream of
+// that length in a panic.
+fn Decoder.offset(self) -> Int { @dropped.saturating_add(@used) }
 
 // Reads the header, if all of it has arrived.
 fn Decoder.start(edit self) fails DecodeError {
-  proved require @header is none
+  proved require @context is none
   claim every later: List<u8> {
     (old self).to_come(later) == if succeeds { @to_come(later) } else { none }
   }
 
-  claim if @header is none { @to_come([]) is none }
-  claim if succeeds and @header is none { @pending() < @most_pending() }
+  claim if @context is none { @to_come([]) is none }
+  claim if succeeds and @context is none { @pending() < @most_pending() }
   claim @pending() <= (old self).pending()
 
   proof format.read_header_is_header_at(@input)
@@ -180,7 +186,7 @@ fn Decoder.start(edit self) fails DecodeError {
     :invalid => fail :bad_header
     :incomplete => {}
     :whole(header, size) => {
-      @header = header
+      @context = Context.of(header)
       @checksum = format.header_checksum(@input[..size])
       @used = size
     }
@@ -189,7 +195,7 @@ fn Decoder.start(edit self) fails DecodeError {
 
 // Decodes the next batch of blocks, and returns those before the first that fails its check.
 fn Decoder.next_blocks(edit self) -> List<u8>? fails DecodeError {
-  proved require @header is not none and not @has_ended
+  proved require @context is not none and not @has_ended
   claim if succeeds and result is some(output) {
     @has_checked(old self, output) and @used > old @used
   } else {
@@ -203,20 +209,20 @@ fn Decoder.next_blocks(edit self) -> List<u8>? fails DecodeError {
   claim if succeeds and result is none { @to_come([]) is none and @pending() < @most_pending() }
   claim if succeeds { (result else []).size <= batch_size * @block_size() }
 
-  header = @header else never
-  frames = @whole_frames(header)
+  context = @context else never
+  frames = @whole_frames(context)
   if frames.is_empty() { return none }
 
   var output = List<u8>()
   spec batch = frames
   proof nothing_is_checked(self)
-  for i, block in parallel.map(frames, ((frame, size)) => decode(header, frame, size)) {
+  block_size = context.block_size
+  for i, block in parallel.map(frames, ((frame, size)) => decode(context, frame, size)) {
     invariant @has_checked(old self, output) and (i > 0 or self == old self)
     invariant @used == old @used + size_of(batch, i)
       and @symbols == old @symbols + symbols_for(batch, i)
-    invariant output.size <= i * header.block_size
+    invariant output.size <= i * block_size
     invariant @has_ended == (i > 0 and batch[i - 1].0.is_last)
-    invariant @dropped + @used <= max_header_size + 31 * (@symbols + Int(@has_ended))
 
     checksum = crc.crc32(@checksum, block.symbols)
     if block.given_back != Stack.of_word(checksum) {
@@ -228,10 +234,11 @@ fn Decoder.next_blocks(edit self) -> List<u8>? fails DecodeError {
     spec before = self
     spec earlier = output
     output.extend(block.symbols)
+    (@context else never).learn(block.source)
     @checksum = checksum
     @symbols += block.symbols.size
     @used += block.frame_size
-    @has_ended = block.symbols.size < header.block_size
+    @has_ended = block.symbols.size < block_size
     proof a_block_is_checked(old self, earlier, before, block.symbols, self)
   }
 
@@ -239,10 +246,10 @@ fn Decoder.next_blocks(edit self) -> List<u8>? fails DecodeError {
 }
 
 // Returns the next batch of frames, each with its size. Only a problem with the first is a failure.
-fn Decoder.whole_frames(self, header: Header) -> List<(Frame, Size)> fails DecodeError {
-  proved require @header == header and not @has_ended
+fn Decoder.whole_frames(self, context: Context) -> List<(Frame, Size)> fails DecodeError {
+  proved require @context == context and not @has_ended
   claim if succeeds {
-    every i in 0..result.size { @has_frame(header, result, i) }
+    every i in 0..result.size { @has_frame(context, result, i) }
   }
 
   claim if succeeds and result.is_empty() { @to_come([]) is none and @pending() < @most_pending() }
@@ -257,11 +264,11 @@ fn Decoder.whole_frames(self, header: Header) -> List<(Frame, Size)> fails Decod
     invariant at == @used + size_of(frames, frames.size) and at <= @input.size
     invariant symbols == @symbols + symbols_for(frames, frames.size) and symbols <= @max_symbols
     invariant every i in 0..frames.size {
-      @has_frame(header, frames, i) and not frames[i].0.is_last
+      @has_frame(context, frames, i) and not frames[i].0.is_last
     }
 
-    proof format.read_frame_is_frame_at(@input[at..], header.block_size, header.adapts)
-    reading = read_frame(@input[at..], header.block_size, header.adapts)
+    proof format.read_frame_is_frame_at(@input[at..], context.block_size, context.adapts)
+    reading = read_frame(@input[at..], context.block_size, context.adapts)
     if reading is :invalid and frames.is_empty() { fail :bad_block(@offset()) }
     :whole(frame, size) = reading else break
 
@@ -273,37 +280,41 @@ fn Decoder.whole_frames(self, header: Header) -> List<(Frame, Size)> fails Decod
 
     frames.push((frame, size))
     at += size
-    if frame.is_last { break }
+
+    // A batch shares one context, so it ends at a new model.
+    if frame.is_last or frame.source is :new(_, _) { break }
   }
 
   frames
 }
 
-// `given_back` is what's left of the block's stack, or none if its payload isn't a stack.
-data Block { symbols: List<u8>, given_back: Stack?, frame_size: Size }
+// `given_back` is what's left of the block's stack, or none if it has no stack or no model.
+data Block { symbols: List<u8>, given_back: Stack?, source: Source, frame_size: Size }
 
-fn decode(header: Header, frame: Frame, frame_size: Size) -> Block {
-  proved require frame.fits(header.block_size, header.adapts)
-  claim result.frame_size == frame_size
+fn decode(context: Context, frame: Frame, frame_size: Size) -> Block {
+  proved require frame.fits(context.block_size, context.adapts)
+  claim result.source == frame.source and result.frame_size == frame_size
   claim match result.given_back {
     some(stack) => result.symbols.size == frame.count
-      and stream.popped_from(header, frame)
+      and stream.popped_from(context, frame)
         == some(Popped { symbols: result.symbols, rest: stack.bits() })
-    none => stream.popped_from(header, frame) is none
+    none => stream.popped_from(context, frame) is none
   }
 
-  if frame.source is :stored {
+  source = frame.source
+  if source is :stored {
     start = Stack.of_word(frame.payload.load_le32(0))
-    return Block { symbols: frame.payload[4..], given_back: start, frame_size }
+    return Block { symbols: frame.payload[4..], given_back: start, source, frame_size }
   }
 
-  var stack = Stack.from_bytes(frame.payload)
-    else return Block { symbols: [], given_back: none, frame_size }
+  (some(model), some(payload)) = (context.model_for(source), Stack.from_bytes(frame.payload))
+    else return Block { symbols: [], given_back: none, source, frame_size }
 
+  var stack = payload
   symbols = match frame.method {
-    :bits_back => bits_back.pop(edit stack, header.model, frame.count)
-    :likeliest_path => likeliest.pop(edit stack, header.model, frame.count)
+    :bits_back => bits_back.pop(edit stack, model, frame.count)
+    :likeliest_path => likeliest.pop(edit stack, model, frame.count)
   }
 
-  Block { symbols, given_back: stack, frame_size }
+  Block { symbols, given_back: stack, source, frame_size }
 }

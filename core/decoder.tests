@@ -1,5 +1,5 @@
 import ./encoder { Encoder }
-import ./model { StateCount }
+import ./model { Model, StateCount, StateWeights }
 import ./samples
 
 const block_size = 10
@@ -71,8 +71,62 @@ test "a forged payload is refused, with any model" (
   count: u8,
   payload: List<u8>,
 ) {
-  header = Header { model: samples.random_model(states, seed), block_size: 256 }
+  header = format.Header { model: samples.random_model(states, seed), block_size: 256 }
   var decoder = Decoder.new()
   decoder.write(header.to_bytes() + Frame { method, count, is_last: true, payload }.to_bytes())
   expect decoder.next() fails :bad_block(_)
+}
+
+// Lays out an adapting stream of "abab…", with a block from each source. It's coded by the model
+// that's beside the source, whether or not that's the right one.
+fn stream_of(blocks: [(Source, u32)]) -> List<u8> {
+  header = format.Header { model: numbered(0), block_size, adapts: true }
+  var bytes = header.to_bytes(), checksum = format.header_checksum(bytes)
+  for (source, number) in blocks {
+    checksum = crc.crc32(checksum, "ababababab")
+    var stack = Stack.of_word(checksum)
+    likeliest.push(edit stack, numbered(number), "ababababab")
+    payload = stack.to_bytes()
+    bytes += Frame { source, count: block_size, is_last: false, payload }.to_bytes(adapts: true)
+  }
+
+  payload = checksum.le_bytes()
+  bytes + Frame { source: :stored, count: 0, is_last: true, payload }.to_bytes(adapts: true)
+}
+
+fn numbered(number: u32) -> Model {
+  Model.of_weights([StateWeights { transitions: [1], outputs: [('a', 1), ('b', number)] }])
+    else never
+}
+
+test "a new model fills its slot, and leaves the others as they were" {
+  var decoder = Decoder.new(), count = 0
+  decoder.write(stream_of([
+    (:new(1, numbered(1)), 1),
+    (:new(2, numbered(2)), 2),
+    (:known(1), 1),
+    (:new(1, numbered(3)), 3),
+    (:known(0), 0),
+    (:known(1), 3),
+    (:known(2), 2),
+  ]))
+
+  while decoder.next() is some(more) { count += more.size }
+  expect decoder.finish() succeeds
+  expect count == 70
+}
+
+test "a block that names an empty slot is refused" {
+  var decoder = Decoder.new()
+  decoder.write(stream_of([(:known(1), 0)]))
+  expect decoder.next() fails :bad_block(_)
+}
+
+test "a forged stream can't make a decoder keep more than eight models" (
+  slots: List<format.LaterSlot>,
+) {
+  var decoder = Decoder.new()
+  decoder.write(stream_of(slots.map(slot => (Source.new(slot, numbered(u32(slot))), u32(slot)))))
+  while decoder.next() is not none { expect (decoder.context else never).models.size <= 8 }
+  expect decoder.finish() succeeds
 }

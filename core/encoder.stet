@@ -7,6 +7,7 @@ import crc { crc32_of }
 import parallel
 import ./bits_back
 import ./fitting
+import ./context { Context }
 import ./format { BlockSize, Frame, Header, Method, Source, header_at, starting_bits }
 import ./likeliest
 import ./model { Model }
@@ -36,14 +37,14 @@ pub data Sizes {
 pub data Compressed { bytes: List<u8>, sizes: Sizes }
 
 pub unique type Encoder {
-  header: Header,
+  context: Context,
   waiting: List<u8>,  // The symbols of a block that isn't full yet.
   unsent: List<u8>,
   checksum: u32,
   sizes: Sizes,
   pub readonly sent: Int,  // How many bytes `write` has returned.
 }
-  claim @waiting.size < @header.block_size
+  claim @waiting.size < @context.block_size
   claim @sizes.kept == @sent + @unsent.size
   claim @sizes.kept <= min(@sizes.bits_back, @sizes.likeliest_path)
 
@@ -57,8 +58,11 @@ internal spec fn Encoder.follows(self, past: Past) -> Bool {
   bytes = past.bytes + @unsent
   :whole(header, size) = header_at(bytes) else return false
   first = format.checksum_of_header(bytes[..size])
-  coded = symbols_in(header, first, bytes[size..], has_end: false) else return false
-  header == @header and past.symbols == coded + @waiting and @checksum == crc32_of(first, coded)
+  context = Context.of(header)
+  coded = symbols_in(context, first, bytes[size..], has_end: false) else return false
+  stream.context_after(context, bytes[size..]) == @context
+    and past.symbols == coded + @waiting
+    and @checksum == crc32_of(first, coded)
 }
 
 // The same, for proofs outside this folder.
@@ -90,7 +94,14 @@ pub fn Encoder.new(
     without_adapting: size,
   }
 
-  Encoder { header, waiting: [], checksum: format.header_checksum(unsent), unsent, sizes, sent: 0 }
+  Encoder {
+    context: Context.of(header),
+    waiting: [],
+    checksum: format.header_checksum(unsent),
+    unsent,
+    sizes,
+    sent: 0,
+  }
 }
 
 // Takes the next symbols, and returns the bytes that are ready. They don't depend on how the
@@ -103,7 +114,7 @@ pub fn Encoder.write(edit self, symbols: [u8]) -> List<u8> {
     }
   }
 
-  block_size = @header.block_size
+  block_size = @context.block_size
   room = block_size - @waiting.size
   spec var coded = List<u8>()
   if symbols.size < room {
@@ -154,13 +165,14 @@ pub fn Encoder.finish(take self) -> Compressed {
 }
 
 fn Encoder.add_blocks(edit self, blocks: [[u8]]) {
-  spec has_end = blocks.size > 0 and blocks[blocks.size - 1].size < old @header.block_size
+  spec has_end = blocks.size > 0 and blocks[blocks.size - 1].size < old @context.block_size
   proved require every i, block in blocks {
-    block.size <= @header.block_size and (block.size == @header.block_size or i == blocks.size - 1)
+    block.size <= @context.block_size
+      and (block.size == @context.block_size or i == blocks.size - 1)
   }
 
   claim adds((old self).output(), all_of(blocks), @output(), has_end)
-  claim @header == old @header and @waiting == old @waiting and @sent == old @sent
+  claim @context == old @context and @waiting == old @waiting and @sent == old @sent
 
   var starts = List<u32>()
   for i, block in blocks {
@@ -171,12 +183,12 @@ fn Encoder.add_blocks(edit self, blocks: [[u8]]) {
     starts.push(@checksum)
   }
 
-  header = @header
-  choices = parallel.filled_by(blocks.size, i => best_choice(header, blocks[i], starts[i]))
+  context = @context
+  choices = parallel.filled_by(blocks.size, i => best_choice(context, blocks[i], starts[i]))
   proof nothing_is_added((old self).output())
   for i, (choice, plain_size) in choices {
     spec so_far = Output {
-      header,
+      context,
       unsent: @unsent,
       checksum: checksum_after(old @checksum, blocks, i),
     }
@@ -208,28 +220,28 @@ type Choice { source: Source, frame: List<u8>, bits_back_size: Size, likeliest_p
   claim @frame.size == min(@bits_back_size, @likeliest_path_size)
 
 // Returns the smallest way to write a block, and the size of its frame without adapting.
-fn best_choice(header: Header, symbols: [u8], start: u32) -> (Choice, Size) {
-  proved require symbols.size <= header.block_size
-  claim is_frame_of(result.0.frame, header, symbols, start)
+fn best_choice(context: Context, symbols: [u8], start: u32) -> (Choice, Size) {
+  proved require symbols.size <= context.block_size
+  claim is_frame_of(result.0.frame, context, symbols, start)
   claim never panics except [likeliest.cost_of]
   claim terminates
 
-  coded = code_block(header, symbols, start)
-  plain = coded.choice(:starting, adapts: false)
+  coded = code_block(context, symbols, start)
+  plain = coded.choice(:known(0), adapts: false)
   plain_size = plain.frame.size
-  if not header.adapts { return (plain, plain_size) }
+  if not context.adapts { return (plain, plain_size) }
 
-  best = coded.choice(:starting, adapts: true)
-  stored = store_block(header, symbols, start)
+  best = coded.choice(:known(0), adapts: true)
+  stored = store_block(context, symbols, start)
   (if stored.frame.size < best.frame.size { stored } else { best }, plain_size)
 }
 
-fn store_block(header: Header, symbols: [u8], start: u32) -> Choice {
-  proved require symbols.size <= header.block_size and header.adapts
-  claim is_frame_of(result.frame, header, symbols, start)
+fn store_block(context: Context, symbols: [u8], start: u32) -> Choice {
+  proved require symbols.size <= context.block_size and context.adapts
+  claim is_frame_of(result.frame, context, symbols, start)
 
   payload = concat([start.le_bytes(), symbols])
-  is_last = symbols.size < header.block_size
+  is_last = symbols.size < context.block_size
   frame = Frame { source: :stored, count: symbols.size, is_last, payload }.to_bytes(adapts: true)
   Choice { source: :stored, bits_back_size: frame.size, likeliest_path_size: frame.size, frame }
 }
@@ -237,13 +249,13 @@ fn store_block(header: Header, symbols: [u8], start: u32) -> Choice {
 // A block's payload by each method.
 type Coded { count: Size, is_last: Bool, drawn: List<u8>, named: List<u8> }
 
-fn code_block(header: Header, symbols: [u8], start: u32) -> Coded {
+fn code_block(context: Context, symbols: [u8], start: u32) -> Coded {
   var drawn = Stack.of_word(start), named = Stack.of_word(start)
-  bits_back.push(edit drawn, header.model, symbols)
-  likeliest.push(edit named, header.model, symbols)
+  bits_back.push(edit drawn, context.models[0], symbols)
+  likeliest.push(edit named, context.models[0], symbols)
   Coded {
     count: symbols.size,
-    is_last: symbols.size < header.block_size,
+    is_last: symbols.size < context.block_size,
     drawn: drawn.to_bytes(),
     named: named.to_bytes(),
   }

@@ -17,9 +17,12 @@
 //
 // In a stream that adapts, a first byte under 16 is a mark, which says how its frame goes on:
 //
-//   0         as above. This is only needed if the frame would otherwise seem to begin with a mark
+//   0 to 7    as above, with the model in that slot. Slot 0 has the starting model, and its mark is
+//             left out unless the frame would then seem to begin with one
 //   8         stored: 4 bytes for the starting bits, and then the symbols
 //   9         stored, and the last block: 4 bytes for the number of symbols, and then the same
+//   10        a new model: a byte for its slot, which is 1 to 7, 2 bytes for its size, and the model.
+//             Then as above, with that model
 
 part proofs/format
 
@@ -36,8 +39,11 @@ pub const max_header_size = fixed_header_size + 65_535
 
 pub const starting_bits = 32
 
+pub const max_models = 8
+
 const stored_mark = 8
 const last_stored_mark = 9
+const new_model_mark = 10
 
 // A frame that begins with a lower byte has under 4 bytes of payload, which is rare.
 const mark_count = 16
@@ -48,14 +54,17 @@ pub const max_block_size = 1 << 24
 pub type BlockSize = Int where 1 <= it <= max_block_size
 pub type Method = likeliest_path | bits_back
 
+pub type Slot = Int where 0 <= it < max_models
+pub type LaterSlot = Int where 1 <= it < max_models
+
 // Where a block's model comes from.
-pub type Source = starting | stored
+pub type Source = known(Slot) | new(LaterSlot, Model) | stored
 
 pub data Header { model: Model, block_size: BlockSize, adapts: Bool = false }
 
 // A stored block has no method, and its payload is its starting bits and then its symbols.
 pub data Frame {
-  source: Source = :starting,
+  source: Source = :known(0),
   method: Method = :likeliest_path,
   count: Size,
   is_last: Bool,
@@ -106,7 +115,7 @@ pub spec fn Frame.fits(self, block_size: BlockSize, adapts: Bool) -> Bool {
   @count <= block_size
     and @is_last == (@count < block_size)
     and @payload.size <= max_payload_size(@count)
-    and (adapts or @source is :starting)
+    and (adapts or @source is :known(0))
     and (@source is not :stored or (@method == :likeliest_path and @payload.size == 4 + @count))
 }
 
@@ -121,7 +130,13 @@ pub fn Frame.to_bytes(self, adapts: Bool = false) -> List<u8> {
   tag = u64(4 * @payload.size + 2 * Int(@is_last) + Int(@method == :bits_back))
   var out = List<u8>()
   match @source {
-    :starting => if adapts and tag < mark_count { out.push(0) }
+    :known(slot) => if slot > 0 or (adapts and tag < mark_count) { out.push(u8(slot)) }
+    :new(slot, model) => {
+      saved = model.to_bytes()
+      out.extend([new_model_mark, u8(slot)])
+      out.put_le16(u16(saved.size))
+      out.extend(saved)
+    }
     :stored => out.push(if @is_last { last_stored_mark } else { stored_mark })
   }
 
@@ -137,7 +152,7 @@ pub fn Frame.to_bytes(self, adapts: Bool = false) -> List<u8> {
 }
 
 pub fn read_frame(bytes: [u8], block_size: BlockSize, adapts: Bool = false) -> Reading<Frame> {
-  // A frame can't make its reader hold more than a block's worth, or wait for more.
+  // A frame can't make its reader hold more than a block's worth and a model, or wait for more.
   claim if result is :whole(frame, size) {
     frame.fits(block_size, adapts)
       and 1 <= size <= min(bytes.size, max_frame_size(frame.count, adapts))
@@ -148,22 +163,40 @@ pub fn read_frame(bytes: [u8], block_size: BlockSize, adapts: Bool = false) -> R
   mark = bytes.first() else return :incomplete
   if not adapts or mark >= mark_count { return read_coded(bytes, block_size) }
   match mark {
-    0 => marked(read_coded(bytes[1..], block_size), :starting, 1)
+    0..=7 => marked(read_coded(bytes[1..], block_size), :known(mark), 1)
     format.stored_mark => read_stored(bytes, 1, block_size, is_last: false)
     format.last_stored_mark => {
       count = bytes.le32(1) else return :incomplete
       if count >= block_size { :invalid } else { read_stored(bytes, 5, count, is_last: true) }
     }
+    format.new_model_mark => read_new_model(bytes, block_size)
     else => :invalid
   }
 }
 
+fn read_new_model(bytes: [u8], block_size: BlockSize) -> Reading<Frame> {
+  if bytes.size < 4 { return :incomplete }
+  slot = LaterSlot.of(bytes[1]) else return :invalid
+  end = 4 + Int(bytes.load_le16(2))
+  if end > bytes.size { return :incomplete }
+
+  // The model is read last, or that work would be repeated for each piece of the frame that
+  // arrives.
+  reading = read_coded(bytes[end..], block_size)
+  if reading is not :whole(_, _) { return reading }
+  model = Model.from_bytes(bytes[4..end]) else return :invalid
+  marked(reading, :new(slot, model), end)
+}
+
 // Adds what was read from the `size` bytes before a frame.
-fn marked(reading: Reading<Frame>, take source: Source, size: Size) -> Reading<Frame> {
+fn marked(take reading: Reading<Frame>, take source: Source, size: Size) -> Reading<Frame> {
   require size <= max_mark_size
 
-  :whole(frame, rest) = reading else return reading
-  :whole(Frame { ..frame, source }, size + rest)
+  match take reading {
+    :whole(frame, rest) => :whole(Frame { ..frame, source }, size + rest)
+    :incomplete => :incomplete
+    :invalid => :invalid
+  }
 }
 
 fn read_stored(bytes: [u8], at: Size, count: Size, is_last: Bool) -> Reading<Frame> {
@@ -198,7 +231,8 @@ fn unreadable_number(bytes: [u8]) -> Reading<Frame> {
 // Either method takes at most 16 bits for each state and each symbol.
 fn max_payload_size(count: Size) -> Int { starting_bits / 8 + 2 + 4 * count }
 
-const max_mark_size = 1
+// With its new model.
+const max_mark_size = 4 + 65_535
 
 pub spec fn max_frame_size(count: Size, adapts: Bool) -> Int {
   (if adapts { max_mark_size } else { 0 }) + 2 * leb128.max_size + max_payload_size(count)

@@ -61,3 +61,15 @@ test "impossible marks are invalid" {
   expect read_frame([9, 2, 0, 0, 0], 2, adapts: true) is :invalid
   expect read_frame([15], 2, adapts: true) is :invalid
 }
+
+test "frames with an earlier model and a new one, worked by hand" {
+  flat: List<u8> = [1, 0xfe, 0xff, 7, 0xff, 3, 255]
+  earlier = Frame { source: :known(7), count: 2, is_last: false, payload: "wxyz" }
+  new = Frame { ..earlier, source: :new(3, Model.from_bytes(flat) else never) }
+  expect_marked(earlier, concat([[7, 16], "wxyz"]))
+  expect_marked(new, concat([[10, 3, 7, 0], flat, [16], "wxyz"]))
+
+  // Neither the starting model's slot, nor a ninth, nor half of a model.
+  expect read_frame([10, each(0, 8), 7, 0], 2, adapts: true) is :invalid
+  expect read_frame([10, 3, 1, 0, 1, 0], 2, adapts: true) is :invalid
+}

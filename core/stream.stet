@@ -3,14 +3,20 @@
 
 import crc { crc32_of }
 import ./bits_back
-import ./format { Frame, Header, frame_at, header_at }
+import ./context { Context }
+import ./format { Frame, frame_at, header_at }
 import ./likeliest
 import ./stack { Bits, Popped, Stack }
 
 // The symbols of a whole stream, or none if the bytes are anything else.
 pub spec fn symbols_of(bytes: [u8]) -> List<u8>? {
   :whole(header, size) = header_at(bytes) else return none
-  symbols_in(header, format.checksum_of_header(bytes[..size]), bytes[size..], has_end: true)
+  symbols_in(
+    Context.of(header),
+    format.checksum_of_header(bytes[..size]),
+    bytes[size..],
+    has_end: true,
+  )
 }
 
 // The same, but also none if there are more than `max_symbols`.
@@ -21,30 +27,40 @@ pub spec fn symbols_within(bytes: [u8], max_symbols: Int) -> List<u8>? {
 
 // The symbols of some whole frames, which all have to pass their checks. `checksum` is that of the
 // stream before them, and `has_end` says whether they finish it.
-pub spec fn symbols_in(header: Header, checksum: u32, bytes: [u8], has_end: Bool) -> List<u8>? {
+pub spec fn symbols_in(context: Context, checksum: u32, bytes: [u8], has_end: Bool) -> List<u8>? {
   decreases bytes.size
 
   if bytes.size == 0 {
     return if has_end { none } else { [] }
   }
 
-  :whole(frame, size) = frame_at(bytes, header.block_size, header.adapts) else return none
-  block = try block_in(header, checksum, frame)
+  :whole(frame, size) = frame_at(bytes, context.block_size, context.adapts) else return none
+  block = try block_in(context, checksum, frame)
   if frame.is_last {
     return if has_end and size == bytes.size { block } else { none }
   }
 
-  joined(block, symbols_in(header, crc32_of(checksum, block), bytes[size..], has_end))
+  next = context.after(frame.source)
+  joined(block, symbols_in(next, crc32_of(checksum, block), bytes[size..], has_end))
+}
+
+// The context that follows some whole frames.
+pub spec fn context_after(context: Context, bytes: [u8]) -> Context {
+  decreases bytes.size
+  claim result.block_size == context.block_size and result.adapts == context.adapts
+
+  :whole(frame, size) = frame_at(bytes, context.block_size, context.adapts) else return context
+  context_after(context.after(frame.source), bytes[size..])
 }
 
 // The symbols of a frame, if popping them leaves their checksum and nothing else.
-pub spec fn block_in(header: Header, checksum: u32, frame: Frame) -> List<u8>? {
-  popped = try popped_from(header, frame)
+pub spec fn block_in(context: Context, checksum: u32, frame: Frame) -> List<u8>? {
+  popped = try popped_from(context, frame)
   start = Bits { head: crc32_of(checksum, popped.symbols), words: [] }
   if popped.rest == start { popped.symbols } else { none }
 }
 
-pub spec fn popped_from(header: Header, frame: Frame) -> Popped? {
+pub spec fn popped_from(context: Context, frame: Frame) -> Popped? {
   opaque
 
   claim if result is some(popped) { popped.symbols.size == frame.count }
@@ -55,10 +71,11 @@ pub spec fn popped_from(header: Header, frame: Frame) -> Popped? {
     return Popped { symbols: frame.payload[4..], rest: start }
   }
 
+  model = try context.model_for(frame.source)
   bits = (try Stack.from_bytes(frame.payload)).bits()
   match frame.method {
-    :bits_back => bits_back.popped(bits, header.model, frame.count)
-    :likeliest_path => likeliest.popped(bits, header.model, frame.count)
+    :bits_back => bits_back.popped(bits, model, frame.count)
+    :likeliest_path => likeliest.popped(bits, model, frame.count)
   }
 }
 
@@ -66,46 +83,56 @@ pub spec fn joined(first: [u8], later: List<u8>?) -> List<u8>? { first + try lat
 
 // Frames that follow each other mean their symbols in turn.
 pub proof fn frames_join(
-  header: Header,
+  context: Context,
   checksum: u32,
   first: [u8],
   symbols: [u8],
   later: [u8],
   has_end: Bool,
 ) {
-  require symbols_in(header, checksum, first, has_end: false) == some(symbols)
+  require symbols_in(context, checksum, first, has_end: false) == some(symbols)
   decreases first.size
-  claim symbols_in(header, checksum, first + later, has_end)
-    == joined(symbols, symbols_in(header, crc32_of(checksum, symbols), later, has_end))
+  claim symbols_in(context, checksum, first + later, has_end) == joined(
+    symbols,
+    symbols_in(context_after(context, first), crc32_of(checksum, symbols), later, has_end),
+  )
+  claim context_after(context, first + later) == context_after(context_after(context, first), later)
 
   if first.size == 0 { return }
-  format.more_bytes_keep_a_frame(first, later, header.block_size, header.adapts)
-  if frame_at(first, header.block_size, header.adapts) is :whole(frame, size)
-      and block_in(header, checksum, frame) is some(block) {
+  format.more_bytes_keep_a_frame(first, later, context.block_size, context.adapts)
+  if frame_at(first, context.block_size, context.adapts) is :whole(frame, size)
+      and block_in(context, checksum, frame) is some(block) {
     rest = symbols[block.size..]
     prove (first + later)[size..] == first[size..] + later
     crc.crc32_of_concatenation(checksum, block, rest)
-    frames_join(header, crc32_of(checksum, block), first[size..], rest, later, has_end)
+    frames_join(
+      context.after(frame.source),
+      crc32_of(checksum, block),
+      first[size..],
+      rest,
+      later,
+      has_end,
+    )
   }
 }
 
 // Nothing can follow the last frame.
-pub proof fn the_end_is_final(header: Header, checksum: u32, bytes: [u8], later: [u8]) {
-  require symbols_in(header, checksum, bytes, has_end: true) is not none, later.size > 0
+pub proof fn the_end_is_final(context: Context, checksum: u32, bytes: [u8], later: [u8]) {
+  require symbols_in(context, checksum, bytes, has_end: true) is not none, later.size > 0
   decreases bytes.size
-  claim symbols_in(header, checksum, bytes + later, has_end: true) is none
+  claim symbols_in(context, checksum, bytes + later, has_end: true) is none
 
-  format.more_bytes_keep_a_frame(bytes, later, header.block_size, header.adapts)
-  if frame_at(bytes, header.block_size, header.adapts) is :whole(frame, size)
+  format.more_bytes_keep_a_frame(bytes, later, context.block_size, context.adapts)
+  if frame_at(bytes, context.block_size, context.adapts) is :whole(frame, size)
       and not frame.is_last
-      and block_in(header, checksum, frame) is some(block) {
-    the_end_is_final(header, crc32_of(checksum, block), bytes[size..], later)
+      and block_in(context, checksum, frame) is some(block) {
+    the_end_is_final(context.after(frame.source), crc32_of(checksum, block), bytes[size..], later)
   }
 }
 
 // Adds one frame that has passed its check to some that have.
 pub proof fn one_more_frame(
-  header: Header,
+  context: Context,
   checksum: u32,
   first: [u8],
   symbols: [u8],
@@ -113,11 +140,12 @@ pub proof fn one_more_frame(
   frame: Frame,
   block: [u8],
 ) {
-  require symbols_in(header, checksum, first, has_end: false) == some(symbols)
-  require frame_at(bytes, header.block_size, header.adapts) == :whole(frame, bytes.size)
-  require block_in(header, crc32_of(checksum, symbols), frame) == some(block)
-  claim symbols_in(header, checksum, first + bytes, frame.is_last) == some(symbols + block)
+  require symbols_in(context, checksum, first, has_end: false) == some(symbols)
+  require frame_at(bytes, context.block_size, context.adapts) == :whole(frame, bytes.size)
+  require block_in(context_after(context, first), crc32_of(checksum, symbols), frame) == some(block)
+  claim symbols_in(context, checksum, first + bytes, frame.is_last) == some(symbols + block)
+  claim context_after(context, first + bytes) == context_after(context, first).after(frame.source)
   claim crc32_of(crc32_of(checksum, symbols), block) == crc32_of(checksum, symbols + block)
 
-  frames_join(header, checksum, first, symbols, bytes, frame.is_last)
+  frames_join(context, checksum, first, symbols, bytes, frame.is_last)
 }

@@ -19,12 +19,13 @@ spec fn symbols_for(frames: [(Frame, Size)], count: Int) -> Int {
 }
 
 // Whether the input has this frame after the ones before it, within the limit on symbols.
-spec fn Decoder.has_frame(self, header: Header, frames: [(Frame, Size)], i: Int) -> Bool {
+spec fn Decoder.has_frame(self, context: Context, frames: [(Frame, Size)], i: Int) -> Bool {
   require 0 <= i < frames.size
 
   at = @used + size_of(frames, i)
   at <= @input.size
-    and frame_at(@input[at..], header.block_size, header.adapts) == :whole(frames[i].0, frames[i].1)
+    and frame_at(@input[at..], context.block_size, context.adapts)
+      == :whole(frames[i].0, frames[i].1)
     and @symbols + symbols_for(frames, i) + frames[i].0.count <= @max_symbols
     and (i == 0 or not frames[i - 1].0.is_last)
 }
@@ -33,19 +34,20 @@ spec fn Decoder.has_frame(self, header: Header, frames: [(Frame, Size)], i: Int)
 spec fn Decoder.has_checked(self, before: Decoder, symbols: [u8]) -> Bool {
   opaque
 
-  header = before.header else return false
-  @header == before.header
+  context = before.context else return false
+  @context == before.context
     and @input == before.input
     and @max_symbols == before.max_symbols
     and not before.has_ended
     and before.used <= @used <= @input.size
-    and symbols_in(header, before.checksum, @input[before.used..@used], @has_ended) == some(symbols)
+    and symbols_in(context, before.checksum, @input[before.used..@used], @has_ended)
+      == some(symbols)
     and @checksum == crc32_of(before.checksum, symbols)
     and @symbols == before.symbols + symbols.size
 }
 
 proof fn nothing_is_checked(decoder: Decoder) {
-  require decoder.header is not none, not decoder.has_ended
+  require decoder.context is not none, not decoder.has_ended
   claim decoder.has_checked(decoder, [])
 }
 
@@ -57,29 +59,29 @@ proof fn a_block_is_checked(
   after: Decoder,
 ) {
   require before.has_checked(first, symbols), not before.has_ended
-  require before.header is some(header)
-    and frame_at(before.input[before.used..], header.block_size, header.adapts)
+  require before.context is some(context)
+    and frame_at(before.input[before.used..], context.block_size, context.adapts)
       is :whole(frame, size)
-    and stream.block_in(header, before.checksum, frame) == some(block)
+    and stream.block_in(context, before.checksum, frame) == some(block)
     and after.used == before.used + size
     and after.has_ended == frame.is_last
-  require after.header == before.header,
+  require after.context == before.context,
     after.input == before.input,
     after.max_symbols == before.max_symbols
   require after.checksum == crc32_of(before.checksum, block),
     after.symbols == before.symbols + block.size
   claim after.has_checked(first, symbols + block)
 
-  if before.header is some(header)
-      and frame_at(before.input[before.used..], header.block_size, header.adapts)
+  if before.context is some(context)
+      and frame_at(before.input[before.used..], context.block_size, context.adapts)
         is :whole(frame, size) {
     (earlier, bytes) = (before.input[first.used..before.used], before.input[before.used..][..size])
     format.a_frame_needs_only_its_own_bytes(
       before.input[before.used..],
-      header.block_size,
-      header.adapts,
+      context.block_size,
+      context.adapts,
     )
-    stream.one_more_frame(header, first.checksum, earlier, symbols, bytes, frame, block)
+    stream.one_more_frame(context, first.checksum, earlier, symbols, bytes, frame, block)
   }
 }
 
@@ -90,11 +92,11 @@ proof fn checked_symbols_come_first(before: Decoder, symbols: [u8], after: Decod
     before.to_come(later) == joined(symbols, after.to_come(later))
   } by {
     (used, rest) = (before.input[before.used..after.used], after.input[after.used..] + later)
-    if before.header is some(header) {
+    if before.context is some(context) {
       if not after.has_ended {
-        stream.frames_join(header, before.checksum, used, symbols, rest, has_end: true)
+        stream.frames_join(context, before.checksum, used, symbols, rest, has_end: true)
       } else if rest.size > 0 {
-        stream.the_end_is_final(header, before.checksum, used, rest)
+        stream.the_end_is_final(context, before.checksum, used, rest)
       }
     }
   }
@@ -102,7 +104,7 @@ proof fn checked_symbols_come_first(before: Decoder, symbols: [u8], after: Decod
 
 // Once a header has arrived, later bytes can't change what it is.
 proof fn a_header_decides(decoder: Decoder) {
-  require decoder.header is none
+  require decoder.context is none
   claim every later: List<u8> {
     format.header_at(decoder.input) is :incomplete
       or format.header_at(decoder.input + later) == format.header_at(decoder.input)
@@ -113,21 +115,21 @@ proof fn a_header_decides(decoder: Decoder) {
 proof fn a_bad_frame_is_final(decoder: Decoder) {
   require not decoder.has_ended
   claim every later: List<u8> {
-    if decoder.header is some(header) and decoder.to_come(later) is not none {
-      match frame_at(decoder.input[decoder.used..], header.block_size, header.adapts) {
+    if decoder.context is some(context) and decoder.to_come(later) is not none {
+      match frame_at(decoder.input[decoder.used..], context.block_size, context.adapts) {
         :invalid => false
         :incomplete => later.size > 0
-        :whole(frame, _) => stream.block_in(header, decoder.checksum, frame) is not none
+        :whole(frame, _) => stream.block_in(context, decoder.checksum, frame) is not none
           and decoder.symbols + frame.count <= decoder.max_symbols
       }
     }
   } by {
-    if decoder.header is some(header) {
+    if decoder.context is some(context) {
       format.more_bytes_keep_a_frame(
         decoder.input[decoder.used..],
         later,
-        header.block_size,
-        header.adapts,
+        context.block_size,
+        context.adapts,
       )
     }
   }
