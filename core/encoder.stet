@@ -1,18 +1,21 @@
 // Writes a stream a block at a time. Each block is coded by both methods, and the smaller is kept.
-// If the stream adapts, a block is stored when that's smaller still.
+// If the stream adapts, a block may also use another model, or be stored.
 
 part proofs/encoder
 
 import crc { crc32_of }
 import parallel
 import ./bits_back
+import ./estimates { Estimate }
 import ./fitting
+import ./chances { Chances }
 import ./context { Context }
 import ./format { BlockSize, Frame, Header, Method, Source, header_at, starting_bits }
 import ./likeliest
 import ./model { Model }
 import ./stack { Bits, Popped, Stack }
 import ./stream { symbols_in, symbols_of }
+import ./watcher { Watcher }
 
 pub const default_block_size = 65_536
 
@@ -20,16 +23,20 @@ pub const default_block_size = 65_536
 // result.
 const batch_size = 256
 
+// The most that an adapting stream may add to a block's symbols.
+const max_overhead = 12
+
 // The first three are the bytes of a whole stream, with its header, models and starting bits.
 pub data Sizes {
   kept: Int,            // What was written.
   bits_back: Int,       // If every coded block had used bits-back coding.
   likeliest_path: Int,  // If every coded block had sent its likeliest path.
-  model_bytes: Int,
+  model_bytes: Int,     // The starting model, and every new one.
   starting_bits: Int = 0,
   symbols: Int = 0,
   blocks: Int = 0,
   bits_back_blocks: Int = 0,  // The blocks for which bits-back coding was smaller.
+  new_models: Int = 0,
   stored_blocks: Int = 0,
   without_adapting: Int = 0,  // What would have been written with only the starting model.
 }
@@ -38,6 +45,8 @@ pub data Compressed { bytes: List<u8>, sizes: Sizes }
 
 pub unique type Encoder {
   context: Context,
+  header_size: Size,
+  watcher: Watcher,
   waiting: List<u8>,  // The symbols of a block that isn't full yet.
   unsent: List<u8>,
   checksum: u32,
@@ -47,6 +56,12 @@ pub unique type Encoder {
   claim @waiting.size < @context.block_size
   claim @sizes.kept == @sent + @unsent.size
   claim @sizes.kept <= min(@sizes.bits_back, @sizes.likeliest_path)
+
+  // The stream may end after any block, so its limits have to hold after each.
+  claim @sizes.kept <= @sizes.without_adapting + @sizes.blocks
+  claim if @context.adapts {
+    @sizes.kept <= @header_size + @sizes.symbols + 12 * @sizes.blocks
+  }
 
 // All the symbols that an encoder has been given, and all the bytes that it has returned.
 internal spec data Past { symbols: List<u8>, bytes: List<u8> }
@@ -96,6 +111,8 @@ pub fn Encoder.new(
 
   Encoder {
     context: Context.of(header),
+    header_size: size,
+    watcher: Watcher.new(),
     waiting: [],
     checksum: format.header_checksum(unsent),
     unsent,
@@ -172,68 +189,117 @@ fn Encoder.add_blocks(edit self, blocks: [[u8]]) {
   }
 
   claim adds((old self).output(), all_of(blocks), @output(), has_end)
-  claim @context == old @context and @waiting == old @waiting and @sent == old @sent
+  claim @waiting == old @waiting and @sent == old @sent
 
-  var starts = List<u32>()
-  for i, block in blocks {
-    invariant starts.size == i and @checksum == checksum_after(old @checksum, blocks, i)
-    invariant every k in 0..i { starts[k] == checksum_after(old @checksum, blocks, k + 1) }
+  // A new model makes the rest of a run's work useless, so the runs after it start short.
+  var done = 0, run_size = batch_size
+  while done < blocks.size {
+    count = @add_run(blocks[done..].first_items(run_size))
+    done += count
+    run_size = 2 * count + 2
+  }
+}
 
-    @checksum = crc.crc32(@checksum, block)
-    starts.push(@checksum)
+// Codes blocks side by side, and adds them until one brings a new model. Returns how many it added.
+fn Encoder.add_run(edit self, blocks: [[u8]]) -> Size {
+  var starts = List<u32>(), checksum = @checksum
+  for block in blocks {
+    checksum = crc.crc32(checksum, block)
+    starts.push(checksum)
   }
 
   context = @context
-  choices = parallel.filled_by(blocks.size, i => best_choice(context, blocks[i], starts[i]))
-  proof nothing_is_added((old self).output())
-  for i, (choice, plain_size) in choices {
-    spec so_far = Output {
-      context,
-      unsent: @unsent,
-      checksum: checksum_after(old @checksum, blocks, i),
+  models = if context.adapts { context.models.map(model => Chances.of(model)) } else { [] }
+  plans = parallel.filled_by(blocks.size, i => plan_block(context, models, blocks[i], starts[i]))
+  for i, plan in plans {
+    if @context.adapts and @with_new_model(plan, blocks[i], starts[i]) is some(choice) {
+      @add_frame(choice, plan.plain_size, blocks[i], starts[i])
+      return i + 1
     }
 
-    invariant adds((old self).output(), all_of(blocks[..i]), so_far, has_end and i == blocks.size)
-
-    proof a_block_is_added(
-      (old self).output(),
-      all_of(blocks[..i]),
-      so_far,
-      choice.frame,
-      blocks[i],
-    )
-    @unsent.extend(choice.frame)
-    @sizes.kept += choice.frame.size
-    @sizes.bits_back += choice.bits_back_size
-    @sizes.likeliest_path += choice.likeliest_path_size
-    @sizes.starting_bits += starting_bits
-    @sizes.symbols += blocks[i].size
-    @sizes.blocks += 1
-    @sizes.bits_back_blocks += Int(choice.bits_back_size < choice.likeliest_path_size)
-    @sizes.stored_blocks += Int(choice.source is :stored)
-    @sizes.without_adapting += plain_size
+    @add_frame(plan.choice, plan.plain_size, blocks[i], starts[i])
   }
+
+  blocks.size
+}
+
+fn Encoder.add_frame(edit self, choice: Choice, plain_size: Size, block: [u8], start: u32) {
+  @context.learn(choice.source)
+  @checksum = start
+  @unsent.extend(choice.frame)
+  @sizes.kept += choice.frame.size
+  @sizes.bits_back += choice.bits_back_size
+  @sizes.likeliest_path += choice.likeliest_path_size
+  @sizes.without_adapting += plain_size
+  @sizes.starting_bits += starting_bits
+  @sizes.symbols += block.size
+  @sizes.blocks += 1
+  @sizes.bits_back_blocks += Int(choice.bits_back_size < choice.likeliest_path_size)
+  match choice.source {
+    :known(_) => {}
+    :stored => @sizes.stored_blocks += 1
+    :new(_, model) => {
+      @sizes.new_models += 1
+      @sizes.model_bytes += model.to_bytes().size
+    }
+  }
+}
+
+// Shows a block to the watcher. If that offers a model which helps the block, and the stream can
+// afford it, this returns the block's frame with that model.
+fn Encoder.with_new_model(edit self, plan: Plan, block: [u8], start: u32) -> Choice? {
+  @watcher.watch(@context, block, plan.estimate)
+  source = try @watcher.offer()
+  :new(_, model) = source else never
+  choice = code_block(model, @context.block_size, block, start).choice(source, adapts: true)
+
+  // Later blocks can pay for the model, if there are any.
+  owed = if block.size == @context.block_size { format.new_model_size(model) } else { 0 }
+  if choice.frame.size - owed >= plan.choice.frame.size { return none }
+  if choice.frame.size > @room_for(block.size, plan.plain_size) { return none }
+  @watcher.offer_was_sent()
+  choice
+}
+
+// Returns the longest frame for the next block that keeps an adapting stream within its limits.
+fn Encoder.room_for(self, count: Size, plain_size: Size) -> Int {
+  blocks = @sizes.blocks + 1
+  if_plain = @sizes.without_adapting + plain_size + blocks
+  if_stored = @header_size + @sizes.symbols + count + max_overhead * blocks
+  min(if_plain, if_stored) - @sizes.kept
 }
 
 // One way to write a block. A stored block has the same size by both methods.
 type Choice { source: Source, frame: List<u8>, bits_back_size: Size, likeliest_path_size: Size }
   claim @frame.size == min(@bits_back_size, @likeliest_path_size)
 
-// Returns the smallest way to write a block, and the size of its frame without adapting.
-fn best_choice(context: Context, symbols: [u8], start: u32) -> (Choice, Size) {
-  proved require symbols.size <= context.block_size
-  claim is_frame_of(result.0.frame, context, symbols, start)
+// The smallest way to write a block with no new model, and its frame's size without adapting.
+type Plan { choice: Choice, plain_size: Size, estimate: Estimate = Estimate {} }
+
+// `models` has the chances of the context's models, if the stream adapts.
+fn plan_block(context: Context, models: [Chances], symbols: [u8], start: u32) -> Plan {
+  proved require symbols.size <= context.block_size and models.size <= context.models.size
+  claim is_frame_of(result.choice.frame, context, symbols, start)
   claim never panics except [likeliest.cost_of]
   claim terminates
 
-  coded = code_block(context, symbols, start)
+  coded = code_block(context.models[0], context.block_size, symbols, start)
   plain = coded.choice(:known(0), adapts: false)
   plain_size = plain.frame.size
-  if not context.adapts { return (plain, plain_size) }
+  if not context.adapts { return Plan { choice: plain, plain_size } }
 
-  best = coded.choice(:known(0), adapts: true)
-  stored = store_block(context, symbols, start)
-  (if stored.frame.size < best.frame.size { stored } else { best }, plain_size)
+  var best = coded.choice(:known(0), adapts: true)
+  estimate = estimates.of_block(models, symbols)
+  if estimate.slot > 0 {
+    recoded = code_block(context.models[estimate.slot], context.block_size, symbols, start)
+    best = smaller(best, recoded.choice(:known(estimate.slot), adapts: true))
+  }
+
+  Plan { choice: smaller(best, store_block(context, symbols, start)), plain_size, estimate }
+}
+
+fn smaller(take a: Choice, take b: Choice) -> Choice {
+  if b.frame.size < a.frame.size { b } else { a }
 }
 
 fn store_block(context: Context, symbols: [u8], start: u32) -> Choice {
@@ -249,13 +315,13 @@ fn store_block(context: Context, symbols: [u8], start: u32) -> Choice {
 // A block's payload by each method.
 type Coded { count: Size, is_last: Bool, drawn: List<u8>, named: List<u8> }
 
-fn code_block(context: Context, symbols: [u8], start: u32) -> Coded {
+fn code_block(model: Model, block_size: BlockSize, symbols: [u8], start: u32) -> Coded {
   var drawn = Stack.of_word(start), named = Stack.of_word(start)
-  bits_back.push(edit drawn, context.models[0], symbols)
-  likeliest.push(edit named, context.models[0], symbols)
+  bits_back.push(edit drawn, model, symbols)
+  likeliest.push(edit named, model, symbols)
   Coded {
     count: symbols.size,
-    is_last: symbols.size < context.block_size,
+    is_last: symbols.size < block_size,
     drawn: drawn.to_bytes(),
     named: named.to_bytes(),
   }

@@ -151,6 +151,9 @@ pub fn Frame.to_bytes(self, adapts: Bool = false) -> List<u8> {
   out
 }
 
+// Returns how many more bytes a frame takes to bring a model than to name it.
+pub fn new_model_size(model: Model) -> Size { 3 + model.to_bytes().size }
+
 pub fn read_frame(bytes: [u8], block_size: BlockSize, adapts: Bool = false) -> Reading<Frame> {
   // A frame can't make its reader hold more than a block's worth and a model, or wait for more.
   claim if result is :whole(frame, size) {

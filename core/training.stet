@@ -40,7 +40,7 @@ pub fn prune(model: Model, pieces: [[u8]]) -> Trained {
 }
 
 // About what one more frequency adds to a model's bytes.
-const bits_per_frequency = 16.0
+pub const bits_per_frequency = 16.0
 
 data Counts {
   bits: F64 = 0.0,
