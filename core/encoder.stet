@@ -248,7 +248,7 @@ fn Encoder.add_frame(edit self, choice: Choice, plain_size: Size, block: [u8], s
 // Shows a block to the watcher. If that offers a model which helps the block, and the stream can
 // afford it, this returns the block's frame with that model.
 fn Encoder.with_new_model(edit self, plan: Plan, block: [u8], start: u32) -> Choice? {
-  @watcher.watch(@context, block, plan.estimate)
+  _ = @watcher.watch(@context, block, plan.estimate)
   source = try @watcher.offer()
   :new(_, model) = source else never
   choice = code_block(model, @context.block_size, block, start).choice(source, adapts: true)
@@ -289,7 +289,7 @@ fn plan_block(context: Context, models: [Chances], symbols: [u8], start: u32) ->
   if not context.adapts { return Plan { choice: plain, plain_size } }
 
   var best = coded.choice(:known(0), adapts: true)
-  estimate = estimates.of_block(models, symbols)
+  estimate = estimates.of_block(models, symbols, coded.bits())
   if estimate.slot > 0 {
     recoded = code_block(context.models[estimate.slot], context.block_size, symbols, start)
     best = smaller(best, recoded.choice(:known(estimate.slot), adapts: true))
@@ -325,6 +325,11 @@ fn code_block(model: Model, block_size: BlockSize, symbols: [u8], start: u32) ->
     drawn: drawn.to_bytes(),
     named: named.to_bytes(),
   }
+}
+
+// Returns about what the symbols added to the starting bits, before the last byte was filled up.
+fn Coded.bits(self) -> F64 {
+  F64(max(8 * min(@drawn.size, @named.size) - starting_bits - 4, 0))
 }
 
 // A tie goes to the likeliest path, which is faster to decode.

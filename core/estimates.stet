@@ -11,13 +11,13 @@ pub const mark_bits = 8.0
 // The best model for a block, and the block's bits by that model or stored, whichever is less.
 pub data Estimate { slot: Size = 0, bits: F64 = 0.0 }
 
-// The starting model comes first.
-pub fn of_block(models: [Chances], block: [u8]) -> Estimate {
+// The starting model comes first. An encoder knows its bits already, so the caller gives them.
+pub fn of_block(models: [Chances], block: [u8], by_starting: F64) -> Estimate {
   claim result.slot == 0 or result.slot < models.size
 
-  var slot = 0, least = F64.infinity()
-  for i, chances in models {
-    bits = information(chances, block) + if i > 0 { mark_bits } else { 0.0 }
+  var slot = 0, least = by_starting
+  for i in 1..models.size {
+    bits = information(models[i], block) + mark_bits
     if bits < least {
       slot = i
       least = bits
@@ -28,13 +28,15 @@ pub fn of_block(models: [Chances], block: [u8]) -> Estimate {
 }
 
 pub fn of_blocks(models: [Chances], symbols: [u8], block_size: Size) -> F64 {
-  require block_size >= 1
+  require models.size >= 1, block_size >= 1
 
-  symbols.chunks(block_size).list().sum(block => of_block(models, block).bits)
+  symbols.chunks(block_size)
+    .list()
+    .sum(block => of_block(models, block, information(models[0], block)).bits)
 }
 
 // Returns -log2 P(symbols), which is what bits-back coding takes.
-simd fn information(chances: Chances, symbols: [u8]) -> F64 {
+pub simd fn information(chances: Chances, symbols: [u8]) -> F64 {
   var belief = copy chances.first, boosts = 0
   for symbol in symbols { boosts += Int(chances.advance(edit belief, symbol)) }
   F64(boost_bits) * F64(boosts) - F64(belief.sum()).log2()
@@ -56,6 +58,46 @@ pub fn Tally.bits(self) -> F64 {
 }
 
 pub fn Tally.model_bits(self) -> F64 { bits_per_frequency * F64(@counts.count(n => n > 0)) }
+
+// Returns about what a predictor that learns as it goes would take, if it looked at the last one or
+// two symbols. That notices order, which a tally can't, but a model may not be able to match it.
+pub fn by_recent_symbols(piece: [u8]) -> F64 {
+  require piece.size <= max_piece_size
+
+  tally = Tally.of(piece)
+  bits = min(learned(piece, tally, 0), learned(piece, tally, 101))
+  bits + F64(piece.size) * unused_slot_bits + tally.model_bits() / 2.0
+}
+
+pub const max_piece_size = 8192
+
+// How many symbols a tally's word is worth, against what has followed the same symbols before.
+const tally_weight = 8.0
+
+// The symbol before last is multiplied by `mix`, and added to the last.
+fn learned(piece: [u8], tally: Tally, mix: u8) -> F64 {
+  var guesses = [0.0; alphabet_size]
+  for symbol, n in tally.counts { guesses[symbol] = tally_weight * F64(n) / F64(tally.total) }
+
+  var seen = List.filled(alphabet_size, [u16(0); alphabet_size]), totals = [u16(0); alphabet_size]
+  var bits = 0.0, last = u8(0), key = u8(0)
+
+  // A logarithm is slow, and the product of this many chances can't underflow.
+  for run in piece.chunks(32) {
+    var chance = 1.0
+    for symbol in run {
+      chance *= (F64(seen[key][symbol]) + guesses[symbol]) / (F64(totals[key]) + tally_weight)
+      seen[key][symbol] += 1
+      totals[key] += 1
+      key = symbol +% (last *% mix)
+      last = symbol
+    }
+
+    bits -= chance.log2()
+  }
+
+  bits
+}
 
 // log2(65,536 / 65,281)
 const unused_slot_bits = 0.0056

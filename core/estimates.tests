@@ -1,3 +1,4 @@
+import random
 import ./model { StateCount }
 import ./plain
 import ./samples
@@ -14,11 +15,19 @@ test "a block's information is what the textbook says" (
 
 test "a block goes to the model that suits it, and never costs more than storing it" {
   models = [Chances.of(samples.random_model(2, 1)), Chances.of(samples.blurry_model())]
-  expect of_block(models, "aaabbcbb").slot == 1
-  expect of_block(models, "????").bits == 40.0
+  expect of_block(models, "aaabbcbb", by_starting: 128.0).slot == 1
+  expect of_block(models, "aaabbcbb", by_starting: 15.0) == Estimate { slot: 0, bits: 15.0 }
+  expect of_blocks(models, "????????", block_size: 4) == 80.0
 }
 
 test "a tally, worked by hand" {
   tally = Tally.of("aabc")
   expect (tally.bits() - 6.0).abs() < 0.1 and tally.model_bits() == 48.0
+}
+
+test "the predictor sees order in the last two symbols, and none in noise" {
+  var rng = random.new(1)
+  expect by_recent_symbols("aabb".repeat(max_piece_size / 4)) < 8192.0 / 20.0
+  expect by_recent_symbols(List.filled_by(max_piece_size, i => u8.wrap(i))) < 3.0 * 8192.0
+  expect by_recent_symbols(rng.bytes(max_piece_size)) > 8.0 * 8192.0
 }

@@ -1,9 +1,14 @@
 // Decides when an adapting stream fits a new model. It only makes offers, which the encoder checks
 // against real sizes, so no guess here can spoil a stream or break its limits.
 //
-// Fitting takes as long as coding a few hundred blocks, so it waits for a cheap sign that the
-// symbols have changed: a model of one state would have paid for itself on the latest of them.
+// Fitting takes as long as coding a few hundred blocks, so it waits for one of two cheap signs:
+//
+// - A model of one state would have paid for itself on the latest stretch of symbols. The first fit
+//   may have little to go on, so it's repeated as more of them arrive, up to a full window.
+// - Over a window, the models lag further than usual behind a predictor that sees the order of the
+//   symbols. Some lag is usual in text, for example, and no fit would remove it.
 
+import parallel
 import ./chances { Chances }
 import ./context { Context }
 import ./estimates { Estimate, Tally, mark_bits }
@@ -11,19 +16,45 @@ import ./fitting
 import ./format { LaterSlot, Source, max_models }
 import ./model { Model }
 
-// The recent symbols are forgotten once there are enough of them for a whole sample.
-const window_size = fitting.default_sample_size
+// The recent symbols are forgotten once they fill a window. Only tests use a smaller one.
+type WindowSize = Int where 1 <= it <= fitting.default_sample_size
 
 // Small blocks are judged together, in stretches that have taken at least this much.
 const min_stretch_bits = 2048.0
 
+// How many times more symbols each fit after a change has than the one before.
+const growth = 4
+
 // A model has to save its own bytes, and this share of the rest.
 const min_saving = 0.015
 
+// A lag is a sign once it's this many times the usual one, and this much more.
+const lag_factor = 1.5
+const min_lag = 0.03
+
+// Neither sign counts until it has passed about what the smallest useful model takes.
+const min_model_bits = 160.0
+
+const max_windows_per_look = 7
+
 pub type Watcher {
+  window_size: WindowSize = fitting.default_sample_size,
   recent: List<u8> = [],  // Whole blocks, since the last change or the last full window.
   stretch: Stretch = Stretch {},
   offered: Model? = none,  // It waits until the stream has saved enough bytes to send it.
+
+  // How many recent symbols the next fit needs, if one is still owed to the last change.
+  refit_at: Size? = none,
+
+  // The slot of a model that was fitted to fewer of the recent symbols, which a better one
+  // replaces.
+  draft: LaterSlot? = none,
+
+  // The lag that the last fit of a window left. It could hide a change for ever, so it's forgotten
+  // after 16 quiet windows, then 256, 4,096 and so on.
+  usual_lag: F64 = 0.0,
+  forget_lag_at: Int = 16,
+  windows: Int = 0,  // How many have been quiet since a model was sent.
 
   // The slot that has gone unused for longest comes first.
   slots: List<LaterSlot> = List.filled_by(max_models - 1, i => i + 1),
@@ -34,8 +65,8 @@ type Stretch { start: Size = 0, bits: F64 = 0.0, due: F64 = min_stretch_bits }
 
 pub fn Watcher.new() -> Watcher { Watcher {} }
 
-// Looks at the next block, before it's written.
-pub fn Watcher.watch(edit self, context: Context, block: [u8], estimate: Estimate) {
+// Looks at the next block, before it's written. Returns whether it took the time for a fit.
+pub fn Watcher.watch(edit self, context: Context, block: [u8], estimate: Estimate) -> Bool {
   // However long the stream is, only a few of its symbols are kept.
   claim @recent.size < 65_536
 
@@ -43,27 +74,47 @@ pub fn Watcher.watch(edit self, context: Context, block: [u8], estimate: Estimat
 
   // A model that comes with the last block has no others to pay for it.
   is_last = block.size < context.block_size
-  if is_last { @forget() }
+  if is_last {
+    @forget()
+    @refit_at = none
+  }
+
+  if @recent.is_empty() { @draft = none }
   @recent.extend(block)
   @stretch.bits += estimate.bits
 
-  is_full = is_last or @recent.size >= window_size
+  is_full = is_last or @recent.size >= @window_size
   if is_full { @drop_stale_offer(context) }
-  if is_full or @stretch.bits >= @stretch.due { @judge_stretch(context) }
-  if is_last or @recent.size >= window_size { @forget() }
+  has_changed = (is_full or @stretch.bits >= @stretch.due) and @judge_stretch(context)
+  is_owed = @refit_at is some(size) and @recent.size >= size
+  should_fit = has_changed or is_owed or (is_full and @lags_more_than_usual(context))
+  if should_fit {
+    @refit(context)
+    is_done = is_full and not has_changed
+    if is_done { @usual_lag = @lag(context) }
+    @refit_at = if is_done { none } else { min(growth * @recent.size, @window_size) }
+  }
+
+  if is_last or @recent.size >= @window_size { @forget() }
+  should_fit
 }
 
 // Returns a model that's worth sending, and the slot for it.
 pub fn Watcher.offer(self) -> Source? {
   claim result is none | some(:new(_, _))
 
-  :new(@slots[0], try @offered)
+  :new(@free_slot(), try @offered)
 }
 
 pub fn Watcher.offer_was_sent(edit self) {
   @offered = none
-  @touch(@slots[0])
+  slot = @free_slot()
+  @touch(slot)
+  @draft = slot
+  @windows = 0
 }
+
+fn Watcher.free_slot(self) -> LaterSlot { @draft else @slots[0] }
 
 fn Watcher.touch(edit self, slot: LaterSlot) {
   @slots.retain(other => other != slot)
@@ -79,20 +130,22 @@ fn Watcher.drop_stale_offer(edit self, context: Context) {
   if @offered.take() is some(model) and @profit(context, model, @recent) > 0.0 { @offered = model }
 }
 
-fn Watcher.judge_stretch(edit self, context: Context) {
+// Returns whether the symbols have changed. If so, it forgets the older ones, and offers a model of
+// one state.
+fn Watcher.judge_stretch(edit self, context: Context) -> Bool {
   symbols = @recent[@stretch.start..]
   tally = Tally.of(symbols)
   marks = mark_bits * F64(symbols.size.ceil_div(context.block_size))
   saving = @stretch.bits * (1.0 - min_saving) - tally.bits() - marks
 
-  if saving > tally.model_bits() {
+  if saving > max(tally.model_bits(), min_model_bits) {
     simple = fitting.fit(symbols, states: 1, sample_size: max(symbols.size, 1))
     if @profit(context, simple, symbols) > 0.0 {
       @recent.remove_range(0, @stretch.start)
       @offered = simple
-      @refit(context)
+      @draft = none
       @stretch = Stretch { start: @recent.size }
-      return
+      return true
     }
   }
 
@@ -102,11 +155,41 @@ fn Watcher.judge_stretch(edit self, context: Context) {
   } else {
     @stretch = Stretch { start: @recent.size }
   }
+
+  false
+}
+
+fn Watcher.lags_more_than_usual(edit self, context: Context) -> Bool {
+  @windows += 1
+  if @windows == @forget_lag_at {
+    @usual_lag = 0.0
+    @forget_lag_at *= 16
+  }
+
+  // A look takes a third as long as coding the window, so they get rarer while nothing changes.
+  if @windows % min(1 + @windows / 16, max_windows_per_look) != 0 { return false }
+  @lag(context) > lag_factor * @usual_lag + min_lag
+}
+
+// Returns how much more the recent symbols take than they would if the predictor took over each
+// piece that it's better at, as a share of the latter.
+fn Watcher.lag(self, context: Context) -> F64 {
+  models = @at_hand(context)
+  block_size = context.block_size
+  most = estimates.max_piece_size
+  pieces = @recent.chunks(if block_size < most { most - most % block_size } else { most }).list()
+  costs = parallel.map(pieces, piece => {
+    bits = estimates.of_blocks(models, piece, block_size)
+    marks = mark_bits * F64(piece.size.ceil_div(block_size))
+    (bits, min(bits, estimates.by_recent_symbols(piece) + marks))
+  })
+
+  max(costs.sum(cost => cost.0) / (costs.sum(cost => cost.1) + min_model_bits) - 1.0, 0.0)
 }
 
 // Fits the recent symbols, and offers that model if it does better than the present offer.
 fn Watcher.refit(edit self, context: Context) {
-  model = fitting.fit(@recent, none, window_size)
+  model = fitting.fit(@recent, none, @window_size)
   rival = @offered.take()
   to_beat = rival.map(other => @profit(context, other, @recent)) else 0.0
   @offered = if @profit(context, model, @recent) > max(to_beat, 0.0) { model } else { rival }

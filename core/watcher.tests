@@ -1,0 +1,67 @@
+import random
+import ../demo/machine { Machine }
+import ./samples
+
+const window_size = 4000
+
+// After which symbols a watcher fitted, and the models that it left.
+type Outcome { fits: List<Int>, context: Context }
+
+// Stands in for an encoder that starts with the blurry model, and can afford every offer or none.
+fn watched(symbols: [u8], block_size: format.BlockSize, can_afford: Bool = true) -> Outcome {
+  var watcher = Watcher { window_size }, fits = List<Int>()
+  var context =
+    Context.of(format.Header { model: samples.blurry_model(), block_size, adapts: true })
+  for i, block in symbols.chunks(block_size).list() {
+    models = context.models.map(model => Chances.of(model))
+    estimate = estimates.of_block(models, block, estimates.information(models[0], block))
+    if watcher.watch(context, block, estimate) { fits.push((i + 1) * block_size) }
+    if can_afford and watcher.offer() is some(source) {
+      context.learn(source)
+      watcher.offer_was_sent()
+    }
+  }
+
+  Outcome { fits, context }
+}
+
+fn moods(count: Size) -> List<u8> { samples.outputs_of(samples.blurry_model(), count, 1) }
+
+fn new_codes(count: Size) -> List<u8> {
+  var machine = Machine.new(1)
+  machine.run(count)
+}
+
+test "symbols that the model suits are never fitted, and nor is noise" {
+  var rng = random.new(1)
+  symbols = moods(20 * window_size) + rng.bytes(20 * window_size) + moods(window_size)
+  expect watched(symbols, each(10, 400, window_size)).fits.is_empty()
+}
+
+test "a change is fitted again as symbols arrive, up to a window, and keeps just one slot" {
+  outcome = watched(new_codes(10 * window_size), 300)
+  expect outcome.fits == [300, 1200, 4200]
+  expect outcome.context.models.size == 2 and outcome.context.models[1].states() > 1
+}
+
+test "an offer that waits isn't fitted over and over" {
+  outcome = watched(new_codes(10 * window_size), 300, can_afford: false)
+  expect outcome.fits == [300, 1200, 4200]
+}
+
+test "a change in the order of the symbols is fitted, though it leaves their tally as it was" {
+  sorted = moods(4 * window_size).chunks(500).list().flat_map(piece => piece.sorted())
+  outcome = watched(moods(4 * window_size) + sorted, each(400, window_size))
+  expect outcome.fits == [5 * window_size] and outcome.context.models.size == 2
+}
+
+test "symbols that no model can follow are fitted less and less often" {
+  // Each symbol gives the next away, but only to a model of 26 states.
+  outcome = watched("abcdefghijklmnopqrstuvwxyz".repeat(200 * window_size / 26), window_size)
+  expect outcome.fits.map(at => at / window_size) == [1, 2, 18]
+}
+
+test "symbols that cost almost nothing aren't fitted again, once they have a model" {
+  outcome = watched("?".repeat(40 * window_size), window_size)
+  expect outcome.fits.map(at => at / window_size) == [1, 2]
+}
