@@ -12,7 +12,7 @@ pub type SampleSize = Int where it >= 1
 pub const default_sample_size = 65_536
 
 // A sample is made of pieces, and a few long ones could miss a common mood by chance.
-const max_piece_size = 1024
+pub const max_piece_size = 1024
 const min_pieces = 64
 
 // Every way to add a state gets a short trial, and only the best is trained to the end.
@@ -54,7 +54,7 @@ fn smaller(a: Trained, b: Trained) -> Trained {
 fn total_bits(trained: Trained) -> F64 { trained.bits + 8.0 * F64(trained.model.to_bytes().size) }
 
 // Returns all the symbols, or pieces of them that make up `size` and run from the start to the end.
-fn sample(symbols: [u8], size: SampleSize) -> List<[u8]> {
+pub fn sample(symbols: [u8], size: SampleSize) -> List<[u8]> {
   if symbols.size <= size { return symbols.chunks(max_piece_size).list() }
 
   count = max(size.ceil_div(max_piece_size), min(size, min_pieces))

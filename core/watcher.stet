@@ -189,10 +189,26 @@ fn Watcher.lag(self, context: Context) -> F64 {
 
 // Fits the recent symbols, and offers that model if it does better than the present offer.
 fn Watcher.refit(edit self, context: Context) {
-  model = fitting.fit(@recent, none, @window_size)
+  model = fitting.fit(@training(context), none, @window_size)
   rival = @offered.take()
   to_beat = rival.map(other => @profit(context, other, @recent)) else 0.0
   @offered = if @profit(context, model, @recent) > max(to_beat, 0.0) { model } else { rival }
+}
+
+// Returns the recent symbols, or a window's worth of them. A fair sample of a large block could
+// miss its rare alarms, so an eighth of this one is the pieces that cost the most.
+fn Watcher.training(self, context: Context) -> List<u8> {
+  if @recent.size <= @window_size { return @recent }
+
+  models = context.models.map(model => Chances.of(model))
+  pieces = @recent.chunks(fitting.max_piece_size).list()
+  bits = parallel.map(pieces, piece => estimates.of_blocks(models, piece, context.block_size))
+  dearest = List
+    .filled_by(pieces.size, i => i)
+    .sorted_by(i => -bits[i])
+    .first_items(@window_size / 8 / fitting.max_piece_size)
+    .flat_map(i => copy pieces[i])
+  concat(fitting.sample(@recent, @window_size - dearest.size)) + dearest
 }
 
 // Returns how many bits one more model would have saved on some blocks, beyond what it has to.

@@ -65,3 +65,12 @@ test "symbols that cost almost nothing aren't fitted again, once they have a mod
   outcome = watched("?".repeat(40 * window_size), window_size)
   expect outcome.fits.map(at => at / window_size) == [1, 2]
 }
+
+test "a large block's training has its rare alarm, wherever that is" {
+  var watcher = Watcher { window_size: 8192, recent: moods(100_000) }
+  at = each(3000, 41_500, 77_000)
+  watcher.recent[at..][..50].fill('!')
+  context = Context.of(format.Header { model: samples.blurry_model(), block_size: 100_000 })
+  training = watcher.training(context)
+  expect training.size == 8192 and training.count(symbol => symbol == '!') >= 50
+}
