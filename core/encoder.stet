@@ -255,9 +255,10 @@ fn Encoder.with_new_model(edit self, plan: Plan, block: [u8], start: u32) -> Cho
 
   // Later blocks can pay for the model, if there are any.
   owed = if block.size == @context.block_size { format.new_model_size(model) } else { 0 }
-  if choice.frame.size - owed >= plan.choice.frame.size { return none }
+  saved = plan.choice.frame.size - choice.frame.size
+  if saved + owed <= 0 { return none }
   if choice.frame.size > @room_for(block.size, plan.plain_size) { return none }
-  @watcher.offer_was_sent()
+  @watcher.offer_was_sent(saved)
   choice
 }
 

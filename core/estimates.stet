@@ -8,23 +8,27 @@ import ./training { bits_per_frequency }
 // What it costs a block to be stored, or to name any model but the starting one.
 pub const mark_bits = 8.0
 
-// The best model for a block, and the block's bits by that model or stored, whichever is less.
-pub data Estimate { slot: Size = 0, bits: F64 = 0.0 }
+pub data Estimate {
+  slot: Size = 0,   // The best model for a block.
+  bits: F64 = 0.0,  // The block's bits by that model, or stored if that's less.
+  lead: F64 = 0.0,  // How many more it would take without that model, if it's not the starting one.
+}
 
 // The starting model comes first. An encoder knows its bits already, so the caller gives them.
 pub fn of_block(models: [Chances], block: [u8], by_starting: F64) -> Estimate {
   claim result.slot == 0 or result.slot < models.size
 
-  var slot = 0, least = by_starting
-  for i in 1..models.size {
-    bits = information(models[i], block) + mark_bits
-    if bits < least {
-      slot = i
-      least = bits
+  var best = Estimate { bits: min(by_starting, 8.0 * F64(block.size) + mark_bits) }
+  for slot in 1..models.size {
+    bits = information(models[slot], block) + mark_bits
+    if bits < best.bits {
+      best = Estimate { slot, bits, lead: best.bits - bits }
+    } else {
+      best.lead = min(best.lead, bits - best.bits)
     }
   }
 
-  Estimate { slot, bits: min(least, 8.0 * F64(block.size) + mark_bits) }
+  best
 }
 
 pub fn of_blocks(models: [Chances], symbols: [u8], block_size: Size) -> F64 {

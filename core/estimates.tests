@@ -16,7 +16,8 @@ test "a block's information is what the textbook says" (
 test "a block goes to the model that suits it, and never costs more than storing it" {
   models = [Chances.of(samples.random_model(2, 1)), Chances.of(samples.blurry_model())]
   expect of_block(models, "aaabbcbb", by_starting: 128.0).slot == 1
-  expect of_block(models, "aaabbcbb", by_starting: 15.0) == Estimate { slot: 0, bits: 15.0 }
+  expect of_block(models, "aaabbcbb", by_starting: 15.0)
+    == Estimate { slot: 0, bits: 15.0, lead: 0.0 }
   expect of_blocks(models, "????????", block_size: 4) == 80.0
 }
 

@@ -7,6 +7,8 @@
 //   may have little to go on, so it's repeated as more of them arrive, up to a full window.
 // - Over a window, the models lag further than usual behind a predictor that sees the order of the
 //   symbols. Some lag is usual in text, for example, and no fit would remove it.
+//
+// Both signs are hindsight, so it pauses for longer and longer while its models don't really pay.
 
 import parallel
 import ./chances { Chances }
@@ -28,6 +30,9 @@ const growth = 4
 // A model has to save its own bytes, and this share of the rest.
 const min_saving = 0.015
 
+// A window on which it would save this share is fitted even during a pause.
+const urgent_saving = 0.5
+
 // A lag is a sign once it's this many times the usual one, and this much more.
 const lag_factor = 1.5
 const min_lag = 0.03
@@ -42,6 +47,15 @@ pub type Watcher {
   recent: List<u8> = [],  // Whole blocks, since the last change or the last full window.
   stretch: Stretch = Stretch {},
   offered: Model? = none,  // It waits until the stream has saved enough bytes to send it.
+
+  // What the last change's models have really saved, less their cost.
+  earned: F64 = 0.0,
+  newest: LaterSlot? = none,
+
+  // The bits that have to pass after a change, before the next is looked for. This grows while
+  // changes are over too soon for their models to pay.
+  pause: F64 = 0.0,
+  pause_left: F64 = 0.0,
 
   // How many recent symbols the next fit needs, if one is still owed to the last change.
   refit_at: Size? = none,
@@ -71,6 +85,7 @@ pub fn Watcher.watch(edit self, context: Context, block: [u8], estimate: Estimat
   claim @recent.size < 65_536
 
   if LaterSlot.of(estimate.slot) is some(slot) { @touch(slot) }
+  if estimate.slot == @newest { @earned += estimate.lead }
 
   // A model that comes with the last block has no others to pay for it.
   is_last = block.size < context.block_size
@@ -82,21 +97,36 @@ pub fn Watcher.watch(edit self, context: Context, block: [u8], estimate: Estimat
   if @recent.is_empty() { @draft = none }
   @recent.extend(block)
   @stretch.bits += estimate.bits
+  @pause_left -= estimate.bits
 
   is_full = is_last or @recent.size >= @window_size
   if is_full { @drop_stale_offer(context) }
-  has_changed = (is_full or @stretch.bits >= @stretch.due) and @judge_stretch(context)
-  is_owed = @refit_at is some(size) and @recent.size >= size
-  should_fit = has_changed or is_owed or (is_full and @lags_more_than_usual(context))
-  if should_fit {
+  reason = @reason_to_fit(context, is_full)
+  if reason is some(why) {
+    if why != :more_symbols { @start_change() }
     @refit(context)
-    is_done = is_full and not has_changed
+
+    // A window in which the tally changed still has some of the old symbols.
+    is_done = is_full and why != :tally
     if is_done { @usual_lag = @lag(context) }
     @refit_at = if is_done { none } else { min(growth * @recent.size, @window_size) }
   }
 
   if is_last or @recent.size >= @window_size { @forget() }
-  should_fit
+  reason is not none
+}
+
+type Reason = tally | more_symbols | lag
+
+fn Watcher.reason_to_fit(edit self, context: Context, is_full: Bool) -> Reason? {
+  is_paused = @pause_left > 0.0
+  is_due = is_full or (not is_paused and @stretch.bits >= @stretch.due)
+  if is_due and @judge_stretch(context, if is_paused { urgent_saving } else { min_saving }) {
+    return :tally
+  }
+
+  if @refit_at is some(size) and @recent.size >= size and @earned > 0.0 { return :more_symbols }
+  if is_full and not is_paused and @lags_more_than_usual(context) { :lag } else { none }
 }
 
 // Returns a model that's worth sending, and the slot for it.
@@ -106,11 +136,14 @@ pub fn Watcher.offer(self) -> Source? {
   :new(@free_slot(), try @offered)
 }
 
-pub fn Watcher.offer_was_sent(edit self) {
+// `saved` is how many bytes that saved on its own block, which is negative if it cost more.
+pub fn Watcher.offer_was_sent(edit self, saved: Int) {
+  @earned += 8.0 * F64(saved)
   @offered = none
   slot = @free_slot()
   @touch(slot)
   @draft = slot
+  @newest = slot
   @windows = 0
 }
 
@@ -130,20 +163,19 @@ fn Watcher.drop_stale_offer(edit self, context: Context) {
   if @offered.take() is some(model) and @profit(context, model, @recent) > 0.0 { @offered = model }
 }
 
-// Returns whether the symbols have changed. If so, it forgets the older ones, and offers a model of
-// one state.
-fn Watcher.judge_stretch(edit self, context: Context) -> Bool {
+// Returns whether a model of one state would have paid, and saved this share of the stretch. If so,
+// it offers that model, and forgets the older symbols.
+fn Watcher.judge_stretch(edit self, context: Context, share: F64) -> Bool {
   symbols = @recent[@stretch.start..]
   tally = Tally.of(symbols)
   marks = mark_bits * F64(symbols.size.ceil_div(context.block_size))
-  saving = @stretch.bits * (1.0 - min_saving) - tally.bits() - marks
+  saving = @stretch.bits * (1.0 - share) - tally.bits() - marks
 
   if saving > max(tally.model_bits(), min_model_bits) {
     simple = fitting.fit(symbols, states: 1, sample_size: max(symbols.size, 1))
     if @profit(context, simple, symbols) > 0.0 {
-      @recent.remove_range(0, @stretch.start)
       @offered = simple
-      @draft = none
+      @recent.remove_range(0, @stretch.start)
       @stretch = Stretch { start: @recent.size }
       return true
     }
@@ -157,6 +189,16 @@ fn Watcher.judge_stretch(edit self, context: Context) -> Bool {
   }
 
   false
+}
+
+fn Watcher.start_change(edit self) {
+  @pause = if @earned < 0.0 { 2.0 * max(@pause, min_stretch_bits) } else { @pause / 2.0 }
+  @pause_left = @pause
+
+  // The fit itself is a cost, even if nothing gets sent.
+  @earned = -min_model_bits
+  @newest = none
+  @draft = none
 }
 
 fn Watcher.lags_more_than_usual(edit self, context: Context) -> Bool {

@@ -16,9 +16,10 @@ fn watched(symbols: [u8], block_size: format.BlockSize, can_afford: Bool = true)
     models = context.models.map(model => Chances.of(model))
     estimate = estimates.of_block(models, block, estimates.information(models[0], block))
     if watcher.watch(context, block, estimate) { fits.push((i + 1) * block_size) }
-    if can_afford and watcher.offer() is some(source) {
-      context.learn(source)
-      watcher.offer_was_sent()
+    if can_afford and watcher.offer() is some(:new(slot, model)) {
+      saved = (estimate.bits - estimates.information(Chances.of(model), block)) / 8.0
+      watcher.offer_was_sent((saved.to_int() else never) - format.new_model_size(model))
+      context.learn(:new(slot, model))
     }
   }
 
@@ -46,7 +47,7 @@ test "a change is fitted again as symbols arrive, up to a window, and keeps just
 
 test "an offer that waits isn't fitted over and over" {
   outcome = watched(new_codes(10 * window_size), 300, can_afford: false)
-  expect outcome.fits == [300, 1200, 4200]
+  expect outcome.fits == [300, 4200]
 }
 
 test "a change in the order of the symbols is fitted, though it leaves their tally as it was" {
@@ -73,4 +74,17 @@ test "a large block's training has its rare alarm, wherever that is" {
   context = Context.of(format.Header { model: samples.blurry_model(), block_size: 100_000 })
   training = watcher.training(context)
   expect training.size == 8192 and training.count(symbol => symbol == '!') >= 50
+}
+
+test "changes that are over too soon to pay are fitted ever less often, but one that lasts is seen" {
+  set_time_limit(120s)
+  var rng = random.new(1), symbols = List<u8>()
+  while symbols.size < 16 * window_size {
+    codes = rng.bytes(4)
+    for _ in 0..50 { symbols.push(codes[rng.below(4)]) }
+  }
+
+  fits = watched(symbols + new_codes(2 * window_size), 50).fits
+  expect fits.count(at => 4 * window_size < at <= 16 * window_size) <= 2
+  expect fits.any(at => at > 16 * window_size)
 }
