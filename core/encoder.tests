@@ -1,11 +1,12 @@
+import random
 import ./decoder { Decoder }
 import ./model { StateCount, StateWeights }
 import ./samples
 
 type SmallBlock = Int where 1 <= it <= 40
 
-fn encode(model: Model, symbols: [u8], block_size: BlockSize) -> Compressed {
-  var encoder = Encoder.new(model, block_size)
+fn encode(model: Model, symbols: [u8], block_size: BlockSize, adapt: Bool = false) -> Compressed {
+  var encoder = Encoder.new(model, block_size, adapt)
   start = encoder.write(symbols)
   rest = encoder.finish()
   Compressed { bytes: start + rest.bytes, sizes: rest.sizes }
@@ -125,4 +126,163 @@ test "a write of more than one batch gives the same bytes as many small ones" {
   var encoder = Encoder.new(model, 1), bytes = List<u8>()
   for symbol in symbols { bytes += encoder.write([symbol]) }
   expect bytes + encoder.finish().bytes == encode(model, symbols, 1).bytes
+}
+
+type Kind = moods | noise | new_codes | newer_codes
+type RunLength = Int where 0 <= it <= 600
+
+fn changing(runs: [(Kind, RunLength)], seed: u32) -> List<u8> {
+  var rng = random.new(seed)
+  runs.flat_map(((kind, count)) => {
+    moods = samples.outputs_of(samples.blurry_model(), count, seed)
+    match kind {
+      :moods => moods
+      :noise => rng.bytes(count)
+      :new_codes => moods.map(symbol => symbol ^ 8)
+      :newer_codes => moods.map(symbol => symbol ^ 16)
+    }
+  })
+}
+
+fn every_kind_twice() -> List<u8> {
+  changing(Kind.all.map(kind => (kind, RunLength(600))), 1).repeat(2)
+}
+
+// A block's frame in an adapting stream, from format.stet's description.
+fn plain_marked(
+  source: Source,
+  models: [Model],
+  block: [u8],
+  checksum: u32,
+  is_bits_back: Bool,
+  is_last: Bool,
+) -> List<u8> {
+  (mark, model) = match source {
+    :stored => {
+      start = if is_last { concat([[9], u32(block.size).le_bytes()]) } else { [8] }
+      return concat([start, checksum.le_bytes(), block])
+    }
+    :known(slot) => (concat([[u8(slot)]]), models[slot])
+    :new(slot, new) => {
+      saved = new.to_bytes()
+      (concat([[10, u8(slot)], u16(saved.size).le_bytes(), saved]), new)
+    }
+  }
+
+  var stack = Stack.of_word(checksum)
+  if is_bits_back {
+    bits_back.push(edit stack, model, block)
+  } else {
+    likeliest.push(edit stack, model, block)
+  }
+
+  frame = plain_frame(stack, is_bits_back, block.size, is_last)
+  if mark == [0] and frame[0] >= 16 { frame } else { mark + frame }
+}
+
+// Takes only each block's source from the encoder, and writes the stream three ways from those.
+fn expect_real_adapting_sizes(model: Model, symbols: [u8], block_size: BlockSize) -> Sizes {
+  packed = encode(model, symbols, block_size, adapt: true)
+  header = plain_header(model, block_size)
+  var kept = concat(["BB", [2], header[3..]]), drawn = copy kept, named = copy kept
+  var models: List<Model> = [model], sent = List<Model>(), wins = 0, stored = 0
+  for start in 0..=symbols.size by block_size {
+    block = symbols[start..].first_items(block_size)
+    checksum = crc.crc32(0, header + symbols[..start + block.size])
+    is_last = start + block_size > symbols.size
+    :whole(frame, _) =
+      format.read_frame(packed.bytes[kept.size..], block_size, adapts: true) else never
+    (a, b) = (
+      plain_marked(frame.source, models, block, checksum, true, is_last),
+      plain_marked(frame.source, models, block, checksum, false, is_last),
+    )
+    drawn += a
+    named += b
+    kept += if a.size < b.size { a } else { b }
+    if a.size < b.size { wins += 1 }
+
+    // Only a new model may cost more than the starting one or storing would, and ties are coded.
+    size = min(a.size, b.size)
+    if frame.source is :new(slot, new) {
+      sent.push(new)
+      if slot < models.size { models[slot] = new } else { models.push(new) }
+    } else {
+      by_starting = [true, false]
+          .map(method => plain_marked(:known(0), models, block, checksum, method, is_last).size)
+          .min()
+        else never
+      expect size <= plain_marked(:stored, models, block, checksum, false, is_last).size
+      expect size < by_starting or frame.source is :known(0)
+      if frame.source is :stored { stored += 1 }
+    }
+  }
+
+  expect decoded(drawn) == symbols and decoded(named) == symbols and decoded(kept) == symbols
+
+  blocks = symbols.size / block_size + 1
+  plain_size = encode(model, symbols, block_size).bytes.size
+  expect kept.size <= min(plain_size + blocks, header.size + symbols.size + 12 * blocks)
+  expect packed == Compressed {
+    bytes: kept,
+    sizes: Sizes {
+      kept: kept.size,
+      bits_back: drawn.size,
+      likeliest_path: named.size,
+      model_bytes: model.to_bytes().size + sent.sum(new => new.to_bytes().size),
+      starting_bits: 32 * blocks,
+      symbols: symbols.size,
+      blocks,
+      bits_back_blocks: wins,
+      new_models: sent.size,
+      stored_blocks: stored,
+      without_adapting: plain_size,
+    },
+  }
+
+  packed.sizes
+}
+
+type FewRuns = List<(Kind, RunLength)> where it.size <= 3
+
+test "an adapting stream's sizes are those of whole streams" (
+  runs: FewRuns,
+  seed: u32,
+  block_size: SmallBlock,
+) {
+  set_time_limit(120s)
+  _ = expect_real_adapting_sizes(samples.blurry_model(), changing(runs, seed), 3 * block_size)
+}
+
+test "the sizes are real with new models, earlier ones and stored blocks together" {
+  sizes = expect_real_adapting_sizes(samples.blurry_model(), every_kind_twice(), each(30, 600))
+  expect sizes.new_models >= 2 and sizes.stored_blocks >= 1 and sizes.bits_back_blocks >= 1
+}
+
+test "the starting model's frame is marked when its payload is short" {
+  // The last block is empty, and about one checksum in 256 is short.
+  flat = fitting.flat_model()
+  marked = List
+    .filled_by(1000, i => expect_real_adapting_sizes(flat, [], i + 1))
+    .count(sizes => sizes.kept > sizes.without_adapting)
+  expect marked > 0
+}
+
+test "an adapting stream's bytes come out of the write that fills each block, however it's written" {
+  (model, symbols) = (samples.blurry_model(), every_kind_twice())
+  whole = encode(model, symbols, 10, adapt: true)
+  expect whole.sizes.new_models >= 2 and whole.sizes.blocks > batch_size
+
+  var encoder = Encoder.new(model, 10, adapt: true), bytes = List<u8>()
+  var decoder = Decoder.new(), written = 0, received = 0
+  for piece in symbols.chunks(each(1, 11, 999)) {
+    more = encoder.write(piece)
+    bytes += more
+    written += piece.size
+    decoder.write(more)
+    while decoder.next() is some(block) { received += block.size }
+    expect received == written - written % 10
+  }
+
+  rest = encoder.finish()
+  expect bytes + rest.bytes == whole.bytes and rest.sizes == whole.sizes
 }

@@ -181,8 +181,9 @@ fn Watcher.judge_stretch(edit self, context: Context, share: F64) -> Bool {
     }
   }
 
-  // A saving that's too small for a model may grow with the stretch.
-  if saving > 0.0 {
+  // A saving that's too small for a model may grow with the stretch. But even noise seems to save
+  // about a bit for each kind of symbol, and a long stretch is slow to show a change.
+  if saving > tally.model_bits() / 8.0 {
     @stretch.due = 2.0 * @stretch.bits
   } else {
     @stretch = Stretch { start: @recent.size }

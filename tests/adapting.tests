@@ -1,6 +1,6 @@
 // What a caller sees of streams that adapt.
 
-import bitsback { BlockSize, Compressed, Encoder, Model }
+import bitsback { BlockSize, Compressed, Decoder, Encoder, Model }
 import random
 import ../core/samples
 
@@ -83,4 +83,68 @@ test "a model that's in use outlasts any number of others, and so does the start
   for number in 2..=13 { symbols += recoded(300, 1) + recoded(300, u8(number)) }
   sizes = adapted(symbols + moods(300), samples.blurry_model(), 300).sizes
   expect sizes.new_models == 13 and sizes.stored_blocks == 0
+}
+
+// Blocks of 300: by the starting model, by a new one, stored, by that model again, and stored.
+fn a_bit_of_everything() -> List<u8> {
+  moods(300) + "x".repeat(300).bytes + noise(300) + "x".repeat(300).bytes + noise(20)
+}
+
+// Returns the stream's header, and then each block's frame.
+fn parts_of(symbols: [u8]) -> List<List<u8>> {
+  var encoder = Encoder.new(samples.blurry_model(), 300, adapt: true)
+  var parts: List<List<u8>> = [encoder.write([])]
+  for block in symbols.chunks(300) { parts.push(encoder.write(block)) }
+  rest = encoder.finish()
+  expect rest.sizes.new_models == 1 and rest.sizes.stored_blocks == 2
+  parts[parts.size - 1] = rest.bytes
+  parts
+}
+
+test "a stream with a new model and a stored block is refused if it's cut, goes on or is too long" {
+  symbols = a_bit_of_everything()
+  bytes = parts_of(symbols).flatten()
+  for size in 0..bytes.size { expect bitsback.decompress(bytes[..size]) fails :truncated }
+  expect bitsback.decompress(bytes + [0]) fails :trailing_bytes(_)
+  expect bitsback.decompress(bytes, symbols.size) == symbols
+  for limit in [299, 599, 899, 1199, symbols.size - 1] {
+    expect bitsback.decompress(bytes, limit) fails :too_many_symbols(_)
+  }
+}
+
+// Returns what a decoder gives before it stops, and whether it accepted the stream.
+fn salvaged(bytes: [u8]) -> (List<u8>, Bool) {
+  var decoder = Decoder.new(10_000), symbols = List<u8>()
+  decoder.write(bytes)
+  {
+    while decoder.next() is some(more) { symbols += more }
+    decoder.finish()
+  } catch _ {
+    return (symbols, false)
+  }
+
+  (symbols, true)
+}
+
+test "with a bit flipped, it gives every block before the damage, and never a wrong symbol" {
+  symbols = a_bit_of_everything()
+  parts = parts_of(symbols)
+  part = each(0..parts.size)
+  for offset in 0..parts[part].size {
+    for bit in 0..8 {
+      var damaged = copy parts
+      damaged[part][offset] ^= u8(1) << bit
+      (found, was_accepted) = salvaged(damaged.flatten())
+      expect symbols.starts_with(found) and found.size >= 300 * (part - 1)
+      expect not was_accepted or found == symbols
+    }
+  }
+}
+
+// Version 2 wrote this. Never write it again: a later encoder may choose other models, but these
+// bytes still have to decode.
+const stored_stream: [u8] = embed "../stored/adapting.bb"
+
+test "an adapting stream that was written earlier still decodes" {
+  expect bitsback.decompress(stored_stream) == a_bit_of_everything()
 }
