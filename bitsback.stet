@@ -37,6 +37,11 @@ pub fn compress(
   claim stream.symbols_of(result.bytes) == some(symbols)
   claim result.sizes.kept == result.bytes.size
   claim result.sizes.kept <= min(result.sizes.bits_back, result.sizes.likeliest_path)
+  claim if adapt {
+    encoder.is_within_limits(result.bytes, symbols.size, block_size, result.sizes.without_adapting)
+  } else {
+    result.sizes.is_unadapted()
+  }
 
   var writer = Encoder.new(by else fit(symbols), block_size, adapt)
   start = writer.write(symbols)

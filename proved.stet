@@ -51,6 +51,11 @@ pub proof fn a_frame_comes_back(frame: Frame, block_size: BlockSize, adapts: Boo
   claim if frame.to_bytes(adapts) returns bytes {
     format.frame_at(bytes + later, block_size, adapts) == :whole(frame, bytes.size)
   }
+
+  if frame.to_bytes(adapts) returns bytes {
+    format.read_frame_is_frame_at(bytes, block_size, adapts)
+    format.more_bytes_keep_a_frame(bytes, later, block_size, adapts)
+  }
 }
 
 // With any model or none, any block size and any limit that's high enough, adapting or not.

@@ -215,12 +215,14 @@ fn Decoder.next_blocks(edit self) -> List<u8>? fails DecodeError {
 
   var output = List<u8>()
   spec batch = frames
+  spec first = context
   proof nothing_is_checked(self)
   block_size = context.block_size
   for i, block in parallel.map(frames, ((frame, size)) => decode(context, frame, size)) {
     invariant @has_checked(old self, output) and (i > 0 or self == old self)
     invariant @used == old @used + size_of(batch, i)
       and @symbols == old @symbols + symbols_for(batch, i)
+    invariant @context == if i > 0 { first.after(batch[i - 1].0.source) } else { first }
     invariant output.size <= i * block_size
     invariant @has_ended == (i > 0 and batch[i - 1].0.is_last)
 
@@ -264,7 +266,7 @@ fn Decoder.whole_frames(self, context: Context) -> List<(Frame, Size)> fails Dec
     invariant at == @used + size_of(frames, frames.size) and at <= @input.size
     invariant symbols == @symbols + symbols_for(frames, frames.size) and symbols <= @max_symbols
     invariant every i in 0..frames.size {
-      @has_frame(context, frames, i) and not frames[i].0.is_last
+      @has_frame(context, frames, i) and not ends_batch(frames[i].0)
     }
 
     proof format.read_frame_is_frame_at(@input[at..], context.block_size, context.adapts)

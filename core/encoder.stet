@@ -6,10 +6,10 @@ part proofs/encoder
 import crc { crc32_of }
 import parallel
 import ./bits_back
-import ./estimates { Estimate }
-import ./fitting
 import ./chances { Chances }
 import ./context { Context }
+import ./estimates { Estimate }
+import ./fitting
 import ./format { BlockSize, Frame, Header, Method, Source, header_at, starting_bits }
 import ./likeliest
 import ./model { Model }
@@ -61,7 +61,26 @@ pub unique type Encoder {
   claim @sizes.kept <= @sizes.without_adapting + @sizes.blocks
   claim if @context.adapts {
     @sizes.kept <= @header_size + @sizes.symbols + 12 * @sizes.blocks
+  } else {
+    @sizes.is_unadapted()
   }
+
+pub spec fn Sizes.is_unadapted(self) -> Bool {
+  @new_models == 0 and @stored_blocks == 0 and @without_adapting == @kept
+}
+
+// Whether an adapting stream of `count` symbols keeps to its two limits. The numbers are the
+// README's.
+pub spec fn is_within_limits(
+  bytes: [u8],
+  count: Int,
+  block_size: BlockSize,
+  without_adapting: Int,
+) -> Bool {
+  :whole(_, header_size) = header_at(bytes) else return false
+  blocks = count / block_size + 1
+  bytes.size <= without_adapting + blocks and bytes.size <= header_size + count + 12 * blocks
+}
 
 // All the symbols that an encoder has been given, and all the bytes that it has returned.
 internal spec data Past { symbols: List<u8>, bytes: List<u8> }
@@ -78,12 +97,20 @@ internal spec fn Encoder.follows(self, past: Past) -> Bool {
   stream.context_after(context, bytes[size..]) == @context
     and past.symbols == coded + @waiting
     and @checksum == crc32_of(first, coded)
+    and @sent == past.bytes.size
+    and @header_size == size
+    and @sizes.symbols == coded.size
+    and @output().unused == 0
 }
 
 // The same, for proofs outside this folder.
 pub spec fn Encoder.has_written(self, symbols: [u8], bytes: [u8]) -> Bool {
   @follows(Past { symbols, bytes })
 }
+
+pub spec fn Encoder.block_size(self) -> BlockSize { @context.block_size }
+
+pub spec fn Encoder.adapts(self) -> Bool { @context.adapts }
 
 // With `adapt`, the model is only the one to start with. It may then be none, and all symbols start
 // out equally likely.
@@ -93,7 +120,7 @@ pub fn Encoder.new(
   adapt: Bool = false,
 ) -> Encoder {
   require adapt or model is not none
-  claim result.sent == 0
+  claim result.sent == 0 and result.block_size() == block_size and result.adapts() == adapt
   claim result.follows(Past { symbols: [], bytes: [] })
 
   header = Header { model: model else fitting.flat_model(), block_size, adapts: adapt }
@@ -125,6 +152,7 @@ pub fn Encoder.new(
 // symbols are divided among calls, but the blocks of one call are coded on several cores.
 pub fn Encoder.write(edit self, symbols: [u8]) -> List<u8> {
   claim @sent == old @sent + result.size and @unsent.is_empty()
+  claim @block_size() == (old self).block_size() and @adapts() == (old self).adapts()
   claim every past: Past {
     if (old self).follows(past) {
       @follows(Past { symbols: past.symbols + symbols, bytes: past.bytes + result })
@@ -150,12 +178,21 @@ pub fn Encoder.write(edit self, symbols: [u8]) -> List<u8> {
         spec before = @output()
         spec added = all_of(batch)
         @add_blocks(replace(edit batch, []))
-        proof additions_join((old self).output(), coded, before, added, @output())
+        proof additions_join((old self).output(), coded, before, added, @output(), has_end: false)
         spec coded += added
       }
     }
 
+    spec before = @output()
     @add_blocks(batch)
+    proof additions_join(
+      (old self).output(),
+      coded,
+      before,
+      all_of(batch),
+      @output(),
+      has_end: false,
+    )
     spec coded += all_of(batch)
     @waiting.extend(rest)
   }
@@ -175,6 +212,18 @@ pub fn Encoder.finish(take self) -> Compressed {
     if (old self).follows(past) { symbols_of(past.bytes + result.bytes) == some(past.symbols) }
   }
 
+  claim (old self).adapts() or result.sizes.is_unadapted()
+  claim every past: Past {
+    if (old self).follows(past) and (old self).adapts() {
+      is_within_limits(
+        past.bytes + result.bytes,
+        past.symbols.size,
+        (old self).block_size(),
+        result.sizes.without_adapting,
+      )
+    }
+  }
+
   last = replace(edit @waiting, [])
   @add_blocks([last[..]])
   proof the_stream_is_whole(old self, @output())
@@ -182,19 +231,40 @@ pub fn Encoder.finish(take self) -> Compressed {
 }
 
 fn Encoder.add_blocks(edit self, blocks: [[u8]]) {
-  spec has_end = blocks.size > 0 and blocks[blocks.size - 1].size < old @context.block_size
-  proved require every i, block in blocks {
-    block.size <= @context.block_size
-      and (block.size == @context.block_size or i == blocks.size - 1)
-  }
-
-  claim adds((old self).output(), all_of(blocks), @output(), has_end)
-  claim @waiting == old @waiting and @sent == old @sent
+  proved require are_blocks(blocks, @context.block_size)
+  claim adds(
+    (old self).output(),
+    all_of(blocks),
+    @output(),
+    have_end(blocks, blocks.size, @context.block_size),
+  )
+  claim @is_like(old self)
 
   // A new model makes the rest of a run's work useless, so the runs after it start short.
   var done = 0, run_size = batch_size
+  proof nothing_is_added(@output())
   while done < blocks.size {
-    count = @add_run(blocks[done..].first_items(run_size))
+    invariant 0 <= done <= blocks.size and run_size >= 1 and @is_like(old self)
+    invariant adds(
+      (old self).output(),
+      all_of(blocks[..done]),
+      @output(),
+      have_end(blocks, done, @context.block_size),
+    )
+    decreases blocks.size - done
+
+    spec before = @output()
+    run = blocks[done..].first_items(run_size)
+    count = @add_run(run)
+    proof additions_join(
+      (old self).output(),
+      all_of(blocks[..done]),
+      before,
+      all_of(run[..count]),
+      @output(),
+      have_end(run, count, @context.block_size),
+    )
+    prove blocks[..done + count] == blocks[..done] + run[..count]
     done += count
     run_size = 2 * count + 2
   }
@@ -202,8 +272,20 @@ fn Encoder.add_blocks(edit self, blocks: [[u8]]) {
 
 // Codes blocks side by side, and adds them until one brings a new model. Returns how many it added.
 fn Encoder.add_run(edit self, blocks: [[u8]]) -> Size {
+  proved require blocks.size >= 1 and are_blocks(blocks, @context.block_size)
+  claim 1 <= result <= blocks.size and @is_like(old self)
+  claim adds(
+    (old self).output(),
+    all_of(blocks[..result]),
+    @output(),
+    have_end(blocks, result, @context.block_size),
+  )
+
   var starts = List<u32>(), checksum = @checksum
-  for block in blocks {
+  for i, block in blocks {
+    invariant starts.size == i and checksum == checksum_after(@checksum, blocks, i)
+    invariant every k in 0..i { starts[k] == checksum_after(@checksum, blocks, k + 1) }
+
     checksum = crc.crc32(checksum, block)
     starts.push(checksum)
   }
@@ -211,19 +293,49 @@ fn Encoder.add_run(edit self, blocks: [[u8]]) -> Size {
   context = @context
   models = if context.adapts { context.models.map(model => Chances.of(model)) } else { [] }
   plans = parallel.filled_by(blocks.size, i => plan_block(context, models, blocks[i], starts[i]))
+  prove every k, plan in plans { plan.is_for(context, blocks[k], starts[k]) }
+  proof nothing_is_added(@output())
   for i, plan in plans {
-    if @context.adapts and @with_new_model(plan, blocks[i], starts[i]) is some(choice) {
-      @add_frame(choice, plan.plain_size, blocks[i], starts[i])
-      return i + 1
-    }
+    invariant @context == old @context and @is_like(old self)
+    invariant @checksum == checksum_after(old @checksum, blocks, i)
+    invariant adds(
+      (old self).output(),
+      all_of(blocks[..i]),
+      @output(),
+      have_end(blocks, i, @context.block_size),
+    )
 
-    @add_frame(plan.choice, plan.plain_size, blocks[i], starts[i])
+    spec before = @output()
+    prove plan.is_for(@context, blocks[i], starts[i])
+    better = if @context.adapts { @with_new_model(plan, blocks[i], starts[i]) } else { none }
+    @add_frame(better else plan.choice, plan.plain_size, blocks[i], starts[i])
+    proof additions_join(
+      (old self).output(),
+      all_of(blocks[..i]),
+      before,
+      blocks[i],
+      @output(),
+      blocks[i].size < @context.block_size,
+    )
+    if better is not none { return i + 1 }
   }
 
   blocks.size
 }
 
 fn Encoder.add_frame(edit self, choice: Choice, plain_size: Size, block: [u8], start: u32) {
+  proved require choice.is_for(@context, block, start) and start == crc32_of(@checksum, block)
+  proved require if @context.adapts {
+    @can_afford(choice, block.size, plain_size)
+  } else {
+    choice.source is :known(0) and choice.frame.size == plain_size
+  }
+
+  claim adds((old self).output(), block, @output(), block.size < @context.block_size)
+  claim @context == (old @context).after(choice.source)
+    and @checksum == start
+    and @is_like(old self)
+
   @context.learn(choice.source)
   @checksum = start
   @unsent.extend(choice.frame)
@@ -243,11 +355,19 @@ fn Encoder.add_frame(edit self, choice: Choice, plain_size: Size, block: [u8], s
       @sizes.model_bytes += model.to_bytes().size
     }
   }
+
+  proof a_block_is_added((old self).output(), choice, block, @output())
 }
 
 // Shows a block to the watcher. If that offers a model which helps the block, and the stream can
 // afford it, this returns the block's frame with that model.
 fn Encoder.with_new_model(edit self, plan: Plan, block: [u8], start: u32) -> Choice? {
+  proved require @context.adapts and block.size <= @context.block_size
+  claim @output() == (old self).output() and @sizes == old @sizes and @is_like(old self)
+  claim if result is some(choice) {
+    choice.is_for(@context, block, start) and @can_afford(choice, block.size, plan.plain_size)
+  }
+
   _ = @watcher.watch(@context, block, plan.estimate)
   source = try @watcher.offer()
   :new(_, model) = source else never
@@ -280,7 +400,7 @@ type Plan { choice: Choice, plain_size: Size, estimate: Estimate = Estimate {} }
 // `models` has the chances of the context's models, if the stream adapts.
 fn plan_block(context: Context, models: [Chances], symbols: [u8], start: u32) -> Plan {
   proved require symbols.size <= context.block_size and models.size <= context.models.size
-  claim is_frame_of(result.choice.frame, context, symbols, start)
+  claim result.is_for(context, symbols, start)
   claim never panics except [likeliest.cost_of]
   claim terminates
 
@@ -305,11 +425,13 @@ fn smaller(take a: Choice, take b: Choice) -> Choice {
 
 fn store_block(context: Context, symbols: [u8], start: u32) -> Choice {
   proved require symbols.size <= context.block_size and context.adapts
-  claim is_frame_of(result.frame, context, symbols, start)
+  claim result.is_for(context, symbols, start) and result.source is :stored
+  claim result.frame.size <= symbols.size + max_overhead
 
   payload = concat([start.le_bytes(), symbols])
   is_last = symbols.size < context.block_size
   frame = Frame { source: :stored, count: symbols.size, is_last, payload }.to_bytes(adapts: true)
+  proof format.read_frame_is_frame_at(frame, context.block_size, adapts: true)
   Choice { source: :stored, bits_back_size: frame.size, likeliest_path_size: frame.size, frame }
 }
 
@@ -317,6 +439,9 @@ fn store_block(context: Context, symbols: [u8], start: u32) -> Choice {
 type Coded { count: Size, is_last: Bool, drawn: List<u8>, named: List<u8> }
 
 fn code_block(model: Model, block_size: BlockSize, symbols: [u8], start: u32) -> Coded {
+  proved require symbols.size <= block_size
+  claim result.is_for(model, block_size, symbols, start)
+
   var drawn = Stack.of_word(start), named = Stack.of_word(start)
   bits_back.push(edit drawn, model, symbols)
   likeliest.push(edit named, model, symbols)
@@ -335,14 +460,49 @@ fn Coded.bits(self) -> F64 {
 
 // A tie goes to the likeliest path, which is faster to decode.
 fn Coded.choice(self, source: Source, adapts: Bool) -> Choice {
-  drawn = @frame(:bits_back, source).to_bytes(adapts)
-  named = @frame(:likeliest_path, source).to_bytes(adapts)
+  proved require @count <= format.max_block_size
+  claim result.source == source
+  claim if source is :known(0) {
+    @plain_size() <= result.frame.size <= @plain_size() + Int(adapts)
+  }
+
+  claim every context: Context, symbols: List<u8>, start: u32 {
+    if @can_use(context, source, symbols, start) and adapts == context.adapts {
+      result.is_for(context, symbols, start)
+    }
+  }
+
+  drawn = @bytes_by(:bits_back, source, adapts)
+  named = @bytes_by(:likeliest_path, source, adapts)
   Choice {
     source,
     bits_back_size: drawn.size,
     likeliest_path_size: named.size,
     frame: if drawn.size < named.size { drawn } else { named },
   }
+}
+
+fn Coded.bytes_by(self, method: Method, source: Source, adapts: Bool) -> List<u8> {
+  proved require @count <= format.max_block_size
+  claim if source is :known(0) {
+    0 <= result.size - @frame(method, source).coded_size() <= Int(adapts)
+  }
+
+  // So the size that's reported for the method that loses is that of a real frame too.
+  claim every context: Context, symbols: List<u8>, start: u32 {
+    if @can_use(context, source, symbols, start) and adapts == context.adapts {
+      is_frame_of(result, context, source, symbols, start)
+    }
+  }
+
+  bytes = @frame(method, source).to_bytes(adapts)
+  prove every block_size: BlockSize {
+    format.read_frame(bytes, block_size, adapts) == format.frame_at(bytes, block_size, adapts)
+  } by {
+    format.read_frame_is_frame_at(bytes, block_size, adapts)
+  }
+
+  bytes
 }
 
 fn Coded.frame(self, method: Method, source: Source) -> Frame {

@@ -127,28 +127,54 @@ pub fn Frame.to_bytes(self, adapts: Bool = false) -> List<u8> {
     }
   }
 
-  tag = u64(4 * @payload.size + 2 * Int(@is_last) + Int(@method == :bits_back))
-  var out = List<u8>()
+  claim if @source is :known(0) { 0 <= result.size - @coded_size() <= Int(adapts) }
+  claim if @source is :stored { result.size <= @payload.size + 5 }
+
   match @source {
-    :known(slot) => if slot > 0 or (adapts and tag < mark_count) { out.push(u8(slot)) }
+    :known(slot) => {
+      coded = @coded_bytes()
+      if slot > 0 or (adapts and coded[0] < mark_count) {
+        concat([[u8(slot)], coded])
+      } else {
+        coded
+      }
+    }
     :new(slot, model) => {
       saved = model.to_bytes()
-      out.extend([new_model_mark, u8(slot)])
+      var out: List<u8> = [new_model_mark, u8(slot)]
       out.put_le16(u16(saved.size))
-      out.extend(saved)
+      out + saved + @coded_bytes()
     }
-    :stored => out.push(if @is_last { last_stored_mark } else { stored_mark })
+    :stored => {
+      var out: List<u8> = [if @is_last { last_stored_mark } else { stored_mark }]
+      if @is_last { out.put_le32(u32(@count)) }
+      out + @payload
+    }
+  }
+}
+
+// Returns what follows a coded frame's mark.
+fn Frame.coded_bytes(self) -> List<u8> {
+  claim result.size >= 1 and result.size == @coded_size()
+  claim every block_size: BlockSize {
+    if @fits(block_size, adapts: true) {
+      read_coded(result, block_size) == :whole(Frame { ..self, source: :known(0) }, result.size)
+    }
   }
 
-  if @source is :stored {
-    if @is_last { out.put_le32(u32(@count)) }
-  } else {
-    leb128.put(edit out, tag)
-    if @is_last { leb128.put(edit out, u64(@count)) }
-  }
-
+  tag = u64(4 * @payload.size + 2 * Int(@is_last) + Int(@method == :bits_back))
+  var out = List<u8>()
+  leb128.put(edit out, tag)
+  if @is_last { leb128.put(edit out, u64(@count)) }
   out.extend(@payload)
   out
+}
+
+pub spec fn Frame.coded_size(self) -> Int {
+  tag = 4 * @payload.size + 2 * Int(@is_last) + Int(@method == :bits_back)
+  leb128.encoding(tag).size
+    + (if @is_last { leb128.encoding(@count).size } else { 0 })
+    + @payload.size
 }
 
 // Returns how many more bytes a frame takes to bring a model than to name it.
@@ -193,7 +219,7 @@ fn read_new_model(bytes: [u8], block_size: BlockSize) -> Reading<Frame> {
 
 // Adds what was read from the `size` bytes before a frame.
 fn marked(take reading: Reading<Frame>, take source: Source, size: Size) -> Reading<Frame> {
-  require size <= max_mark_size
+  proved require size <= max_mark_size and if reading is :whole(_, rest) { rest <= longest_frame }
 
   match take reading {
     :whole(frame, rest) => :whole(Frame { ..frame, source }, size + rest)
@@ -210,6 +236,13 @@ fn read_stored(bytes: [u8], at: Size, count: Size, is_last: Bool) -> Reading<Fra
 
 // Reads a frame that has no mark.
 fn read_coded(bytes: [u8], block_size: BlockSize) -> Reading<Frame> {
+  claim if result is :whole(frame, size) {
+    frame.fits(block_size, adapts: false)
+      and 1 <= size <= min(bytes.size, max_frame_size(frame.count, adapts: false))
+  }
+
+  claim if result is :incomplete { bytes.size < max_frame_size(block_size, adapts: false) }
+
   var at = 0
   tag = leb128.read(bytes, edit at) else return unreadable_number(bytes)
   is_last = (tag & 2) != 0

@@ -18,6 +18,8 @@ spec fn symbols_for(frames: [(Frame, Size)], count: Int) -> Int {
   frames[..count].sum(frame => frame.0.count)
 }
 
+spec fn ends_batch(frame: Frame) -> Bool { frame.is_last or frame.source is :new(_, _) }
+
 // Whether the input has this frame after the ones before it, within the limit on symbols.
 spec fn Decoder.has_frame(self, context: Context, frames: [(Frame, Size)], i: Int) -> Bool {
   require 0 <= i < frames.size
@@ -27,7 +29,7 @@ spec fn Decoder.has_frame(self, context: Context, frames: [(Frame, Size)], i: In
     and frame_at(@input[at..], context.block_size, context.adapts)
       == :whole(frames[i].0, frames[i].1)
     and @symbols + symbols_for(frames, i) + frames[i].0.count <= @max_symbols
-    and (i == 0 or not frames[i - 1].0.is_last)
+    and (i == 0 or not ends_batch(frames[i - 1].0))
 }
 
 // Whether this is `before`, moved past frames that pass their checks and hold these symbols.
@@ -35,13 +37,13 @@ spec fn Decoder.has_checked(self, before: Decoder, symbols: [u8]) -> Bool {
   opaque
 
   context = before.context else return false
-  @context == before.context
-    and @input == before.input
+  @input == before.input
     and @max_symbols == before.max_symbols
     and not before.has_ended
     and before.used <= @used <= @input.size
     and symbols_in(context, before.checksum, @input[before.used..@used], @has_ended)
       == some(symbols)
+    and @context == stream.context_after(context, @input[before.used..@used])
     and @checksum == crc32_of(before.checksum, symbols)
     and @symbols == before.symbols + symbols.size
 }
@@ -65,14 +67,14 @@ proof fn a_block_is_checked(
     and stream.block_in(context, before.checksum, frame) == some(block)
     and after.used == before.used + size
     and after.has_ended == frame.is_last
-  require after.context == before.context,
-    after.input == before.input,
-    after.max_symbols == before.max_symbols
+    and after.context == context.after(frame.source)
+  require after.input == before.input, after.max_symbols == before.max_symbols
   require after.checksum == crc32_of(before.checksum, block),
     after.symbols == before.symbols + block.size
   claim after.has_checked(first, symbols + block)
 
   if before.context is some(context)
+      and first.context is some(start)
       and frame_at(before.input[before.used..], context.block_size, context.adapts)
         is :whole(frame, size) {
     (earlier, bytes) = (before.input[first.used..before.used], before.input[before.used..][..size])
@@ -81,7 +83,7 @@ proof fn a_block_is_checked(
       context.block_size,
       context.adapts,
     )
-    stream.one_more_frame(context, first.checksum, earlier, symbols, bytes, frame, block)
+    stream.one_more_frame(start, first.checksum, earlier, symbols, bytes, frame, block)
   }
 }
 

@@ -2,15 +2,94 @@
 
 part of encoder
 
-// Whether some bytes are exactly a frame, whose payload pops as these symbols and then `start`.
-spec fn is_frame_of(bytes: [u8], context: Context, symbols: [u8], start: u32) -> Bool {
+// Whether some bytes are exactly a frame from this source, whose payload pops as these symbols and
+// then `start`.
+spec fn is_frame_of(
+  bytes: [u8],
+  context: Context,
+  source: Source,
+  symbols: [u8],
+  start: u32,
+) -> Bool {
   opaque
 
   :whole(frame, size) = format.frame_at(bytes, context.block_size, context.adapts) else return false
   size == bytes.size
+    and frame.source == source
     and frame.is_last == (symbols.size < context.block_size)
-    and stream.popped_from(context, frame)
-      == some(Popped { symbols, rest: Bits { head: start, words: [] } })
+    and stream.popped_from(context, frame) == some(all_popped(symbols, start))
+}
+
+spec fn all_popped(symbols: [u8], start: u32) -> Popped {
+  Popped { symbols, rest: Bits { head: start, words: [] } }
+}
+
+spec fn Choice.is_for(self, context: Context, symbols: [u8], start: u32) -> Bool {
+  is_frame_of(@frame, context, @source, symbols, start)
+}
+
+// A plan never needs bytes that other blocks have saved.
+spec fn Plan.is_for(self, context: Context, symbols: [u8], start: u32) -> Bool {
+  opaque
+
+  @choice.is_for(context, symbols, start)
+    and @choice.source is not :new(_, _)
+    and if context.adapts {
+      @choice.frame.size <= min(@plain_size + 1, symbols.size + 12)
+    } else {
+      @choice.source is :known(0) and @choice.frame.size == @plain_size
+    }
+}
+
+// Whether both payloads pop as these symbols by this model, and aren't too long for a frame.
+spec fn Coded.is_for(self, model: Model, block_size: Int, symbols: [u8], start: u32) -> Bool {
+  drawn = Stack.from_bytes(@drawn) else return false
+  named = Stack.from_bytes(@named) else return false
+  @count == symbols.size
+    and @count <= block_size
+    and @is_last == (@count < block_size)
+    and max(@drawn.size, @named.size) <= 4 * @count + 6
+    and bits_back.popped(drawn.bits(), model, @count) == all_popped(symbols, start)
+    and likeliest.popped(named.bits(), model, @count) == all_popped(symbols, start)
+}
+
+// Whether the source names such a model, in a way that the stream allows.
+spec fn Coded.can_use(self, context: Context, source: Source, symbols: [u8], start: u32) -> Bool {
+  model = context.model_for(source) else return false
+  @is_for(model, context.block_size, symbols, start) and (context.adapts or source is :known(0))
+}
+
+// The size of the smaller frame, with no mark.
+spec fn Coded.plain_size(self) -> Int {
+  min(@frame(:bits_back, :known(0)).coded_size(), @frame(:likeliest_path, :known(0)).coded_size())
+}
+
+// Whether an adapting stream would keep to its limits with one more frame, of `count` symbols.
+spec fn Encoder.can_afford(self, choice: Choice, count: Int, plain_size: Int) -> Bool {
+  (kept, blocks) = (@sizes.kept + choice.frame.size, @sizes.blocks + 1)
+  kept <= @sizes.without_adapting + plain_size + blocks
+    and kept <= @header_size + @sizes.symbols + count + 12 * blocks
+}
+
+// Whether all that adding a block leaves alone is the same.
+spec fn Encoder.is_like(self, other: Encoder) -> Bool {
+  @waiting == other.waiting
+    and @sent == other.sent
+    and @header_size == other.header_size
+    and @block_size() == other.block_size()
+    and @adapts() == other.adapts()
+}
+
+// Whether only the last of some blocks may be short.
+spec fn are_blocks(blocks: [[u8]], block_size: Int) -> Bool {
+  every i, block in blocks {
+    block.size <= block_size and (block.size == block_size or i == blocks.size - 1)
+  }
+}
+
+// Whether the first `count` of them finish the stream.
+spec fn have_end(blocks: [[u8]], count: Int, block_size: Int) -> Bool {
+  0 < count <= blocks.size and blocks[count - 1].size < block_size
 }
 
 spec fn all_of(blocks: [[u8]]) -> List<u8> { blocks.flat_map(block => block) }
@@ -23,47 +102,70 @@ spec fn checksum_after(checksum: u32, blocks: [[u8]], count: Int) -> u32 {
   crc32_of(checksum_after(checksum, blocks, count - 1), blocks[count - 1])
 }
 
-// The part of an encoder that coding a block reads and changes.
-spec data Output { context: Context, unsent: List<u8>, checksum: u32 }
+// The part of an encoder that coding a block reads and changes. `unused` is how many more symbols
+// the blocks that it has counted could hold.
+spec data Output { context: Context, unsent: List<u8>, checksum: u32, symbols: Int, unused: Int }
 
 spec fn Encoder.output(self) -> Output {
-  Output { context: @context, unsent: @unsent, checksum: @checksum }
+  Output {
+    context: @context,
+    unsent: @unsent,
+    checksum: @checksum,
+    symbols: @sizes.symbols,
+    unused: @sizes.blocks * @context.block_size - @sizes.symbols,
+  }
 }
 
 // Whether `after` is `before` with the frames of some more symbols.
 spec fn adds(before: Output, symbols: [u8], after: Output, has_end: Bool) -> Bool {
   opaque
 
-  after.context == before.context
-    and before.unsent.is_prefix_of(after.unsent)
-    and symbols_in(before.context, before.checksum, after.unsent[before.unsent.size..], has_end)
-      == some(symbols)
+  claim if result {
+    after.context.block_size == before.context.block_size
+      and after.context.adapts == before.context.adapts
+  }
+
+  if not before.unsent.is_prefix_of(after.unsent) { return false }
+  frames = after.unsent[before.unsent.size..]
+  unused = after.unused - before.unused
+  symbols_in(before.context, before.checksum, frames, has_end) == some(symbols)
+    and after.context == stream.context_after(before.context, frames)
     and after.checksum == crc32_of(before.checksum, symbols)
+    and after.symbols == before.symbols + symbols.size
+    and if has_end { 0 < unused <= before.context.block_size } else { unused == 0 }
 }
 
 proof fn nothing_is_added(output: Output) { claim adds(output, [], output, has_end: false) }
 
-proof fn a_block_is_added(first: Output, symbols: [u8], before: Output, bytes: [u8], block: [u8]) {
-  spec checksum = crc32_of(before.checksum, block)
-  spec after = Output { context: before.context, unsent: before.unsent + bytes, checksum }
+proof fn a_block_is_added(before: Output, choice: Choice, block: [u8], after: Output) {
+  require choice.is_for(before.context, block, after.checksum)
+  require after.context == before.context.after(choice.source),
+    after.unsent == before.unsent + choice.frame,
+    after.checksum == crc32_of(before.checksum, block),
+    after.symbols == before.symbols + block.size,
+    after.unused == before.unused + before.context.block_size - block.size
+  claim adds(before, block, after, block.size < before.context.block_size)
 
-  require adds(first, symbols, before, has_end: false),
-    is_frame_of(bytes, before.context, block, checksum)
-
-  claim adds(first, symbols + block, after, block.size < before.context.block_size)
-
-  earlier = before.unsent[first.unsent.size..]
-  if format.frame_at(bytes, before.context.block_size, before.context.adapts) is :whole(frame, _) {
-    stream.one_more_frame(first.context, first.checksum, earlier, symbols, bytes, frame, block)
+  if format.frame_at(choice.frame, before.context.block_size, before.context.adapts)
+      is :whole(frame, _) {
+    stream.one_more_frame(before.context, before.checksum, [], [], choice.frame, frame, block)
   }
 }
 
-proof fn additions_join(first: Output, earlier: [u8], middle: Output, later: [u8], last: Output) {
-  require adds(first, earlier, middle, has_end: false), adds(middle, later, last, has_end: false)
-  claim adds(first, earlier + later, last, has_end: false)
+proof fn additions_join(
+  first: Output,
+  earlier: [u8],
+  middle: Output,
+  later: [u8],
+  last: Output,
+  has_end: Bool,
+) {
+  require adds(first, earlier, middle, has_end: false), adds(middle, later, last, has_end)
+  claim adds(first, earlier + later, last, has_end)
 
   (a, b) = (middle.unsent[first.unsent.size..], last.unsent[middle.unsent.size..])
-  stream.frames_join(first.context, first.checksum, a, earlier, b, has_end: false)
+  prove last.unsent[first.unsent.size..] == a + b
+  stream.frames_join(first.context, first.checksum, a, earlier, b, has_end)
 }
 
 proof fn a_write_follows(
@@ -74,9 +176,8 @@ proof fn a_write_follows(
   after: Encoder,
 ) {
   require adds(before.output(), coded, output, has_end: false)
-  require after.context == before.context,
-    after.checksum == output.checksum,
-    after.unsent.is_empty()
+  require after.output() == Output { ..output, unsent: [] }, after.header_size == before.header_size
+  require after.sent == before.sent + output.unsent.size
   require coded + after.waiting == before.waiting + symbols
   claim every past: Past {
     if before.follows(past) {
@@ -90,7 +191,13 @@ proof fn a_write_follows(
 proof fn the_stream_is_whole(encoder: Encoder, output: Output) {
   require adds(encoder.output(), encoder.waiting, output, has_end: true)
   claim every past: Past {
-    if encoder.follows(past) { symbols_of(past.bytes + output.unsent) == some(past.symbols) }
+    if encoder.follows(past) {
+      symbols_of(past.bytes + output.unsent) == some(past.symbols)
+        and header_at(past.bytes + output.unsent) is :whole(_, size)
+        and size == encoder.header_size
+        and output.symbols == past.symbols.size
+        and 0 < output.unused <= encoder.context.block_size
+    }
   } by {
     the_stream_goes_on(encoder, past, encoder.waiting, output, has_end: true)
   }
@@ -109,6 +216,7 @@ proof fn the_stream_goes_on(
   require encoder.follows(past), adds(encoder.output(), symbols, output, has_end)
 
   claim header_at(bytes) is :whole(header, size)
+    and size == encoder.header_size
     and stream.context_after(Context.of(header), bytes[size..]) == output.context
     and symbols_in(
       Context.of(header),
@@ -121,8 +229,8 @@ proof fn the_stream_goes_on(
   (start, frames) = (past.bytes + encoder.unsent, output.unsent[encoder.unsent.size..])
   prove bytes == start + frames
   format.more_bytes_keep_a_header(start, frames)
-  if header_at(start) is :whole(_, end) {
+  if header_at(start) is :whole(header, end) {
     first = format.checksum_of_header(start[..end])
-    stream.frames_join(encoder.context, first, start[end..], earlier, frames, has_end)
+    stream.frames_join(Context.of(header), first, start[end..], earlier, frames, has_end)
   }
 }

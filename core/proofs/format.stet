@@ -39,10 +39,34 @@ pub proof fn a_frame_needs_only_its_own_bytes(bytes: [u8], block_size: BlockSize
 
   if frame_at(bytes, block_size, adapts) is :whole(_, size) {
     long = bytes[..min(bytes.size, longest_frame)]
-    a_number_needs_only_its_own_bytes(long[..size], long)
-    at = leb128.end(long, 0)
-    a_number_needs_only_its_own_bytes(long[..size][at..], long[at..])
+    at = mark_size(long, adapts)
+    if at <= size {
+      a_coded_frame_needs_only_its_own_bytes(long[..size][at..], long[at..], block_size)
+    }
   }
+}
+
+// Where `read_coded` starts, in a frame that's coded.
+spec fn mark_size(bytes: [u8], adapts: Bool) -> Int {
+  claim result >= 0
+
+  if not adapts or bytes.size == 0 or bytes[0] >= mark_count { return 0 }
+  if bytes[0] == new_model_mark and bytes.size >= 4 {
+    4 + Int(bytes[2]) + 256 * Int(bytes[3])
+  } else {
+    1
+  }
+}
+
+proof fn a_coded_frame_needs_only_its_own_bytes(short: [u8], long: [u8], block_size: BlockSize) {
+  require short.is_prefix_of(long), long.size <= longest_frame
+  claim if read_coded(long, block_size) is :whole(_, size) and size <= short.size {
+    read_coded(short, block_size) == read_coded(long, block_size)
+  }
+
+  a_number_needs_only_its_own_bytes(short, long)
+  at = leb128.end(long, 0)
+  if at <= short.size { a_number_needs_only_its_own_bytes(short[at..], long[at..]) }
 }
 
 proof fn a_number_needs_only_its_own_bytes(short: [u8], long: [u8]) {
@@ -63,6 +87,17 @@ proof fn a_longer_input_has_the_same_frame(
   require short.is_prefix_of(long)
   claim read_frame(short, block_size, adapts) is :incomplete
     or read_frame(long, block_size, adapts) == read_frame(short, block_size, adapts)
+
+  at = mark_size(short, adapts)
+  if at <= short.size {
+    a_longer_input_has_the_same_coded_frame(short[at..], long[at..], block_size)
+  }
+}
+
+proof fn a_longer_input_has_the_same_coded_frame(short: [u8], long: [u8], block_size: BlockSize) {
+  require short.is_prefix_of(long)
+  claim read_coded(short, block_size) is :incomplete
+    or read_coded(long, block_size) == read_coded(short, block_size)
 
   at = leb128.end(short, 0)
   a_longer_input_has_the_same_number(short[at..], long[at..])
