@@ -5,10 +5,10 @@ import bitsback { BlockSize, Decoder, Encoder, Model, Stack }
 import crc
 import random
 import tasks
-import ../core/format { Frame, Header }
-import ../demo/machine { Machine }
+import ../../core/format { Frame, Header }
+import ../../demo/machine { Machine }
 
-fn main() {
+pub fn check_all() {
   var machine = Machine.new(7), rng = random.new(7)
   sample = machine.run(100_000)
   model = bitsback.fit(sample[..4000], states: 8)
