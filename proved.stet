@@ -53,7 +53,6 @@ pub proof fn a_frame_comes_back(frame: Frame, block_size: BlockSize, adapts: Boo
   }
 
   if frame.to_bytes(adapts) returns bytes {
-    format.read_frame_is_frame_at(bytes, block_size, adapts)
     format.more_bytes_keep_a_frame(bytes, later, block_size, adapts)
   }
 }

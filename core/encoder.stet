@@ -242,9 +242,7 @@ fn Encoder.add_blocks(edit self, blocks: [[u8]]) {
 
   // A new model makes the rest of a run's work useless, so the runs after it start short.
   var done = 0, run_size = batch_size
-  proof nothing_is_added(@output())
   while done < blocks.size {
-    invariant 0 <= done <= blocks.size and run_size >= 1 and @is_like(old self)
     invariant adds(
       (old self).output(),
       all_of(blocks[..done]),
@@ -264,7 +262,6 @@ fn Encoder.add_blocks(edit self, blocks: [[u8]]) {
       @output(),
       have_end(run, count, @context.block_size),
     )
-    prove blocks[..done + count] == blocks[..done] + run[..count]
     done += count
     run_size = 2 * count + 2
   }
@@ -355,8 +352,6 @@ fn Encoder.add_frame(edit self, choice: Choice, plain_size: Size, block: [u8], s
       @sizes.model_bytes += model.to_bytes().size
     }
   }
-
-  proof a_block_is_added((old self).output(), choice, block, @output())
 }
 
 // Shows a block to the watcher. If that offers a model which helps the block, and the stream can
@@ -431,7 +426,6 @@ fn store_block(context: Context, symbols: [u8], start: u32) -> Choice {
   payload = concat([start.le_bytes(), symbols])
   is_last = symbols.size < context.block_size
   frame = Frame { source: :stored, count: symbols.size, is_last, payload }.to_bytes(adapts: true)
-  proof format.read_frame_is_frame_at(frame, context.block_size, adapts: true)
   Choice { source: :stored, bits_back_size: frame.size, likeliest_path_size: frame.size, frame }
 }
 

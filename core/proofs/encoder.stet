@@ -137,21 +137,6 @@ spec fn adds(before: Output, symbols: [u8], after: Output, has_end: Bool) -> Boo
 
 proof fn nothing_is_added(output: Output) { claim adds(output, [], output, has_end: false) }
 
-proof fn a_block_is_added(before: Output, choice: Choice, block: [u8], after: Output) {
-  require choice.is_for(before.context, block, after.checksum)
-  require after.context == before.context.after(choice.source),
-    after.unsent == before.unsent + choice.frame,
-    after.checksum == crc32_of(before.checksum, block),
-    after.symbols == before.symbols + block.size,
-    after.unused == before.unused + before.context.block_size - block.size
-  claim adds(before, block, after, block.size < before.context.block_size)
-
-  if format.frame_at(choice.frame, before.context.block_size, before.context.adapts)
-      is :whole(frame, _) {
-    stream.one_more_frame(before.context, before.checksum, [], [], choice.frame, frame, block)
-  }
-}
-
 proof fn additions_join(
   first: Output,
   earlier: [u8],
@@ -164,7 +149,6 @@ proof fn additions_join(
   claim adds(first, earlier + later, last, has_end)
 
   (a, b) = (middle.unsent[first.unsent.size..], last.unsent[middle.unsent.size..])
-  prove last.unsent[first.unsent.size..] == a + b
   stream.frames_join(first.context, first.checksum, a, earlier, b, has_end)
 }
 

@@ -64,7 +64,6 @@ proof fn a_coded_frame_needs_only_its_own_bytes(short: [u8], long: [u8], block_s
     read_coded(short, block_size) == read_coded(long, block_size)
   }
 
-  a_number_needs_only_its_own_bytes(short, long)
   at = leb128.end(long, 0)
   if at <= short.size { a_number_needs_only_its_own_bytes(short[at..], long[at..]) }
 }
