@@ -22,13 +22,16 @@
 - A block has 1 to 16,777,216 symbols, so that a header can't ask its reader for more memory than that.
 - Only an adapting stream stores symbols uncoded. In any other, unless I give `states`, noise gets a flat model, and grows by 16 bytes, and about 8 more for each block, and a model that doesn't suit the symbols can double their size.
 - An adapting stream is version 2 of the format, even if its model never changes. Any other is still version 1.
-- A block is stored only if that's smaller than coding it, and a tie between models goes to the starting one.
-- Seven earlier models stay available beside the starting one.
+- A block is stored only if that's smaller than coding it. Of the earlier models, only the one that looks best for it is tried, and a tie goes to the starting one.
+- A new model takes the place of the one that has gone unused for longest, or of its own rougher version.
+- A new model is sent only with a block that it codes better than any other choice. The last block has to pay for its model by itself.
 - A block's bytes come out of the write that fills it, so a new model is fitted to that block and the ones before it.
-- A stream that its model suits, or that nothing suits, doesn't keep paying for fits.
+- With small blocks, a change in the symbols' frequencies is noticed after 256 bytes or more. A change in their order alone is noticed after 65,536 symbols, or up to seven times that in a stream that has long been quiet.
+- A stream that its model suits, or that nothing suits, doesn't keep paying for fits. So after many changes that were over too soon to pay, a lasting one is noticed later, and one that would save less than half may wait about as long as those went on.
 - A sample has at least 64 pieces, or one for each of its symbols, at uneven gaps from the start to the end. The same input always gives the same sample.
 - A symbol that's too rare in the sample to pay for its place in the model gets the lowest frequency, and costs 16 bits.
 - A decoder returns no symbol of a block until the block has passed its check. It returns every block before a damaged one, and then fails on every call. If the damage makes a frame look longer, the decoder waits for the rest, and `finish` says that the stream is incomplete.
 - Bytes after the last block are an error.
+- The offset in an error stops at 2^63 - 1, however long the stream is.
 - With the same starting model, block size and choice of whether to adapt, the same symbols give the same bytes, however they're divided among writes and cores.
 - A stream that was written by an earlier version has to decode, or the version in the header has to change.

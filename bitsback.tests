@@ -163,7 +163,7 @@ test "a block from another stream is refused" {
   expect decompress(start + rest) fails :bad_block(_)
 }
 
-// This is a weakness of version 1, which NOTES.md asks the owner about.
+// This is a weakness of the check, which the owner has accepted and the README warns of.
 test "records that end in their own CRC-32 look alike to the check, so two streams can be mixed" {
   (start, _) = two_records("aaaa", text => crc.crc32(0, text))
   (_, rest) = two_records("bbbb", text => crc.crc32(0, text))
