@@ -3,5 +3,5 @@
 set -e
 folder=$(mktemp -d)
 trap 'rm -rf "$folder"' EXIT
-stet build test/optimized/adapting.stet -o "$folder/adapting" --quiet
+stet build optimized/adapting.stet -o "$folder/adapting" --quiet
 "$folder/adapting"

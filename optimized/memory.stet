@@ -5,8 +5,8 @@ import bitsback { BlockSize, Decoder, Encoder, Model, Stack }
 import crc
 import random
 import tasks
-import ../../core/format { Frame, Header }
-import ../../demo/machine { Machine }
+import ../core/format { Frame, Header }
+import ../demo/machine { Machine }
 
 pub fn check_all() {
   var machine = Machine.new(7), rng = random.new(7)

@@ -4,7 +4,7 @@
 import bitsback { BlockSize, Compressed, Encoder, Model }
 import random
 import tasks
-import ../../demo/machine { Machine }
+import ../demo/machine { Machine }
 
 const default_block = 65_536
 
