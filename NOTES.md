@@ -1,7 +1,7 @@
 # Notes
 
 ## Open questions
-- The ticket on adapting says that no one small block "may pay for a model". Here that means that its own saving may be too small, so a model can be paid for by the bytes that earlier blocks saved. The frame that carries it is then longer than it would have been, but rule 8 holds wherever the stream ends.
+None.
 
 ## Rules that must always hold
 1. I get back exactly the symbols that I compressed, however often the model changed.
@@ -11,27 +11,33 @@
 5. What's kept is never larger than bits-back coding alone, or than the likeliest path alone, with the same models and stored blocks.
 6. The memory that a stream needs depends on its block size, and not on its length or the number of its models, even if it's forged.
 7. Damaged input never crashes my program, and I never get a block whose symbols don't match its CRC-32. So an accident that changes a symbol is refused, but for a chance of about 1 in 2^32, or a mix of two streams of records that end in their own CRC-32. Damage that changes none may be accepted.
-8. Adapting never costs me more than one byte for each block, over the same stream without it. And an adapting stream is never larger than its header, its symbols and 12 bytes for each block. Both count the last block, even an empty one.
+8. Adapting never costs me more than one byte for each block, over the same stream without it. And an adapting stream is never larger than its header, its symbols and 12 bytes for each block. Both count each block that a flush ended, and the last block, even an empty one.
+9. After a flush, the bytes that I've been given are enough for a reader to return every symbol that I've written.
+10. A stream that I never flush has the same bytes as it had before there were flushes, and old streams still decode.
 
 ## Other rules
 - A symbol is a byte, a model has 1 to 8 states, and the method is chosen for each block.
-- Each block has 32 starting bits, which are a CRC-32 of the header and the symbols so far, with no hash. Both methods pay for them, and so does a stored block.
+- Each block has 32 starting bits, which are a CRC-32 of the header and the symbols so far, with no hash. Both methods pay for them, and so does a stored block or a flushed one.
 - There's no limit on symbols unless I pass `max_symbols`.
 - When the two methods tie, the likeliest path is kept, since it's faster to decode.
 - Both methods use the same model, which is fitted to make the symbols likely over all paths.
 - A block has 1 to 16,777,216 symbols, so that a header can't ask its reader for more memory than that.
 - Only an adapting stream stores symbols uncoded. In any other, unless I give `states`, noise gets a flat model, and grows by 16 bytes, and about 8 more for each block, and a model that doesn't suit the symbols can double their size.
 - An adapting stream is version 2 of the format, even if its model never changes. Any other is still version 1.
+- A flush doesn't change the version, since the header may have gone already. A reader from before there were flushes takes a flushed block for a damaged one.
+- A flush never ends the stream, so one that stops just after a flush is incomplete. A flushed block with no symbols is damage.
+- For a flushed stream, the size without adapting is that of one which is flushed at the same places.
 - A block is stored only if that's smaller than coding it. Of the earlier models, only the one that looks best for it is tried, and a tie goes to the starting one.
 - A new model takes the place of the one that has gone unused for longest, or of its own rougher version.
-- A new model is sent only with a block that it codes better than any other choice. The last block has to pay for its model by itself.
-- A block's bytes come out of the write that fills it, so a new model is fitted to that block and the ones before it.
-- With small blocks, a change in the symbols' frequencies is noticed after 256 bytes or more. A change in their order alone is noticed after 65,536 symbols, or up to seven times that in a stream that has long been quiet.
+- A new model is sent only with a block that it codes better than any other choice. The last block has to pay for its model by itself, but a flushed one doesn't.
+- What earlier blocks saved may pay for a small block's model. The frame that carries it is then longer than it would have been, but rule 8 holds wherever the stream ends.
+- A block's bytes come out of the write that fills it, or the flush that ends it, so a new model is fitted to that block and the ones before it.
+- With small blocks or frequent flushes, a change in the symbols' frequencies is noticed after 256 bytes or more. A change in their order alone is noticed after 65,536 symbols, or up to seven times that in a stream that has long been quiet.
 - A stream that its model suits, or that nothing suits, doesn't keep paying for fits. So after many changes that were over too soon to pay, a lasting one is noticed later, and one that would save less than half may wait about as long as those went on.
 - A sample has at least 64 pieces, or one for each of its symbols, at uneven gaps from the start to the end. The same input always gives the same sample.
 - A symbol that's too rare in the sample to pay for its place in the model gets the lowest frequency, and costs 16 bits.
 - A decoder returns no symbol of a block until the block has passed its check. It returns every block before a damaged one, and then fails on every call. If the damage makes a frame look longer, the decoder waits for the rest, and `finish` says that the stream is incomplete.
 - Bytes after the last block are an error.
 - The offset in an error stops at 2^63 - 1, however long the stream is.
-- With the same starting model, block size and choice of whether to adapt, the same symbols give the same bytes, however they're divided among writes and cores.
+- With the same starting model, block size and choice of whether to adapt, the same symbols, flushed at the same places, give the same bytes, however they're divided among writes and cores.
 - A stream that was written by an earlier version has to decode, or the version in the header has to change.
