@@ -7,7 +7,7 @@ import parallel
 import system
 import ./bits_back
 import ./context { Context }
-import ./format { Frame, Source, frame_at, read_frame, read_header }
+import ./format { Frame, Source, Start, frame_at, read_frame, read_header }
 import ./likeliest
 import ./stack { Popped, Stack }
 import ./stream { joined, symbols_in, symbols_of }
@@ -44,6 +44,7 @@ pub type Decoder {
   checksum: u32 = 0,
   symbols: Int = 0,
   has_ended: Bool = false,
+  was_flushed: Bool = false,
 }
   claim @used <= @input.size and 0 <= @symbols <= @max_symbols and @dropped >= 0
   claim if @context is none { @used == 0 and @dropped == 0 and not @has_ended }
@@ -224,10 +225,15 @@ fn Decoder.next_blocks(edit self) -> List<u8>? fails DecodeError {
       and @symbols == old @symbols + symbols_for(batch, i)
     invariant @context == if i > 0 { first.after(batch[i - 1].0.source) } else { first }
     invariant output.size <= i * block_size
-    invariant @has_ended == (i > 0 and batch[i - 1].0.is_last)
+    invariant @has_ended == (i > 0 and stream.is_last(first, batch[i - 1].0))
+
+    // A short block isn't known to be the last until it's decoded, so a batch may go on past it.
+    if @has_ended { break }
 
     checksum = crc.crc32(@checksum, block.symbols)
-    if block.given_back != Stack.of_word(checksum) {
+    is_flushed = 0 < block.symbols.size < block_size
+      and block.given_back == Start { checksum, is_flushed: true }.stack()
+    if block.given_back != Start { checksum, is_flushed }.stack() {
       if i > 0 { break }
       proof a_bad_frame_is_final(self)
       fail :bad_block(@offset())
@@ -240,7 +246,8 @@ fn Decoder.next_blocks(edit self) -> List<u8>? fails DecodeError {
     @checksum = checksum
     @symbols += block.symbols.size
     @used += block.frame_size
-    @has_ended = block.symbols.size < block_size
+    @has_ended = block.symbols.size < block_size and not is_flushed
+    if is_flushed { @was_flushed = true }
     proof a_block_is_checked(old self, earlier, before, block.symbols, self)
   }
 
@@ -284,7 +291,10 @@ fn Decoder.whole_frames(self, context: Context) -> List<(Frame, Size)> fails Dec
     at += size
 
     // A batch shares one context, so it ends at a new model.
-    if frame.is_last or frame.source is :new(_, _) { break }
+    if frame.source is :new(_, _) { break }
+
+    // Until a stream has been flushed, what follows a short block is likely to be stray bytes.
+    if frame.is_short and not @was_flushed { break }
   }
 
   frames
@@ -305,7 +315,7 @@ fn decode(context: Context, frame: Frame, frame_size: Size) -> Block {
 
   source = frame.source
   if source is :stored {
-    start = Stack.of_word(frame.payload.load_le32(0))
+    start = Start { checksum: frame.payload.load_le32(0), is_flushed: frame.has_flush_mark }.stack()
     return Block { symbols: frame.payload[4..], given_back: start, source, frame_size }
   }
 

@@ -73,7 +73,7 @@ test "a forged payload is refused, with any model" (
 ) {
   header = format.Header { model: samples.random_model(states, seed), block_size: 256 }
   var decoder = Decoder.new()
-  decoder.write(header.to_bytes() + Frame { method, count, is_last: true, payload }.to_bytes())
+  decoder.write(header.to_bytes() + Frame { method, count, is_short: true, payload }.to_bytes())
   expect decoder.next() fails :bad_block(_)
 }
 
@@ -87,11 +87,11 @@ fn stream_of(blocks: [(Source, u32)]) -> List<u8> {
     var stack = Stack.of_word(checksum)
     likeliest.push(edit stack, numbered(number), "ababababab")
     payload = stack.to_bytes()
-    bytes += Frame { source, count: block_size, is_last: false, payload }.to_bytes(adapts: true)
+    bytes += Frame { source, count: block_size, is_short: false, payload }.to_bytes(adapts: true)
   }
 
   payload = checksum.le_bytes()
-  bytes + Frame { source: :stored, count: 0, is_last: true, payload }.to_bytes(adapts: true)
+  bytes + Frame { source: :stored, count: 0, is_short: true, payload }.to_bytes(adapts: true)
 }
 
 fn numbered(number: u32) -> Model {
@@ -129,4 +129,54 @@ test "a forged stream can't make a decoder keep more than eight models" (
   decoder.write(stream_of(slots.map(slot => (Source.new(slot, numbered(u32(slot))), u32(slot)))))
   while decoder.next() is not none { expect (decoder.context else never).models.size <= 8 }
   expect decoder.finish() succeeds
+}
+
+// Lays out a stream from each block's symbols, and whether it says that it was flushed.
+fn flushed_stream(blocks: [(Str, Bool)], is_stored: Bool) -> List<u8> {
+  header = format.Header { model: numbered(1), block_size, adapts: is_stored }
+  var bytes = header.to_bytes(), checksum = format.header_checksum(bytes)
+  for (symbols, is_flushed) in blocks {
+    checksum = crc.crc32(checksum, symbols)
+    var stack = Start { checksum, is_flushed }.stack()
+    likeliest.push(edit stack, header.model, symbols)
+    payload = if is_stored { concat([checksum.le_bytes(), symbols]) } else { stack.to_bytes() }
+    bytes += Frame {
+      source: if is_stored { :stored } else { :known(0) },
+      count: symbols.size,
+      is_short: symbols.size < block_size,
+      has_flush_mark: is_stored and is_flushed,
+      payload,
+    }.to_bytes(header.adapts)
+  }
+
+  bytes
+}
+
+test "a stream goes on after a flushed block, and one call then returns several" {
+  blocks = [("ab", true), ("ababababab", false), ("b", true), ("aa", false)]
+  count = each(3, 4)
+  var decoder = Decoder.new()
+  decoder.write(flushed_stream(blocks[..count], is_stored: each(false, true)))
+  expect decoder.next() == "ab".bytes
+  expect decoder.next() == concat(blocks[1..count].map(block => block.0.bytes))
+  expect decoder.next() is none
+  if count == 4 {
+    expect decoder.finish() succeeds
+  } else {
+    expect decoder.finish() fails :truncated
+  }
+}
+
+test "a block after the last is refused, even if it passes its check" {
+  (blocks, is_stored) = ([("a", true), ("ab", false), ("b", each(false, true))], each(false, true))
+  var decoder = Decoder.new()
+  decoder.write(flushed_stream(blocks, is_stored))
+  expect decoder.next() == "a".bytes and decoder.next() == "ab".bytes
+  expect failure_of(edit decoder) == :trailing_bytes(flushed_stream(blocks[..2], is_stored).size)
+}
+
+test "a flushed block that's empty or full is refused" {
+  var decoder = Decoder.new()
+  decoder.write(flushed_stream([(each("", "ababababab"), true)], is_stored: each(false, true)))
+  expect decoder.next() fails :bad_block(_)
 }

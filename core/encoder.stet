@@ -424,13 +424,13 @@ fn store_block(context: Context, symbols: [u8], start: u32) -> Choice {
   claim result.frame.size <= symbols.size + max_overhead
 
   payload = concat([start.le_bytes(), symbols])
-  is_last = symbols.size < context.block_size
-  frame = Frame { source: :stored, count: symbols.size, is_last, payload }.to_bytes(adapts: true)
+  is_short = symbols.size < context.block_size
+  frame = Frame { source: :stored, count: symbols.size, is_short, payload }.to_bytes(adapts: true)
   Choice { source: :stored, bits_back_size: frame.size, likeliest_path_size: frame.size, frame }
 }
 
 // A block's payload by each method.
-type Coded { count: Size, is_last: Bool, drawn: List<u8>, named: List<u8> }
+type Coded { count: Size, is_short: Bool, drawn: List<u8>, named: List<u8> }
 
 fn code_block(model: Model, block_size: BlockSize, symbols: [u8], start: u32) -> Coded {
   proved require symbols.size <= block_size
@@ -441,7 +441,7 @@ fn code_block(model: Model, block_size: BlockSize, symbols: [u8], start: u32) ->
   likeliest.push(edit named, model, symbols)
   Coded {
     count: symbols.size,
-    is_last: symbols.size < block_size,
+    is_short: symbols.size < block_size,
     drawn: drawn.to_bytes(),
     named: named.to_bytes(),
   }
@@ -505,5 +505,5 @@ fn Coded.frame(self, method: Method, source: Source) -> Frame {
     :likeliest_path => @named[..]
   }
 
-  Frame { source, method, count: @count, is_last: @is_last, payload }
+  Frame { source, method, count: @count, is_short: @is_short, payload }
 }

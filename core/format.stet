@@ -5,15 +5,19 @@
 //   2 bytes   the size of the model, likewise
 //   the rest  the model (model_format.stet)
 //
-// A frame follows for each block. The last block is short, even if that makes it empty.
+// A frame follows for each block. The last block is short, even if that makes it empty. So is a
+// block that a flush ended, which is never empty.
 //
-//   LEB128    4 times the payload's size, plus 2 for the last block, plus 1 for bits-back coding
-//   LEB128    the number of symbols, in the last block only
+//   LEB128    4 times the payload's size, plus 2 for a short block, plus 1 for bits-back coding
+//   LEB128    the number of symbols, in a short block only
 //   the rest  the payload, which is a stack
 //
 // A block's stack starts with 32 bits: the CRC-32 of the header and of all the symbols up to the
 // block's end. So the bits that the decoder gives back are also its check. The version counts as 1
 // there, so that a block has the same payload as it would have had without adapting.
+//
+// A flushed block's stack starts with a 1 above those 32 bits, and only that tells it from the last
+// block. It costs about two bits. A mark in the frame would cost a byte, as no tag is free.
 //
 // In a stream that adapts, a first byte under 16 is a mark, which says how its frame goes on:
 //
@@ -23,6 +27,7 @@
 //   9         stored, and the last block: 4 bytes for the number of symbols, and then the same
 //   10        a new model: a byte for its slot, which is 1 to 7, 2 bytes for its size, and the model.
 //             Then as above, with that model
+//   11        stored, and flushed: LEB128 for the number of symbols, and then as for 8
 
 part proofs/format
 
@@ -31,6 +36,7 @@ must not panic
 import crc { crc32_of }
 import leb128
 import ./model { Model }
+import ./stack { Stack }
 
 const magic: [u8; 3] = ['B', 'B', 1]
 const adapting_magic: [u8; 3] = ['B', 'B', 2]
@@ -44,6 +50,7 @@ pub const max_models = 8
 const stored_mark = 8
 const last_stored_mark = 9
 const new_model_mark = 10
+const flushed_stored_mark = 11
 
 // A frame that begins with a lower byte has under 4 bytes of payload, which is rare.
 const mark_count = 16
@@ -62,12 +69,18 @@ pub type Source = known(Slot) | new(LaterSlot, Model) | stored
 
 pub data Header { model: Model, block_size: BlockSize, adapts: Bool = false }
 
+// What a block's stack holds before its symbols are pushed.
+pub data Start { checksum: u32, is_flushed: Bool = false }
+
+pub fn Start.stack(self) -> Stack { Stack.of_head(u64(@checksum) + (u64(@is_flushed) << 32)) }
+
 // A stored block has no method, and its payload is its starting bits and then its symbols.
 pub data Frame {
   source: Source = :known(0),
   method: Method = :likeliest_path,
   count: Size,
-  is_last: Bool,
+  is_short: Bool,
+  has_flush_mark: Bool = false,  // Only a stored block needs one, since it has no stack.
   payload: [u8],
 }
 
@@ -113,8 +126,9 @@ pub spec fn checksum_of_header(bytes: [u8]) -> u32 {
 // Whether a stream with this block size can have the frame.
 pub spec fn Frame.fits(self, block_size: BlockSize, adapts: Bool) -> Bool {
   @count <= block_size
-    and @is_last == (@count < block_size)
-    and @payload.size <= max_payload_size(@count)
+    and @is_short == (@count < block_size)
+    and @payload.size <= max_payload_size(@count) + Int(@is_short)
+    and (not @has_flush_mark or (@source is :stored and @is_short))
     and (adapts or @source is :known(0))
     and (@source is not :stored or (@method == :likeliest_path and @payload.size == 4 + @count))
 }
@@ -145,9 +159,14 @@ pub fn Frame.to_bytes(self, adapts: Bool = false) -> List<u8> {
       out.put_le16(u16(saved.size))
       out + saved + @coded_bytes()
     }
+    :stored if @has_flush_mark => {
+      var out: List<u8> = [flushed_stored_mark]
+      leb128.put(edit out, u64(@count))
+      out + @payload
+    }
     :stored => {
-      var out: List<u8> = [if @is_last { last_stored_mark } else { stored_mark }]
-      if @is_last { out.put_le32(u32(@count)) }
+      var out: List<u8> = [if @is_short { last_stored_mark } else { stored_mark }]
+      if @is_short { out.put_le32(u32(@count)) }
       out + @payload
     }
   }
@@ -157,23 +176,23 @@ pub fn Frame.to_bytes(self, adapts: Bool = false) -> List<u8> {
 fn Frame.coded_bytes(self) -> List<u8> {
   claim result.size >= 1 and result.size == @coded_size()
   claim every block_size: BlockSize {
-    if @fits(block_size, adapts: true) {
+    if @fits(block_size, adapts: true) and not @has_flush_mark {
       read_coded(result, block_size) == :whole(Frame { ..self, source: :known(0) }, result.size)
     }
   }
 
-  tag = u64(4 * @payload.size + 2 * Int(@is_last) + Int(@method == :bits_back))
+  tag = u64(4 * @payload.size + 2 * Int(@is_short) + Int(@method == :bits_back))
   var out = List<u8>()
   leb128.put(edit out, tag)
-  if @is_last { leb128.put(edit out, u64(@count)) }
+  if @is_short { leb128.put(edit out, u64(@count)) }
   out.extend(@payload)
   out
 }
 
 pub spec fn Frame.coded_size(self) -> Int {
-  tag = 4 * @payload.size + 2 * Int(@is_last) + Int(@method == :bits_back)
+  tag = 4 * @payload.size + 2 * Int(@is_short) + Int(@method == :bits_back)
   leb128.encoding(tag).size
-    + (if @is_last { leb128.encoding(@count).size } else { 0 })
+    + (if @is_short { leb128.encoding(@count).size } else { 0 })
     + @payload.size
 }
 
@@ -183,8 +202,7 @@ pub fn new_model_size(model: Model) -> Size { 3 + model.to_bytes().size }
 pub fn read_frame(bytes: [u8], block_size: BlockSize, adapts: Bool = false) -> Reading<Frame> {
   // A frame can't make its reader hold more than a block's worth and a model, or wait for more.
   claim if result is :whole(frame, size) {
-    frame.fits(block_size, adapts)
-      and 1 <= size <= min(bytes.size, max_frame_size(frame.count, adapts))
+    frame.fits(block_size, adapts) and 1 <= size <= min(bytes.size, frame.max_size(adapts))
   }
 
   claim if result is :incomplete { bytes.size < max_frame_size(block_size, adapts) }
@@ -193,12 +211,13 @@ pub fn read_frame(bytes: [u8], block_size: BlockSize, adapts: Bool = false) -> R
   if not adapts or mark >= mark_count { return read_coded(bytes, block_size) }
   match mark {
     0..=7 => marked(read_coded(bytes[1..], block_size), :known(mark), 1)
-    format.stored_mark => read_stored(bytes, 1, block_size, is_last: false)
+    format.stored_mark => read_stored(bytes, 1, block_size, is_short: false)
     format.last_stored_mark => {
       count = bytes.le32(1) else return :incomplete
-      if count >= block_size { :invalid } else { read_stored(bytes, 5, count, is_last: true) }
+      if count >= block_size { :invalid } else { read_stored(bytes, 5, count, is_short: true) }
     }
     format.new_model_mark => read_new_model(bytes, block_size)
+    format.flushed_stored_mark => read_flushed_stored(bytes, block_size)
     else => :invalid
   }
 }
@@ -228,43 +247,57 @@ fn marked(take reading: Reading<Frame>, take source: Source, size: Size) -> Read
   }
 }
 
-fn read_stored(bytes: [u8], at: Size, count: Size, is_last: Bool) -> Reading<Frame> {
+fn read_stored(
+  bytes: [u8],
+  at: Size,
+  count: Size,
+  is_short: Bool,
+  has_flush_mark: Bool = false,
+) -> Reading<Frame> {
   end = at + starting_bits / 8 + count
   if end > bytes.size { return :incomplete }
-  :whole(Frame { source: :stored, count, is_last, payload: bytes[at..end] }, end)
+  :whole(Frame { source: :stored, count, is_short, has_flush_mark, payload: bytes[at..end] }, end)
+}
+
+fn read_flushed_stored(bytes: [u8], block_size: BlockSize) -> Reading<Frame> {
+  var at = 1
+  count = leb128.read(bytes, edit at) else return unreadable_number(bytes[1..])
+  if count >= block_size { return :invalid }
+  read_stored(bytes, at, Int(count), is_short: true, has_flush_mark: true)
 }
 
 // Reads a frame that has no mark.
 fn read_coded(bytes: [u8], block_size: BlockSize) -> Reading<Frame> {
   claim if result is :whole(frame, size) {
     frame.fits(block_size, adapts: false)
-      and 1 <= size <= min(bytes.size, max_frame_size(frame.count, adapts: false))
+      and 1 <= size <= min(bytes.size, frame.max_size(adapts: false))
   }
 
   claim if result is :incomplete { bytes.size < max_frame_size(block_size, adapts: false) }
 
   var at = 0
   tag = leb128.read(bytes, edit at) else return unreadable_number(bytes)
-  is_last = (tag & 2) != 0
+  is_short = (tag & 2) != 0
   var count: Size = block_size
-  if is_last {
+  if is_short {
     stated = leb128.read(bytes, edit at) else return unreadable_number(bytes[at..])
     if stated >= block_size { return :invalid }
     count = Int(stated)
   }
 
-  if tag / 4 > max_payload_size(count) { return :invalid }
+  if tag / 4 > max_payload_size(count) + Int(is_short) { return :invalid }
   end = at + Int(tag / 4)
   if end > bytes.size { return :incomplete }
   method: Method = if (tag & 1) != 0 { :bits_back } else { :likeliest_path }
-  :whole(Frame { method, count, is_last, payload: bytes[at..end] }, end)
+  :whole(Frame { method, count, is_short, payload: bytes[at..end] }, end)
 }
 
 fn unreadable_number(bytes: [u8]) -> Reading<Frame> {
   if bytes.size < leb128.max_size { :incomplete } else { :invalid }
 }
 
-// Either method takes at most 16 bits for each state and each symbol.
+// Either method takes at most 16 bits for each state and each symbol. A short block may take one
+// more byte, for the bit that says it was flushed.
 fn max_payload_size(count: Size) -> Int { starting_bits / 8 + 2 + 4 * count }
 
 // With its new model.
@@ -272,6 +305,10 @@ const max_mark_size = 4 + 65_535
 
 pub spec fn max_frame_size(count: Size, adapts: Bool) -> Int {
   (if adapts { max_mark_size } else { 0 }) + 2 * leb128.max_size + max_payload_size(count)
+}
+
+pub spec fn Frame.max_size(self, adapts: Bool) -> Int {
+  max_frame_size(@count, adapts) + Int(@is_short)
 }
 
 const longest_frame = max_mark_size + 2 * leb128.max_size + max_payload_size(max_block_size)
@@ -290,8 +327,7 @@ pub spec fn frame_at(bytes: [u8], block_size: BlockSize, adapts: Bool) -> Readin
   opaque
 
   claim if result is :whole(frame, size) {
-    frame.fits(block_size, adapts)
-      and 1 <= size <= min(bytes.size, max_frame_size(frame.count, adapts))
+    frame.fits(block_size, adapts) and 1 <= size <= min(bytes.size, frame.max_size(adapts))
   }
 
   read_frame(bytes[..min(bytes.size, longest_frame)], block_size, adapts)

@@ -17,8 +17,8 @@ test "impossible headers are invalid" {
 }
 
 test "frames, worked by hand" {
-  full = Frame { method: :bits_back, count: 500, is_last: false, payload: "xy" }
-  last = Frame { method: :likeliest_path, count: 200, is_last: true, payload: "z" }
+  full = Frame { method: :bits_back, count: 500, is_short: false, payload: "xy" }
+  last = Frame { method: :likeliest_path, count: 200, is_short: true, payload: "z" }
   expect full.to_bytes() == [9, 'x', 'y'] and last.to_bytes() == [6, 0xc8, 1, 'z']
 
   frame = each(full, last)
@@ -30,6 +30,10 @@ test "frames, worked by hand" {
 test "impossible frames are invalid" {
   // A block of 2 symbols has at most 14 bytes.
   expect read_frame([4 * 14], 2) is :incomplete and read_frame([4 * 15], 2) is :invalid
+
+  // A short one may have a byte more than its symbols need, for the bit of a flush.
+  expect read_frame([4 * 11 + 2, 1], 2) is :incomplete
+    and read_frame([4 * 12 + 2, 1], 2) is :invalid
   expect read_frame([2, 1], 2) is :whole(_, 2) and read_frame([2, 2], 2) is :invalid
   expect read_frame(List.filled(10, u8(0xff)), 2) is :invalid
 }
@@ -43,28 +47,31 @@ fn expect_marked(frame: Frame, bytes: [u8]) {
 }
 
 test "the starting model needs a mark only if its payload is short" {
-  expect_marked(Frame { count: 2, is_last: false, payload: "wxyz" }, concat([[16], "wxyz"]))
-  expect_marked(Frame { method: :bits_back, count: 1, is_last: true, payload: "xyz" }, concat([
+  expect_marked(Frame { count: 2, is_short: false, payload: "wxyz" }, concat([[16], "wxyz"]))
+  expect_marked(Frame { method: :bits_back, count: 1, is_short: true, payload: "xyz" }, concat([
     [0, 15, 1],
     "xyz",
   ]))
 }
 
 test "stored frames, worked by hand" {
-  full = Frame { source: :stored, count: 2, is_last: false, payload: "wxyzab" }
-  last = Frame { source: :stored, count: 1, is_last: true, payload: "wxyza" }
+  full = Frame { source: :stored, count: 2, is_short: false, payload: "wxyzab" }
+  last = Frame { source: :stored, count: 1, is_short: true, payload: "wxyza" }
   expect_marked(full, concat([[8], "wxyzab"]))
   expect_marked(last, concat([[9, 1, 0, 0, 0], "wxyza"]))
+  expect_marked(Frame { ..last, has_flush_mark: true }, concat([[11, 1], "wxyza"]))
 }
 
 test "impossible marks are invalid" {
   expect read_frame([9, 2, 0, 0, 0], 2, adapts: true) is :invalid
+  expect read_frame([11, 2], 2, adapts: true) is :invalid
+  expect read_frame([11] + List.filled(10, u8(0xff)), 2, adapts: true) is :invalid
   expect read_frame([15], 2, adapts: true) is :invalid
 }
 
 test "frames with an earlier model and a new one, worked by hand" {
   flat: List<u8> = [1, 0xfe, 0xff, 7, 0xff, 3, 255]
-  earlier = Frame { source: :known(7), count: 2, is_last: false, payload: "wxyz" }
+  earlier = Frame { source: :known(7), count: 2, is_short: false, payload: "wxyz" }
   new = Frame { ..earlier, source: :new(3, Model.from_bytes(flat) else never) }
   expect_marked(earlier, concat([[7, 16], "wxyz"]))
   expect_marked(new, concat([[10, 3, 7, 0], flat, [16], "wxyz"]))

@@ -74,6 +74,8 @@ pub fn Stack.new() -> Stack { Stack.of_word(0) }
 
 pub fn Stack.of_word(word: u32) -> Stack { Stack { head: word, words: [] } }
 
+internal fn Stack.of_head(head: u64) -> Stack { Stack { head, words: [] } }
+
 // Returns the slot that decides which symbol is popped next.
 internal inline fn Stack.slot(self) -> u16 { u16.wrap(@head) }
 

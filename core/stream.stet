@@ -36,7 +36,7 @@ pub spec fn symbols_in(context: Context, checksum: u32, bytes: [u8], has_end: Bo
 
   :whole(frame, size) = frame_at(bytes, context.block_size, context.adapts) else return none
   block = try block_in(context, checksum, frame)
-  if frame.is_last {
+  if is_last(context, frame) {
     return if has_end and size == bytes.size { block } else { none }
   }
 
@@ -53,11 +53,25 @@ pub spec fn context_after(context: Context, bytes: [u8]) -> Context {
   context_after(context.after(frame.source), bytes[size..])
 }
 
-// The symbols of a frame, if popping them leaves their checksum and nothing else.
+// The symbols of a frame, if popping them leaves their checksum, the bit of a flush if they can
+// have one, and nothing else.
 pub spec fn block_in(context: Context, checksum: u32, frame: Frame) -> List<u8>? {
   popped = try popped_from(context, frame)
-  start = Bits { head: crc32_of(checksum, popped.symbols), words: [] }
+  start = starting_bits(crc32_of(checksum, popped.symbols), is_flushed(context, frame))
   if popped.rest == start { popped.symbols } else { none }
+}
+
+pub spec fn starting_bits(checksum: u32, is_flushed: Bool) -> Bits {
+  Bits { head: u64(checksum) + if is_flushed { 1 << 32 } else { 0 }, words: [] }
+}
+
+pub spec fn is_flushed(context: Context, frame: Frame) -> Bool {
+  popped = popped_from(context, frame) else return false
+  frame.is_short and frame.count > 0 and popped.rest.head >= 1 << 32
+}
+
+pub spec fn is_last(context: Context, frame: Frame) -> Bool {
+  frame.is_short and not is_flushed(context, frame)
 }
 
 pub spec fn popped_from(context: Context, frame: Frame) -> Popped? {
@@ -67,7 +81,7 @@ pub spec fn popped_from(context: Context, frame: Frame) -> Popped? {
 
   if frame.source is :stored {
     if frame.payload.size != 4 + frame.count { return none }
-    start = Bits { head: frame.payload.load_le32(0), words: [] }
+    start = starting_bits(frame.payload.load_le32(0), frame.has_flush_mark)
     return Popped { symbols: frame.payload[4..], rest: start }
   }
 
@@ -124,7 +138,7 @@ pub proof fn the_end_is_final(context: Context, checksum: u32, bytes: [u8], late
 
   format.more_bytes_keep_a_frame(bytes, later, context.block_size, context.adapts)
   if frame_at(bytes, context.block_size, context.adapts) is :whole(frame, size)
-      and not frame.is_last
+      and not is_last(context, frame)
       and block_in(context, checksum, frame) is some(block) {
     the_end_is_final(context.after(frame.source), crc32_of(checksum, block), bytes[size..], later)
   }
@@ -140,12 +154,15 @@ pub proof fn one_more_frame(
   frame: Frame,
   block: [u8],
 ) {
+  spec has_end = is_last(context_after(context, first), frame)
+
   require symbols_in(context, checksum, first, has_end: false) == some(symbols)
   require frame_at(bytes, context.block_size, context.adapts) == :whole(frame, bytes.size)
   require block_in(context_after(context, first), crc32_of(checksum, symbols), frame) == some(block)
-  claim symbols_in(context, checksum, first + bytes, frame.is_last) == some(symbols + block)
+
+  claim symbols_in(context, checksum, first + bytes, has_end) == some(symbols + block)
   claim context_after(context, first + bytes) == context_after(context, first).after(frame.source)
   claim crc32_of(crc32_of(checksum, symbols), block) == crc32_of(checksum, symbols + block)
 
-  frames_join(context, checksum, first, symbols, bytes, frame.is_last)
+  frames_join(context, checksum, first, symbols, bytes, has_end)
 }

@@ -18,7 +18,7 @@ spec fn symbols_for(frames: [(Frame, Size)], count: Int) -> Int {
   frames[..count].sum(frame => frame.0.count)
 }
 
-spec fn ends_batch(frame: Frame) -> Bool { frame.is_last or frame.source is :new(_, _) }
+spec fn ends_batch(frame: Frame) -> Bool { frame.source is :new(_, _) }
 
 // Whether the input has this frame after the ones before it, within the limit on symbols.
 spec fn Decoder.has_frame(self, context: Context, frames: [(Frame, Size)], i: Int) -> Bool {
@@ -66,7 +66,7 @@ proof fn a_block_is_checked(
       is :whole(frame, size)
     and stream.block_in(context, before.checksum, frame) == some(block)
     and after.used == before.used + size
-    and after.has_ended == frame.is_last
+    and after.has_ended == stream.is_last(context, frame)
     and after.context == context.after(frame.source)
   require after.input == before.input, after.max_symbols == before.max_symbols
   require after.checksum == crc32_of(before.checksum, block),

@@ -16,7 +16,7 @@ spec fn is_frame_of(
   :whole(frame, size) = format.frame_at(bytes, context.block_size, context.adapts) else return false
   size == bytes.size
     and frame.source == source
-    and frame.is_last == (symbols.size < context.block_size)
+    and frame.is_short == (symbols.size < context.block_size)
     and stream.popped_from(context, frame) == some(all_popped(symbols, start))
 }
 
@@ -47,7 +47,7 @@ spec fn Coded.is_for(self, model: Model, block_size: Int, symbols: [u8], start: 
   named = Stack.from_bytes(@named) else return false
   @count == symbols.size
     and @count <= block_size
-    and @is_last == (@count < block_size)
+    and @is_short == (@count < block_size)
     and max(@drawn.size, @named.size) <= 4 * @count + 6
     and bits_back.popped(drawn.bits(), model, @count) == all_popped(symbols, start)
     and likeliest.popped(named.bits(), model, @count) == all_popped(symbols, start)
