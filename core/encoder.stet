@@ -10,10 +10,10 @@ import ./chances { Chances }
 import ./context { Context }
 import ./estimates { Estimate }
 import ./fitting
-import ./format { BlockSize, Frame, Header, Method, Source, header_at, starting_bits }
+import ./format { BlockSize, Frame, Header, Method, Source, Start, header_at, starting_bits }
 import ./likeliest
 import ./model { Model }
-import ./stack { Bits, Popped, Stack }
+import ./stack { Popped, Stack }
 import ./stream { symbols_in, symbols_of }
 import ./watcher { Watcher }
 
@@ -51,7 +51,7 @@ pub unique type Encoder {
   unsent: List<u8>,
   checksum: u32,
   sizes: Sizes,
-  pub readonly sent: Int,  // How many bytes `write` has returned.
+  pub readonly sent: Int,  // How many bytes `write` and `flush` have returned.
 }
   claim @waiting.size < @context.block_size
   claim @sizes.kept == @sent + @unsent.size
@@ -204,6 +204,15 @@ pub fn Encoder.write(edit self, symbols: [u8]) -> List<u8> {
   bytes
 }
 
+// Ends the present block early, if any symbols are waiting, and returns the bytes that are ready. A
+// reader that has those can return every symbol so far. The stream goes on with a new block.
+pub fn Encoder.flush(edit self) -> List<u8> {
+  block = replace(edit @waiting, [])
+  if not block.is_empty() { _ = @add_run([block[..]], is_flushed: true) }
+  @sent += @unsent.size
+  replace(edit @unsent, [])
+}
+
 // Returns the stream's remaining bytes, and the sizes of all of it.
 pub fn Encoder.finish(take self) -> Compressed {
   claim result.sizes.kept == old @sent + result.bytes.size
@@ -268,7 +277,7 @@ fn Encoder.add_blocks(edit self, blocks: [[u8]]) {
 }
 
 // Codes blocks side by side, and adds them until one brings a new model. Returns how many it added.
-fn Encoder.add_run(edit self, blocks: [[u8]]) -> Size {
+fn Encoder.add_run(edit self, blocks: [[u8]], is_flushed: Bool = false) -> Size {
   proved require blocks.size >= 1 and are_blocks(blocks, @context.block_size)
   claim 1 <= result <= blocks.size and @is_like(old self)
   claim adds(
@@ -278,13 +287,15 @@ fn Encoder.add_run(edit self, blocks: [[u8]]) -> Size {
     have_end(blocks, result, @context.block_size),
   )
 
-  var starts = List<u32>(), checksum = @checksum
+  var starts = List<Start>(), checksum = @checksum
   for i, block in blocks {
     invariant starts.size == i and checksum == checksum_after(@checksum, blocks, i)
-    invariant every k in 0..i { starts[k] == checksum_after(@checksum, blocks, k + 1) }
+    invariant every k in 0..i {
+      starts[k] == Start { checksum: checksum_after(@checksum, blocks, k + 1), is_flushed }
+    }
 
     checksum = crc.crc32(checksum, block)
-    starts.push(checksum)
+    starts.push(Start { checksum, is_flushed })
   }
 
   context = @context
@@ -320,8 +331,9 @@ fn Encoder.add_run(edit self, blocks: [[u8]]) -> Size {
   blocks.size
 }
 
-fn Encoder.add_frame(edit self, choice: Choice, plain_size: Size, block: [u8], start: u32) {
-  proved require choice.is_for(@context, block, start) and start == crc32_of(@checksum, block)
+fn Encoder.add_frame(edit self, choice: Choice, plain_size: Size, block: [u8], start: Start) {
+  proved require choice.is_for(@context, block, start)
+    and start.checksum == crc32_of(@checksum, block)
   proved require if @context.adapts {
     @can_afford(choice, block.size, plain_size)
   } else {
@@ -330,11 +342,11 @@ fn Encoder.add_frame(edit self, choice: Choice, plain_size: Size, block: [u8], s
 
   claim adds((old self).output(), block, @output(), block.size < @context.block_size)
   claim @context == (old @context).after(choice.source)
-    and @checksum == start
+    and @checksum == start.checksum
     and @is_like(old self)
 
   @context.learn(choice.source)
-  @checksum = start
+  @checksum = start.checksum
   @unsent.extend(choice.frame)
   @sizes.kept += choice.frame.size
   @sizes.bits_back += choice.bits_back_size
@@ -356,7 +368,7 @@ fn Encoder.add_frame(edit self, choice: Choice, plain_size: Size, block: [u8], s
 
 // Shows a block to the watcher. If that offers a model which helps the block, and the stream can
 // afford it, this returns the block's frame with that model.
-fn Encoder.with_new_model(edit self, plan: Plan, block: [u8], start: u32) -> Choice? {
+fn Encoder.with_new_model(edit self, plan: Plan, block: [u8], start: Start) -> Choice? {
   proved require @context.adapts and block.size <= @context.block_size
   claim @output() == (old self).output() and @sizes == old @sizes and @is_like(old self)
   claim if result is some(choice) {
@@ -393,7 +405,7 @@ type Choice { source: Source, frame: List<u8>, bits_back_size: Size, likeliest_p
 type Plan { choice: Choice, plain_size: Size, estimate: Estimate = Estimate {} }
 
 // `models` has the chances of the context's models, if the stream adapts.
-fn plan_block(context: Context, models: [Chances], symbols: [u8], start: u32) -> Plan {
+fn plan_block(context: Context, models: [Chances], symbols: [u8], start: Start) -> Plan {
   proved require symbols.size <= context.block_size and models.size <= context.models.size
   claim result.is_for(context, symbols, start)
   claim never panics except [likeliest.cost_of]
@@ -418,25 +430,32 @@ fn smaller(take a: Choice, take b: Choice) -> Choice {
   if b.frame.size < a.frame.size { b } else { a }
 }
 
-fn store_block(context: Context, symbols: [u8], start: u32) -> Choice {
+fn store_block(context: Context, symbols: [u8], start: Start) -> Choice {
   proved require symbols.size <= context.block_size and context.adapts
   claim result.is_for(context, symbols, start) and result.source is :stored
   claim result.frame.size <= symbols.size + max_overhead
 
-  payload = concat([start.le_bytes(), symbols])
+  payload = concat([start.checksum.le_bytes(), symbols])
   is_short = symbols.size < context.block_size
-  frame = Frame { source: :stored, count: symbols.size, is_short, payload }.to_bytes(adapts: true)
+  frame = Frame {
+    source: :stored,
+    count: symbols.size,
+    is_short,
+    has_flush_mark: start.is_flushed,
+    payload,
+  }.to_bytes(adapts: true)
+
   Choice { source: :stored, bits_back_size: frame.size, likeliest_path_size: frame.size, frame }
 }
 
 // A block's payload by each method.
 type Coded { count: Size, is_short: Bool, drawn: List<u8>, named: List<u8> }
 
-fn code_block(model: Model, block_size: BlockSize, symbols: [u8], start: u32) -> Coded {
+fn code_block(model: Model, block_size: BlockSize, symbols: [u8], start: Start) -> Coded {
   proved require symbols.size <= block_size
   claim result.is_for(model, block_size, symbols, start)
 
-  var drawn = Stack.of_word(start), named = Stack.of_word(start)
+  var drawn = start.stack(), named = start.stack()
   bits_back.push(edit drawn, model, symbols)
   likeliest.push(edit named, model, symbols)
   Coded {
@@ -460,7 +479,7 @@ fn Coded.choice(self, source: Source, adapts: Bool) -> Choice {
     @plain_size() <= result.frame.size <= @plain_size() + Int(adapts)
   }
 
-  claim every context: Context, symbols: List<u8>, start: u32 {
+  claim every context: Context, symbols: List<u8>, start: Start {
     if @can_use(context, source, symbols, start) and adapts == context.adapts {
       result.is_for(context, symbols, start)
     }
@@ -483,7 +502,7 @@ fn Coded.bytes_by(self, method: Method, source: Source, adapts: Bool) -> List<u8
   }
 
   // So the size that's reported for the method that loses is that of a real frame too.
-  claim every context: Context, symbols: List<u8>, start: u32 {
+  claim every context: Context, symbols: List<u8>, start: Start {
     if @can_use(context, source, symbols, start) and adapts == context.adapts {
       is_frame_of(result, context, source, symbols, start)
     }

@@ -9,7 +9,7 @@ spec fn is_frame_of(
   context: Context,
   source: Source,
   symbols: [u8],
-  start: u32,
+  start: Start,
 ) -> Bool {
   opaque
 
@@ -20,16 +20,16 @@ spec fn is_frame_of(
     and stream.popped_from(context, frame) == some(all_popped(symbols, start))
 }
 
-spec fn all_popped(symbols: [u8], start: u32) -> Popped {
-  Popped { symbols, rest: Bits { head: start, words: [] } }
+spec fn all_popped(symbols: [u8], start: Start) -> Popped {
+  Popped { symbols, rest: stream.starting_bits(start.checksum, start.is_flushed) }
 }
 
-spec fn Choice.is_for(self, context: Context, symbols: [u8], start: u32) -> Bool {
+spec fn Choice.is_for(self, context: Context, symbols: [u8], start: Start) -> Bool {
   is_frame_of(@frame, context, @source, symbols, start)
 }
 
 // A plan never needs bytes that other blocks have saved.
-spec fn Plan.is_for(self, context: Context, symbols: [u8], start: u32) -> Bool {
+spec fn Plan.is_for(self, context: Context, symbols: [u8], start: Start) -> Bool {
   opaque
 
   @choice.is_for(context, symbols, start)
@@ -42,7 +42,7 @@ spec fn Plan.is_for(self, context: Context, symbols: [u8], start: u32) -> Bool {
 }
 
 // Whether both payloads pop as these symbols by this model, and aren't too long for a frame.
-spec fn Coded.is_for(self, model: Model, block_size: Int, symbols: [u8], start: u32) -> Bool {
+spec fn Coded.is_for(self, model: Model, block_size: Int, symbols: [u8], start: Start) -> Bool {
   drawn = Stack.from_bytes(@drawn) else return false
   named = Stack.from_bytes(@named) else return false
   @count == symbols.size
@@ -54,7 +54,7 @@ spec fn Coded.is_for(self, model: Model, block_size: Int, symbols: [u8], start: 
 }
 
 // Whether the source names such a model, in a way that the stream allows.
-spec fn Coded.can_use(self, context: Context, source: Source, symbols: [u8], start: u32) -> Bool {
+spec fn Coded.can_use(self, context: Context, source: Source, symbols: [u8], start: Start) -> Bool {
   model = context.model_for(source) else return false
   @is_for(model, context.block_size, symbols, start) and (context.adapts or source is :known(0))
 }
