@@ -375,13 +375,14 @@ fn Encoder.with_new_model(edit self, plan: Plan, block: [u8], start: Start) -> C
     choice.is_for(@context, block, start) and @can_afford(choice, block.size, plan.plain_size)
   }
 
-  _ = @watcher.watch(@context, block, plan.estimate)
+  _ = @watcher.watch(@context, block, plan.estimate, start.is_flushed)
   source = try @watcher.offer()
   :new(_, model) = source else never
   choice = code_block(model, @context.block_size, block, start).choice(source, adapts: true)
 
   // Later blocks can pay for the model, if there are any.
-  owed = if block.size == @context.block_size { format.new_model_size(model) } else { 0 }
+  is_last = block.size < @context.block_size and not start.is_flushed
+  owed = if is_last { 0 } else { format.new_model_size(model) }
   saved = plan.choice.frame.size - choice.frame.size
   if saved + owed <= 0 { return none }
   if choice.frame.size > @room_for(block.size, plan.plain_size) { return none }

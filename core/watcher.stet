@@ -45,6 +45,7 @@ const max_windows_per_look = 7
 pub type Watcher {
   window_size: WindowSize = fitting.default_sample_size,
   recent: List<u8> = [],  // Whole blocks, since the last change or the last full window.
+  blocks: Int = 0,        // How many those are.
   stretch: Stretch = Stretch {},
   offered: Model? = none,  // It waits until the stream has saved enough bytes to send it.
 
@@ -75,12 +76,18 @@ pub type Watcher {
 }
 
 // The end of the recent symbols, which will be judged when its bits reach `due`.
-type Stretch { start: Size = 0, bits: F64 = 0.0, due: F64 = min_stretch_bits }
+type Stretch { start: Size = 0, blocks: Int = 0, bits: F64 = 0.0, due: F64 = min_stretch_bits }
 
 pub fn Watcher.new() -> Watcher { Watcher {} }
 
 // Looks at the next block, before it's written. Returns whether it took the time for a fit.
-pub fn Watcher.watch(edit self, context: Context, block: [u8], estimate: Estimate) -> Bool {
+pub fn Watcher.watch(
+  edit self,
+  context: Context,
+  block: [u8],
+  estimate: Estimate,
+  is_flushed: Bool = false,
+) -> Bool {
   // However long the stream is, only a few of its symbols are kept.
   claim @recent.size < 65_536
 
@@ -88,7 +95,7 @@ pub fn Watcher.watch(edit self, context: Context, block: [u8], estimate: Estimat
   if estimate.slot == @newest { @earned += estimate.lead }
 
   // A model that comes with the last block has no others to pay for it.
-  is_last = block.size < context.block_size
+  is_last = block.size < context.block_size and not is_flushed
   if is_last {
     @forget()
     @refit_at = none
@@ -96,6 +103,8 @@ pub fn Watcher.watch(edit self, context: Context, block: [u8], estimate: Estimat
 
   if @recent.is_empty() { @draft = none }
   @recent.extend(block)
+  @blocks += 1
+  @stretch.blocks += 1
   @stretch.bits += estimate.bits
   @pause_left -= estimate.bits
 
@@ -156,8 +165,12 @@ fn Watcher.touch(edit self, slot: LaterSlot) {
 
 fn Watcher.forget(edit self) {
   @recent.clear()
+  @blocks = 0
   @stretch = Stretch {}
 }
+
+// Flushes make blocks shorter than the stream's block size, so estimates go by the recent average.
+fn Watcher.block_size(self) -> Size { max(@recent.size / @blocks, 1) }
 
 fn Watcher.drop_stale_offer(edit self, context: Context) {
   if @offered.take() is some(model) and @profit(context, model, @recent) > 0.0 { @offered = model }
@@ -168,7 +181,7 @@ fn Watcher.drop_stale_offer(edit self, context: Context) {
 fn Watcher.judge_stretch(edit self, context: Context, share: F64) -> Bool {
   symbols = @recent[@stretch.start..]
   tally = Tally.of(symbols)
-  marks = mark_bits * F64(symbols.size.ceil_div(context.block_size))
+  marks = mark_bits * F64(@stretch.blocks)
   saving = @stretch.bits * (1.0 - share) - tally.bits() - marks
 
   if saving > max(tally.model_bits(), min_model_bits) {
@@ -176,6 +189,7 @@ fn Watcher.judge_stretch(edit self, context: Context, share: F64) -> Bool {
     if @profit(context, simple, symbols) > 0.0 {
       @offered = simple
       @recent.remove_range(0, @stretch.start)
+      @blocks = @stretch.blocks
       @stretch = Stretch { start: @recent.size }
       return true
     }
@@ -218,7 +232,7 @@ fn Watcher.lags_more_than_usual(edit self, context: Context) -> Bool {
 // piece that it's better at, as a share of the latter.
 fn Watcher.lag(self, context: Context) -> F64 {
   models = @at_hand(context)
-  block_size = context.block_size
+  block_size = @block_size()
   most = estimates.max_piece_size
   pieces = @recent.chunks(if block_size < most { most - most % block_size } else { most }).list()
   costs = parallel.map(pieces, piece => {
@@ -245,7 +259,7 @@ fn Watcher.training(self, context: Context) -> List<u8> {
 
   models = context.models.map(model => Chances.of(model))
   pieces = @recent.chunks(fitting.max_piece_size).list()
-  bits = parallel.map(pieces, piece => estimates.of_blocks(models, piece, context.block_size))
+  bits = parallel.map(pieces, piece => estimates.of_blocks(models, piece, @block_size()))
   dearest = List
     .filled_by(pieces.size, i => i)
     .sorted_by(i => -bits[i])
@@ -257,9 +271,9 @@ fn Watcher.training(self, context: Context) -> List<u8> {
 // Returns how many bits one more model would have saved on some blocks, beyond what it has to.
 fn Watcher.profit(self, context: Context, model: Model, symbols: [u8]) -> F64 {
   var models = @at_hand(context)
-  before = estimates.of_blocks(models, symbols, context.block_size)
+  before = estimates.of_blocks(models, symbols, @block_size())
   models.push(Chances.of(model))
-  after = estimates.of_blocks(models, symbols, context.block_size)
+  after = estimates.of_blocks(models, symbols, @block_size())
   before * (1.0 - min_saving) - after - 8.0 * F64(format.new_model_size(model))
 }
 
