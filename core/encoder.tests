@@ -156,8 +156,12 @@ fn plain_marked(
   checksum: u32,
   is_bits_back: Bool,
   is_last: Bool,
+  is_flushed: Bool = false,
 ) -> List<u8> {
   (mark, model) = match source {
+    :stored if is_flushed => {
+      return concat([[11], plain_number(block.size), checksum.le_bytes(), block])
+    }
     :stored => {
       start = if is_last { concat([[9], u32(block.size).le_bytes()]) } else { [8] }
       return concat([start, checksum.le_bytes(), block])
@@ -169,15 +173,30 @@ fn plain_marked(
     }
   }
 
+  frame = plain_coded(model, block, checksum, is_bits_back, is_last, is_flushed)
+  if mark == [0] and frame[0] >= 16 { frame } else { mark + frame }
+}
+
+fn plain_coded(
+  model: Model,
+  block: [u8],
+  checksum: u32,
+  is_bits_back: Bool,
+  is_last: Bool,
+  is_flushed: Bool,
+) -> List<u8> {
   var stack = Stack.of_word(checksum)
+  if is_flushed {
+    stack = Stack.from_bytes(concat([checksum.le_bytes(), [1]])) else never
+  }
+
   if is_bits_back {
     bits_back.push(edit stack, model, block)
   } else {
     likeliest.push(edit stack, model, block)
   }
 
-  frame = plain_frame(stack, is_bits_back, block.size, is_last)
-  if mark == [0] and frame[0] >= 16 { frame } else { mark + frame }
+  plain_frame(stack, is_bits_back, block.size, is_last or is_flushed)
 }
 
 // Takes only each block's source from the encoder, and writes the stream three ways from those.
@@ -285,4 +304,71 @@ test "an adapting stream's bytes come out of the write that fills each block, ho
 
   rest = encoder.finish()
   expect bytes + rest.bytes == whole.bytes and rest.sizes == whole.sizes
+}
+
+// Flushes after each run of symbols but the last, and writes each run in pieces of one size.
+fn encode_flushed(runs: [List<u8>], block_size: BlockSize, adapt: Bool, piece: Size) -> Compressed {
+  var encoder = Encoder.new(samples.blurry_model(), block_size, adapt), bytes = List<u8>()
+  for i, run in runs {
+    if i > 0 { bytes += encoder.flush() }
+    for symbols in run.chunks(piece) { bytes += encoder.write(symbols) }
+  }
+
+  rest = encoder.finish()
+  Compressed { bytes: bytes + rest.bytes, sizes: rest.sizes }
+}
+
+// Cuts the runs into blocks as the README says, and writes the stream three ways. It takes only
+// each block's source from the encoder.
+fn expect_real_flushed_sizes(runs: [List<u8>], block_size: BlockSize, adapt: Bool) -> Sizes {
+  var blocks = runs.flat_map(run => run.chunks(block_size).map(block => copy block))
+  if (runs.last() else []).size % block_size == 0 { blocks.push([]) }
+
+  packed = encode_flushed(runs, block_size, adapt, piece: 10_000)
+  header = plain_header(samples.blurry_model(), block_size)
+  var kept = concat(["BB", [1 + u8(adapt)], header[3..]]), drawn = copy kept, named = copy kept
+  var models: List<Model> = [samples.blurry_model()], checksum = crc.crc32(0, header)
+  for i, block in blocks {
+    checksum = crc.crc32(checksum, block)
+    is_last = i == blocks.size - 1
+    is_flushed = block.size < block_size and not is_last
+    :whole(frame, _) = format.read_frame(packed.bytes[kept.size..], block_size, adapt) else never
+    frames = [true, false].map(method => if adapt {
+      plain_marked(frame.source, models, block, checksum, method, is_last, is_flushed)
+    } else {
+      plain_coded(models[0], block, checksum, method, is_last, is_flushed)
+    })
+
+    drawn += frames[0]
+    named += frames[1]
+    kept += if frames[0].size < frames[1].size { frames[0] } else { frames[1] }
+    if frame.source is :new(slot, new) {
+      if slot < models.size { models[slot] = new } else { models.push(new) }
+    }
+  }
+
+  (symbols, sizes) = (runs.flatten(), packed.sizes)
+  expect decoded(drawn) == symbols and decoded(named) == symbols and decoded(kept) == symbols
+  expect packed.bytes == kept and packed == encode_flushed(runs, block_size, adapt, piece: 3)
+  expect (sizes.kept, sizes.bits_back, sizes.likeliest_path) == (kept.size, drawn.size, named.size)
+  expect sizes.blocks == blocks.size and sizes.starting_bits == 32 * blocks.size
+  expect sizes.without_adapting == encode_flushed(runs, block_size, false, piece: 10_000).bytes.size
+  sizes
+}
+
+test "a flushed stream's sizes are those of whole streams, however it's written" (
+  runs: List<(Kind, SmallBlock?)>,
+  seed: u32,
+  block_size: SmallBlock,
+  adapt: Bool,
+) {
+  set_time_limit(120s)
+  symbols = runs.map(((kind, count)) => changing([(kind, RunLength(count else 0))], seed))
+  _ = expect_real_flushed_sizes(symbols, block_size, adapt)
+}
+
+test "the sizes are real when flushed blocks bring models, name them and are stored" {
+  runs = every_kind_twice().chunks(200).map(run => copy run)
+  sizes = expect_real_flushed_sizes(runs, each(150, default_block_size), adapt: true)
+  expect sizes.new_models >= 2 and sizes.stored_blocks >= 1
 }

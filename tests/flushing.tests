@@ -1,6 +1,7 @@
 // What a caller sees of streams that are flushed.
 
 import bitsback { BlockSize, Compressed, Decoder, Encoder, Model }
+import codec
 import random
 import ../core/samples
 import ../demo/machine { Machine }
@@ -169,4 +170,73 @@ test "no model is sent if flushes come too often for naming it to pay" {
   model = bitsback.fit(".o*!abc".repeat(100), states: 1)
   expect adapted(machine_symbols(4000), model, 4).sizes.new_models == 0
   expect adapted(machine_symbols(4000), model, 100).sizes.new_models >= 1
+}
+
+fn few_runs() -> List<Text> { ["aaabaaaab", "bbcbbabcbbbcaaaa", "?", "WXYZ", "ab"] }
+
+// Returns a stream in blocks of 10, cut after the header and after each run's flush.
+fn parts_of(runs: [Text], adapt: Bool) -> List<List<u8>> {
+  var encoder = Encoder.new(samples.blurry_model(), 10, adapt)
+  var parts: List<List<u8>> = [encoder.flush()]
+  for run in runs { parts.push(encoder.write(run) + encoder.flush()) }
+  parts + [encoder.finish().bytes]
+}
+
+// Returns what a decoder gives before it stops, and whether it accepted the stream.
+fn salvaged(bytes: [u8]) -> (List<u8>, Bool) {
+  var decoder = Decoder.new(10_000), symbols = List<u8>()
+  decoder.write(bytes)
+  {
+    while decoder.next() is some(more) { symbols += more }
+    decoder.finish()
+  } catch _ {
+    return (symbols, false)
+  }
+
+  (symbols, true)
+}
+
+test "a flushed stream is refused if it's cut, goes on or is too long" {
+  bytes = parts_of(few_runs(), each(false, true)).flatten()
+  for size in 0..bytes.size { expect bitsback.decompress(bytes[..size]) fails :truncated }
+  expect bitsback.decompress(bytes + [0]) fails :trailing_bytes(_)
+  expect bitsback.decompress(bytes, 32).size == 32
+  for limit in 0..32 {
+    expect bitsback.decompress(bytes, limit) fails :too_many_symbols(_)
+  }
+}
+
+test "a flush that's lost or repeated is noticed" {
+  var parts = parts_of(few_runs(), each(false, true))
+  at = each(1..parts.size - 1)
+  if each(false, true) { _ = parts.remove(at) } else { parts.insert(at, parts[at]) }
+  expect bitsback.decompress(parts.flatten()) fails :bad_block(_)
+}
+
+test "with a bit flipped, it gives every flush before the damage, and never a wrong symbol" {
+  (symbols, parts) = (few_runs().join("").into_bytes(), parts_of(few_runs(), each(false, true)))
+  part = each(0..parts.size)
+  for offset in 0..parts[part].size {
+    for bit in 0..8 {
+      var damaged = copy parts
+      damaged[part][offset] ^= u8(1) << bit
+      (found, was_accepted) = salvaged(damaged.flatten())
+      expect symbols.starts_with(found)
+        and found.starts_with(few_runs()[..max(part - 1, 0)].join(""))
+      expect not was_accepted or found == symbols
+    }
+  }
+}
+
+// Stored streams have to stay readable, so these bytes may only change with the format's version.
+test "flushed streams that were written earlier still decode" {
+  (adapt, version, middle) = each(
+    (false, "01", "1e015b168deef0d003360426a87e23609194ea8328dd4803"),
+    (true, "02", "0b0129db9eb73f0b042672d7135758595a"),
+  )
+
+  stored = "4242{version}0a000000230002ca9907b266016080b00680cc01019ce6cc0196b306016080cc0180e40480cc01019b"
+    + "1a09d5018a37f2041896f145105ff81a06ccfff7ab0c02{middle}1602585aef5c1d1300d82b56e3"
+  expect codec.hex(parts_of(few_runs(), adapt).flatten()) == stored
+  expect bitsback.decompress(codec.from_hex(stored) else never) == few_runs().join("").bytes
 }
