@@ -13,9 +13,10 @@ fn Pipe.new(model: Model, block_size: BlockSize) -> Pipe {
 }
 
 // Sends `count` pieces of a sample, each from another place in it.
-fn Pipe.send(edit self, sample: [u8], piece_size: Size, count: Size) {
+fn Pipe.send(edit self, sample: [u8], piece_size: Size, count: Size, flush: Bool = false) {
   for i in 0..count {
     @decoder.write(@encoder.write(sample[i * 7919 % (sample.size - piece_size)..][..piece_size]))
+    if flush { @decoder.write(@encoder.flush()) }
     @sent += piece_size
     while @decoder.next() is some(more) { @received += more.size }
   }
@@ -58,6 +59,13 @@ fn check_one_core(model: Model, sample: [u8]) {
   tasks.isolated(limits: tasks.Limits { memory: 200_000 }, () => {
     var pipe = Pipe.new(model, 16)
     pipe.send(sample, piece_size: 15, count: 213_334)
+    pipe.finish()
+  })
+
+  // The same goes for flushes, whose blocks take only the memory of their own symbols.
+  tasks.isolated(limits: tasks.Limits { memory: 200_000 }, () => {
+    var pipe = Pipe.new(model, 65_536)
+    pipe.send(sample, piece_size: 3, count: 200_000, flush: true)
     pipe.finish()
   })
 
