@@ -34,11 +34,16 @@ pub fn compress(
   block_size: BlockSize = encoder.default_block_size,
   adapt: Bool = false,
 ) -> Compressed {
-  claim stream.symbols_of(result.bytes) == some(symbols)
+  claim stream.symbols_of(result.bytes, has_end: true) == some(symbols)
   claim result.sizes.kept == result.bytes.size
   claim result.sizes.kept <= min(result.sizes.bits_back, result.sizes.likeliest_path)
   claim if adapt {
-    encoder.is_within_limits(result.bytes, symbols.size, block_size, result.sizes.without_adapting)
+    encoder.is_within_limits(
+      result.bytes,
+      symbols.size,
+      symbols.size / block_size + 1,
+      result.sizes.without_adapting,
+    )
   } else {
     result.sizes.is_unadapted()
   }
@@ -53,15 +58,16 @@ pub fn compress(
 // that you don't trust.
 pub fn decompress(bytes: [u8], max_symbols: Size = system.default_decode_limit) -> List<u8>
     fails DecodeError {
-  claim stream.symbols_within(bytes, max_symbols) == if succeeds { some(result) } else { none }
+  claim stream.symbols_within(bytes, max_symbols, has_end: true)
+    == if succeeds { some(result) } else { none }
   claim never panics
   claim terminates
 
   var reader = Decoder.new(max_symbols), symbols = List<u8>()
   reader.write(bytes)
   while reader.next() is some(more) {
-    invariant stream.symbols_within(bytes, max_symbols)
-      == stream.joined(symbols, reader.to_come([]))
+    invariant stream.symbols_within(bytes, max_symbols, has_end: true)
+      == stream.joined(symbols, reader.to_come([], has_end: true))
     decreases reader.pending()
 
     symbols.extend(more)

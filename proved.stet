@@ -72,20 +72,40 @@ pub fn a_stream_comes_back(
   bitsback.decompress(bytes, max_symbols) == symbols
 }
 
-// The symbols can be written in pieces of any sizes, and so can the bytes.
+// The size of a write, and how many times to flush after it.
+pub data Piece { size: Size, flushes: Size }
+
+// The symbols can be written in pieces of any sizes, with flushes anywhere or none. The bytes can
+// arrive in any pieces too.
 pub fn a_stream_comes_back_in_pieces(
   symbols: [u8],
   model: Model?,
   block_size: BlockSize,
   adapt: Bool,
-  symbol_pieces: [Size],
+  symbol_pieces: [Piece],
   byte_pieces: [Size],
 ) -> Bool {
   require adapt or model is not none
   claim succeeds and result
 
-  decode_in_pieces(encode_in_pieces(symbols, model, block_size, adapt, symbol_pieces), byte_pieces)
-    == symbols
+  bytes = encode_in_pieces(symbols, model, block_size, adapt, symbol_pieces, has_end: true)
+  decode_in_pieces(bytes, byte_pieces, has_end: true) == symbols
+}
+
+// The same, but the stream isn't finished, and the decoder has only the bytes up to a flush.
+pub fn a_flush_delivers_every_symbol(
+  symbols: [u8],
+  model: Model?,
+  block_size: BlockSize,
+  adapt: Bool,
+  symbol_pieces: [Piece],
+  byte_pieces: [Size],
+) -> Bool {
+  require adapt or model is not none
+  claim succeeds and result
+
+  bytes = encode_in_pieces(symbols, model, block_size, adapt, symbol_pieces, has_end: false)
+  decode_in_pieces(bytes, byte_pieces, has_end: false) == symbols
 }
 
 fn encode_in_pieces(
@@ -93,39 +113,48 @@ fn encode_in_pieces(
   model: Model?,
   block_size: BlockSize,
   adapt: Bool,
-  sizes: [Size],
+  pieces: [Piece],
+  has_end: Bool,
 ) -> List<u8> {
   require adapt or model is not none
-  claim symbols_of(result) == some(symbols)
+  claim symbols_of(result, has_end) == some(symbols)
 
   var encoder = Encoder.new(model, block_size, adapt), bytes = List<u8>(), at = 0
-  for size in sizes {
+  for piece in pieces {
     invariant 0 <= at <= symbols.size and encoder.has_written(symbols[..at], bytes)
 
-    piece = symbols[at..].first_items(size)
-    bytes += encoder.write(piece)
-    at += piece.size
+    written = symbols[at..].first_items(piece.size)
+    bytes += encoder.write(written)
+    at += written.size
+    for _ in 0..piece.flushes {
+      invariant encoder.has_written(symbols[..at], bytes)
+
+      bytes += encoder.flush()
+    }
   }
 
   bytes += encoder.write(symbols[at..])
-  bytes + encoder.finish().bytes
+  if has_end { bytes + encoder.finish().bytes } else { bytes + encoder.flush() }
 }
 
-fn decode_in_pieces(bytes: [u8], sizes: [Size]) -> List<u8> {
-  claim stream.symbols_within(bytes, system.default_decode_limit)
-    == if succeeds { some(result) } else { none }
+fn decode_in_pieces(bytes: [u8], sizes: [Size], has_end: Bool) -> List<u8> {
+  spec meaning = stream.symbols_within(bytes, system.default_decode_limit, has_end)
+
+  claim if has_end or meaning is not none {
+    meaning == if succeeds { some(result) } else { none }
+  }
+
   claim never panics
 
-  spec meaning = stream.symbols_within(bytes, system.default_decode_limit)
   var decoder = Decoder.new(), symbols = List<u8>(), rest = bytes
   for size in sizes {
-    invariant meaning == joined(symbols, decoder.to_come(rest))
+    invariant meaning == joined(symbols, decoder.to_come(rest, has_end))
 
     piece = rest.first_items(size)
     rest = rest[piece.size..]
     decoder.write(piece)
     while decoder.next() is some(more) {
-      invariant meaning == joined(symbols, decoder.to_come(rest))
+      invariant meaning == joined(symbols, decoder.to_come(rest, has_end))
 
       symbols.extend(more)
     }
@@ -133,11 +162,11 @@ fn decode_in_pieces(bytes: [u8], sizes: [Size]) -> List<u8> {
 
   decoder.write(rest)
   while decoder.next() is some(more) {
-    invariant meaning == joined(symbols, decoder.to_come([]))
+    invariant meaning == joined(symbols, decoder.to_come([], has_end))
 
     symbols.extend(more)
   }
 
-  decoder.finish()
+  if has_end { decoder.finish() }
   symbols
 }

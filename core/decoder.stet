@@ -50,15 +50,16 @@ pub type Decoder {
   claim if @context is none { @used == 0 and @dropped == 0 and not @has_ended }
 
 // The symbols that are still to be returned, if `later` is the rest of the stream. It's none if
-// that stream is damaged, or has too many symbols.
-pub spec fn Decoder.to_come(self, later: [u8]) -> List<u8>? {
+// that stream is damaged, or has too many symbols. Without `has_end`, `later` only goes up to a
+// flush.
+pub spec fn Decoder.to_come(self, later: [u8], has_end: Bool) -> List<u8>? {
   opaque
 
   bytes = @input[@used..] + later
   symbols = try match @context {
-    none => symbols_of(bytes)
-    some(_) if @has_ended => if bytes.size == 0 { some(List<u8>()) } else { none }
-    some(context) => symbols_in(context, @checksum, bytes, has_end: true)
+    none => symbols_of(bytes, has_end)
+    some(_) if @has_ended => if bytes.size == 0 and has_end { some(List<u8>()) } else { none }
+    some(context) => symbols_in(context, @checksum, bytes, has_end)
   }
 
   if @symbols + symbols.size <= @max_symbols { symbols } else { none }
@@ -94,8 +95,8 @@ spec fn Decoder.most_pending(self) -> Int {
 
 // A byte can stand for over a thousand symbols, so give a limit for a stream that you don't trust.
 pub fn Decoder.new(max_symbols: Size = system.default_decode_limit) -> Decoder {
-  claim every bytes: List<u8> {
-    result.to_come(bytes) == stream.symbols_within(bytes, max_symbols)
+  claim every bytes: List<u8>, has_end: Bool {
+    result.to_come(bytes, has_end) == stream.symbols_within(bytes, max_symbols, has_end)
   }
 
   Decoder { max_symbols }
@@ -104,7 +105,10 @@ pub fn Decoder.new(max_symbols: Size = system.default_decode_limit) -> Decoder {
 // Takes the stream's next bytes. Call `next` until it returns none before you write more, or they
 // pile up.
 pub fn Decoder.write(edit self, bytes: [u8]) {
-  claim every later: List<u8> { @to_come(later) == (old self).to_come(bytes + later) }
+  claim every later: List<u8>, has_end: Bool {
+    @to_come(later, has_end) == (old self).to_come(bytes + later, has_end)
+  }
+
   claim @input.size == (old self).pending() + bytes.size
   claim never panics
 
@@ -117,9 +121,9 @@ pub fn Decoder.write(edit self, bytes: [u8]) {
 // Returns the symbols of the next few blocks, or none if no whole block is waiting. Every block
 // before a damaged one is returned first, and from then on each call fails.
 pub fn Decoder.next(edit self) -> List<u8>? fails DecodeError {
-  claim every later: List<u8> {
-    (old self).to_come(later)
-      == if succeeds { joined(result else [], @to_come(later)) } else { none }
+  claim every later: List<u8>, has_end: Bool {
+    (old self).to_come(later, has_end)
+      == if succeeds { joined(result else [], @to_come(later, has_end)) } else { none }
   }
 
   // Even if the stream is damaged further on, what's returned has passed its checks.
@@ -129,9 +133,11 @@ pub fn Decoder.next(edit self) -> List<u8>? fails DecodeError {
 
   // It returns none only at the end, or when it needs more bytes.
   claim if succeeds and result is none {
-    @to_come([]) == if @is_finished() { some(List<u8>()) } else { none }
+    @to_come([], has_end: true) == if @is_finished() { some(List<u8>()) } else { none }
   }
 
+  // It holds nothing back after a flush.
+  claim if succeeds and result is none { (@to_come([], has_end: false) else []).size == 0 }
   claim if succeeds and result is not none { @pending() < (old self).pending() }
 
   // However long the stream is, a call returns a few blocks, and less than a frame is left waiting.
@@ -173,11 +179,11 @@ fn Decoder.offset(self) -> Int { @dropped.saturating_add(@used) }
 // Reads the header, if all of it has arrived.
 fn Decoder.start(edit self) fails DecodeError {
   proved require @context is none
-  claim every later: List<u8> {
-    (old self).to_come(later) == if succeeds { @to_come(later) } else { none }
+  claim every later: List<u8>, has_end: Bool {
+    (old self).to_come(later, has_end) == if succeeds { @to_come(later, has_end) } else { none }
   }
 
-  claim if @context is none { @to_come([]) is none }
+  claim if @context is none { @needs_more() }
   claim if succeeds and @context is none { @pending() < @most_pending() }
   claim @pending() <= (old self).pending()
 
@@ -204,10 +210,10 @@ fn Decoder.next_blocks(edit self) -> List<u8>? fails DecodeError {
   }
 
   claim if fails {
-    every later: List<u8> { @to_come(later) is none }
+    every later: List<u8>, has_end: Bool { @to_come(later, has_end) is none }
   }
 
-  claim if succeeds and result is none { @to_come([]) is none and @pending() < @most_pending() }
+  claim if succeeds and result is none { @needs_more() and @pending() < @most_pending() }
   claim if succeeds { (result else []).size <= batch_size * @block_size() }
 
   context = @context else never
@@ -261,10 +267,10 @@ fn Decoder.whole_frames(self, context: Context) -> List<(Frame, Size)> fails Dec
     every i in 0..result.size { @has_frame(context, result, i) }
   }
 
-  claim if succeeds and result.is_empty() { @to_come([]) is none and @pending() < @most_pending() }
+  claim if succeeds and result.is_empty() { @needs_more() and @pending() < @most_pending() }
   claim if succeeds { result.size <= batch_size }
   claim if fails {
-    every later: List<u8> { @to_come(later) is none }
+    every later: List<u8>, has_end: Bool { @to_come(later, has_end) is none }
   }
 
   proof a_bad_frame_is_final(self)

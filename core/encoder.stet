@@ -69,16 +69,10 @@ pub spec fn Sizes.is_unadapted(self) -> Bool {
   @new_models == 0 and @stored_blocks == 0 and @without_adapting == @kept
 }
 
-// Whether an adapting stream of `count` symbols keeps to its two limits. The numbers are the
-// README's.
-pub spec fn is_within_limits(
-  bytes: [u8],
-  count: Int,
-  block_size: BlockSize,
-  without_adapting: Int,
-) -> Bool {
+// Whether an adapting stream of `count` symbols, in this many blocks, keeps to its two limits. The
+// numbers are the README's.
+pub spec fn is_within_limits(bytes: [u8], count: Int, blocks: Int, without_adapting: Int) -> Bool {
   :whole(_, header_size) = header_at(bytes) else return false
-  blocks = count / block_size + 1
   bytes.size <= without_adapting + blocks and bytes.size <= header_size + count + 12 * blocks
 }
 
@@ -100,7 +94,6 @@ internal spec fn Encoder.follows(self, past: Past) -> Bool {
     and @sent == past.bytes.size
     and @header_size == size
     and @sizes.symbols == coded.size
-    and @output().unused == 0
 }
 
 // The same, for proofs outside this folder.
@@ -112,6 +105,10 @@ pub spec fn Encoder.block_size(self) -> BlockSize { @context.block_size }
 
 pub spec fn Encoder.adapts(self) -> Bool { @context.adapts }
 
+pub spec fn Encoder.blocks(self) -> Int { @sizes.blocks }
+
+pub spec fn Encoder.symbols_waiting(self) -> Int { @waiting.size }
+
 // With `adapt`, the model is only the one to start with. It may then be none, and all symbols start
 // out equally likely.
 pub fn Encoder.new(
@@ -121,6 +118,7 @@ pub fn Encoder.new(
 ) -> Encoder {
   require adapt or model is not none
   claim result.sent == 0 and result.block_size() == block_size and result.adapts() == adapt
+  claim result.blocks() == 0 and result.symbols_waiting() == 0
   claim result.follows(Past { symbols: [], bytes: [] })
 
   header = Header { model: model else fitting.flat_model(), block_size, adapts: adapt }
@@ -153,6 +151,10 @@ pub fn Encoder.new(
 pub fn Encoder.write(edit self, symbols: [u8]) -> List<u8> {
   claim @sent == old @sent + result.size and @unsent.is_empty()
   claim @block_size() == (old self).block_size() and @adapts() == (old self).adapts()
+
+  // Every block that it ends is full.
+  claim (@blocks() - (old self).blocks()) * @block_size() + @symbols_waiting()
+    == (old self).symbols_waiting() + symbols.size
   claim every past: Past {
     if (old self).follows(past) {
       @follows(Past { symbols: past.symbols + symbols, bytes: past.bytes + result })
@@ -171,6 +173,8 @@ pub fn Encoder.write(edit self, symbols: [u8]) -> List<u8> {
       // Each symbol has been coded, or is in the batch, or is still to come.
       invariant adds((old self).output(), coded, @output(), has_end: false)
         and coded + all_of(batch) + rest == old @waiting + symbols
+      invariant (@sizes.blocks - old @sizes.blocks + batch.size) * block_size + rest.size
+        == old @waiting.size + symbols.size
 
       batch.push(rest[..block_size])
       rest = rest[block_size..]
@@ -207,18 +211,41 @@ pub fn Encoder.write(edit self, symbols: [u8]) -> List<u8> {
 // Ends the present block early, if any symbols are waiting, and returns the bytes that are ready. A
 // reader that has those can return every symbol so far. The stream goes on with a new block.
 pub fn Encoder.flush(edit self) -> List<u8> {
+  claim @sent == old @sent + result.size and @unsent.is_empty() and @symbols_waiting() == 0
+  claim @block_size() == (old self).block_size() and @adapts() == (old self).adapts()
+  claim if (old self).symbols_waiting() == 0 {
+    result == old @unsent and @sizes == old @sizes
+  } else {
+    @blocks() == (old self).blocks() + 1
+  }
+
+  claim every past: Past {
+    if (old self).follows(past) {
+      @follows(Past { symbols: past.symbols, bytes: past.bytes + result })
+        and symbols_of(past.bytes + result, has_end: false) == some(past.symbols)
+    }
+  }
+
+  proof nothing_is_added(@output())
   block = replace(edit @waiting, [])
   if not block.is_empty() { _ = @add_run([block[..]], is_flushed: true) }
+
+  spec output = @output()
   @sent += @unsent.size
-  replace(edit @unsent, [])
+  bytes = replace(edit @unsent, [])
+  proof a_write_follows(old self, [], block, output, self)
+  bytes
 }
 
 // Returns the stream's remaining bytes, and the sizes of all of it.
 pub fn Encoder.finish(take self) -> Compressed {
   claim result.sizes.kept == old @sent + result.bytes.size
+  claim result.sizes.blocks == (old self).blocks() + 1
   claim result.sizes.kept <= min(result.sizes.bits_back, result.sizes.likeliest_path)
   claim every past: Past {
-    if (old self).follows(past) { symbols_of(past.bytes + result.bytes) == some(past.symbols) }
+    if (old self).follows(past) {
+      symbols_of(past.bytes + result.bytes, has_end: true) == some(past.symbols)
+    }
   }
 
   claim (old self).adapts() or result.sizes.is_unadapted()
@@ -227,7 +254,7 @@ pub fn Encoder.finish(take self) -> Compressed {
       is_within_limits(
         past.bytes + result.bytes,
         past.symbols.size,
-        (old self).block_size(),
+        result.sizes.blocks,
         result.sizes.without_adapting,
       )
     }
@@ -247,7 +274,7 @@ fn Encoder.add_blocks(edit self, blocks: [[u8]]) {
     @output(),
     have_end(blocks, blocks.size, @context.block_size),
   )
-  claim @is_like(old self)
+  claim @is_like(old self) and @sizes.blocks == old @sizes.blocks + blocks.size
 
   // A new model makes the rest of a run's work useless, so the runs after it start short.
   var done = 0, run_size = batch_size
@@ -258,6 +285,7 @@ fn Encoder.add_blocks(edit self, blocks: [[u8]]) {
       @output(),
       have_end(blocks, done, @context.block_size),
     )
+    invariant done <= blocks.size and @sizes.blocks == old @sizes.blocks + done
     decreases blocks.size - done
 
     spec before = @output()
@@ -279,12 +307,17 @@ fn Encoder.add_blocks(edit self, blocks: [[u8]]) {
 // Codes blocks side by side, and adds them until one brings a new model. Returns how many it added.
 fn Encoder.add_run(edit self, blocks: [[u8]], is_flushed: Bool = false) -> Size {
   proved require blocks.size >= 1 and are_blocks(blocks, @context.block_size)
+  proved require if is_flushed {
+    blocks.size == 1 and 0 < blocks[0].size < @context.block_size
+  }
+
   claim 1 <= result <= blocks.size and @is_like(old self)
+  claim @sizes.blocks == old @sizes.blocks + result
   claim adds(
     (old self).output(),
     all_of(blocks[..result]),
     @output(),
-    have_end(blocks, result, @context.block_size),
+    have_end(blocks, result, @context.block_size) and not is_flushed,
   )
 
   var starts = List<Start>(), checksum = @checksum
@@ -305,12 +338,13 @@ fn Encoder.add_run(edit self, blocks: [[u8]], is_flushed: Bool = false) -> Size 
   proof nothing_is_added(@output())
   for i, plan in plans {
     invariant @context == old @context and @is_like(old self)
+    invariant @sizes.blocks == old @sizes.blocks + i
     invariant @checksum == checksum_after(old @checksum, blocks, i)
     invariant adds(
       (old self).output(),
       all_of(blocks[..i]),
       @output(),
-      have_end(blocks, i, @context.block_size),
+      have_end(blocks, i, @context.block_size) and not is_flushed,
     )
 
     spec before = @output()
@@ -323,7 +357,7 @@ fn Encoder.add_run(edit self, blocks: [[u8]], is_flushed: Bool = false) -> Size 
       before,
       blocks[i],
       @output(),
-      blocks[i].size < @context.block_size,
+      blocks[i].size < @context.block_size and not is_flushed,
     )
     if better is not none { return i + 1 }
   }
@@ -334,13 +368,20 @@ fn Encoder.add_run(edit self, blocks: [[u8]], is_flushed: Bool = false) -> Size 
 fn Encoder.add_frame(edit self, choice: Choice, plain_size: Size, block: [u8], start: Start) {
   proved require choice.is_for(@context, block, start)
     and start.checksum == crc32_of(@checksum, block)
+  proved require if start.is_flushed { 0 < block.size < @context.block_size }
   proved require if @context.adapts {
     @can_afford(choice, block.size, plain_size)
   } else {
     choice.source is :known(0) and choice.frame.size == plain_size
   }
 
-  claim adds((old self).output(), block, @output(), block.size < @context.block_size)
+  claim adds(
+    (old self).output(),
+    block,
+    @output(),
+    block.size < @context.block_size and not start.is_flushed,
+  )
+  claim @sizes.blocks == old @sizes.blocks + 1
   claim @context == (old @context).after(choice.source)
     and @checksum == start.checksum
     and @is_like(old self)
@@ -369,7 +410,7 @@ fn Encoder.add_frame(edit self, choice: Choice, plain_size: Size, block: [u8], s
 // Shows a block to the watcher. If that offers a model which helps the block, and the stream can
 // afford it, this returns the block's frame with that model.
 fn Encoder.with_new_model(edit self, plan: Plan, block: [u8], start: Start) -> Choice? {
-  proved require @context.adapts and block.size <= @context.block_size
+  proved require @context.adapts and block.size <= @context.block_size - Int(start.is_flushed)
   claim @output() == (old self).output() and @sizes == old @sizes and @is_like(old self)
   claim if result is some(choice) {
     choice.is_for(@context, block, start) and @can_afford(choice, block.size, plan.plain_size)
@@ -407,7 +448,8 @@ type Plan { choice: Choice, plain_size: Size, estimate: Estimate = Estimate {} }
 
 // `models` has the chances of the context's models, if the stream adapts.
 fn plan_block(context: Context, models: [Chances], symbols: [u8], start: Start) -> Plan {
-  proved require symbols.size <= context.block_size and models.size <= context.models.size
+  proved require symbols.size <= context.block_size - Int(start.is_flushed)
+  proved require models.size <= context.models.size
   claim result.is_for(context, symbols, start)
   claim never panics except [likeliest.cost_of]
   claim terminates
@@ -432,7 +474,7 @@ fn smaller(take a: Choice, take b: Choice) -> Choice {
 }
 
 fn store_block(context: Context, symbols: [u8], start: Start) -> Choice {
-  proved require symbols.size <= context.block_size and context.adapts
+  proved require symbols.size <= context.block_size - Int(start.is_flushed) and context.adapts
   claim result.is_for(context, symbols, start) and result.source is :stored
   claim result.frame.size <= symbols.size + max_overhead
 
@@ -453,7 +495,7 @@ fn store_block(context: Context, symbols: [u8], start: Start) -> Choice {
 type Coded { count: Size, is_short: Bool, drawn: List<u8>, named: List<u8> }
 
 fn code_block(model: Model, block_size: BlockSize, symbols: [u8], start: Start) -> Coded {
-  proved require symbols.size <= block_size
+  proved require symbols.size <= block_size - Int(start.is_flushed)
   claim result.is_for(model, block_size, symbols, start)
 
   var drawn = start.stack(), named = start.stack()

@@ -260,6 +260,8 @@ fn read_stored(
 }
 
 fn read_flushed_stored(bytes: [u8], block_size: BlockSize) -> Reading<Frame> {
+  proved require bytes.size >= 1
+
   var at = 1
   count = leb128.read(bytes, edit at) else return unreadable_number(bytes[1..])
   if count >= block_size { return :invalid }

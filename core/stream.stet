@@ -8,20 +8,16 @@ import ./format { Frame, frame_at, header_at }
 import ./likeliest
 import ./stack { Bits, Popped, Stack }
 
-// The symbols of a whole stream, or none if the bytes are anything else.
-pub spec fn symbols_of(bytes: [u8]) -> List<u8>? {
+// The symbols of a whole stream, or none if the bytes are anything else. Without `has_end`, the
+// bytes have to stop between two frames of a stream that goes on, as they do after a flush.
+pub spec fn symbols_of(bytes: [u8], has_end: Bool) -> List<u8>? {
   :whole(header, size) = header_at(bytes) else return none
-  symbols_in(
-    Context.of(header),
-    format.checksum_of_header(bytes[..size]),
-    bytes[size..],
-    has_end: true,
-  )
+  symbols_in(Context.of(header), format.checksum_of_header(bytes[..size]), bytes[size..], has_end)
 }
 
 // The same, but also none if there are more than `max_symbols`.
-pub spec fn symbols_within(bytes: [u8], max_symbols: Int) -> List<u8>? {
-  symbols = try symbols_of(bytes)
+pub spec fn symbols_within(bytes: [u8], max_symbols: Int, has_end: Bool) -> List<u8>? {
+  symbols = try symbols_of(bytes, has_end)
   if symbols.size <= max_symbols { symbols } else { none }
 }
 
@@ -131,16 +127,29 @@ pub proof fn frames_join(
 }
 
 // Nothing can follow the last frame.
-pub proof fn the_end_is_final(context: Context, checksum: u32, bytes: [u8], later: [u8]) {
-  require symbols_in(context, checksum, bytes, has_end: true) is not none, later.size > 0
+pub proof fn the_end_is_final(
+  context: Context,
+  checksum: u32,
+  bytes: [u8],
+  later: [u8],
+  has_end: Bool,
+) {
+  require symbols_in(context, checksum, bytes, has_end: true) is not none,
+    later.size > 0 or not has_end
   decreases bytes.size
-  claim symbols_in(context, checksum, bytes + later, has_end: true) is none
+  claim symbols_in(context, checksum, bytes + later, has_end) is none
 
   format.more_bytes_keep_a_frame(bytes, later, context.block_size, context.adapts)
   if frame_at(bytes, context.block_size, context.adapts) is :whole(frame, size)
       and not is_last(context, frame)
       and block_in(context, checksum, frame) is some(block) {
-    the_end_is_final(context.after(frame.source), crc32_of(checksum, block), bytes[size..], later)
+    the_end_is_final(
+      context.after(frame.source),
+      crc32_of(checksum, block),
+      bytes[size..],
+      later,
+      has_end,
+    )
   }
 }
 

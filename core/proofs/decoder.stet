@@ -18,6 +18,11 @@ spec fn symbols_for(frames: [(Frame, Size)], count: Int) -> Int {
   frames[..count].sum(frame => frame.0.count)
 }
 
+// Whether the bytes so far neither finish the stream, nor reach a flush that has more symbols.
+spec fn Decoder.needs_more(self) -> Bool {
+  @to_come([], has_end: true) is none and (@to_come([], has_end: false) else []).size == 0
+}
+
 spec fn ends_batch(frame: Frame) -> Bool { frame.source is :new(_, _) }
 
 // Whether the input has this frame after the ones before it, within the limit on symbols.
@@ -90,15 +95,15 @@ proof fn a_block_is_checked(
 proof fn checked_symbols_come_first(before: Decoder, symbols: [u8], after: Decoder) {
   require after.has_checked(before, symbols)
   claim after.input == before.input
-  claim every later: List<u8> {
-    before.to_come(later) == joined(symbols, after.to_come(later))
+  claim every later: List<u8>, has_end: Bool {
+    before.to_come(later, has_end) == joined(symbols, after.to_come(later, has_end))
   } by {
     (used, rest) = (before.input[before.used..after.used], after.input[after.used..] + later)
     if before.context is some(context) {
       if not after.has_ended {
-        stream.frames_join(context, before.checksum, used, symbols, rest, has_end: true)
-      } else if rest.size > 0 {
-        stream.the_end_is_final(context, before.checksum, used, rest)
+        stream.frames_join(context, before.checksum, used, symbols, rest, has_end)
+      } else if rest.size > 0 or not has_end {
+        stream.the_end_is_final(context, before.checksum, used, rest, has_end)
       }
     }
   }
@@ -116,11 +121,11 @@ proof fn a_header_decides(decoder: Decoder) {
 // Nor can they mend a frame that's invalid, fails its check or has too many symbols.
 proof fn a_bad_frame_is_final(decoder: Decoder) {
   require not decoder.has_ended
-  claim every later: List<u8> {
-    if decoder.context is some(context) and decoder.to_come(later) is not none {
+  claim every later: List<u8>, has_end: Bool {
+    if decoder.context is some(context) and decoder.to_come(later, has_end) is not none {
       match frame_at(decoder.input[decoder.used..], context.block_size, context.adapts) {
         :invalid => false
-        :incomplete => later.size > 0
+        :incomplete => later.size > 0 or (decoder.pending() == 0 and not has_end)
         :whole(frame, _) => stream.block_in(context, decoder.checksum, frame) is not none
           and decoder.symbols + frame.count <= decoder.max_symbols
       }

@@ -48,7 +48,7 @@ spec fn Coded.is_for(self, model: Model, block_size: Int, symbols: [u8], start: 
   @count == symbols.size
     and @count <= block_size
     and @is_short == (@count < block_size)
-    and max(@drawn.size, @named.size) <= 4 * @count + 6
+    and max(@drawn.size, @named.size) <= 4 * @count + 6 + Int(@is_short)
     and bits_back.popped(drawn.bits(), model, @count) == all_popped(symbols, start)
     and likeliest.popped(named.bits(), model, @count) == all_popped(symbols, start)
 }
@@ -102,18 +102,11 @@ spec fn checksum_after(checksum: u32, blocks: [[u8]], count: Int) -> u32 {
   crc32_of(checksum_after(checksum, blocks, count - 1), blocks[count - 1])
 }
 
-// The part of an encoder that coding a block reads and changes. `unused` is how many more symbols
-// the blocks that it has counted could hold.
-spec data Output { context: Context, unsent: List<u8>, checksum: u32, symbols: Int, unused: Int }
+// The part of an encoder that coding a block reads and changes.
+spec data Output { context: Context, unsent: List<u8>, checksum: u32, symbols: Int }
 
 spec fn Encoder.output(self) -> Output {
-  Output {
-    context: @context,
-    unsent: @unsent,
-    checksum: @checksum,
-    symbols: @sizes.symbols,
-    unused: @sizes.blocks * @context.block_size - @sizes.symbols,
-  }
+  Output { context: @context, unsent: @unsent, checksum: @checksum, symbols: @sizes.symbols }
 }
 
 // Whether `after` is `before` with the frames of some more symbols.
@@ -127,12 +120,10 @@ spec fn adds(before: Output, symbols: [u8], after: Output, has_end: Bool) -> Boo
 
   if not before.unsent.is_prefix_of(after.unsent) { return false }
   frames = after.unsent[before.unsent.size..]
-  unused = after.unused - before.unused
   symbols_in(before.context, before.checksum, frames, has_end) == some(symbols)
     and after.context == stream.context_after(before.context, frames)
     and after.checksum == crc32_of(before.checksum, symbols)
     and after.symbols == before.symbols + symbols.size
-    and if has_end { 0 < unused <= before.context.block_size } else { unused == 0 }
 }
 
 proof fn nothing_is_added(output: Output) { claim adds(output, [], output, has_end: false) }
@@ -176,11 +167,10 @@ proof fn the_stream_is_whole(encoder: Encoder, output: Output) {
   require adds(encoder.output(), encoder.waiting, output, has_end: true)
   claim every past: Past {
     if encoder.follows(past) {
-      symbols_of(past.bytes + output.unsent) == some(past.symbols)
+      symbols_of(past.bytes + output.unsent, has_end: true) == some(past.symbols)
         and header_at(past.bytes + output.unsent) is :whole(_, size)
         and size == encoder.header_size
         and output.symbols == past.symbols.size
-        and 0 < output.unused <= encoder.context.block_size
     }
   } by {
     the_stream_goes_on(encoder, past, encoder.waiting, output, has_end: true)
