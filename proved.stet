@@ -121,6 +121,7 @@ fn encode_in_pieces(
 
   var encoder = Encoder.new(model, block_size, adapt), bytes = List<u8>(), at = 0
   for piece in pieces {
+    // The encoder stands for all the symbols and bytes so far.
     invariant 0 <= at <= symbols.size and encoder.has_written(symbols[..at], bytes)
 
     written = symbols[at..].first_items(piece.size)
@@ -148,6 +149,7 @@ fn decode_in_pieces(bytes: [u8], sizes: [Size], has_end: Bool) -> List<u8> {
 
   var decoder = Decoder.new(), symbols = List<u8>(), rest = bytes
   for size in sizes {
+    // What has been returned, and what's still to come, make up the stream.
     invariant meaning == joined(symbols, decoder.to_come(rest, has_end))
 
     piece = rest.first_items(size)

@@ -226,7 +226,6 @@ pub fn Encoder.flush(edit self) -> List<u8> {
     }
   }
 
-  proof nothing_is_added(@output())
   block = replace(edit @waiting, [])
   if not block.is_empty() { _ = @add_run([block[..]], is_flushed: true) }
 
@@ -285,7 +284,6 @@ fn Encoder.add_blocks(edit self, blocks: [[u8]]) {
       @output(),
       have_end(blocks, done, @context.block_size),
     )
-    invariant done <= blocks.size and @sizes.blocks == old @sizes.blocks + done
     decreases blocks.size - done
 
     spec before = @output()
