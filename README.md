@@ -24,7 +24,7 @@ fn main() {
 | `fit(training)` | Returns a `Model`, from a sample of 65,536 symbols. You can set `states` and `sample_size`. Without `states`, it tries 1 to 8 and keeps the best. |
 | `Model.of_weights(states)` | Rounds a model that you already know. `to_bytes` and `from_bytes` save one. |
 | `likeliest_states(model, symbols)` | Guesses the mood behind each symbol. |
-| `Encoder`, `Decoder` | Handle a stream that's too long to hold. |
+| `Encoder`, `Decoder` | Handle a stream that's too long to hold. `flush` sends what's waiting. |
 | `Stack`, `push_block`, `pop_block` | The bare coder, with no header or checksum, for a format of your own. |
 
 `sizes.kept`, `sizes.bits_back` and `sizes.likeliest_path` are each the bytes of a whole stream, with its header, its models and 32 starting bits for each block. core/format.stet describes the stream.
@@ -57,6 +57,38 @@ fn main() {
 ```
 An encoder needs about 32 bytes for each symbol of a block, on each core that it uses. That's 2 MB at the default block size of 65,536. A decoder works on up to 16 blocks at once, and needs about 3 bytes for each of their symbols.
 
+## Sending what's waiting
+A symbol waits in the encoder until its block is full. `flush` ends that block early, and returns all the bytes that you haven't had yet, which are enough for a reader to return every symbol so far. The stream goes on, and its next block has room for a whole block size. You can flush any encoder at any time, and the reader needs no option.
+
+```stet
+import local/bitsback { Decoder, Encoder }
+
+fn main() {
+  var encoder = Encoder.new(bitsback.fit("....o...oo*o*!*o....".repeat(50)))
+  var decoder = Decoder.new()
+  for second in ["o", ".", "!", ".", "."] {
+    decoder.write(encoder.write(second))
+    if second == "!" { decoder.write(encoder.flush()) }
+    while decoder.next() is some(symbols) { Console.print(symbols.utf8_lossy()) }  // o.!
+  }
+
+  decoder.write(encoder.finish().bytes)
+  while decoder.next() is some(symbols) { Console.print(symbols.utf8_lossy()) }  // ..
+  decoder.finish()
+}
+```
+
+**A flush costs about 7 to 9 bytes,** and nothing if no symbol is waiting. Most of that is what any block costs: 4 bytes for its check, 1 or more for its size, and the rest of its last byte. Ending it early adds only its count of symbols, and about two bits. The count takes 1 byte for up to 127 symbols, 2 for up to 16,383, 3 for up to 2,097,151, and otherwise 4. So a short flush costs about 1.25 bytes more than a full block of the same symbols. Here's the demo's day:
+
+| Flushed | Bytes | For each flush | In blocks of that size, with no flush |
+|-|-|-|-|
+| Never | 13,883 | | |
+| Each hour | 14,079 | 8.2 | 14,024 |
+| Each minute | 23,454 | 6.6 | 21,609 |
+| Each second | 604,893 | 6.8 | 487,340 |
+
+A flushed block counts in `sizes.blocks`. If the stream adapts, it's like any other block: it takes a byte to name a later model, may bring a new one, or may be stored, with 5 bytes and its count. Readers that were built before `flush` refuse a flushed block as damaged.
+
 ## Adapting when the symbols change
 One model serves a whole stream, and symbols that it doesn't suit can take 16 bits each. With `adapt: true`, that's only the starting model. Each block may also use one of seven models that were sent earlier, bring a new one, or be stored uncoded. The reader needs no option.
 
@@ -78,9 +110,9 @@ fn main() {
 }
 ```
 
-Adapting never costs more than one byte for each block, and the stream is never larger than its header, its symbols and 12 bytes for each block. Both count the last block, even an empty one. So a small block's model may have to wait until earlier blocks have saved its bytes.
+Adapting never costs more than one byte for each block, and the stream is never larger than its header, its symbols and 12 bytes for each block. Both count each flushed block, and the last block, even an empty one. So a small block's model may have to wait until earlier blocks have saved its bytes.
 
-`sizes.model_bytes` is the total for the starting model and every new one. `sizes.bits_back` and `sizes.likeliest_path` are for the same models and stored blocks, and `sizes.without_adapting` is exactly what the starting model and block size would have given alone.
+`sizes.model_bytes` is the total for the starting model and every new one. `sizes.bits_back` and `sizes.likeliest_path` are for the same models and stored blocks, and `sizes.without_adapting` is exactly what the starting model and block size would have given alone, with the same flushes.
 
 The encoder fits only when a cheap check shows that the symbols have changed, and less and less often while that doesn't pay. It can miss a change that's worth only a few percent. core/watcher.stet has the details. These speeds are for four cores, and all but the last two are for 64 million symbols at the default block size:
 
@@ -115,7 +147,8 @@ bench/main.stet times 64 million of those symbols. On four cores of an AMD EPYC,
 proved.stet states the round trips, and core/stream.stet says what a stream means.
 
 **Everything comes back.**
-- `decompress` accepts what `compress` returns, and gives exactly the same symbols, for any model and block size, however often the model changes, if `max_symbols` allows that many. So do an `Encoder` and a `Decoder`, however the symbols and the bytes are cut into pieces.
+- `decompress` accepts what `compress` returns, and gives exactly the same symbols, for any model and block size, however often the model changes, if `max_symbols` allows that many. So do an `Encoder` and a `Decoder`, however the symbols and the bytes are cut into pieces, and wherever you flush.
+- After a flush, a `Decoder` that has only the bytes so far returns exactly the symbols so far, and doesn't fail, in whatever pieces they arrive.
 - On any stack, `pop_block` undoes `push_block`: it returns the symbols, and every borrowed bit is back in its place. The same holds for the likeliest path, and for `push_bytes`.
 - A stack, a model, a header and a frame each read back from their bytes.
 
@@ -126,11 +159,12 @@ proved.stet states the round trips, and core/stream.stet says what a stream mean
 
 **Damaged input is safe.**
 - No input can make `decompress`, a `Decoder`, `pop_block`, `Model.from_bytes` or `Stack.from_bytes` panic, and `decompress` and `Decoder.next` always end.
-- `decompress` succeeds only on a whole stream with nothing after it, with at most `max_symbols` symbols, in which every block gives back the CRC-32 of the header and the symbols so far. That includes stored blocks and those with a new model. A `Decoder` returns a block only once it has passed that check.
+- `decompress` succeeds only on a whole stream with nothing after it, with at most `max_symbols` symbols, in which every block gives back the CRC-32 of the header and the symbols so far. That includes stored blocks, flushed ones and those with a new model. A `Decoder` returns a block only once it has passed that check.
 
 **Sizes and buffers are bounded.**
 - `sizes.kept` is the number of bytes that were returned, and is no more than either of the other two sizes.
 - An adapting stream is no larger than `sizes.without_adapting` plus one byte for each block, and no larger than its header, its symbols and 12 bytes for each block. That `sizes.without_adapting` is the size of the real stream is only tested. Without the option, it's `sizes.kept`, and no new model or stored block is reported.
+- A flush counts one block if any symbols are waiting, and leaves none waiting. Otherwise it changes no size, and returns only what's unsent.
 - An encoder or a decoder has at most eight models that blocks can name, and never loses the starting one.
 - Both methods write a frame that decodes to its block, even the one that isn't kept.
 - Between calls, an encoder keeps less than one block of symbols, and none of its frames. If it adapts, it also keeps fewer than 65,536 recent symbols. A call of `Decoder.next` returns at most 16 blocks, and when it returns none, fewer bytes wait than the longest frame has, which is 26 plus 4 for each symbol of a block, and 65,539 more for a model if the stream adapts. Until the header is whole, fewer than 65,544 do.
@@ -140,18 +174,19 @@ proved.stet states the round trips, and core/stream.stet says what a stream mean
 - The round trips are about calls of the encoder that return. That `fit` never panics is only tested, as is the code that decides when to fit, and the encoder's 64-bit counts of bytes and symbols are checked for overflow at run time.
 - The likeliest path's costs come from `log2`. That each is 0 to 16 bits is checked at run time, and tested for all 65,536 frequencies.
 - They show that this version's decoder undoes this version's encoder, given IEEE floats. A change to both could keep them true, and only the stored streams would notice.
-- They don't say that the output is small, that an adapting stream ever finds a better model, or that `sizes.bits_back` and `sizes.likeliest_path` add up the right frames.
+- They don't say that the output is small, what a flush costs, that an adapting stream ever finds a better model, or that `sizes.bits_back` and `sizes.likeliest_path` add up the right frames.
 
 ## What's only tested
-- Eleven stored streams still decode, and are still written byte for byte. They cover every number of states, and stored/ has the ten that are long enough to pin the order of the float sums. A twelfth, which adapts, still decodes.
+- Eleven stored streams still decode, and are still written byte for byte. They cover every number of states, and stored/ has the ten that are long enough to pin the order of the float sums. A twelfth, which adapts, still decodes. Two short ones with flushes are pinned too.
 - The bits-back encoder writes what a plain version does, a block of 8,000 symbols costs its information to within 6 bytes, and paths are drawn as often as they should be. That waste grows with the block if some states are nearly impossible, and was up to 60 bytes for 65,536 symbols.
 - The likeliest path and training's counts agree with a search of every path.
 - Fitting finds known models and cycles, and giving `states` never beats leaving it out. Its sample is fair to the moods of a regular rhythm. It's still a local search, which may not find the best model there is.
 - Each reported size is that of a stream that the test lays out by itself, and that decodes. The size without adapting is that of the stream which is written without the option.
-- The same symbols give the same bytes, however they're divided among writes. An adapting stream's are the same on one core, and come out of the write that fills each block.
+- The same symbols, flushed at the same places, give the same bytes, however they're divided among writes. An adapting stream's are the same on one core, and come out of the write that fills each block.
+- A flush each minute costs at most 1.3 bytes more than a block of a minute. A stream that's flushed often adapts about as well as one with small blocks.
 - Adapting follows new codes, a new order, bursts of noise and rare alarms, in large blocks and small. It doesn't fit noise, or symbols that the model suits. test/adapting.sh checks the sizes of long streams, and slow/adapting.stet checks the times, though the gate doesn't run it.
 - Streams with a cut, or with lost, repeated or garbled blocks, are refused, and a `Decoder` first returns the blocks before the damage.
 - A stream with a flipped bit is refused, or else gives the right symbols. The check covers the header and the symbols, and not the version or how they were coded. So a flip is accepted if it names the other method where both write the same bytes, or another path that outputs the same symbols. A flip in a new model is noticed at the first block that it spoils, if there is one. The check is a CRC-32, which is no defense against someone who means to change the symbols. Nor can it tell apart records that end in their own CRC-32, so if your blocks are made of those, a mix of two streams with the same header can be accepted.
-- Memory doesn't grow with a stream's length. On one core, 30 million symbols go through an encoder and a decoder within 3 MB, and 200,000 tiny blocks within 200 KB. On all cores, 80 million symbols add less than 4 MB to the process. When adapting on one core, 4 million symbols, or 150 models, go through within 3.2 MB, and a decoder reads 5,000 forged models within 700 KB.
+- Memory doesn't grow with a stream's length. On one core, 30 million symbols go through an encoder and a decoder within 3 MB, and 200,000 tiny blocks or flushes within 200 KB. On all cores, 80 million symbols add less than 4 MB to the process. When adapting on one core, 4 million symbols, or 150 models, go through within 3.2 MB, and a decoder reads 5,000 forged models within 700 KB.
 
 On several cores, the system may show the process growing slowly, since the allocator keeps some of the pages that were freed. Measured by hand on four, with writes of a million symbols, it reached 48 MB after 12 billion symbols, and stayed between 48 and 55 MB up to 40 billion. In another run, the memory in use peaked at about 9.5 MB, for 6 million symbols and for 1.8 billion alike.
