@@ -144,37 +144,44 @@ It prints the moods that it found, and then:
 bench/main.stet times 64 million of those symbols. On four cores of an AMD EPYC, it compresses about 95 million a second by both methods, and decompresses about 160 million. One core does about 24 and 50 million. Fitting takes 0.3 to 0.8 seconds on four cores, and about 4 ms even for a few symbols, so fit one model for many short messages.
 
 ## What's proved
-proved.stet states the round trips, and core/stream.stet says what a stream means.
+proved.stet states the round trips, and core/stream.stet says what a stream means. A *frame* is the bytes of one block.
 
 **Everything comes back.**
-- `decompress` accepts what `compress` returns, and gives exactly the same symbols, for any model and block size, however often the model changes, if `max_symbols` allows that many. So do an `Encoder` and a `Decoder`, however the symbols and the bytes are cut into pieces, and wherever you flush.
+- `decompress` gives back exactly the symbols that `compress` was given, if `max_symbols` allows that many. That holds for any model and block size, however often the model changes.
+- So do an `Encoder` and a `Decoder`, however the symbols and the bytes are cut into pieces, and wherever you flush.
 - After a flush, a `Decoder` that has only the bytes so far returns exactly the symbols so far, and doesn't fail, in whatever pieces they arrive.
 - On any stack, `pop_block` undoes `push_block`: it returns the symbols, and every borrowed bit is back in its place. The same holds for the likeliest path, and for `push_bytes`.
 - A stack, a model, a header and a frame each read back from their bytes.
 
 **Any symbol can be coded.**
-- In every model, whether fitted, given or read from bytes, each symbol and each transition has a frequency of at least 1, and each table fills its 65,536 slots with no gap or overlap.
-- The floats that draw a path give every state a slot, however they round and however long the block is.
-- `push_block` can't panic. Nor can coding a block by both methods, apart from one check that's described below.
+- In every model, whether fitted, given or read from bytes, each symbol and each transition has a frequency of at least 1. A state's frequencies of each kind add up to exactly 65,536.
+- Rounding never rules out a state when a path is drawn, however long the block is.
+- `push_block` can't panic. Nor can coding a block by both methods, apart from the check on `log2` that's described below.
 
 **Damaged input is safe.**
 - No input can make `decompress`, a `Decoder`, `pop_block`, `Model.from_bytes` or `Stack.from_bytes` panic, and `decompress` and `Decoder.next` always end.
-- `decompress` succeeds only on a whole stream with nothing after it, with at most `max_symbols` symbols, in which every block gives back the CRC-32 of the header and the symbols so far. That includes stored blocks, flushed ones and those with a new model. A `Decoder` returns a block only once it has passed that check.
+- You never get a block that fails its check, which is the CRC-32 of the header and the symbols so far. That includes stored blocks, flushed ones and those with a new model. Which damage that check catches is only tested.
+- `decompress` succeeds only if the stream has its last block, nothing after that, and at most `max_symbols` symbols.
 
 **Sizes and buffers are bounded.**
-- `sizes.kept` is the number of bytes that were returned, and is no more than either of the other two sizes.
-- An adapting stream is no larger than `sizes.without_adapting` plus one byte for each block, and no larger than its header, its symbols and 12 bytes for each block. That `sizes.without_adapting` is the size of the real stream is only tested. Without the option, it's `sizes.kept`, and no new model or stored block is reported.
-- A flush counts one block if any symbols are waiting, and leaves none waiting. Otherwise it changes no size, and returns only what's unsent.
+- `sizes.kept` is the number of bytes that were returned, and is no more than `sizes.bits_back` or `sizes.likeliest_path`.
+- An adapting stream is no larger than `sizes.without_adapting` plus one byte for each block. It's also no larger than its header, its symbols and 12 bytes for each block.
+- A stream that doesn't adapt reports no new model or stored block, and its `sizes.without_adapting` is `sizes.kept`.
+- A flush ends the waiting symbols as one block. If none are waiting, it adds nothing to the stream or its sizes.
 - An encoder or a decoder has at most eight models that blocks can name, and never loses the starting one.
 - Both methods write a frame that decodes to its block, even the one that isn't kept.
-- Between calls, an encoder keeps less than one block of symbols, and none of its frames. If it adapts, it also keeps fewer than 65,536 recent symbols. A call of `Decoder.next` returns at most 16 blocks, and when it returns none, fewer bytes wait than the longest frame has, which is 26 plus 4 for each symbol of a block, and 65,539 more for a model if the stream adapts. Until the header is whole, fewer than 65,544 do.
+- Between calls, an encoder keeps less than one block of symbols, and none of its frames. If it adapts, it also keeps fewer than 65,536 recent symbols.
+- A call of `Decoder.next` returns no more symbols than 16 full blocks have.
+- When `Decoder.next` returns none, less than one frame is waiting. That's under 26 bytes plus 4 times the block size, and 65,539 more if the stream adapts. Until the header is whole, it's under 65,544 bytes.
 
 ### Where the proofs stop
 - They don't cover running out of memory or time. A few forged bytes can ask for 16 blocks of 16 million symbols, unless you pass `max_symbols`. Even then, a `Decoder` keeps a frame's bytes until they have all arrived, which can be 64 MB.
-- The round trips are about calls of the encoder that return. That `fit` never panics is only tested, as is the code that decides when to fit, and the encoder's 64-bit counts of bytes and symbols are checked for overflow at run time.
+- What's proved of `compress` and an `Encoder` holds for calls that return. That they always return, and that `fit` does, is only tested. The encoder's 64-bit counts of bytes and symbols are checked for overflow at run time.
+- A flush is proved to deliver its symbols only if its bytes arrive undamaged. Damage can make a frame look longer, and a `Decoder` then waits for the rest with no error, even through later flushes.
+- Of the reported sizes, only `sizes.kept` is proved to be that of a real stream. For the sizes that it's compared with above, that's only tested.
 - The likeliest path's costs come from `log2`. That each is 0 to 16 bits is checked at run time, and tested for all 65,536 frequencies.
-- They show that this version's decoder undoes this version's encoder, given IEEE floats. A change to both could keep them true, and only the stored streams would notice.
-- They don't say that the output is small, what a flush costs, that an adapting stream ever finds a better model, or that `sizes.bits_back` and `sizes.likeliest_path` add up the right frames.
+- The proofs show that this version's decoder undoes this version's encoder, given IEEE floats. A change to both could keep them true, and only the stored streams would notice.
+- They don't say that the output is small, what a flush costs, or that an adapting stream ever finds a better model.
 
 ## What's only tested
 - Eleven stored streams still decode, and are still written byte for byte. They cover every number of states, and stored/ has the ten that are long enough to pin the order of the float sums. A twelfth, which adapts, still decodes. Two short ones with flushes are pinned too.
