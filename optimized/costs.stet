@@ -1,0 +1,5 @@
+// test/costs.sh builds and runs this.
+
+import ./waste
+
+fn main() { waste.check_all() }
