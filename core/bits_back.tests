@@ -1,4 +1,5 @@
 import random
+import ./model { StateWeights }
 import ./plain
 import ./samples
 
@@ -58,6 +59,41 @@ test "states that are nearly impossible waste little" {
   // which comes to 1.24 bits.
   states = each(1..=8)
   expect -1.25 < waste(samples.random_model(states, u32(states))) < 9.0 + 32.0
+}
+
+// Each state outputs one code, and stays for about `length` symbols. Fitting gives such a model for
+// a machine that goes through phases, and nearly every path is then nearly impossible.
+fn sharp_model(codes: [u8], length: u32) -> Model {
+  count = codes.size
+  Model.of_weights(List.filled_by(count, state => StateWeights {
+    transitions: List.filled_by(count, to => {
+      if to == state { length } else { u32(to == (state + 1) % count) }
+    }),
+    outputs: [(codes[state], 1)],
+  })) else never
+}
+
+test "a block wastes little, whatever its codes and whatever the stack holds" (
+  states: StateCount,
+  first_code: u8,
+  step: u8,
+  length: u16,
+  lent: List<u8>,
+  seed: u32,
+) {
+  set_time_limit(120s)
+  codes = List.filled_by(states, i => first_code +% (u8(i) *% (step | 1)))
+  model = sharp_model(codes, u32(length) + 1)
+  symbols = List.filled_by(20_000, i => codes[i / (Int(length) + 1) % states])
+  information = plain.information(model, symbols) / 8.0
+
+  var rng = random.new(seed)
+  for held in [lent, rng.bytes(16), List.filled(16, u8(0)), List.filled(16, u8(255))] {
+    var stack = stack_holding(held)
+    before = stack.to_bytes().size
+    push(edit stack, model, symbols)
+    expect F64(stack.to_bytes().size - before) <= information + 60.0
+  }
 }
 
 test "a long run of symbols that the model never saw doesn't wear the belief away" {
