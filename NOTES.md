@@ -13,7 +13,8 @@ None.
 7. Damaged input never crashes my program, and I never get a block whose symbols don't match its CRC-32. So an accident that changes a symbol is refused, but for a chance of about 1 in 2^32, or a mix of two streams of records that end in their own CRC-32. Damage that changes none may be accepted.
 8. Adapting never costs me more than one byte for each block, over the same stream without it. And an adapting stream is never larger than its header, its symbols and 12 bytes for each block. Both count each block that a flush ended, and the last block, even an empty one.
 9. After a flush, the bytes that I've been given are enough for a reader to return every symbol that I've written.
-10. A stream that I never flush has the same bytes as it had before there were flushes, and old streams still decode.
+10. Every stream and every stack that I've already saved still gives back its symbols and its borrowed bits, by the same calls.
+11. With a model that was fitted to my symbols, bits-back coding costs about their information, whatever their codes and whatever the stack holds. The older `push_block` is the exception, since rule 10 fixes its bytes.
 
 ## Other rules
 - A symbol is a byte, a model has 1 to 8 states, and the method is chosen for each block.
@@ -23,8 +24,8 @@ None.
 - Both methods use the same model, which is fitted to make the symbols likely over all paths.
 - A block has 1 to 16,777,216 symbols, so that a header can't ask its reader for more memory than that.
 - Only an adapting stream stores symbols uncoded. In any other, unless I give `states`, noise gets a flat model, and grows by 16 bytes, and about 8 more for each block, and a model that doesn't suit the symbols can double their size.
-- An adapting stream is version 2 of the format, even if its model never changes. Any other is still version 1.
-- A flush doesn't change the version, since the header may have gone already. A reader from before there were flushes takes a flushed block for a damaged one.
+- An adapting stream is version 4 of the format, even if its model never changes. Any other is version 3. Versions 1 and 2 are read but not written, and a reader that knows only those refuses a new stream's header.
+- A flush doesn't change the version, since the header may have gone already.
 - A flush never ends the stream, so one that stops just after a flush is incomplete. A flushed block with no symbols is damage.
 - For a flushed stream, the size without adapting is that of one which is flushed at the same places.
 - A block is stored only if that's smaller than coding it. Of the earlier models, only the one that looks best for it is tried, and a tie goes to the starting one.

@@ -25,9 +25,9 @@ fn main() {
 | `Model.of_weights(states)` | Rounds a model that you already know. `to_bytes` and `from_bytes` save one. |
 | `likeliest_states(model, symbols)` | Guesses the mood behind each symbol. |
 | `Encoder`, `Decoder` | Handle a stream that's too long to hold. `flush` sends what's waiting. |
-| `Stack`, `push_block`, `pop_block` | The bare coder, with no header or checksum, for a format of your own. |
+| `Stack`, `push_symbols`, `pop_symbols` | The bare coder, with no header or checksum, for a format of your own. |
 
-`sizes.kept`, `sizes.bits_back` and `sizes.likeliest_path` are each the bytes of a whole stream, with its header, its models and 32 starting bits for each block. core/format.stet describes the stream.
+`sizes.kept`, `sizes.bits_back` and `sizes.likeliest_path` are each the bytes of a whole stream, with its header, its models and 32 starting bits for each block. core/format.stet describes the stream. It's written as version 3, or 4 if it adapts, which older readers refuse. Streams of versions 1 and 2 still decode.
 
 ## Streams, and borrowing your own bits
 ```stet
@@ -50,11 +50,13 @@ fn main() {
   // The path is drawn from the note's bits, and popping the block puts them back.
   var stack = Stack.new()
   stack.push_bytes("a note")
-  bitsback.push_block(edit stack, model, "..o*!")
-  Console.print(bitsback.pop_block(edit stack, model, 5).utf8_lossy())
+  bitsback.push_symbols(edit stack, model, "..o*!")
+  Console.print(bitsback.pop_symbols(edit stack, model, 5).utf8_lossy())
   Console.print(stack.pop_bytes(6).utf8_lossy())
 }
 ```
+`push_block` and `pop_block` are the older form of those two calls, and can waste ten times a block's information or more. They stay for stacks that you've already saved. A stack doesn't say which pair wrote it, and the wrong one pops other symbols with no error. So does another model, so save yours with `to_bytes`, since `fit` may find a different one in a later version.
+
 An encoder needs about 32 bytes for each symbol of a block, on each core that it uses. That's 2 MB at the default block size of 65,536. A decoder works on up to 16 blocks at once, and needs about 3 bytes for each of their symbols.
 
 ## Sending what's waiting
@@ -87,7 +89,7 @@ fn main() {
 | Each minute | 23,454 | 6.6 | 21,609 |
 | Each second | 604,893 | 6.8 | 487,340 |
 
-A flushed block counts in `sizes.blocks`. If the stream adapts, it's like any other block: it takes a byte to name a later model, may bring a new one, or may be stored, with 5 bytes and its count. Readers that were built before `flush` refuse a flushed block as damaged.
+A flushed block counts in `sizes.blocks`. If the stream adapts, it's like any other block: it takes a byte to name a later model, may bring a new one, or may be stored, with 5 bytes and its count.
 
 ## Adapting when the symbols change
 One model serves a whole stream, and symbols that it doesn't suit can take 16 bits each. With `adapt: true`, that's only the starting model. Each block may also use one of seven models that were sent earlier, bring a new one, or be stored uncoded. The reader needs no option.
@@ -150,16 +152,16 @@ proved.stet states the round trips, and core/stream.stet says what a stream mean
 - `decompress` gives back exactly the symbols that `compress` was given, if `max_symbols` allows that many. That holds for any model and block size, however often the model changes.
 - So do an `Encoder` and a `Decoder`, however the symbols and the bytes are cut into pieces, and wherever you flush.
 - After a flush, a `Decoder` that has only the bytes so far returns exactly the symbols so far, and doesn't fail, in whatever pieces they arrive.
-- On any stack, `pop_block` undoes `push_block`: it returns the symbols, and every borrowed bit is back in its place. The same holds for the likeliest path, and for `push_bytes`.
+- On any stack, `pop_symbols` undoes `push_symbols`: it returns the symbols, and every borrowed bit is back in its place. The same holds for `pop_block` and `push_block`, for the likeliest path, and for `push_bytes`.
 - A stack, a model, a header and a frame each read back from their bytes.
 
 **Any symbol can be coded.**
 - In every model, whether fitted, given or read from bytes, each symbol and each transition has a frequency of at least 1. A state's frequencies of each kind add up to exactly 65,536.
 - Rounding never rules out a state when a path is drawn, however long the block is.
-- `push_block` can't panic. Nor can coding a block by both methods, apart from the check on `log2` that's described below.
+- `push_symbols` and `push_block` can't panic. Nor can coding a block by both methods, apart from the check on `log2` that's described below.
 
 **Damaged input is safe.**
-- No input can make `decompress`, a `Decoder`, `pop_block`, `Model.from_bytes` or `Stack.from_bytes` panic, and `decompress` and `Decoder.next` always end.
+- No input can make `decompress`, a `Decoder`, `pop_symbols`, `pop_block`, `Model.from_bytes` or `Stack.from_bytes` panic, and `decompress` and `Decoder.next` always end.
 - You never get a block that fails its check, which is the CRC-32 of the header and the symbols so far. That includes stored blocks, flushed ones and those with a new model. Which damage that check catches is only tested.
 - `decompress` succeeds only if the stream has its last block, nothing after that, and at most `max_symbols` symbols.
 
@@ -184,8 +186,9 @@ proved.stet states the round trips, and core/stream.stet says what a stream mean
 - They don't say that the output is small, what a flush costs, or that an adapting stream ever finds a better model.
 
 ## What's only tested
-- Eleven stored streams still decode, and are still written byte for byte. They cover every number of states, and stored/ has the ten that are long enough to pin the order of the float sums. A twelfth, which adapts, still decodes. Two short ones with flushes are pinned too.
-- The bits-back encoder writes what a plain version does, a block of 8,000 symbols costs its information to within 6 bytes, and paths are drawn as often as they should be. That waste grows with the block if some states are nearly impossible, and was up to 60 bytes for 65,536 symbols.
+- Stored streams of all four versions still decode, with flushes and without, and those of versions 3 and 4 are still written byte for byte. They cover every number of states, and stored/ has those that are long enough to pin the order of the float sums. A saved stack still pops by `pop_block`, and `push_block` still writes it.
+- The bits-back encoder writes what a plain version does, and paths are drawn as often as they should be.
+- Bits-back coding costs about a block's information, for any codes and on any stack that was tried. It wastes a byte or so if every state is plausible. A state that's nearly impossible is still drawn once in 65,536 symbols, which wastes up to 4 bytes. With seven such states, that's about 27 bytes for 65,536 symbols, and was under 100 on each of thousands of stacks.
 - The likeliest path and training's counts agree with a search of every path.
 - Fitting finds known models and cycles, and giving `states` never beats leaving it out. Its sample is fair to the moods of a regular rhythm. It's still a local search, which may not find the best model there is.
 - Each reported size is that of a stream that the test lays out by itself, and that decodes. The size without adapting is that of the stream which is written without the option.
@@ -193,7 +196,7 @@ proved.stet states the round trips, and core/stream.stet says what a stream mean
 - A flush each minute costs at most 1.3 bytes more than a block of a minute. A stream that's flushed often adapts about as well as one with small blocks.
 - Adapting follows new codes, a new order, bursts of noise and rare alarms, in large blocks and small. It doesn't fit noise, or symbols that the model suits. test/adapting.sh checks the sizes of long streams, and slow/adapting.stet checks the times, though the gate doesn't run it.
 - Streams with a cut, or with lost, repeated or garbled blocks, are refused, and a `Decoder` first returns the blocks before the damage.
-- A stream with a flipped bit is refused, or else gives the right symbols. The check covers the header and the symbols, and not the version or how they were coded. So a flip is accepted if it names the other method where both write the same bytes, or another path that outputs the same symbols. A flip in a new model is noticed at the first block that it spoils, if there is one. The check is a CRC-32, which is no defense against someone who means to change the symbols. Nor can it tell apart records that end in their own CRC-32, so if your blocks are made of those, a mix of two streams with the same header can be accepted.
+- A stream with a flipped bit is refused, or else gives the right symbols. The check covers the header and the symbols, and not whether the stream adapts or how they were coded. So a flip is accepted if it names the other method where both write the same bytes, or another path that outputs the same symbols. A flip in a new model is noticed at the first block that it spoils, if there is one. The check is a CRC-32, which is no defense against someone who means to change the symbols. Nor can it tell apart records that end in their own CRC-32, so if your blocks are made of those, a mix of two streams with the same header can be accepted.
 - Memory doesn't grow with a stream's length. On one core, 30 million symbols go through an encoder and a decoder within 3 MB, and 200,000 tiny blocks or flushes within 200 KB. On all cores, 80 million symbols add less than 4 MB to the process. When adapting on one core, 4 million symbols, or 150 models, go through within 3.2 MB, and a decoder reads 5,000 forged models within 700 KB.
 
 On several cores, the system may show the process growing slowly, since the allocator keeps some of the pages that were freed. Measured by hand on four, with writes of a million symbols, it reached 48 MB after 12 billion symbols, and stayed between 48 and 55 MB up to 40 billion. In another run, the memory in use peaked at about 9.5 MB, for 6 million symbols and for 1.8 billion alike.

@@ -89,20 +89,38 @@ pub fn fit(
 
 // Pushes one block of symbols by bits-back coding, and draws its path from the bits that are
 // already on the stack. It needs 32 bytes of memory for each symbol.
+pub fn push_symbols(edit onto: Stack, by: Model, symbols: [u8]) {
+  claim never panics
+  claim terminates
+
+  bits_back.push(edit onto, by, symbols, :keyed)
+}
+
+// Undoes a `push_symbols` of `count` symbols with the same model, and gives back every borrowed
+// bit.
+// Nothing is checked: any stack pops as some symbols.
+pub fn pop_symbols(edit from: Stack, by: Model, count: Size) -> List<u8> {
+  claim never panics
+  claim terminates
+
+  bits_back.pop(edit from, by, count, :keyed)
+}
+
+// The older form of `push_symbols`, which can waste many times a block's information. It's only for
+// formats that already use it.
 pub fn push_block(edit onto: Stack, by: Model, symbols: [u8]) {
   claim never panics
   claim terminates
 
-  bits_back.push(edit onto, by, symbols)
+  bits_back.push(edit onto, by, symbols, :plain)
 }
 
-// Undoes a `push_block` of `count` symbols with the same model, and gives back every borrowed bit.
-// Nothing is checked: any stack pops as some symbols.
+// Undoes a `push_block`. It can't undo a `push_symbols`, and a stack doesn't say which it holds.
 pub fn pop_block(edit from: Stack, by: Model, count: Size) -> List<u8> {
   claim never panics
   claim terminates
 
-  bits_back.pop(edit from, by, count)
+  bits_back.pop(edit from, by, count, :plain)
 }
 
 // Returns the state that outputs each symbol, on the single likeliest path.

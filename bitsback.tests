@@ -55,13 +55,15 @@ test "noise grows by only a few bytes" {
 // Stored streams have to stay readable, so these bytes may only change with the format's version.
 test "a stream that was written earlier still decodes" {
   symbols = "aaaaaaabaaaabbcbbabcbbbcaaaaaaabaaabaaaacbbbbcbabbaaaaab?"
-  stored = "42420132000000230002ca9907b266016080b00680cc01019ce6cc0196b306016080cc0180e404"
-    + "80cc01019b309c101f95ec61a92869dc0b1c1e07052f74d44ad723"
-  expect codec.hex(compress(symbols, samples.blurry_model(), 50).bytes) == stored
-  expect decompress(codec.from_hex(stored) else never, 1000) == symbols.bytes
+  header = "32000000230002ca9907b266016080b00680cc01019ce6cc0196b306016080cc0180e40480cc01019b"
+  older = "424201{header}309c101f95ec61a92869dc0b1c1e07052f74d44ad723"
+  newer = "424203{header}2d0fae4439f0428d9b3649bd1e074b11e83d376930"
+  expect codec.hex(compress(symbols, samples.blurry_model(), 50).bytes) == newer
+  expect decompress(codec.from_hex(each(older, newer)) else never, 1000) == symbols.bytes
 }
 
-// Version 1 wrote these. Never write them again: if one fails, the format has changed.
+// Version 1 wrote each NAME.bb, and version 3 wrote NAME.3.bb. Never write them again: if one
+// fails, the format has changed.
 //
 // Adding floats in another order moves the end of a span only once in a few hundred symbols, so
 // they're long. The first eight have one model of each size, in which every term of every sum
@@ -79,13 +81,15 @@ table Stored   | symbols: Int | checksum: u32 | bits_back_blocks: Int {
   states_7     | 4000         | 0xca64_c24c   | 2
   states_8     | 4000         | 0x725b_d375   | 2
   lopsided     | 4000         | 0x498f_c924   | 1   // Eight states, with chances down to 2^-16.
-  short_blocks | 2000         | 0xfcbc_8a27   | 34  // Of 41, the last of which is empty.
+  short_blocks | 2000         | 0xfcbc_8a27   | 36  // Of 41, the last of which is empty.
 }
 
 test "long stored streams still decode, and are still written the same way" {
   stored = each(Stored.all)
-  (_, bytes) = stored_streams.first_where(file => file.0 == "{stored.name}.bb") else never
+  (_, older) = stored_streams.first_where(file => file.0 == "{stored.name}.bb") else never
+  (_, bytes) = stored_streams.first_where(file => file.0 == "{stored.name}.3.bb") else never
   symbols = decompress(bytes)
+  expect decompress(older) == symbols
   expect symbols.size == stored.symbols and crc.crc32(0, symbols) == stored.checksum
 
   :whole(header, _) = format.read_header(bytes) else never
@@ -97,10 +101,10 @@ test "a block borrows the caller's own bits, and gives them back" {
   model = samples.blurry_model()
   var stack = Stack.new()
   stack.push_bytes("a note")
-  push_block(edit stack, model, "abbacab")
+  push_symbols(edit stack, model, "abbacab")
 
   var received = Stack.from_bytes(stack.to_bytes()) else never
-  expect pop_block(edit received, model, 7) == "abbacab".bytes
+  expect pop_symbols(edit received, model, 7) == "abbacab".bytes
   expect received.pop_bytes(6) == "a note".bytes and received == Stack.new()
 }
 
@@ -135,10 +139,14 @@ test "this stream is refused with any bit flipped" {
   expect harmless_flips(three_blocks()).is_empty()
 }
 
-test "with one state, both methods write the same payload, so the method's bit can flip" {
+test "if both methods write the same payload, the method's bit can flip" {
+  // With one state and one symbol, two plain draws undo each other, and keyed ones don't.
+  older = codec.from_hex("42420100000100070001feff07ff03ff16013b617914f2") else never
+  expect decompress(older) == "a".bytes and harmless_flips(older) == [(16, 0)]
+
   bytes = compress("a").bytes
-  expect codec.hex(bytes) == "42420100000100070001feff07ff03ff16013b617914f2"
-  expect harmless_flips(bytes) == [(16, 0)]
+  expect codec.hex(bytes) == "42420300000100070001feff07ff03ff1601aa61c8925a"
+  expect harmless_flips(bytes).is_empty()
 }
 
 test "a flipped bit can name another path that outputs the same symbols" {

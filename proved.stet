@@ -12,6 +12,14 @@ pub fn a_block_comes_back(stack: Stack, model: Model, symbols: [u8]) -> Bool {
   claim result
 
   var changed = copy stack
+  bitsback.push_symbols(edit changed, model, symbols)
+  bitsback.pop_symbols(edit changed, model, symbols.size) == symbols and changed == stack
+}
+
+pub fn a_block_comes_back_by_the_older_calls(stack: Stack, model: Model, symbols: [u8]) -> Bool {
+  claim result
+
+  var changed = copy stack
   bitsback.push_block(edit changed, model, symbols)
   bitsback.pop_block(edit changed, model, symbols.size) == symbols and changed == stack
 }

@@ -19,8 +19,26 @@ import ./chances { Chances, Matrix, Row, is_belief, lane_sum, times_matrix, zero
 import ./model { Model, StateCount, max_states }
 import ./stack { Bits, Popped, Span, Stack, slot_count }
 
+// How a state is drawn. Saved data was written in both ways, so neither may ever change.
+//
+// Each state has a slot, even one that's nearly impossible, and drawing that wastes up to 32 bits.
+// It also pushes two spans of one slot, which decide all the bits that the next draw would read. So
+// a `plain` draw can repeat such a mistake for thousands of symbols. A `keyed` one mixes in a key
+// that changes with each symbol, so it's fair whatever those bits are.
+pub type Draw = plain | keyed
+
+// Returns a state's key, from the low bits of the number of symbols after it. The factor is odd, so
+// 65,536 draws in a row get every key, and it comes from the golden ratio, which spreads them
+// evenly.
+inline fn Draw.key(self, count: u16) -> u16 {
+  match self {
+    :plain => 0
+    :keyed => count *% 40_503
+  }
+}
+
 // What a stack holds, if its top is a block of `count` symbols that was coded by this method.
-internal spec fn popped(bits: Bits, model: Model, count: Int) -> Popped {
+internal spec fn popped(bits: Bits, model: Model, count: Int, draw: Draw) -> Popped {
   opaque
 
   claim result.symbols.size == max(count, 0)
@@ -31,11 +49,19 @@ internal spec fn popped(bits: Bits, model: Model, count: Int) -> Popped {
     Chances.of(model).first,
     model.first.top(bits),
     count,
+    draw,
   )
 }
 
 // The same, partway through a block: after the state `previous`, and with a belief about it.
-spec fn popped_after(bits: Bits, model: Model, belief: Row, previous: Int, count: Int) -> Popped {
+spec fn popped_after(
+  bits: Bits,
+  model: Model,
+  belief: Row,
+  previous: Int,
+  count: Int,
+  draw: Draw,
+) -> Popped {
   require 0 <= previous < model.states(), is_belief(belief, model.states())
   decreases count
   claim result.symbols.size == max(count, 0)
@@ -43,19 +69,30 @@ spec fn popped_after(bits: Bits, model: Model, belief: Row, previous: Int, count
   chances = Chances.of(model)
   posterior = Posterior.of(chances)
   if count <= 0 {
-    return Popped { symbols: [], rest: posterior.given_back(bits, belief, end_of_block, previous) }
+    return Popped {
+      symbols: [],
+      rest: posterior.given_back(bits, belief, end_of_block, previous, draw.key(0)),
+    }
   }
 
   state = model.transitions[previous].top(bits)
   moved = model.transitions[previous].under(bits)
   symbol = model.outputs[state].top(moved)
-  rest = posterior.given_back(model.outputs[state].under(moved), belief, state, previous)
-  popped_after(rest, model, chances.advanced(belief, symbol), state, count - 1).after([symbol])
+  rest = posterior.given_back(
+    model.outputs[state].under(moved),
+    belief,
+    state,
+    previous,
+    draw.key(u16.wrap(count)),
+  )
+  popped_after(rest, model, chances.advanced(belief, symbol), state, count - 1, draw)
+    .after([symbol])
 }
 
 // Pushes a block of symbols. It needs 32 bytes of memory for each.
-pub simd fn push(edit onto: Stack, model: Model, symbols: [u8]) {
-  claim popped(onto.bits(), model, symbols.size) == Popped { symbols, rest: (old onto).bits() }
+pub simd fn push(edit onto: Stack, model: Model, symbols: [u8], draw: Draw) {
+  claim popped(onto.bits(), model, symbols.size, draw)
+    == Popped { symbols, rest: (old onto).bits() }
   claim onto.bits().byte_count() <= (old onto).bits().byte_count() + 4 * symbols.size + 2
 
   chances = Chances.of(model)
@@ -71,7 +108,7 @@ pub simd fn push(edit onto: Stack, model: Model, symbols: [u8]) {
     _ = chances.advance(edit belief, symbol)
   }
 
-  var state = posterior.borrow(edit onto, belief, end_of_block, likely: 0)
+  var state = posterior.borrow(edit onto, belief, end_of_block, draw.key(0), likely: 0)
   for i, symbol in reverse symbols {
     invariant state < model.states()
     invariant onto.bits().byte_count() <= (old onto).bits().byte_count() + 4 * (symbols.size - i)
@@ -81,9 +118,16 @@ pub simd fn push(edit onto: Stack, model: Model, symbols: [u8]) {
       belief_at(chances, symbols, i),
       state,
       symbols.size - i,
+      draw,
     ) == Popped { symbols: symbols[i..], rest: (old onto).bits() }
 
-    previous = posterior.borrow(edit onto, beliefs[i], state, likely: state)
+    previous = posterior.borrow(
+      edit onto,
+      beliefs[i],
+      state,
+      draw.key(u16.wrap(symbols.size - i)),
+      likely: state,
+    )
     model.outputs[state].push(edit onto, symbol)
     model.transitions[previous].push(edit onto, state)
     state = previous
@@ -102,9 +146,11 @@ spec fn belief_at(chances: Chances, symbols: [u8], count: Int) -> Row {
   chances.advanced(belief_at(chances, symbols, count - 1), symbols[count - 1])
 }
 
-// Undoes a `push` of `count` symbols with the same model, and leaves the stack as it was before.
-pub simd fn pop(edit from: Stack, model: Model, count: Size) -> List<u8> {
-  claim popped((old from).bits(), model, count) == Popped { symbols: result, rest: from.bits() }
+// Undoes a `push` of `count` symbols with the same model and draw, and leaves the stack as it was
+// before.
+pub simd fn pop(edit from: Stack, model: Model, count: Size, draw: Draw) -> List<u8> {
+  claim popped((old from).bits(), model, count, draw)
+    == Popped { symbols: result, rest: from.bits() }
   claim result.size == count
 
   chances = Chances.of(model)
@@ -114,17 +160,17 @@ pub simd fn pop(edit from: Stack, model: Model, count: Size) -> List<u8> {
   var previous = model.first.pop(edit from)
   for i, edit symbol in symbols {
     invariant previous < model.states() and is_belief(belief, model.states())
-    invariant popped((old from).bits(), model, count)
-      == popped_after(from.bits(), model, belief, previous, count - i).after(symbols[..i])
+    invariant popped((old from).bits(), model, count, draw)
+      == popped_after(from.bits(), model, belief, previous, count - i, draw).after(symbols[..i])
 
     state = model.transitions[previous].pop_guessing(edit from, previous)
     symbol = model.outputs[state].pop(edit from)
-    posterior.give_back(edit from, belief, state, previous)
+    posterior.give_back(edit from, belief, state, previous, draw.key(u16.wrap(count - i)))
     _ = chances.advance(edit belief, symbol)
     previous = state
   }
 
-  posterior.give_back(edit from, belief, end_of_block, previous)
+  posterior.give_back(edit from, belief, end_of_block, previous, draw.key(0))
   symbols
 }
 
@@ -229,15 +275,22 @@ inline fn span_of(ends: Ends, state: Size) -> Span {
 }
 
 // Pops a state. Trying the likely one first lets the processor start on the next step early.
-inline fn Posterior.borrow(self, edit from: Stack, belief: Row, next: Size, likely: Size) -> Size {
+inline fn Posterior.borrow(
+  self,
+  edit from: Stack,
+  belief: Row,
+  next: Size,
+  key: u16,
+  likely: Size,
+) -> Size {
   proved require @can_follow(belief, next), likely < @states
   claim result < @states
-  claim @given_back(from.bits(), belief, next, result) == (old from).bits()
+  claim @given_back(from.bits(), belief, next, result, key) == (old from).bits()
   claim from.bits().byte_count() <= (old from).bits().byte_count()
 
   ends = @ends(belief, next)
-  proof stack.stirring_undoes_itself(from)
-  from.stir()
+  proof stack.stirring_undoes_itself(from, key)
+  from.stir(key)
 
   var state = likely
   if not span_of(ends, state).has(from.slot()) {
@@ -255,18 +308,32 @@ inline fn Posterior.borrow(self, edit from: Stack, belief: Row, next: Size, like
   state
 }
 
-inline fn Posterior.give_back(self, edit onto: Stack, belief: Row, next: Size, state: Size) {
+inline fn Posterior.give_back(
+  self,
+  edit onto: Stack,
+  belief: Row,
+  next: Size,
+  state: Size,
+  key: u16,
+) {
   proved require @can_follow(belief, next), state < @states
-  claim onto.bits() == @given_back((old onto).bits(), belief, next, state)
+  claim onto.bits() == @given_back((old onto).bits(), belief, next, state, key)
 
   onto.push(span_of(@ends(belief, next), state))
-  onto.stir()
+  onto.stir(key)
 }
 
-spec fn Posterior.given_back(self, bits: Bits, belief: Row, next: Int, state: Int) -> Bits {
+spec fn Posterior.given_back(
+  self,
+  bits: Bits,
+  belief: Row,
+  next: Int,
+  state: Int,
+  key: u16,
+) -> Bits {
   opaque
 
   require @can_follow(belief, next), 0 <= state < @states
 
-  bits.pushed(span_of(@ends(belief, next), state)).stirred()
+  bits.pushed(span_of(@ends(belief, next), state)).stirred(key)
 }

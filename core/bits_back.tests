@@ -15,15 +15,16 @@ test "popping restores the symbols and every borrowed bit" (
   lent: List<u8>,
   first: List<u8>,
   count: u8,
+  draw: Draw,
 ) {
   model = samples.random_model(states, seed)
   second = samples.outputs_of(model, count, seed)
   var stack = stack_holding(lent)
-  push(edit stack, model, first)
-  push(edit stack, model, second)
+  push(edit stack, model, first, draw)
+  push(edit stack, model, second, draw)
 
-  expect pop(edit stack, model, second.size) == second
-  expect pop(edit stack, model, first.size) == first
+  expect pop(edit stack, model, second.size, draw) == second
+  expect pop(edit stack, model, first.size, draw) == first
   expect stack == stack_holding(lent)
 }
 
@@ -32,25 +33,26 @@ test "any stack pops as symbols that push back to it" (
   seed: u32,
   bytes: List<u8>,
   count: u8,
+  draw: Draw,
 ) {
   model = samples.random_model(states, seed)
   var stack = stack_holding(bytes)
-  symbols = pop(edit stack, model, count)
-  push(edit stack, model, symbols)
+  symbols = pop(edit stack, model, count, draw)
+  push(edit stack, model, symbols, draw)
   expect stack == stack_holding(bytes)
 }
 
 // Returns how many more bits a sample of the model's outputs takes than its information.
-fn waste(model: Model) -> F64 {
+fn waste(model: Model, draw: Draw, start: u32 = 0x9e37_79b9) -> F64 {
   symbols = samples.outputs_of(model, 8000, 1)
-  var stack = Stack.of_word(0x9e37_79b9)
-  push(edit stack, model, symbols)
+  var stack = Stack.of_word(start)
+  push(edit stack, model, symbols, draw)
   F64(8 * stack.to_bytes().size - 32) - plain.information(model, symbols)
 }
 
 test "a block costs its information, and nothing for its path" {
   // Rounding up to a whole byte takes up to 8 bits.
-  expect -1.0 < waste(samples.blurry_model()) < 9.0
+  expect -1.0 < waste(samples.blurry_model(), each(Draw.all)) < 9.0
 }
 
 test "states that are nearly impossible waste little" {
@@ -58,7 +60,12 @@ test "states that are nearly impossible waste little" {
   // and wastes up to 32 bits. The other draws each gain a little from the 7 slots that they lost,
   // which comes to 1.24 bits.
   states = each(1..=8)
-  expect -1.25 < waste(samples.random_model(states, u32(states))) < 9.0 + 32.0
+  model = samples.random_model(states, u32(states))
+  expect -1.25 < waste(model, :plain) < 9.0 + 32.0
+
+  // Some stacks draw several by chance, so that's an average.
+  wastes = List.filled_by(20, i => waste(model, :keyed, 0x9e37_79b9 + u32(i)))
+  expect wastes.all(bits => bits > -1.25) and wastes.sum() / 20.0 < 9.0 + 32.0
 }
 
 // Each state outputs one code, and stays for about `length` symbols. Fitting gives such a model for
@@ -91,7 +98,7 @@ test "a block wastes little, whatever its codes and whatever the stack holds" (
   for held in [lent, rng.bytes(16), List.filled(16, u8(0)), List.filled(16, u8(255))] {
     var stack = stack_holding(held)
     before = stack.to_bytes().size
-    push(edit stack, model, symbols)
+    push(edit stack, model, symbols, :keyed)
     expect F64(stack.to_bytes().size - before) <= information + 60.0
   }
 }
@@ -99,20 +106,21 @@ test "a block wastes little, whatever its codes and whatever the stack holds" (
 test "a long run of symbols that the model never saw doesn't wear the belief away" {
   model = samples.random_model(each(1, 2, 8), 5)
   symbols = List.filled(3000, u8(7)) + samples.outputs_of(model, 3000, 5)
+  draw = each(Draw.all)
   var stack = Stack.new()
-  push(edit stack, model, symbols)
-  expect pop(edit stack, model, symbols.size) == symbols and stack == Stack.new()
+  push(edit stack, model, symbols, draw)
+  expect pop(edit stack, model, symbols.size, draw) == symbols and stack == Stack.new()
 }
 
 // Reads the path that the encoder drew, as the decoder does.
-fn drawn_path(take stack: Stack, model: Model, count: Size) -> List<u8> {
+fn drawn_path(take stack: Stack, model: Model, count: Size, draw: Draw) -> List<u8> {
   var path: List<u8> = [model.first.pop(edit stack)], seen = List<u8>()
-  for _ in 0..count {
+  for i in 0..count {
     previous = path.last() else never
     state = model.transitions[previous].pop(edit stack)
     symbol = model.outputs[state].pop(edit stack)
     stack.push(plain_span(model, seen, state, previous))
-    stack.stir()
+    stack.stir(draw.key(u16(count - i)))
     path.push(state)
     seen.push(symbol)
   }
@@ -121,12 +129,12 @@ fn drawn_path(take stack: Stack, model: Model, count: Size) -> List<u8> {
 }
 
 test "each path is drawn as often as it explains the symbols" {
-  model = samples.blurry_model()
+  (model, draw) = (samples.blurry_model(), each(Draw.all))
   var rng = random.new(1), drawn = Map<List<u8>, Int>()
   for _ in 0..4000 {
     var stack = stack_holding(rng.bytes(8))
-    push(edit stack, model, "abab")
-    drawn.increment(drawn_path(stack, model, 4))
+    push(edit stack, model, "abab", draw)
+    drawn.increment(drawn_path(stack, model, 4, draw))
   }
 
   for path in plain.all_paths(model, 4) {
@@ -169,22 +177,23 @@ fn plain_span(model: Model, seen: [u8], next: Size?, state: Size) -> Span {
   Span { start: edges[state], size: edges[state + 1] - edges[state] }
 }
 
-fn plain_borrow(edit stack: Stack, model: Model, seen: [u8], next: Size?) -> Size {
-  stack.stir()
+fn plain_borrow(edit stack: Stack, model: Model, seen: [u8], next: Size?, key: Int) -> Size {
+  stack.stir(u16(key % 65_536))
   spans = List.filled_by(model.states(), state => plain_span(model, seen, next, state))
   drawn = spans.find_where(span => span.has(stack.slot())) else never
   stack.pop(spans[drawn])
   drawn
 }
 
-test "the encoder writes what a plain one does" (states: StateCount, seed: u32) {
+test "the encoder writes what a plain one does" (states: StateCount, seed: u32, draw: Draw) {
   model = samples.random_model(states, seed)
   symbols = samples.outputs_of(model, 8, seed) + "?!" + samples.outputs_of(model, 4, ~seed)
 
+  factor = if draw is :keyed { 40_503 } else { 0 }
   var expected = Stack.of_word(seed)
-  var state = plain_borrow(edit expected, model, symbols, none)
+  var state = plain_borrow(edit expected, model, symbols, none, 0)
   for i, symbol in reverse symbols {
-    previous = plain_borrow(edit expected, model, symbols[..i], state)
+    previous = plain_borrow(edit expected, model, symbols[..i], state, factor * (symbols.size - i))
     expected.push(model.outputs[state].spans[symbol])
     expected.push(model.transitions[previous].spans[state])
     state = previous
@@ -193,6 +202,6 @@ test "the encoder writes what a plain one does" (states: StateCount, seed: u32) 
   expected.push(model.first.spans[state])
 
   var stack = Stack.of_word(seed)
-  push(edit stack, model, symbols)
+  push(edit stack, model, symbols, draw)
   expect stack == expected
 }

@@ -2,12 +2,14 @@
 
 must not panic
 
+import ./bits_back { Draw }
 import ./format { BlockSize, Header, Source, max_models }
 import ./model { Model }
 
 pub type Context {
   pub readonly block_size: BlockSize,
   pub readonly adapts: Bool,
+  pub readonly draw: Draw,
   pub readonly models: List<Model>,  // By slot, with the starting model first.
 }
   // The README gives this number, so it mustn't come from the code's own constant.
@@ -16,7 +18,12 @@ pub type Context {
 Context is Equal
 
 pub fn Context.of(take header: Header) -> Context {
-  Context { block_size: header.block_size, adapts: header.adapts, models: [header.model] }
+  Context {
+    block_size: header.block_size,
+    adapts: header.adapts,
+    draw: header.draw,
+    models: [header.model],
+  }
 }
 
 // Returns none for a stored block, or for a slot that has never been filled.

@@ -330,7 +330,7 @@ fn decode(context: Context, frame: Frame, frame_size: Size) -> Block {
 
   var stack = payload
   symbols = match frame.method {
-    :bits_back => bits_back.pop(edit stack, model, frame.count)
+    :bits_back => bits_back.pop(edit stack, model, frame.count, context.draw)
     :likeliest_path => likeliest.pop(edit stack, model, frame.count)
   }
 

@@ -417,7 +417,7 @@ fn Encoder.with_new_model(edit self, plan: Plan, block: [u8], start: Start) -> C
   _ = @watcher.watch(@context, block, plan.estimate, start.is_flushed)
   source = try @watcher.offer()
   :new(_, model) = source else never
-  choice = code_block(model, @context.block_size, block, start).choice(source, adapts: true)
+  choice = code_block(model, @context, block, start).choice(source, adapts: true)
 
   // Later blocks can pay for the model, if there are any.
   is_last = block.size < @context.block_size and not start.is_flushed
@@ -452,7 +452,7 @@ fn plan_block(context: Context, models: [Chances], symbols: [u8], start: Start) 
   claim never panics except [likeliest.cost_of]
   claim terminates
 
-  coded = code_block(context.models[0], context.block_size, symbols, start)
+  coded = code_block(context.models[0], context, symbols, start)
   plain = coded.choice(:known(0), adapts: false)
   plain_size = plain.frame.size
   if not context.adapts { return Plan { choice: plain, plain_size } }
@@ -460,7 +460,7 @@ fn plan_block(context: Context, models: [Chances], symbols: [u8], start: Start) 
   var best = coded.choice(:known(0), adapts: true)
   estimate = estimates.of_block(models, symbols, coded.bits())
   if estimate.slot > 0 {
-    recoded = code_block(context.models[estimate.slot], context.block_size, symbols, start)
+    recoded = code_block(context.models[estimate.slot], context, symbols, start)
     best = smaller(best, recoded.choice(:known(estimate.slot), adapts: true))
   }
 
@@ -492,16 +492,16 @@ fn store_block(context: Context, symbols: [u8], start: Start) -> Choice {
 // A block's payload by each method.
 type Coded { count: Size, is_short: Bool, drawn: List<u8>, named: List<u8> }
 
-fn code_block(model: Model, block_size: BlockSize, symbols: [u8], start: Start) -> Coded {
-  proved require symbols.size <= block_size - Int(start.is_flushed)
-  claim result.is_for(model, block_size, symbols, start)
+fn code_block(model: Model, context: Context, symbols: [u8], start: Start) -> Coded {
+  proved require symbols.size <= context.block_size - Int(start.is_flushed)
+  claim result.is_for(model, context, symbols, start)
 
   var drawn = start.stack(), named = start.stack()
-  bits_back.push(edit drawn, model, symbols)
+  bits_back.push(edit drawn, model, symbols, context.draw)
   likeliest.push(edit named, model, symbols)
   Coded {
     count: symbols.size,
-    is_short: symbols.size < block_size,
+    is_short: symbols.size < context.block_size,
     drawn: drawn.to_bytes(),
     named: named.to_bytes(),
   }

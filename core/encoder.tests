@@ -21,7 +21,7 @@ fn plain_number(n: Int) -> List<u8> {
 
 fn plain_header(model: Model, block_size: BlockSize) -> List<u8> {
   saved = model.to_bytes()
-  concat(["BB", [1], u32(block_size).le_bytes(), u16(saved.size).le_bytes(), saved])
+  concat(["BB", [3], u32(block_size).le_bytes(), u16(saved.size).le_bytes(), saved])
 }
 
 fn plain_frame(stack: Stack, is_bits_back: Bool, count: Size, is_last: Bool) -> List<u8> {
@@ -46,7 +46,7 @@ fn expect_real_sizes(model: Model, symbols: [u8], block_size: BlockSize) {
     block = symbols[start..].first_items(block_size)
     checksum = crc.crc32(0, header + symbols[..start + block.size])
     var drawn_stack = Stack.of_word(checksum), named_stack = Stack.of_word(checksum)
-    bits_back.push(edit drawn_stack, model, block)
+    bits_back.push(edit drawn_stack, model, block, :keyed)
     likeliest.push(edit named_stack, model, block)
 
     is_last = start + block_size > symbols.size
@@ -191,7 +191,7 @@ fn plain_coded(
   }
 
   if is_bits_back {
-    bits_back.push(edit stack, model, block)
+    bits_back.push(edit stack, model, block, :keyed)
   } else {
     likeliest.push(edit stack, model, block)
   }
@@ -203,7 +203,7 @@ fn plain_coded(
 fn expect_real_adapting_sizes(model: Model, symbols: [u8], block_size: BlockSize) -> Sizes {
   packed = encode(model, symbols, block_size, adapt: true)
   header = plain_header(model, block_size)
-  var kept = concat(["BB", [2], header[3..]]), drawn = copy kept, named = copy kept
+  var kept = concat(["BB", [4], header[3..]]), drawn = copy kept, named = copy kept
   var models: List<Model> = [model], sent = List<Model>(), wins = 0, stored = 0
   for start in 0..=symbols.size by block_size {
     block = symbols[start..].first_items(block_size)
@@ -326,7 +326,7 @@ fn expect_real_flushed_sizes(runs: [List<u8>], block_size: BlockSize, adapt: Boo
 
   packed = encode_flushed(runs, block_size, adapt, piece: 10_000)
   header = plain_header(samples.blurry_model(), block_size)
-  var kept = concat(["BB", [1 + u8(adapt)], header[3..]]), drawn = copy kept, named = copy kept
+  var kept = concat(["BB", [3 + u8(adapt)], header[3..]]), drawn = copy kept, named = copy kept
   var models: List<Model> = [samples.blurry_model()], checksum = crc.crc32(0, header)
   for i, block in blocks {
     checksum = crc.crc32(checksum, block)

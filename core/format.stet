@@ -1,6 +1,6 @@
 // The bytes of a compressed stream. It begins with a header:
 //
-//   3 bytes   'B', 'B' and the version, which is 2 if the stream adapts, and otherwise 1
+//   3 bytes   'B', 'B' and the version, which is 4 if the stream adapts, and otherwise 3
 //   4 bytes   the block size, lowest byte first
 //   2 bytes   the size of the model, likewise
 //   the rest  the model (model_format.stet)
@@ -13,7 +13,7 @@
 //   the rest  the payload, which is a stack
 //
 // A block's stack starts with 32 bits: the CRC-32 of the header and of all the symbols up to the
-// block's end. So the bits that the decoder gives back are also its check. The version counts as 1
+// block's end. So the bits that the decoder gives back are also its check. The version counts as 3
 // there, so that a block has the same payload as it would have had without adapting.
 //
 // A flushed block's stack starts with a 1 above those 32 bits, and only that tells it from the last
@@ -28,6 +28,9 @@
 //   10        a new model: a byte for its slot, which is 1 to 7, 2 bytes for its size, and the model.
 //             Then as above, with that model
 //   11        stored, and flushed: LEB128 for the number of symbols, and then as for 8
+//
+// Versions 1 and 2 are no longer written. They're the same as 3 and 4, but their paths have plain
+// draws (bits_back.stet), and the version counts as 1 in their checks.
 
 part proofs/format
 
@@ -35,11 +38,11 @@ must not panic
 
 import crc { crc32_of }
 import leb128
+import ./bits_back { Draw }
 import ./model { Model }
 import ./stack { Stack }
 
-const magic: [u8; 3] = ['B', 'B', 1]
-const adapting_magic: [u8; 3] = ['B', 'B', 2]
+const magic: [u8; 2] = ['B', 'B']
 const fixed_header_size = 9
 pub const max_header_size = fixed_header_size + 65_535
 
@@ -67,7 +70,23 @@ pub type LaterSlot = Int where 1 <= it < max_models
 // Where a block's model comes from.
 pub type Source = known(Slot) | new(LaterSlot, Model) | stored
 
-pub data Header { model: Model, block_size: BlockSize, adapts: Bool = false }
+pub data Header { model: Model, block_size: BlockSize, adapts: Bool = false, draw: Draw = :keyed }
+
+table version_of(draw: Draw, adapts: Bool) -> u8 {
+  :plain | false => 1
+  :plain | true  => 2
+  :keyed | false => 3
+  :keyed | true  => 4
+}
+
+// Undoes `version_of`.
+table meaning_of(version: u8) -> (Draw, Bool)? {
+  1    => (:plain, false)
+  2    => (:plain, true)
+  3    => (:keyed, false)
+  4    => (:keyed, true)
+  else => none
+}
 
 // What a block's stack holds before its symbols are pushed.
 pub data Start { checksum: u32, is_flushed: Bool = false }
@@ -91,7 +110,8 @@ pub fn Header.to_bytes(self) -> List<u8> {
   claim read_header(result) == :whole(self, result.size)
 
   model = @model.to_bytes()
-  var out = copy (if @adapts { adapting_magic } else { magic })[..]
+  var out = copy magic[..]
+  out.push(version_of(@draw, @adapts))
   out.put_le32(u32(@block_size))
   out.put_le16(u16(model.size))
   out.extend(model)
@@ -102,25 +122,31 @@ pub fn read_header(bytes: [u8]) -> Reading<Header> {
   claim if result is :whole(_, size) { 1 <= size <= min(bytes.size, max_header_size) }
   claim if result is :incomplete { bytes.size < max_header_size }
 
-  adapts = bytes.starts_with(adapting_magic)
-  if not adapts and not magic.starts_with(bytes.first_items(magic.size)) { return :invalid }
+  if not magic.starts_with(bytes.first_items(magic.size)) { return :invalid }
+  version = bytes.get(magic.size) else return :incomplete
+  (draw, adapts) = meaning_of(version) else return :invalid
   if bytes.size < fixed_header_size { return :incomplete }
   block_size = BlockSize.of(bytes.load_le32(3)) else return :invalid
   end = fixed_header_size + Int(bytes.load_le16(7))
   if end > bytes.size { return :incomplete }
   model = Model.from_bytes(bytes[fixed_header_size..end]) else return :invalid
-  :whole(Header { model, block_size, adapts }, end)
+  :whole(Header { model, block_size, adapts, draw }, end)
 }
 
 // Returns the checksum that a stream's blocks go on from, given the bytes of its header.
 pub fn header_checksum(bytes: [u8]) -> u32 {
   claim result == checksum_of_header(bytes)
 
-  crc.crc32(crc.crc32(0, magic), bytes[min(magic.size, bytes.size)..])
+  crc.crc32(crc.crc32(0, checked_start(bytes)), bytes[min(3, bytes.size)..])
 }
 
 pub spec fn checksum_of_header(bytes: [u8]) -> u32 {
-  crc32_of(crc32_of(0, magic), bytes[min(magic.size, bytes.size)..])
+  crc32_of(crc32_of(0, checked_start(bytes)), bytes[min(3, bytes.size)..])
+}
+
+// Returns the three bytes that a header would begin with if its stream didn't adapt.
+fn checked_start(header: [u8]) -> [u8; 3] {
+  ['B', 'B', if header.get(2) is some(1 | 2) { 1 } else { 3 }]
 }
 
 // Whether a stream with this block size can have the frame.

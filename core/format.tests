@@ -1,7 +1,11 @@
 import ./samples
 
-test "a header reads back, and any less of it is incomplete" (block_size: BlockSize, adapts: Bool) {
-  header = Header { model: samples.blurry_model(), block_size, adapts }
+test "a header reads back, and any less of it is incomplete" (
+  block_size: BlockSize,
+  adapts: Bool,
+  draw: Draw,
+) {
+  header = Header { model: samples.blurry_model(), block_size, adapts, draw }
   bytes = header.to_bytes()
   expect read_header(bytes + [9]) == :whole(header, bytes.size)
   for size in 0..bytes.size { expect read_header(bytes[..size]) is :incomplete }
@@ -9,11 +13,11 @@ test "a header reads back, and any less of it is incomplete" (block_size: BlockS
 
 test "impossible headers are invalid" {
   flat: List<u8> = [7, 0, 1, 0xfe, 0xff, 7, 0xff, 3, 255]
-  expect read_header(concat([magic, [0, 0, 0, 1], flat])) is :whole(_, 16)
-  expect read_header(concat([magic, [1, 0, 0, 1], flat])) is :invalid
-  expect read_header(concat([magic, [0, 0, 0, 0], flat])) is :invalid
-  expect read_header(concat([magic, [1, 0, 0, 0], [1, 0, 1]])) is :invalid
-  expect read_header("x") is :invalid and read_header(['B', 'B', 3]) is :invalid
+  expect read_header(concat([magic, [3], [0, 0, 0, 1], flat])) is :whole(_, 16)
+  expect read_header(concat([magic, [3], [1, 0, 0, 1], flat])) is :invalid
+  expect read_header(concat([magic, [3], [0, 0, 0, 0], flat])) is :invalid
+  expect read_header(concat([magic, [3], [1, 0, 0, 0], [1, 0, 1]])) is :invalid
+  expect read_header("x") is :invalid and read_header(['B', 'B', each(0, 5)]) is :invalid
 }
 
 test "frames, worked by hand" {

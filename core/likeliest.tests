@@ -59,7 +59,7 @@ test "bits-back coding saves what it costs to name one path among many" {
   symbols = samples.outputs_of(model, 8000, 1)
   var with_path = Stack.of_word(0x9e37_79b9), with_bits_back = Stack.of_word(0x9e37_79b9)
   push(edit with_path, model, symbols)
-  bits_back.push(edit with_bits_back, model, symbols)
+  bits_back.push(edit with_bits_back, model, symbols, :keyed)
 
   choice =
     plain.path_information(model, path(model, symbols), symbols) - plain.information(model, symbols)

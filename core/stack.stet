@@ -57,10 +57,10 @@ internal spec fn Bits.popped(self, span: Span) -> Bits {
   Bits { head: head * head_floor + @words[@words.size - 1], words: @words[..@words.size - 1] }
 }
 
-internal spec fn Bits.stirred(self) -> Bits {
+internal spec fn Bits.stirred(self, key: u16) -> Bits {
   opaque
 
-  Bits { head: stirred(@head), words: @words }
+  Bits { head: stirred(@head, key), words: @words }
 }
 
 // Some symbols that were popped, and the stack that they left.
@@ -126,21 +126,21 @@ internal inline fn Stack.pop(edit self, span: Span) {
   if @head < head_floor and @words.pop() is some(word) { @head = @head * head_floor + word }
 }
 
-// Mixes higher bits into the slot, or takes them out again. Just after a push, the slot is always
-// in the span that was pushed, so without this it would make a poor random draw.
-internal inline fn Stack.stir(edit self) {
-  claim @bits() == (old self).bits().stirred()
+// Mixes a key and higher bits into the slot, or takes them out again. Just after a push, the slot
+// is always in the span that was pushed, so without this it would make a poor random draw.
+internal inline fn Stack.stir(edit self, key: u16) {
+  claim @bits() == (old self).bits().stirred(key)
 
-  @head = stirred(@head)
+  @head = stirred(@head, key)
 }
 
-inline fn stirred(head: u64) -> u64 {
+inline fn stirred(head: u64, key: u16) -> u64 {
   claim (result >= head_floor) == (head >= head_floor) by bits
 
   // So stirring never changes how many bytes a stack takes.
   claim result >> 16 == head >> 16 and (head >= 1 << 16 or result == head) by bits
 
-  head ^ ((head >> precision) & (slot_count - 1))
+  if head < slot_count { head } else { head ^ u64(u16.wrap(head >> precision) ^ key) }
 }
 
 // Pushes bytes at eight bits each, such as data of your own for a coder to borrow.
@@ -242,8 +242,10 @@ internal proof fn push_undoes_pop(stack: Stack, span: Span) {
   unfold stack.bits().popped(span)
 }
 
-internal proof fn stirring_undoes_itself(stack: Stack) {
-  claim stack.bits().stirred().stirred() == stack.bits()
+internal proof fn stirring_undoes_itself(stack: Stack, key: u16) {
+  claim stack.bits().stirred(key).stirred(key) == stack.bits()
+
+  prove stirred(stirred(stack.head, key), key) == stack.head by bits
 }
 
 // No frequency is below 1 in 65,536.

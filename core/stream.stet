@@ -84,7 +84,7 @@ pub spec fn popped_from(context: Context, frame: Frame) -> Popped? {
   model = try context.model_for(frame.source)
   bits = (try Stack.from_bytes(frame.payload)).bits()
   match frame.method {
-    :bits_back => bits_back.popped(bits, model, frame.count)
+    :bits_back => bits_back.popped(bits, model, frame.count, context.draw)
     :likeliest_path => likeliest.popped(bits, model, frame.count)
   }
 }

@@ -27,8 +27,8 @@ fn main() {
   block = symbols.first_items(1000)
   var stack = Stack.new()
   stack.push_bytes(note)
-  bitsback.push_block(edit stack, model, block)
-  _ = bitsback.pop_block(edit stack, model, block.size)
+  bitsback.push_symbols(edit stack, model, block)
+  _ = bitsback.pop_symbols(edit stack, model, block.size)
   Console.print("So did the borrowed bits: \"{stack.pop_bytes(note.size).utf8_lossy()}\"")
 }
 

@@ -54,7 +54,7 @@ fn decode_forgery(model: Model, count: Size) {
   for i in 0..count {
     checksum = crc.crc32(checksum, ".")
     var stack = Stack.of_word(checksum)
-    bitsback.push_block(edit stack, model, ".")
+    bitsback.push_symbols(edit stack, model, ".")
     payload = stack.to_bytes()
     source = format.Source.new(1 + i % 7, copy model)
     decoder.write(

@@ -23,9 +23,9 @@ fn size_on(lent: [u8], model: Model, symbols: [u8]) -> Int {
   var stack = Stack.new()
   stack.push_bytes(lent)
   before = stack
-  bitsback.push_block(edit stack, model, symbols)
+  bitsback.push_symbols(edit stack, model, symbols)
   size = stack.to_bytes().size
-  check(bitsback.pop_block(edit stack, model, symbols.size) == symbols, "popping")
+  check(bitsback.pop_symbols(edit stack, model, symbols.size) == symbols, "popping")
   check(stack == before, "giving the bits back")
   size
 }

@@ -230,13 +230,23 @@ test "with a bit flipped, it gives every flush before the damage, and never a wr
 
 // Stored streams have to stay readable, so these bytes may only change with the format's version.
 test "flushed streams that were written earlier still decode" {
-  (adapt, version, middle) = each(
-    (false, "01", "1e015b168deef0d003360426a87e23609194ea8328dd4803"),
-    (true, "02", "0b0129db9eb73f0b042672d7135758595a"),
+  (version, middle) = each(
+    (1, "1e015b168deef0d003360426a87e23609194ea8328dd4803"),
+    (2, "0b0129db9eb73f0b042672d7135758595a"),
+    (3, "1e0129379312ab50033604628614cf7ab3d57fab10a5d104"),
+    (4, "0b016debe57d3f0b044fd3b0945758595a"),
   )
 
-  stored = "4242{version}0a000000230002ca9907b266016080b00680cc01019ce6cc0196b306016080cc0180e40480cc01019b"
-    + "1a09d5018a37f2041896f145105ff81a06ccfff7ab0c02{middle}1602585aef5c1d1300d82b56e3"
-  expect codec.hex(parts_of(few_runs(), adapt).flatten()) == stored
+  header = "42420{version}0a000000230002ca9907b266016080b00680cc01019ce6cc0196b306016080cc0180e40480cc01019b"
+  stored = header
+    + if version <= 2 {
+      "1a09d5018a37f2041896f145105ff81a06ccfff7ab0c02{middle}1602585aef5c1d1300d82b56e3"
+    } else {
+      "1a09fd651f5b3c04185dde52778a5e1a06e4df8bc55b03{middle}16024645568a1e1300c1fab8f6"
+    }
+
   expect bitsback.decompress(codec.from_hex(stored) else never) == few_runs().join("").bytes
+  if version >= 3 {
+    expect codec.hex(parts_of(few_runs(), version == 4).flatten()) == stored
+  }
 }

@@ -20,6 +20,12 @@ test "saved streams still decode, with blocks that bits-back coding won" {
     == day[..2000] + day[2000..].map(symbol => symbol ^ 64)
 }
 
+test "a flipped bit can't pass one version off as another" {
+  var bytes = bytes_of(each("day_plain.bb", "day_adapting.bb", "states_1.bb", "states_1.3.bb"))
+  bytes[2] ^= u8(1) << each(0..8)
+  expect bitsback.decompress(bytes) fails _
+}
+
 test "a saved stack still pops by the same calls, and is still pushed the same way" {
   model = Model.from_bytes(bytes_of("phases.model")) else never
   symbols = List.filled_by(1_000_000, i => u8(i / 3000 % 5))

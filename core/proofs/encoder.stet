@@ -42,21 +42,21 @@ spec fn Plan.is_for(self, context: Context, symbols: [u8], start: Start) -> Bool
 }
 
 // Whether both payloads pop as these symbols by this model, and aren't too long for a frame.
-spec fn Coded.is_for(self, model: Model, block_size: Int, symbols: [u8], start: Start) -> Bool {
+spec fn Coded.is_for(self, model: Model, context: Context, symbols: [u8], start: Start) -> Bool {
   drawn = Stack.from_bytes(@drawn) else return false
   named = Stack.from_bytes(@named) else return false
   @count == symbols.size
-    and @count <= block_size
-    and @is_short == (@count < block_size)
+    and @count <= context.block_size
+    and @is_short == (@count < context.block_size)
     and max(@drawn.size, @named.size) <= 4 * @count + 6 + Int(@is_short)
-    and bits_back.popped(drawn.bits(), model, @count) == all_popped(symbols, start)
+    and bits_back.popped(drawn.bits(), model, @count, context.draw) == all_popped(symbols, start)
     and likeliest.popped(named.bits(), model, @count) == all_popped(symbols, start)
 }
 
 // Whether the source names such a model, in a way that the stream allows.
 spec fn Coded.can_use(self, context: Context, source: Source, symbols: [u8], start: Start) -> Bool {
   model = context.model_for(source) else return false
-  @is_for(model, context.block_size, symbols, start) and (context.adapts or source is :known(0))
+  @is_for(model, context, symbols, start) and (context.adapts or source is :known(0))
 }
 
 // The size of the smaller frame, with no mark.
