@@ -116,7 +116,19 @@ Adapting never costs more than one byte for each block, and the stream is never 
 
 `sizes.model_bytes` is the total for the starting model and every new one. `sizes.bits_back` and `sizes.likeliest_path` are for the same models and stored blocks, and `sizes.without_adapting` is exactly what the starting model and block size would have given alone, with the same flushes.
 
-The encoder fits only when a cheap check shows that the symbols have changed, and less and less often while that doesn't pay. It can miss a change that's worth only a few percent. core/watcher.stet has the details. These speeds are for four cores, and all but the last two are for 64 million symbols at the default block size:
+The encoder fits only when a cheap check shows that the symbols have changed, and less and less often while that doesn't pay. The check sees a change in how often each symbol occurs, order in the last two symbols, moods that have codes of their own, and cycles of up to eight symbols. core/watcher.stet has the details.
+
+**Other changes can be missed for ever, and the loss can be large.** That's so for a change that's worth only a few percent, but also for these, where `compress` with no model does find a better one:
+
+| Missed | Larger by |
+|-|-|
+| Moods that share a hundred codes or more, and only favor different ones | 14% |
+| A cycle in which most places are random, such as an `a` and then seven random `a`s and `b`s | 13% |
+| A longer cycle whose last two symbols say nothing of the next, such as `aaaabaabbababbbb` | 98% |
+
+Those are examples, and not limits. If you know that your symbols have changed, `fit` them and start a new stream.
+
+These speeds are for four cores, and all but the last two are for 64 million symbols at the default block size:
 
 | Stream | Symbols a second |
 |-|-|

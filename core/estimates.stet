@@ -1,8 +1,9 @@
 // Works out about how many bits some symbols would take, much faster than coding them. Estimates
 // only steer an adapting encoder. What it keeps is decided by real sizes.
 
+import arrays
 import ./chances { Chances, boost_bits }
-import ./model { alphabet_size }
+import ./model { alphabet_size, max_states }
 import ./training { bits_per_frequency }
 
 // What it costs a block to be stored, or to name any model but the starting one.
@@ -64,43 +65,105 @@ pub fn Tally.bits(self) -> F64 {
 pub fn Tally.model_bits(self) -> F64 { bits_per_frequency * F64(@counts.count(n => n > 0)) }
 
 // Returns about what a predictor that learns as it goes would take, if it looked at the last one or
-// two symbols. That notices order, which a tally can't, but a model may not be able to match it.
+// two symbols, or the one that was a cycle ago. That notices order, which a tally can't, but a
+// model may not be able to match it.
 pub fn by_recent_symbols(piece: [u8]) -> F64 {
   require piece.size <= max_piece_size
 
   tally = Tally.of(piece)
-  bits = min(learned(piece, tally, 0), learned(piece, tally, 101))
+  var bits = min(learned(piece, tally, 1, mix: 0), learned(piece, tally, 1, mix: 101))
+  if cycle_length(piece) is some(length) { bits = min(bits, learned(piece, tally, length, mix: 0)) }
   bits + F64(piece.size) * unused_slot_bits + tally.model_bits() / 2.0
 }
 
 pub const max_piece_size = 8192
 
+// How many symbols back a predictor looks. A model can't follow a longer cycle than this.
+type Distance = Int where 1 <= it <= max_states
+
+// Returns the distance at which the piece's start repeats itself, if the last two symbols are a
+// much worse guide.
+fn cycle_length(piece: [u8]) -> Distance? {
+  start = piece.first_items(1024)
+  repeats = List.filled_by(max_states, i => repeats_at(start, i + 1))
+  best = repeats.find_max_by(count => count) else never
+  if repeats[best] > max(repeats[0], repeats[1]) + start.size / 16 { best + 1 } else { none }
+}
+
+fn repeats_at(symbols: [u8], distance: Distance) -> Int {
+  var count = 0
+  for i in distance..symbols.size { count += Int(symbols[i] == symbols[i - distance]) }
+  count
+}
+
 // How many symbols a tally's word is worth, against what has followed the same symbols before.
 const tally_weight = 8.0
 
-// The symbol before last is multiplied by `mix`, and added to the last.
-fn learned(piece: [u8], tally: Tally, mix: u8) -> F64 {
-  var guesses = [0.0; alphabet_size]
-  for symbol, n in tally.counts { guesses[symbol] = tally_weight * F64(n) / F64(tally.total) }
-
+// It goes by the symbol at that distance, plus the one before last multiplied by `mix`.
+fn learned(piece: [u8], tally: Tally, distance: Distance, mix: u8) -> F64 {
+  guesses = tally.shares(tally_weight)
   var seen = List.filled(alphabet_size, [u16(0); alphabet_size]), totals = [u16(0); alphabet_size]
-  var bits = 0.0, last = u8(0), key = u8(0)
-
-  // A logarithm is slow, and the product of this many chances can't underflow.
-  for run in piece.chunks(32) {
+  var bits = 0.0, history = u64(0)
+  for run in piece.chunks(run_size) {
     var chance = 1.0
     for symbol in run {
+      key = u8.wrap(history >> (8 * (distance - 1))) +% (u8.wrap(history >> 8) *% mix)
       chance *= (F64(seen[key][symbol]) + guesses[symbol]) / (F64(totals[key]) + tally_weight)
       seen[key][symbol] += 1
       totals[key] += 1
-      key = symbol +% (last *% mix)
-      last = symbol
+      history = (history <<% 8) | u64(symbol)
     }
 
     bits -= chance.log2()
   }
 
   bits
+}
+
+// A logarithm is slow, and the product of this many chances can't underflow.
+const run_size = 32
+
+// Shares a weight among the symbols, by how often each occurs.
+fn Tally.shares(self, weight: F64) -> [F64; alphabet_size] {
+  arrays.map(@counts, n => weight * F64(n) / F64(@total))
+}
+
+// The same as `tally_weight`, for so many codes that chance decides which of their pairs are seen.
+const pairs_tally_weight = 100.0
+
+// With many codes, few pairs of them come twice in one piece, so a predictor that learns as it goes
+// sees no order. This one returns what each piece of a window takes, if a symbol is predicted by
+// all the window's other pairs. With its own pair, even noise would seem to have order.
+pub fn by_pairs(window: [u8], pieces: [[u8]]) -> List<F64> {
+  var pairs = List.filled(alphabet_size, [u32(0); alphabet_size]), last = u8(0)
+  for symbol in window {
+    pairs[last][symbol] += 1
+    last = symbol
+  }
+
+  var totals = [0; alphabet_size]
+  for first, row in pairs { totals[first] = row.sum(n => Int(n)) }
+  guesses = Tally.of(window).shares(pairs_tally_weight)
+
+  last = 0
+  var costs = List<F64>()
+  for piece in pieces {
+    var bits = F64(piece.size) * unused_slot_bits
+    for run in piece.chunks(run_size) {
+      var chance = 1.0
+      for symbol in run {
+        others = F64(totals[last] - 1) + pairs_tally_weight
+        chance *= (F64(pairs[last][symbol] - 1) + guesses[symbol]) / others
+        last = symbol
+      }
+
+      bits -= chance.log2()
+    }
+
+    costs.push(bits)
+  }
+
+  costs
 }
 
 // log2(65,536 / 65,281)

@@ -26,6 +26,18 @@ test "a tally, worked by hand" {
   expect (tally.bits() - 6.0).abs() < 0.1 and tally.model_bits() == 48.0
 }
 
+test "the predictor sees a cycle of eight, though the last two symbols say nothing of the next" {
+  expect by_recent_symbols("aaababbb".repeat(max_piece_size / 8)) < 8192.0 / 20.0
+}
+
+test "pairs show two moods of 128 codes, and no order in noise" {
+  var rng = random.new(1)
+  noise = rng.bytes(65_536)
+  moods = List.filled_by(noise.size, i => (noise[i] & 254) | u8(i / 200 % 2))
+  expect by_pairs(noise, noise.chunks(8192).list()).all(bits => bits > 8.0 * 8192.0)
+  expect by_pairs(moods, moods.chunks(8192).list()).all(bits => 7.0 < bits / 8192.0 < 7.7)
+}
+
 test "the predictor sees order in the last two symbols, and none in noise" {
   var rng = random.new(1)
   expect by_recent_symbols("aabb".repeat(max_piece_size / 4)) < 8192.0 / 20.0

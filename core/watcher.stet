@@ -37,6 +37,9 @@ const urgent_saving = 0.5
 const lag_factor = 1.5
 const min_lag = 0.03
 
+// Symbols that take more bits than this each have so many codes that only their pairs show order.
+const many_codes_bits = 6.0
+
 // Neither sign counts until it has passed about what the smallest useful model takes.
 const min_model_bits = 160.0
 
@@ -46,6 +49,7 @@ pub type Watcher {
   window_size: WindowSize = fitting.default_sample_size,
   recent: List<u8> = [],  // Whole blocks, since the last change or the last full window.
   blocks: Int = 0,        // How many those are.
+  bits: F64 = 0.0,        // And what they took.
   stretch: Stretch = Stretch {},
   offered: Model? = none,  // It waits until the stream has saved enough bytes to send it.
 
@@ -104,6 +108,7 @@ pub fn Watcher.watch(
   if @recent.is_empty() { @draft = none }
   @recent.extend(block)
   @blocks += 1
+  @bits += estimate.bits
   @stretch.blocks += 1
   @stretch.bits += estimate.bits
   @pause_left -= estimate.bits
@@ -166,6 +171,7 @@ fn Watcher.touch(edit self, slot: LaterSlot) {
 fn Watcher.forget(edit self) {
   @recent.clear()
   @blocks = 0
+  @bits = 0.0
   @stretch = Stretch {}
 }
 
@@ -190,6 +196,7 @@ fn Watcher.judge_stretch(edit self, context: Context, share: F64) -> Bool {
       @offered = simple
       @recent.remove_range(0, @stretch.start)
       @blocks = @stretch.blocks
+      @bits = @stretch.bits
       @stretch = Stretch { start: @recent.size }
       return true
     }
@@ -235,13 +242,21 @@ fn Watcher.lag(self, context: Context) -> F64 {
   block_size = @block_size()
   most = estimates.max_piece_size
   pieces = @recent.chunks(if block_size < most { most - most % block_size } else { most }).list()
-  costs = parallel.map(pieces, piece => {
-    bits = estimates.of_blocks(models, piece, block_size)
-    marks = mark_bits * F64(piece.size.ceil_div(block_size))
-    (bits, min(bits, estimates.by_recent_symbols(piece) + marks))
-  })
+  (now, predicted) = parallel.both_complete(
+    () => parallel.map(pieces, piece => estimates.of_blocks(models, piece, block_size)),
+    () => if @bits > many_codes_bits * F64(@recent.size) {
+      estimates.by_pairs(@recent, pieces)
+    } else {
+      parallel.map(pieces, piece => estimates.by_recent_symbols(piece))
+    },
+  )
 
-  max(costs.sum(cost => cost.0) / (costs.sum(cost => cost.1) + min_model_bits) - 1.0, 0.0)
+  var best = 0.0
+  for i, piece in pieces {
+    best += min(now[i], predicted[i] + mark_bits * F64(piece.size.ceil_div(block_size)))
+  }
+
+  max(now.sum() / (best + min_model_bits) - 1.0, 0.0)
 }
 
 // Fits the recent symbols, and offers that model if it does better than the present offer.
