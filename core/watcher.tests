@@ -8,8 +8,13 @@ const window_size = 4000
 type Outcome { fits: List<Int>, context: Context }
 
 // Stands in for an encoder that starts with the blurry model, and can afford every offer or none.
-fn watched(symbols: [u8], block_size: format.BlockSize, can_afford: Bool = true) -> Outcome {
-  var watcher = Watcher { window_size }, fits = List<Int>()
+fn watched(
+  symbols: [u8],
+  block_size: format.BlockSize,
+  can_afford: Bool = true,
+  window: WindowSize = window_size,
+) -> Outcome {
+  var watcher = Watcher { window_size: window }, fits = List<Int>()
   var context =
     Context.of(format.Header { model: samples.blurry_model(), block_size, adapts: true })
   for i, block in symbols.chunks(block_size).list() {
@@ -54,6 +59,20 @@ test "a change in the order of the symbols is fitted, though it leaves their tal
   sorted = moods(4 * window_size).chunks(500).list().flat_map(piece => piece.sorted())
   outcome = watched(moods(4 * window_size) + sorted, each(400, window_size))
   expect outcome.fits == [5 * window_size] and outcome.context.models.size == 2
+}
+
+fn sorted_moods(count: Size) -> List<u8> {
+  moods(count).chunks(250).list().flat_map(piece => piece.sorted())
+}
+
+// Expects a fit within seven windows of 1,000, for a change that comes after this many symbols.
+fn expect_noticed_after(start: Size, block_size: format.BlockSize) {
+  fits = watched(moods(start) + sorted_moods(9000), block_size, window: 1000).fits
+  expect start < (fits.first() else 0) <= start + 7000
+}
+
+test "a change in order is noticed within seven windows, after 75 quiet ones" {
+  expect_noticed_after(75_000, block_size: 1000)
 }
 
 test "symbols that no model can follow are fitted less and less often" {
