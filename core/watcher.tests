@@ -75,6 +75,14 @@ test "a change in order is noticed within seven windows, after 75 quiet ones" {
   expect_noticed_after(75_000, block_size: 1000)
 }
 
+test "so is one at any point of a stream, with blocks that fill a window or overshoot it" {
+  set_time_limit(120s)
+
+  // Eight ages in a row meet each point in the round of looks.
+  (block_size, window) = each((1000, 1000), (900, 1800))
+  expect_noticed_after(window * each(100..108) + each(0, window - 20), block_size)
+}
+
 test "symbols that no model can follow are fitted less and less often" {
   // Each symbol gives the next away, but only to a model of 26 states.
   outcome = watched("abcdefghijklmnopqrstuvwxyz".repeat(200 * window_size / 26), window_size)
