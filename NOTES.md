@@ -33,7 +33,7 @@ None.
 - A new model is sent only with a block that it codes better than any other choice. The last block has to pay for its model by itself, but a flushed one doesn't.
 - What earlier blocks saved may pay for a small block's model. The frame that carries it is then longer than it would have been, but rule 8 holds wherever the stream ends.
 - A block's bytes come out of the write that fills it, or the flush that ends it, so a new model is fitted to that block and the ones before it.
-- With small blocks or frequent flushes, a change in the symbols' frequencies is noticed after 256 bytes or more. A change in their order alone is noticed after 65,536 symbols, or up to seven times that in a stream that has long been quiet.
+- With small blocks or frequent flushes, a change in the symbols' frequencies is noticed after 256 bytes or more. A change in their order alone is noticed after 65,536 symbols, or up to seven times that in a stream that has long been quiet. With blocks of over 65,536 symbols, it's within four blocks.
 - Some lasting changes are never noticed, and they can be large, such as twice the bytes. The check sees frequencies, order in the last two symbols, moods with codes of their own, and cycles of up to eight symbols. It can miss any other order, such as a longer cycle, a mostly random one, or moods that share many codes.
 - A stream that its model suits, or that nothing suits, doesn't keep paying for fits. So after many changes that were over too soon to pay, a lasting one is noticed later, and one that would save less than half may wait about as long as those went on.
 - A sample has at least 64 pieces, or one for each of its symbols, at uneven gaps from the start to the end. The same input always gives the same sample.

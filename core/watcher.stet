@@ -43,7 +43,8 @@ const many_codes_bits = 6.0
 // Neither sign counts until it has passed about what the smallest useful model takes.
 const min_model_bits = 160.0
 
-const max_windows_per_look = 7
+// A change has to be noticed within seven windows, and may begin too late in one to show there.
+const max_windows_per_look = 6
 
 pub type Watcher {
   window_size: WindowSize = fitting.default_sample_size,
@@ -74,6 +75,7 @@ pub type Watcher {
   usual_lag: F64 = 0.0,
   forget_lag_at: Int = 16,
   windows: Int = 0,  // How many have been quiet since a model was sent.
+  unseen: Int = 0,   // How many have passed since the last look.
 
   // The slot that has gone unused for longest comes first.
   slots: List<LaterSlot> = List.filled_by(max_models - 1, i => i + 1),
@@ -231,7 +233,14 @@ fn Watcher.lags_more_than_usual(edit self, context: Context) -> Bool {
   }
 
   // A look takes a third as long as coding the window, so they get rarer while nothing changes.
-  if @windows % min(1 + @windows / 16, max_windows_per_look) != 0 { return false }
+  // Whole blocks can make a window up to twice as long, and fewer of those may then pass.
+  @unseen += 1
+  length = @recent.size.clamp(@window_size, 2 * @window_size)
+  if @unseen < min(@windows.ceil_div(16), max_windows_per_look * @window_size / length) {
+    return false
+  }
+
+  @unseen = 0
   @lag(context) > lag_factor * @usual_lag + min_lag
 }
 
