@@ -1,11 +1,10 @@
 // Checks that an adapting stream notices lasting changes. test/noticing.sh builds and runs this.
 
-import bitsback { Encoder, Model }
+import bitsback
 import random
 import ../demo/machine { Machine }
+import ./changes { all_codes, block_size, check_noticed, moods, size_after }
 import ./limits { check, check_size, sizes_of }
-
-const block_size = 65_536
 
 fn main() {
   check_moods()
@@ -13,26 +12,6 @@ fn main() {
   check_any_moods()
   check_any_cycle()
 }
-
-// Adapts to `before` and then `after`, and returns the bytes for the latter's whole blocks.
-fn size_after(model: Model?, before: [u8], after: [u8]) -> Int {
-  var encoder = Encoder.new(copy model, adapt: true)
-  (start, middle) = (encoder.write(before), encoder.write(after))
-  check(bitsback.decompress(start + middle + encoder.finish().bytes) == before + after, "decoding")
-  middle.size
-}
-
-// The codes are shared out among the moods, and the mood is drawn afresh once in `length` symbols.
-fn moods(codes: [u8], count: Size, length: Size, blocks: Size) -> List<u8> {
-  var rng = random.new(1), mood = 0
-  share = codes.size / count
-  List.filled_by(blocks * block_size, _ => {
-    if rng.below(length) == 0 { mood = rng.below(count) }
-    codes[share * mood + rng.below(share)]
-  })
-}
-
-fn all_codes() -> List<u8> { List.filled_by(256, i => u8(i)) }
 
 fn check_moods() {
   var machine = Machine.new(1)
@@ -53,13 +32,6 @@ fn check_cycle() {
   sizes = sizes_of("aaababbb".repeat(1_000_000), model, adapt: true)
   check_size(sizes.kept, 80_000, "a cycle of eight")
   check(sizes.new_models >= 1, "a model for a cycle of eight")
-}
-
-// Checks that a change is served as well as by its own fit, from its seventh block at the latest.
-fn check_noticed(model: Model?, before: [u8], change: [u8], what: Str) {
-  (early, late) = (change[..7 * block_size], change[7 * block_size..][..block_size])
-  limit = sizes_of(late).kept * 103 / 100
-  check_size(size_after(model, before + early, late), limit, what)
 }
 
 // Every number of moods, with codes that are scattered, in stays that are short or long.
