@@ -78,6 +78,28 @@ pub fn by_recent_symbols(piece: [u8]) -> F64 {
 
 pub const max_piece_size = 8192
 
+// Returns whether two samples follow about the same rules, in that learning them together costs
+// little more than learning them apart.
+pub fn are_alike(a: [u8], b: [u8]) -> Bool {
+  require a.size + b.size <= max_piece_size
+
+  // Two parts of one text differ a little in each pair of the codes that they share.
+  (first, second) = (Tally.of(a).counts, Tally.of(b).counts)
+  in_both = List.filled_by(alphabet_size, i => min(first[i], second[i])).count(n => n > 0)
+  codes = min(in_both, max_shared_codes)
+  leeway = F64(codes * codes) / 2.0
+  to_learn(a + b) < to_learn(a) + to_learn(b) + leeway
+}
+
+// With many codes, looking at the last symbols does worse than a tally.
+fn to_learn(sample: [u8]) -> F64 {
+  tally = Tally.of(sample)
+  min(by_recent_symbols(sample), tally.bits() + tally.model_bits() / 2.0)
+}
+
+// With more leeway than this many give, any two samples that use every code would be alike.
+const max_shared_codes = 64
+
 // How many symbols back a predictor looks. A model can't follow a longer cycle than this.
 type Distance = Int where 1 <= it <= max_states
 

@@ -5,8 +5,9 @@
 //
 // - A model of one state would have paid for itself on the latest stretch of symbols. The first fit
 //   may have little to go on, so it's repeated as more of them arrive, up to a full window.
-// - Over a window, the models lag further than usual behind a predictor that sees the order of the
-//   symbols. Some lag is usual in text, for example, and no fit would remove it.
+// - Over a window, the models lag further behind a predictor that sees the order of the symbols
+//   than is usual for such symbols. Some lag is usual in text, for example, and no fit would remove
+//   it.
 //
 // Both signs are hindsight, so it pauses for longer and longer while its models don't really pay.
 
@@ -70,9 +71,9 @@ pub type Watcher {
   // replaces.
   draft: LaterSlot? = none,
 
-  // The lag that the last fit of a window left. It could hide a change for ever, so it's forgotten
-  // after 16 quiet windows, then 256, 4,096 and so on.
-  usual_lag: F64 = 0.0,
+  // What the last few fits of a window left, newest first. They could hide a small change for ever,
+  // so they're forgotten after 16 quiet windows, then 256, 4,096 and so on.
+  usual_lags: List<UsualLag> = [],
   forget_lag_at: Int = 16,
   windows: Int = 0,  // How many have been quiet since a model was sent.
   unseen: Int = 0,   // How many have passed since the last look.
@@ -83,6 +84,9 @@ pub type Watcher {
 
 // The end of the recent symbols, which will be judged when its bits reach `due`.
 type Stretch { start: Size = 0, blocks: Int = 0, bits: F64 = 0.0, due: F64 = min_stretch_bits }
+
+// A lag that a fit couldn't remove. It says nothing about symbols that are unlike its sample.
+type UsualLag { lag: F64, sample: List<u8> }
 
 pub fn Watcher.new() -> Watcher { Watcher {} }
 
@@ -124,7 +128,11 @@ pub fn Watcher.watch(
 
     // A window in which the tally changed still has some of the old symbols.
     is_done = is_full and why != :tally
-    if is_done { @usual_lag = @lag(context) }
+    if is_done {
+      @usual_lags.insert(0, UsualLag { lag: @lag(context), sample: @sample() })
+      @usual_lags.truncate(max_models)
+    }
+
     @refit_at = if is_done { none } else { min(growth * @recent.size, @window_size) }
   }
 
@@ -228,7 +236,7 @@ fn Watcher.start_change(edit self) {
 fn Watcher.lags_more_than_usual(edit self, context: Context) -> Bool {
   @windows += 1
   if @windows == @forget_lag_at {
-    @usual_lag = 0.0
+    @usual_lags.clear()
     @forget_lag_at *= 16
   }
 
@@ -241,7 +249,15 @@ fn Watcher.lags_more_than_usual(edit self, context: Context) -> Bool {
   }
 
   @unseen = 0
-  @lag(context) > lag_factor * @usual_lag + min_lag
+
+  lag = @lag(context)
+  lag > min_lag and not @usual_lags.any(usual => {
+    lag <= lag_factor * usual.lag + min_lag and estimates.are_alike(usual.sample, @sample())
+  })
+}
+
+fn Watcher.sample(self) -> List<u8> {
+  concat(fitting.sample(@recent, estimates.max_piece_size / 2))
 }
 
 // Returns how much more the recent symbols take than they would if the predictor took over each

@@ -89,6 +89,12 @@ test "symbols that no model can follow are fitted less and less often" {
   expect outcome.fits.map(at => at / window_size) == [1, 2, 18]
 }
 
+test "nor are they fitted again when they return, in turn with others" {
+  letters = "abcdefghijklmnopqrstuvwxyz".repeat(window_size).bytes[..2 * window_size]
+  round = letters + letters.upper_ascii() + moods(window_size)
+  expect watched(round.repeat(3), window_size).fits.all(at => at <= round.size)
+}
+
 test "symbols that cost almost nothing aren't fitted again, once they have a model" {
   outcome = watched("?".repeat(40 * window_size), window_size)
   expect outcome.fits.map(at => at / window_size) == [1, 2]
