@@ -1,14 +1,15 @@
 // Checks that a burst doesn't hide a lasting change. test/hiding.sh builds and runs this.
 
-import bitsback
+import bitsback { Encoder, Model }
 import random
 import ../demo/machine { Machine }
 import ./changes { all_codes, block_size, check_noticed, moods, size_after }
-import ./limits { check_size }
+import ./limits { check, check_size }
 
 fn main() {
   check_text()
   check_any_burst()
+  check_alarms()
 }
 
 fn repeated(text: Str, count: Size) -> List<u8> { List.filled_by(count, i => text[i % text.size]) }
@@ -71,4 +72,43 @@ fn check_any_burst() {
       check_noticed(model, before, change.symbols(edit machine), "{change} after {burst}")
     }
   }
+}
+
+const hour = 3600
+
+// What was written for all the blocks, and for the rest of each hour after its burst.
+type Flushed { frames: Int, rests: List<Int>, new_models: Int }
+
+// Flushes after each of an hour's first `count` pieces, and at its end.
+fn with_bursts(model: Model, symbols: [u8], count: Size, piece: Size = 1) -> Flushed {
+  var encoder = Encoder.new(copy model, adapt: true), rests = List<Int>()
+  header = encoder.flush()
+  var frames = List<u8>()
+  for whole in symbols.chunks(hour) {
+    for part in whole[..count * piece].chunks(piece) {
+      frames += encoder.write(part) + encoder.flush()
+    }
+
+    rest = encoder.write(whole[count * piece..]) + encoder.flush()
+    frames += rest
+    rests.push(rest.size)
+  }
+
+  end = encoder.finish()
+  check(bitsback.decompress(header + frames + end.bytes) == symbols, "decoding bursts of flushes")
+  Flushed { frames: frames.size, rests, new_models: end.sizes.new_models }
+}
+
+fn swapped(symbols: [u8]) -> List<u8> {
+  symbols.map(symbol => "o.*!"[".o*!".find(symbol) else never])
+}
+
+fn check_alarms() {
+  var machine = Machine.new(1)
+  model = bitsback.fit(machine.run(86_400))
+  cycle = with_bursts(model, repeated("..o.*o", 240 * hour), 600)
+  check_size(cycle.frames, 1_041_000, "a cycle with 600 flushes an hour")
+  codes = with_bursts(model, swapped(machine.run(240 * hour)), 60)
+  check_size(codes.frames, 247_500, "swapped codes with 60 flushes an hour")
+  check(cycle.new_models >= 1 and codes.new_models >= 1, "sending a model among flushes")
 }
