@@ -10,6 +10,7 @@ fn main() {
   check_text()
   check_any_burst()
   check_alarms()
+  check_any_flushes()
 }
 
 fn repeated(text: Str, count: Size) -> List<u8> { List.filled_by(count, i => text[i % text.size]) }
@@ -49,12 +50,13 @@ fn Burst.symbols(self, count: Size) -> List<u8> {
   }
 }
 
-type Change = sorted_pieces | doubled_symbols | four_moods
+type Change = sorted_pieces | doubled_symbols | four_moods | swapped_codes
 
 fn Change.symbols(self, edit machine: Machine) -> List<u8> {
   match self {
     :sorted_pieces => sorted(machine.run(8 * block_size))
     :doubled_symbols => doubled(machine.run(4 * block_size))
+    :swapped_codes => swapped(machine.run(8 * block_size))
     :four_moods => moods(all_codes(), 4, 100, blocks: 8)
   }
 }
@@ -111,4 +113,29 @@ fn check_alarms() {
   codes = with_bursts(model, swapped(machine.run(240 * hour)), 60)
   check_size(codes.frames, 247_500, "swapped codes with 60 flushes an hour")
   check(cycle.new_models >= 1 and codes.new_models >= 1, "sending a model among flushes")
+}
+
+// After seven windows, the long blocks have to be as small as in a stream that has nothing else,
+// however many flushes a burst has, and whatever is in it.
+fn check_any_flushes() {
+  var machine = Machine.new(1), rng = random.new(1)
+  model = bitsback.fit(machine.run(86_400))
+  for change in Change.all {
+    for (count, piece, alarm) in [(1800, 1, ""), (100, 10, ""), (600, 1, "!"), (300, 2, "ALARM")] {
+      var symbols = change.symbols(edit machine)
+      symbols.truncate(140 * hour)
+      burst = count * piece
+      if not alarm.is_empty() {
+        for at in 0..symbols.size by hour {
+          for i in 0..burst { symbols[at + i] = rng.choice(alarm.bytes) else never }
+        }
+      }
+
+      var alone = Encoder.new(copy model, adapt: true)
+      wanted = symbols.chunks(hour).map(whole => (alone.write(whole[burst..]) + alone.flush()).size)
+      found = with_bursts(model, symbols, count, piece).rests
+      what = "{change} among {count} flushes"
+      check_size(found.last_items(12).sum(), wanted.last_items(12).sum() * 103 / 100, what)
+    }
+  }
 }
