@@ -15,7 +15,7 @@ None.
 9. After a flush, the bytes that I've been given are enough for a reader to return every symbol that I've written.
 10. Every stream and every stack that I've already saved still gives back its symbols and its borrowed bits, by the same calls.
 11. With a model that was fitted to my symbols, bits-back coding costs about their information, whatever their codes and whatever the stack holds. The older `push_block` is the exception, since rule 10 fixes its bytes.
-12. A lasting change that's noticed in a fresh stream is also noticed after a short burst of other content.
+12. A lasting change that's noticed in a fresh stream is also noticed after a short burst of other content, or among bursts of flushes.
 
 ## Other rules
 - A symbol is a byte, a model has 1 to 8 states, and the method is chosen for each block.
@@ -35,6 +35,7 @@ None.
 - What earlier blocks saved may pay for a small block's model. The frame that carries it is then longer than it would have been, but rule 8 holds wherever the stream ends.
 - A block's bytes come out of the write that fills it, or the flush that ends it, so a new model is fitted to that block and the ones before it.
 - With small blocks or frequent flushes, a change in the symbols' frequencies is noticed after 256 bytes or more. A change in their order alone is noticed after 65,536 symbols, or up to seven times that in a stream that has long been quiet. With blocks of over 65,536 symbols, it's within four blocks.
+- Blocks that are under a quarter of the usual length are judged apart from the others. If both kinds need a model, the long ones get theirs first.
 - Some lasting changes are never noticed, and they can be large, such as twice the bytes. The check sees frequencies, order in the last two symbols, moods with codes of their own, and cycles of up to eight symbols. It can miss any other order, such as a longer cycle, a mostly random one, or moods that share many codes.
 - A stream that its model suits, or that nothing suits, doesn't keep paying for fits. So after many changes that were over too soon to pay, a lasting one is noticed later, and one that would save less than half may wait about as long as those went on.
 - Order that a fit couldn't capture, as in text, doesn't bring another fit until it grows by half, or the stream has been quiet for long. That goes only for symbols like those that were fitted.

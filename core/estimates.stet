@@ -153,39 +153,40 @@ fn Tally.shares(self, weight: F64) -> [F64; alphabet_size] {
 // The same as `tally_weight`, for so many codes that chance decides which of their pairs are seen.
 const pairs_tally_weight = 100.0
 
+// One run stands for this many symbols. It's a prime, so that few rhythms fall in step with it.
+const pairs_step = 127
+
 // With many codes, few pairs of them come twice in one piece, so a predictor that learns as it goes
 // sees no order. This one returns what each piece of a window takes, if a symbol is predicted by
 // all the window's other pairs. With its own pair, even noise would seem to have order.
+//
+// A pair counts in either order, which doubles the evidence for a mood. A burst of flushes can
+// leave the long blocks only a part of a window.
 pub fn by_pairs(window: [u8], pieces: [[u8]]) -> List<F64> {
-  var pairs = List.filled(alphabet_size, [u32(0); alphabet_size]), last = u8(0)
-  for symbol in window {
-    pairs[last][symbol] += 1
-    last = symbol
+  var pairs = List.filled(alphabet_size, [u32(0); alphabet_size])
+  for i in 1..window.size {
+    (a, b) = (window[i - 1], window[i])
+    pairs[min(a, b)][max(a, b)] += 1
   }
 
-  var totals = [0; alphabet_size]
-  for first, row in pairs { totals[first] = row.sum(n => Int(n)) }
-  guesses = Tally.of(window).shares(pairs_tally_weight)
-
-  last = 0
-  var costs = List<F64>()
-  for piece in pieces {
-    var bits = F64(piece.size) * unused_slot_bits
-    for run in piece.chunks(run_size) {
-      var chance = 1.0
-      for symbol in run {
-        others = F64(totals[last] - 1) + pairs_tally_weight
-        chance *= (F64(pairs[last][symbol] - 1) + guesses[symbol]) / others
-        last = symbol
+  tally = Tally.of(window)
+  guesses = tally.shares(pairs_tally_weight)
+  pieces.map(piece => {
+    var bits = 0.0
+    for part in piece.chunks(pairs_step) {
+      run = part.first_items(run_size)
+      var chance = 1.0 / F64(alphabet_size)
+      for i in 1..run.size {
+        (a, b) = (run[i - 1], run[i])
+        seen = (pairs[min(a, b)][max(a, b)] - 1) << Int(a == b)
+        chance *= (F64(seen) + guesses[b]) / (2.0 * F64(tally.counts[a]) + pairs_tally_weight)
       }
 
-      bits -= chance.log2()
+      bits -= chance.log2() * F64(part.size) / F64(run.size)
     }
 
-    costs.push(bits)
-  }
-
-  costs
+    bits + F64(piece.size) * unused_slot_bits
+  })
 }
 
 // log2(65,536 / 65,281)

@@ -17,6 +17,7 @@ import ./context { Context }
 import ./estimates { Estimate, Tally, mark_bits }
 import ./fitting
 import ./format { LaterSlot, Source, max_models }
+import ./groups { Block, Group, is_short, min_model_bits }
 import ./model { Model }
 
 // The recent symbols are forgotten once they fill a window. Only tests use a smaller one.
@@ -28,7 +29,7 @@ const min_stretch_bits = 2048.0
 // How many times more symbols each fit after a change has than the one before.
 const growth = 4
 
-// A model has to save its own bytes, and this share of the rest.
+// A model has to save its own bytes, and this share of what the long blocks take.
 const min_saving = 0.015
 
 // A window on which it would save this share is fitted even during a pause.
@@ -38,22 +39,19 @@ const urgent_saving = 0.5
 const lag_factor = 1.5
 const min_lag = 0.03
 
-// Symbols that take more bits than this each have so many codes that only their pairs show order.
-const many_codes_bits = 6.0
-
-// Neither sign counts until it has passed about what the smallest useful model takes.
-const min_model_bits = 160.0
-
 // A change has to be noticed within seven windows, and may begin too late in one to show there.
 const max_windows_per_look = 6
 
 pub type Watcher {
   window_size: WindowSize = fitting.default_sample_size,
   recent: List<u8> = [],  // Whole blocks, since the last change or the last full window.
-  blocks: Int = 0,        // How many those are.
-  bits: F64 = 0.0,        // And what they took.
+  blocks: List<Block> = [],
   stretch: Stretch = Stretch {},
   offered: Model? = none,  // It waits until the stream has saved enough bytes to send it.
+
+  // An offer that's made during a burst waits for a block of about this size, or the window's end.
+  // Until then, the burst mustn't bring another in its place.
+  awaited: Size? = none,
 
   // What the last change's models have really saved, less their cost.
   earned: F64 = 0.0,
@@ -82,8 +80,8 @@ pub type Watcher {
   slots: List<LaterSlot> = List.filled_by(max_models - 1, i => i + 1),
 }
 
-// The end of the recent symbols, which will be judged when its bits reach `due`.
-type Stretch { start: Size = 0, blocks: Int = 0, bits: F64 = 0.0, due: F64 = min_stretch_bits }
+// The latest blocks, which will be judged when their bits reach `due`.
+type Stretch { blocks: Size = 0, bits: F64 = 0.0, due: F64 = min_stretch_bits }
 
 // A lag that a fit couldn't remove. It says nothing about symbols that are unlike its sample.
 type UsualLag { lag: F64, sample: List<u8> }
@@ -113,8 +111,7 @@ pub fn Watcher.watch(
 
   if @recent.is_empty() { @draft = none }
   @recent.extend(block)
-  @blocks += 1
-  @bits += estimate.bits
+  @blocks.push(Block { size: u32(block.size), bits: F32(estimate.bits) })
   @stretch.blocks += 1
   @stretch.bits += estimate.bits
   @pause_left -= estimate.bits
@@ -124,18 +121,20 @@ pub fn Watcher.watch(
   reason = @reason_to_fit(context, is_full)
   if reason is some(why) {
     if why != :more_symbols { @start_change() }
-    @refit(context)
+    fitted = @groups_to_fit(context)
+    @refit(context, fitted)
+    @awaited = @offered.map(_ => fitted[0].block_size())
 
     // A window in which the tally changed still has some of the old symbols.
     is_done = is_full and why != :tally
     if is_done {
-      @usual_lags.insert(0, UsualLag { lag: @lag(context), sample: @sample() })
-      @usual_lags.truncate(max_models)
+      for group in fitted { @take_as_usual(context, group) }
     }
 
     @refit_at = if is_done { none } else { min(growth * @recent.size, @window_size) }
   }
 
+  if @awaited is some(size) and not is_short(block.size, size) { @awaited = none }
   if is_last or @recent.size >= @window_size { @forget() }
   reason is not none
 }
@@ -144,7 +143,7 @@ type Reason = tally | more_symbols | lag
 
 fn Watcher.reason_to_fit(edit self, context: Context, is_full: Bool) -> Reason? {
   is_paused = @pause_left > 0.0
-  is_due = is_full or (not is_paused and @stretch.bits >= @stretch.due)
+  is_due = is_full or (not is_paused and @awaited is none and @stretch.bits >= @stretch.due)
   if is_due and @judge_stretch(context, if is_paused { urgent_saving } else { min_saving }) {
     return :tally
   }
@@ -164,6 +163,7 @@ pub fn Watcher.offer(self) -> Source? {
 pub fn Watcher.offer_was_sent(edit self, saved: Int) {
   @earned += 8.0 * F64(saved)
   @offered = none
+  @awaited = none
   slot = @free_slot()
   @touch(slot)
   @draft = slot
@@ -180,46 +180,46 @@ fn Watcher.touch(edit self, slot: LaterSlot) {
 
 fn Watcher.forget(edit self) {
   @recent.clear()
-  @blocks = 0
-  @bits = 0.0
+  @blocks.clear()
   @stretch = Stretch {}
 }
 
-// Flushes make blocks shorter than the stream's block size, so estimates go by the recent average.
-fn Watcher.block_size(self) -> Size { max(@recent.size / @blocks, 1) }
+fn Watcher.groups(self) -> List<Group> { groups.of(@recent, @blocks) }
 
 fn Watcher.drop_stale_offer(edit self, context: Context) {
-  if @offered.take() is some(model) and @profit(context, model, @recent) > 0.0 { @offered = model }
+  @awaited = none
+  if @offered.take() is some(model) and @profit(context, model, @groups()) > 0.0 {
+    @offered = model
+  }
 }
 
 // Returns whether a model of one state would have paid, and saved this share of the stretch. If so,
 // it offers that model, and forgets the older symbols.
 fn Watcher.judge_stretch(edit self, context: Context, share: F64) -> Bool {
-  symbols = @recent[@stretch.start..]
-  tally = Tally.of(symbols)
-  marks = mark_bits * F64(@stretch.blocks)
-  saving = @stretch.bits * (1.0 - share) - tally.bits() - marks
+  judged = groups.of(@recent, @blocks.last_items(@stretch.blocks))
+  var may_grow = false
+  for group in judged {
+    tally = Tally.of(group.symbols)
+    marks = mark_bits * F64(group.blocks)
+    saving = group.bits - share * (group.bits + group.long_bits) - tally.bits() - marks
 
-  if saving > max(tally.model_bits(), min_model_bits) {
-    simple = fitting.fit(symbols, states: 1, sample_size: max(symbols.size, 1))
-    if @profit(context, simple, symbols) > 0.0 {
-      @offered = simple
-      @recent.remove_range(0, @stretch.start)
-      @blocks = @stretch.blocks
-      @bits = @stretch.bits
-      @stretch = Stretch { start: @recent.size }
-      return true
+    if saving > max(tally.model_bits(), min_model_bits) {
+      simple = fitting.fit(group.symbols, states: 1, sample_size: max(group.symbols.size, 1))
+      if @profit(context, simple, judged) > 0.0 {
+        @offered = simple
+        @recent.remove_range(0, @recent.size - judged.sum(kept => kept.symbols.size))
+        @blocks.remove_range(0, @blocks.size - @stretch.blocks)
+        @stretch = Stretch {}
+        return true
+      }
     }
+
+    // A saving that's too small for a model may grow with the stretch. But even noise seems to save
+    // about a bit for each kind of symbol, and a long stretch is slow to show a change.
+    if saving > tally.model_bits() / 8.0 { may_grow = true }
   }
 
-  // A saving that's too small for a model may grow with the stretch. But even noise seems to save
-  // about a bit for each kind of symbol, and a long stretch is slow to show a change.
-  if saving > tally.model_bits() / 8.0 {
-    @stretch.due = 2.0 * @stretch.bits
-  } else {
-    @stretch = Stretch { start: @recent.size }
-  }
-
+  if may_grow { @stretch.due = 2.0 * @stretch.bits } else { @stretch = Stretch {} }
   false
 }
 
@@ -249,72 +249,61 @@ fn Watcher.lags_more_than_usual(edit self, context: Context) -> Bool {
   }
 
   @unseen = 0
+  @groups().any(group => @is_unusual(context, group))
+}
 
-  lag = @lag(context)
+fn Watcher.is_unusual(self, context: Context, group: Group) -> Bool {
+  lag = group.lag(@at_hand(context))
   lag > min_lag and not @usual_lags.any(usual => {
-    lag <= lag_factor * usual.lag + min_lag and estimates.are_alike(usual.sample, @sample())
+    lag <= lag_factor * usual.lag + min_lag and estimates.are_alike(usual.sample, group.sample())
   })
 }
 
-fn Watcher.sample(self) -> List<u8> {
-  concat(fitting.sample(@recent, estimates.max_piece_size / 2))
+fn Watcher.take_as_usual(edit self, context: Context, group: Group) {
+  @usual_lags.insert(0, UsualLag { lag: group.lag(@at_hand(context)), sample: group.sample() })
+  @usual_lags.truncate(max_models)
 }
 
-// Returns how much more the recent symbols take than they would if the predictor took over each
-// piece that it's better at, as a share of the latter.
-fn Watcher.lag(self, context: Context) -> F64 {
-  models = @at_hand(context)
-  block_size = @block_size()
-  most = estimates.max_piece_size
-  pieces = @recent.chunks(if block_size < most { most - most % block_size } else { most }).list()
-  (now, predicted) = parallel.both_complete(
-    () => parallel.map(pieces, piece => estimates.of_blocks(models, piece, block_size)),
-    () => if @bits > many_codes_bits * F64(@recent.size) {
-      estimates.by_pairs(@recent, pieces)
-    } else {
-      parallel.map(pieces, piece => estimates.by_recent_symbols(piece))
-    },
-  )
-
-  var best = 0.0
-  for i, piece in pieces {
-    best += min(now[i], predicted[i] + mark_bits * F64(piece.size.ceil_div(block_size)))
-  }
-
-  max(now.sum() / (best + min_model_bits) - 1.0, 0.0)
+// If the long blocks need a model, it's for them alone. They may need all of its states, and it
+// mustn't lose to a rival that saves each short block less than a whole byte, and is never sent.
+fn Watcher.groups_to_fit(self, context: Context) -> List<Group> {
+  var both = @groups()
+  if both.size > 1 and @is_unusual(context, both[0]) { both.truncate(1) }
+  both
 }
 
-// Fits the recent symbols, and offers that model if it does better than the present offer.
-fn Watcher.refit(edit self, context: Context) {
-  model = fitting.fit(@training(context), none, @window_size)
+// Fits some groups, and offers that model if it does better than the present offer.
+fn Watcher.refit(edit self, context: Context, fitted: [Group]) {
+  model = fitting.fit(@training(context, fitted), none, @window_size)
   rival = @offered.take()
-  to_beat = rival.map(other => @profit(context, other, @recent)) else 0.0
-  @offered = if @profit(context, model, @recent) > max(to_beat, 0.0) { model } else { rival }
+  to_beat = rival.map(other => @profit(context, other, fitted)) else 0.0
+  @offered = if @profit(context, model, fitted) > max(to_beat, 0.0) { model } else { rival }
 }
 
-// Returns the recent symbols, or a window's worth of them. A fair sample of a large block could
-// miss its rare alarms, so an eighth of this one is the pieces that cost the most.
-fn Watcher.training(self, context: Context) -> List<u8> {
-  if @recent.size <= @window_size { return @recent }
+// Returns the symbols of some groups, or a window's worth of them. A fair sample of a large block
+// could miss its rare alarms, so an eighth of this one is the pieces that cost the most.
+fn Watcher.training(self, context: Context, fitted: [Group]) -> List<u8> {
+  symbols = fitted.flat_map(group => copy group.symbols)
+  if symbols.size <= @window_size { return symbols }
 
   models = context.models.map(model => Chances.of(model))
-  pieces = @recent.chunks(fitting.max_piece_size).list()
-  bits = parallel.map(pieces, piece => estimates.of_blocks(models, piece, @block_size()))
+  pieces = symbols.chunks(fitting.max_piece_size).list()
+  bits = parallel.map(pieces, piece => estimates.of_blocks(models, piece, fitted[0].block_size()))
   dearest = List
     .filled_by(pieces.size, i => i)
     .sorted_by(i => -bits[i])
     .first_items(@window_size / 8 / fitting.max_piece_size)
     .flat_map(i => copy pieces[i])
-  concat(fitting.sample(@recent, @window_size - dearest.size)) + dearest
+  concat(fitting.sample(symbols, @window_size - dearest.size)) + dearest
 }
 
 // Returns how many bits one more model would have saved on some blocks, beyond what it has to.
-fn Watcher.profit(self, context: Context, model: Model, symbols: [u8]) -> F64 {
+fn Watcher.profit(self, context: Context, model: Model, judged: [Group]) -> F64 {
   var models = @at_hand(context)
-  before = estimates.of_blocks(models, symbols, @block_size())
+  before = judged.map(group => group.bits_by(models))
   models.push(Chances.of(model))
-  after = estimates.of_blocks(models, symbols, @block_size())
-  before * (1.0 - min_saving) - after - 8.0 * F64(format.new_model_size(model))
+  after = judged.sum(group => group.bits_by(models))
+  before.sum() - before[0] * min_saving - after - 8.0 * F64(format.new_model_size(model))
 }
 
 // The offer counts too, so that its symbols aren't fitted again while it waits.

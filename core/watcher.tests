@@ -101,11 +101,12 @@ test "symbols that cost almost nothing aren't fitted again, once they have a mod
 }
 
 test "a large block's training has its rare alarm, wherever that is" {
-  var watcher = Watcher { window_size: 8192, recent: moods(100_000), blocks: 1 }
+  blocks: List<Block> = [Block { size: 100_000, bits: 100_000.0 }]
+  var watcher = Watcher { window_size: 8192, recent: moods(100_000), blocks }
   at = each(3000, 41_500, 77_000)
   watcher.recent[at..][..50].fill('!')
   context = Context.of(format.Header { model: samples.blurry_model(), block_size: 100_000 })
-  training = watcher.training(context)
+  training = watcher.training(context, watcher.groups())
   expect training.size == 8192 and training.count(symbol => symbol == '!') >= 50
 }
 
