@@ -1,5 +1,7 @@
 // Checks that fitting serves a few busy hours in a quiet month.
 
+import bitsback
+import random
 import ../demo/machine { Machine }
 import ./limits { check_size, sizes_of }
 
@@ -7,6 +9,11 @@ const hour = 3600
 const day = 24 * hour
 
 pub fn check_all() {
+  check_hours()
+  check_any_activity()
+}
+
+fn check_hours() {
   var machine = Machine.new(1)
   busy = machine.run(6 * hour)
 
@@ -24,4 +31,38 @@ pub fn quiet(pattern: Str) -> List<u8> { List.filled_by(30 * day, i => pattern[i
 pub fn with_activity(take month: List<u8>, at: Size, activity: [u8]) -> List<u8> {
   for i, symbol in activity { month[at + i] = symbol }
   month
+}
+
+// The last has the quiet codes alone, so only its order may be new.
+type Activity = work | text | noise | quiet_codes
+
+fn Activity.symbols(self, count: Size, edit rng: random.Rng) -> List<u8> {
+  var machine = Machine.new(rng.below(1000))
+  match self {
+    :work => machine.run(count)
+    :text => List.filled_by(count, i => "fan=on\n"[i % 7])
+    :noise => rng.bytes(count)
+    :quiet_codes => List.filled_by(count, _ => ".o"[rng.below(2)])
+  }
+}
+
+// Each kind of activity comes at drawn places, in one spell or in many short ones. The month has to
+// take about what it does with a model that has seen all of that, and some of the quiet.
+fn check_any_activity() {
+  var rng = random.new(1)
+  for pattern in [".", "..o"] {
+    for activity in Activity.all {
+      for (spells, length) in [(1, hour), (1, 5 * hour), (20, 300)] {
+        var month = quiet(pattern), seen = copy month[..12 * hour]
+        for _ in 0..spells {
+          at = hour + rng.below(29 * day)
+          month = with_activity(month, at, activity.symbols(length, edit rng))
+          seen += month[at - 300..at + length + 300]
+        }
+
+        limit = sizes_of(month, bitsback.fit(seen)).kept * 115 / 100
+        check_size(sizes_of(month).kept, limit, "{spells} of {length} of {activity} in {pattern}")
+      }
+    }
+  }
 }
