@@ -40,7 +40,8 @@ None.
 - A stream that its model suits, or that nothing suits, doesn't keep paying for fits. So after many changes that were over too soon to pay, a lasting one is noticed later, and one that would save less than half may wait about as long as those went on.
 - Order that a fit couldn't capture, as in text, doesn't bring another fit until it grows by half, or the stream has been quiet for long. That goes only for symbols like those that were fitted.
 - A sample has at least 64 pieces, or one for each of its symbols, at uneven gaps from the start to the end. The same input always gives the same sample.
-- A symbol that's too rare in the sample to pay for its place in the model gets the lowest frequency, and costs 16 bits.
+- With the default sample or a larger one, a fit also serves spells of activity that its sample skipped, wherever they fall. It looks at an eighth of the input for them, so it finds any spell of 1,100 symbols, and shorter ones if there are many. It fits again if they waste over 2% of the whole. A smaller sample gets no such look.
+- A few strays may get the lowest frequency, and cost 16 bits each. So may symbols that are spread so thinly that a place in the model would save little.
 - A decoder returns no symbol of a block until the block has passed its check. It returns every block before a damaged one, and then fails on every call. If the damage makes a frame look longer, the decoder waits for the rest, and `finish` says that the stream is incomplete.
 - Bytes after the last block are an error.
 - The offset in an error stops at 2^63 - 1, however long the stream is.

@@ -21,7 +21,7 @@ fn main() {
 |-|-|
 | `compress(symbols)` | Returns `bytes` and `sizes`. You can also give it a model and a block size, and ask it to `adapt`. |
 | `decompress(bytes)` | Returns the symbols, or fails with a `DecodeError`. Pass `max_symbols` for bytes that you don't trust, since a few can ask for millions of symbols. |
-| `fit(training)` | Returns a `Model`, from a sample of 65,536 symbols. You can set `states` and `sample_size`. Without `states`, it tries 1 to 8 and keeps the best. |
+| `fit(training)` | Returns a `Model`, from a sample of 65,536 symbols, and from any busy spells that the sample skipped. You can set `states` and `sample_size`. Without `states`, it tries 1 to 8 and keeps the best. |
 | `Model.of_weights(states)` | Rounds a model that you already know. `to_bytes` and `from_bytes` save one. |
 | `likeliest_states(model, symbols)` | Guesses the mood behind each symbol. |
 | `Encoder`, `Decoder` | Handle a stream that's too long to hold. `flush` sends what's waiting. |
@@ -155,7 +155,7 @@ It prints the moods that it found, and then:
     bits-back            13,883 bytes
     kept                 13,883 bytes
 
-bench/main.stet times 64 million of those symbols. On four cores of an AMD EPYC, it compresses about 95 million a second by both methods, and decompresses about 160 million. One core does about 24 and 50 million. Fitting takes 0.3 to 0.8 seconds on four cores, and about 4 ms even for a few symbols, so fit one model for many short messages.
+bench/main.stet times 64 million of those symbols. On four cores of an AMD EPYC, it compresses about 95 million a second by both methods, and decompresses about 160 million. One core does about 24 and 50 million. Fitting takes 0.3 to 0.8 seconds on four cores, or twice that if its sample skipped a busy spell, and about 4 ms even for a few symbols, so fit one model for many short messages.
 
 ## What's proved
 proved.stet states the round trips, and core/stream.stet says what a stream means. A *frame* is the bytes of one block.
@@ -202,7 +202,7 @@ proved.stet states the round trips, and core/stream.stet says what a stream mean
 - The bits-back encoder writes what a plain version does, and paths are drawn as often as they should be.
 - Bits-back coding costs about a block's information, for any codes and on any stack that was tried. It wastes a byte or so if every state is plausible. A state that's nearly impossible is still drawn once in 65,536 symbols, which wastes up to 4 bytes. With seven such states, that's about 27 bytes for 65,536 symbols, and was under 100 on each of thousands of stacks.
 - The likeliest path and training's counts agree with a search of every path.
-- Fitting finds known models and cycles, and giving `states` never beats leaving it out. Its sample is fair to the moods of a regular rhythm. It's still a local search, which may not find the best model there is.
+- Fitting finds known models and cycles, and giving `states` never beats leaving it out. Its sample is fair to the moods of a regular rhythm. Three or six busy hours in a quiet month are served wherever they fall, within 15% of a fit to the whole month. It's still a local search, which may not find the best model there is.
 - Each reported size is that of a stream that the test lays out by itself, and that decodes. The size without adapting is that of the stream which is written without the option.
 - The same symbols, flushed at the same places, give the same bytes, however they're divided among writes. An adapting stream's are the same on one core, and come out of the write that fills each block.
 - A flush each minute costs at most 1.3 bytes more than a block of a minute. A stream that's flushed often adapts about as well as one with small blocks.

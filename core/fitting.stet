@@ -3,6 +3,8 @@
 
 import parallel
 import random
+import ./chances { Chances }
+import ./estimates { Tally }
 import ./frequencies { Table }
 import ./model { Model, StateCount, alphabet_size, max_states }
 import ./training { Trained, model_of, prune, train }
@@ -22,11 +24,74 @@ const final_rounds = 100
 // A round that saves fewer bits than this ends the training.
 const min_gain = 0.5
 
+// A model is tried on the start of each piece of its input. Their size is a prime, so that few
+// rhythms fall in step with them.
+const probed_piece_size = 1021
+const probe_size = 128
+
+// The pieces that a model serves badly are worth a second fit if they waste this share of the
+// whole, and about what another state takes. But if they're common, the first fit did its best for
+// them.
+const min_waste_share = 0.02
+const min_waste_bits = 512.0
+const max_missed_share = 0.1
+
 // Unless `states` is given, it tries each number of them, and returns the model for which the
 // sample and the model's own bytes are smallest together. The same input gives the same model, on
-// any number of cores.
+// any number of cores. If the sample has missed something, it fits again with that.
 pub fn fit(symbols: [u8], states: StateCount?, sample_size: SampleSize) -> Model {
-  pieces = sample(symbols, sample_size)
+  fair = sample(symbols, sample_size)
+  first = fit_pieces(fair, states)
+
+  // A caller who asks for a small sample wants speed, and not a look at the rest.
+  if symbols.size <= sample_size or sample_size < default_sample_size { return first }
+  var missed = missed_pieces(first, symbols)
+  if missed.is_empty() { return first }
+
+  // Training would overlook a few pieces, so they're repeated up to a quarter of a sample. That's
+  // far more than their share, so all the symbols have to decide between the two models.
+  var rng = random.new(0)
+  rng.shuffle(edit missed)
+  extra = List.filled_by(sample_size / 4 / probed_piece_size, i => missed[i % missed.size])
+  second = fit_pieces(fair + extra, states)
+  smaller(judged(first, symbols), judged(second, symbols)).model
+}
+
+// A fair sample can skip a few busy hours that hold most of a quiet month's bits. This returns the
+// pieces that its model serves badly, if they're worth a second fit.
+fn missed_pieces(model: Model, symbols: [u8]) -> List<[u8]> {
+  chances = Chances.of(model)
+  pieces = symbols.chunks(probed_piece_size).list()
+  probes = parallel.map(pieces, piece => Probe.of(chances, piece.first_items(probe_size)))
+  missed =
+    List.filled_by(pieces.size, i => i).filter(i => probes[i].waste > 0.0).map(i => pieces[i])
+
+  scale = F64(probed_piece_size) / F64(probe_size)
+  (bits, waste) =
+    (scale * probes.sum(probe => probe.bits), scale * probes.sum(probe => probe.waste))
+  is_rare = F64(missed.size) <= max_missed_share * F64(pieces.size)
+  if is_rare and waste > min_waste_share * bits + min_waste_bits { missed } else { [] }
+}
+
+// What some symbols take by a model, and how much of that even their own tally would save, or
+// leaving them as they are.
+data Probe { bits: F64, waste: F64 }
+
+fn Probe.of(chances: Chances, symbols: [u8]) -> Probe {
+  bits = estimates.information(chances, symbols)
+  tally = Tally.of(symbols)
+  simple = min(tally.bits() + tally.model_bits() / 2.0, 8.0 * F64(symbols.size))
+  Probe { bits, waste: max(bits - simple, 0.0) }
+}
+
+fn judged(take model: Model, symbols: [u8]) -> Trained {
+  chances = Chances.of(model)
+  blocks = symbols.chunks(default_sample_size).list()
+  bits = parallel.map(blocks, block => estimates.information(chances, block)).sum()
+  Trained { model, bits }
+}
+
+fn fit_pieces(pieces: [[u8]], states: StateCount?) -> Model {
   flat = flat_model()
 
   // Noise is best left to the flat model, which is the smallest there is.

@@ -66,6 +66,24 @@ test "a symbol that's too rare to pay for its frequency is left out" {
   expect found.output_frequency(0, 'x') == 1 and found.output_frequency(0, 'c') > 100
 }
 
+test "a spell that the model never saw is found wherever it is" (at: u16) {
+  var symbols = List.filled(70_000, u8('.'))
+  quiet = fit(symbols[..1000], 1, default_sample_size)
+  symbols[at..][..1100].fill('!')
+  missed = missed_pieces(quiet, symbols)
+  expect not missed.is_empty() and missed.all(piece => piece.has('!'))
+}
+
+test "a few strays aren't worth a second fit, and nor is noise or what the model suits" {
+  var rng = random.new(1)
+  strays = List.filled_by(70_000, i => if i % 1021 == 0 and i < 20_000 { '!' } else { u8('.') })
+  expect missed_pieces(fit(strays[1..1000], 1, default_sample_size), strays).is_empty()
+  expect missed_pieces(flat_model(), rng.bytes(70_000)).is_empty()
+
+  moods = samples.blurry_model()
+  expect missed_pieces(moods, samples.outputs_of(moods, 70_000, 1)).is_empty()
+}
+
 test "a sample has the size that was asked for, and runs from the start to the end" {
   symbols = List.filled_by(each(0, 1, 1025, 3000, 10_000), i => u8(i / 40))
   size = each(1, 1024, 1025, 2999, 4096)
