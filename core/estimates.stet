@@ -1,7 +1,6 @@
 // Works out about how many bits some symbols would take, much faster than coding them. Estimates
 // only steer an adapting encoder. What it keeps is decided by real sizes.
 
-import arrays
 import ./chances { Chances, boost_bits }
 import ./model { alphabet_size, max_states }
 import ./training { bits_per_frequency }
@@ -147,7 +146,9 @@ const run_size = 32
 
 // Shares a weight among the symbols, by how often each occurs.
 fn Tally.shares(self, weight: F64) -> [F64; alphabet_size] {
-  arrays.map(@counts, n => weight * F64(n) / F64(@total))
+  var shares = [0.0; alphabet_size]
+  for symbol, n in @counts { shares[symbol] = weight * F64(n) / F64(@total) }
+  shares
 }
 
 // The same as `tally_weight`, for so many codes that chance decides which of their pairs are seen.
