@@ -1,7 +1,7 @@
 # Notes
 
 ## Open questions
-None.
+- Is one gap in rule 12 acceptable? While bursts of flushes hold over two thirds of the symbols, the long blocks may be too few to show moods with a hundred codes or more each. The flushes then take most of the bytes, so the loss was under 1% of the stream. Closing it would mean keeping more than 65,536 recent symbols, or fitting to stale ones.
 
 ## Rules that must always hold
 1. I get back exactly the symbols that I compressed, however often the model changed.
@@ -34,7 +34,7 @@ None.
 - A new model is sent only with a block that it codes better than any other choice. The last block has to pay for its model by itself, but a flushed one doesn't.
 - What earlier blocks saved may pay for a small block's model. The frame that carries it is then longer than it would have been, but rule 8 holds wherever the stream ends.
 - A block's bytes come out of the write that fills it, or the flush that ends it, so a new model is fitted to that block and the ones before it.
-- With small blocks or frequent flushes, a change in the symbols' frequencies is noticed after 256 bytes or more. A change in their order alone is noticed after 65,536 symbols, or up to seven times that in a stream that has long been quiet. With blocks of over 65,536 symbols, it's within four blocks.
+- With small blocks or frequent flushes, a change in the symbols' frequencies is noticed after 256 bytes or more. A change in their order alone is noticed after 65,536 symbols, or up to seven times that in a stream that has long been quiet, or four blocks if that's more.
 - Blocks that are under a quarter of the usual length are judged apart from the others. If both kinds need a model, the long ones get theirs first.
 - Some lasting changes are never noticed, and they can be large, such as twice the bytes. The check sees frequencies, order in the last two symbols, moods with codes of their own, and cycles of up to eight symbols. It can miss any other order, such as a longer cycle, a mostly random one, or moods that share many codes.
 - A stream that its model suits, or that nothing suits, doesn't keep paying for fits. So after many changes that were over too soon to pay, a lasting one is noticed later, and one that would save less than half may wait about as long as those went on.

@@ -85,9 +85,9 @@ fn main() {
 | Flushed | Bytes | For each flush | In blocks of that size, with no flush |
 |-|-|-|-|
 | Never | 13,883 | | |
-| Each hour | 14,079 | 8.2 | 14,024 |
-| Each minute | 23,454 | 6.6 | 21,609 |
-| Each second | 604,893 | 6.8 | 487,340 |
+| Each hour | 14,078 | 8.1 | 14,025 |
+| Each minute | 23,446 | 6.6 | 21,647 |
+| Each second | 604,893 | 6.8 | 487,244 |
 
 A flushed block counts in `sizes.blocks`. If the stream adapts, it's like any other block: it takes a byte to name a later model, may bring a new one, or may be stored, with 5 bytes and its count.
 
@@ -126,7 +126,7 @@ The encoder fits only when a cheap check shows that the symbols have changed, an
 | A cycle in which most places are random, such as an `a` and then seven random `a`s and `b`s | 13% |
 | A longer cycle whose last two symbols say nothing of the next, such as `aaaabaabbababbbb` | 98% |
 
-Those are examples, and not limits. If you know that your symbols have changed, `fit` them and start a new stream.
+Those are examples, and not limits. A burst of flushes or of other content doesn't hide a change, with one exception: moods with a hundred codes or more each can be missed while bursts of flushes hold over two thirds of the symbols. If you know that your symbols have changed, `fit` them and start a new stream.
 
 These speeds are for four cores, and all but the last two are for 64 million symbols at the default block size:
 
@@ -151,7 +151,7 @@ Adapting adds up to about 3 MB to an encoder, mostly while it fits, and 1 byte f
 It prints the moods that it found, and then:
 
     as they came         86,400 bytes
-    likeliest path       14,637 bytes
+    likeliest path       14,638 bytes
     bits-back            13,883 bytes
     kept                 13,883 bytes
 
@@ -184,7 +184,7 @@ proved.stet states the round trips, and core/stream.stet says what a stream mean
 - A flush ends the waiting symbols as one block. If none are waiting, it adds nothing to the stream or its sizes.
 - An encoder or a decoder has at most eight models that blocks can name, and never loses the starting one.
 - Both methods write a frame that decodes to its block, even the one that isn't kept.
-- Between calls, an encoder keeps less than one block of symbols, and none of its frames. If it adapts, it also keeps fewer than 65,536 recent symbols.
+- Between calls, an encoder keeps less than one block of symbols, and none of its frames. If it adapts, it also keeps fewer than 65,536 recent symbols. Its eight small samples of earlier ones are only covered by the tests of memory.
 - A call of `Decoder.next` returns no more symbols than 16 full blocks have.
 - When `Decoder.next` returns none, less than one frame is waiting. That's under 26 bytes plus 4 times the block size, and 65,539 more if the stream adapts. Until the header is whole, it's under 65,544 bytes.
 
@@ -195,18 +195,18 @@ proved.stet states the round trips, and core/stream.stet says what a stream mean
 - Of the reported sizes, only `sizes.kept` is proved to be that of a real stream. For the sizes that it's compared with above, that's only tested.
 - The likeliest path's costs come from `log2`. That each is 0 to 16 bits is checked at run time, and tested for all 65,536 frequencies.
 - The proofs show that this version's decoder undoes this version's encoder, given IEEE floats. A change to both could keep them true, and only the stored streams would notice.
-- They don't say that the output is small, what a flush costs, or that an adapting stream ever finds a better model.
+- They don't say that the output is small, what bits-back coding wastes, what a flush costs, or that an adapting stream ever finds a better model.
 
 ## What's only tested
 - Stored streams of all four versions still decode, with flushes and without, and those of versions 3 and 4 are still written byte for byte. They cover every number of states, and stored/ has those that are long enough to pin the order of the float sums. A saved stack still pops by `pop_block`, and `push_block` still writes it.
 - The bits-back encoder writes what a plain version does, and paths are drawn as often as they should be.
 - Bits-back coding costs about a block's information, for any codes and on any stack that was tried. It wastes a byte or so if every state is plausible. A state that's nearly impossible is still drawn once in 65,536 symbols, which wastes up to 4 bytes. With seven such states, that's about 27 bytes for 65,536 symbols, and was under 100 on each of thousands of stacks.
 - The likeliest path and training's counts agree with a search of every path.
-- Fitting finds known models and cycles, and giving `states` never beats leaving it out. Its sample is fair to the moods of a regular rhythm. Three or six busy hours in a quiet month are served wherever they fall, within 15% of a fit to the whole month. It's still a local search, which may not find the best model there is.
+- Fitting finds known models and cycles, and giving `states` never beats leaving it out, on an input that fits in the sample. Its sample is fair to the moods of a regular rhythm. Three or six busy hours in a quiet month are served wherever they fall, within 15% of a fit to the whole month. It's still a local search, which may not find the best model there is.
 - Each reported size is that of a stream that the test lays out by itself, and that decodes. The size without adapting is that of the stream which is written without the option.
 - The same symbols, flushed at the same places, give the same bytes, however they're divided among writes. An adapting stream's are the same on one core, and come out of the write that fills each block.
 - A flush each minute costs at most 1.3 bytes more than a block of a minute. A stream that's flushed often adapts about as well as one with small blocks.
-- Adapting follows new codes, a new order, bursts of noise and rare alarms, in large blocks and small. It doesn't fit noise, or symbols that the model suits. test/adapting.sh checks the sizes of long streams, and slow/adapting.stet checks the times, though the gate doesn't run it.
+- Adapting follows new codes, a new order, bursts of noise and rare alarms, in large blocks and small. It finds 2 to 8 moods that divide all the codes among them, and every cycle of two codes and up to 8 symbols, within seven blocks. It still finds a change after a burst of text or among bursts of flushes. It doesn't fit noise, or symbols that the model suits. The scripts in test/ check the sizes of long streams. slow/ checks the times, and fits whole months, though the gate doesn't run it.
 - Streams with a cut, or with lost, repeated or garbled blocks, are refused, and a `Decoder` first returns the blocks before the damage.
 - A stream with a flipped bit is refused, or else gives the right symbols. The check covers the header and the symbols, and not whether the stream adapts or how they were coded. So a flip is accepted if it names the other method where both write the same bytes, or another path that outputs the same symbols. A flip in a new model is noticed at the first block that it spoils, if there is one. The check is a CRC-32, which is no defense against someone who means to change the symbols. Nor can it tell apart records that end in their own CRC-32, so if your blocks are made of those, a mix of two streams with the same header can be accepted.
 - Memory doesn't grow with a stream's length. On one core, 30 million symbols go through an encoder and a decoder within 3 MB, and 200,000 tiny blocks or flushes within 200 KB. On all cores, 80 million symbols add less than 4 MB to the process. When adapting on one core, 4 million symbols, or 150 models, go through within 3.2 MB, and a decoder reads 5,000 forged models within 700 KB.
