@@ -70,8 +70,8 @@ pub fn by_recent_symbols(piece: [u8]) -> F64 {
   require piece.size <= max_piece_size
 
   tally = Tally.of(piece)
-  var bits = min(learned(piece, tally, 1, mix: 0), learned(piece, tally, 1, mix: 101))
-  if cycle_length(piece) is some(length) { bits = min(bits, learned(piece, tally, length, mix: 0)) }
+  distance = cycle_length(piece) else 1
+  bits = min(learned(piece, tally, distance, mix: 0), learned(piece, tally, 1, mix: 101))
   bits + F64(piece.size) * unused_slot_bits + tally.model_bits() / 2.0
 }
 
