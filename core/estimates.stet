@@ -163,7 +163,9 @@ const pairs_step = 127
 //
 // A pair counts in either order, which doubles the evidence for a mood. A burst of flushes can
 // leave the long blocks only a part of a window.
-pub fn by_pairs(window: [u8], pieces: [[u8]]) -> List<F64> {
+pub fn by_pairs(window: [u8], piece_size: Size) -> List<F64> {
+  require piece_size >= 1
+
   var pairs = List.filled(alphabet_size, [u32(0); alphabet_size])
   for i in 1..window.size {
     (a, b) = (window[i - 1], window[i])
@@ -172,7 +174,7 @@ pub fn by_pairs(window: [u8], pieces: [[u8]]) -> List<F64> {
 
   tally = Tally.of(window)
   guesses = tally.shares(pairs_tally_weight)
-  pieces.map(piece => {
+  window.chunks(piece_size).map(piece => {
     var bits = 0.0
     for part in piece.chunks(pairs_step) {
       run = part.first_items(run_size)

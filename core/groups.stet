@@ -34,6 +34,8 @@ pub fn is_short(size: Size, typical: Size) -> Bool { size * shortness < typical 
 // Returns the long ones among the blocks that end `symbols`, and then the short ones if there are
 // any.
 pub fn of(symbols: [u8], blocks: [Block]) -> List<Group> {
+  require blocks.sum(block => Int(block.size)) <= symbols.size
+
   total = blocks.sum(block => Int(block.size))
 
   // The size of the block that a symbol is in, on average.
@@ -73,11 +75,12 @@ fn Group.has_many_codes(self) -> Bool {
 pub fn Group.lag(self, models: [Chances]) -> F64 {
   block_size = @block_size()
   most = estimates.max_piece_size
-  pieces = @symbols.chunks(if block_size < most { most - most % block_size } else { most }).list()
+  piece_size = if block_size < most { most - most % block_size } else { most }
+  pieces = @symbols.chunks(piece_size).list()
   (now, predicted) = parallel.both_complete(
     () => parallel.map(pieces, piece => estimates.of_blocks(models, piece, block_size)),
     () => if @has_many_codes() {
-      estimates.by_pairs(@symbols, pieces)
+      estimates.by_pairs(@symbols, piece_size)
     } else {
       parallel.map(pieces, piece => estimates.by_recent_symbols(piece))
     },
