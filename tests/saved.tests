@@ -14,16 +14,16 @@ fn bytes_of(name: Str) -> List<u8> {
 test "saved streams still decode, with blocks that bits-back coding won" {
   var machine = Machine.new(1)
   day = machine.run(6000)
-  expect bitsback.decompress(bytes_of("day_plain.bb")) == day[..3000]
-  expect bitsback.decompress(bytes_of("day_flushed.bb")) == day[..3000]
-  expect bitsback.decompress(bytes_of("day_adapting.bb"))
+  expect bitsback.decompress(bytes_of("day_plain.bb"), 6000) == day[..3000]
+  expect bitsback.decompress(bytes_of("day_flushed.bb"), 6000) == day[..3000]
+  expect bitsback.decompress(bytes_of("day_adapting.bb"), 6000)
     == day[..2000] + day[2000..].map(symbol => symbol ^ 64)
 }
 
 test "a flipped bit can't pass one version off as another" {
   var bytes = bytes_of(each("day_plain.bb", "day_adapting.bb", "states_1.bb", "states_1.3.bb"))
   bytes[2] ^= u8(1) << each(0..8)
-  expect bitsback.decompress(bytes) fails _
+  expect bitsback.decompress(bytes, 6000) fails _
 }
 
 test "a saved stack still pops by the same calls, and is still pushed the same way" {
