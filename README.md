@@ -1,7 +1,7 @@
 # bitsback
 A Stet package that compresses sequences with hidden moods, such as a machine's status symbols.
 
-It fits a hidden Markov model of 1 to 8 states to your bytes, and rounds it to frequencies out of 65,536. Many paths of states could explain the same symbols, and sending the likeliest one wastes the bits that single it out. *Bits-back coding* draws a path from bits that are already written, and the decoder gives those bits back, so the choice is free. Each block is coded both ways, and the smaller is kept.
+It fits a hidden Markov model of 1 to 8 states to your bytes, and rounds it to frequencies out of 65,536. Many paths of states could explain the same symbols, and sending the likeliest one wastes the bits that single it out. *Bits-back coding* draws a path from bits that are already written, and the decoder gives those bits back, so the choice is free. A symbol is a byte. Each block is coded both ways, and the smaller is kept.
 
 Add the package with `stet add PATH/TO/THIS/FOLDER local/bitsback`, and then:
 
@@ -20,14 +20,14 @@ fn main() {
 | Call | What it does |
 |-|-|
 | `compress(symbols)` | Returns `bytes` and `sizes`. You can also give it a model and a block size, and ask it to `adapt`. |
-| `decompress(bytes)` | Returns the symbols, or fails with a `DecodeError`. Pass `max_symbols` for bytes that you don't trust, since a few can ask for millions of symbols. |
-| `fit(training)` | Returns a `Model`, from a sample of 65,536 symbols, and from any busy spells that the sample skipped. You can set `states` and `sample_size`. Without `states`, it tries 1 to 8 and keeps the best. |
+| `decompress(bytes)` | Returns the symbols, or fails with a `DecodeError`. There's no limit unless you pass `max_symbols`, so do that for bytes that you don't trust, since a few can ask for millions of symbols. |
+| `fit(training)` | Returns a `Model`, from a sample of 65,536 symbols, and from any busy spells that the sample skipped. You can set `states` and `sample_size`, but a smaller sample gets no look for such spells. Without `states`, it tries 1 to 8 and keeps the best. |
 | `Model.of_weights(states)` | Rounds a model that you already know. `to_bytes` and `from_bytes` save one. |
 | `likeliest_states(model, symbols)` | Guesses the mood behind each symbol. |
 | `Encoder`, `Decoder` | Handle a stream that's too long to hold. `flush` sends what's waiting. |
 | `Stack`, `push_symbols`, `pop_symbols` | The bare coder, with no header or checksum, for a format of your own. |
 
-`sizes.kept`, `sizes.bits_back` and `sizes.likeliest_path` are each the bytes of a whole stream, with its header, its models and 32 starting bits for each block. core/format.stet describes the stream. It's written as version 3, or 4 if it adapts, which older readers refuse. Streams of versions 1 and 2 still decode.
+`sizes.kept`, `sizes.bits_back` and `sizes.likeliest_path` are each the bytes of a whole stream, with its header, its models and 32 starting bits for each block. core/format.stet describes the stream. It's written as version 3, or 4 if it may adapt, with flushes or without, which older readers refuse. Streams of versions 1 and 2 still decode.
 
 ## Streams, and borrowing your own bits
 ```stet
@@ -60,7 +60,7 @@ fn main() {
 An encoder needs about 32 bytes for each symbol of a block, on each core that it uses. That's 2 MB at the default block size of 65,536. A decoder works on up to 16 blocks at once, and needs about 3 bytes for each of their symbols.
 
 ## Sending what's waiting
-A symbol waits in the encoder until its block is full. `flush` ends that block early, and returns all the bytes that you haven't had yet, which are enough for a reader to return every symbol so far. The stream goes on, and its next block has room for a whole block size. You can flush any encoder at any time, and the reader needs no option.
+A symbol waits in the encoder until its block is full. `flush` ends that block early, and returns all the bytes that you haven't had yet, which are enough for a reader to return every symbol so far. The stream goes on, so it's incomplete if it stops there, and its next block has room for a whole block size. You can flush any encoder at any time, and the reader needs no option.
 
 ```stet
 import local/bitsback { Decoder, Encoder }
@@ -92,7 +92,7 @@ fn main() {
 A flushed block counts in `sizes.blocks`. If the stream adapts, it's like any other block: it takes a byte to name a later model, may bring a new one, or may be stored, with 5 bytes and its count.
 
 ## Adapting when the symbols change
-One model serves a whole stream, and symbols that it doesn't suit can take 16 bits each. With `adapt: true`, that's only the starting model. Each block may also use one of seven models that were sent earlier, bring a new one, or be stored uncoded. The reader needs no option.
+One model serves a whole stream, and symbols that it doesn't suit can double in size. With `adapt: true`, that's only the starting model. Each block may also use one of seven models that were sent earlier, bring a new one, or be stored uncoded. The reader needs no option.
 
 ```stet
 import local/bitsback { Encoder }
