@@ -112,6 +112,12 @@ test "the likeliest states follow the moods" {
   expect likeliest_states(samples.blurry_model(), "aaabaacbcb") == [0, 0, 0, 0, 0, 0, 1, 1, 1, 1]
 }
 
+test "of states that are equally likely, the first is chosen, and no symbols have no states" {
+  twin = StateWeights { transitions: [1, 1], outputs: [('a', 1), ('b', 1)] }
+  model = Model.of_weights([twin, twin]) else never
+  expect likeliest_states(model, "abba") == [0, 0, 0, 0] and likeliest_states(model, "").is_empty()
+}
+
 fn three_blocks() -> List<u8> {
   model = samples.blurry_model()
   compress(samples.outputs_of(model, 100, 1), model, 40).bytes
@@ -207,4 +213,22 @@ test "a huge block is refused by the limit, before any work is done on it" {
   var bytes = three_blocks()
   bytes.store_le32(3, 1 << 24)
   expect decompress(bytes, 1000) fails :too_many_symbols(1000)
+}
+
+fn error_text(bytes: [u8], max_symbols: Size = 3) -> Text {
+  _ = decompress(bytes, max_symbols) catch e { return "{e}" }
+  "no error"
+}
+
+test "an error says what's wrong, and where" {
+  bytes = compress("abc", fit([])).bytes
+  expect bytes.size == 25
+  var flipped = copy bytes
+  flipped[18] ^= 1
+
+  expect error_text("abc") == "this isn't a bitsback stream, or its header is damaged"
+  expect error_text(bytes[..24]) == "the stream is incomplete"
+  expect error_text(flipped) == "the block at byte 16, or the model, is damaged"
+  expect error_text(bytes + [0]) == "there's more data after the last block, at byte 25"
+  expect error_text(bytes, 2) == "the stream has more symbols than max_symbols, which is 2"
 }

@@ -8,6 +8,12 @@ test "weights are rounded to frequencies, and a missing symbol gets one slot" {
   expect model.output_frequency(0, 'c') == 1 and model.output_frequency(1, 255) == 1
 }
 
+test "if a symbol is listed twice, its last weight counts" {
+  state = StateWeights { transitions: [1], outputs: [('a', 9), ('b', 1), ('a', 1)] }
+  model = Model.of_weights([state]) else never
+  expect "abc".bytes.map(symbol => model.output_frequency(0, symbol)) == [32_641, 32_641, 1]
+}
+
 test "a model needs 1 to 8 states, with a transition between each pair" (count: u8) {
   state = StateWeights { transitions: List.filled(count, u32(0)), outputs: [] }
   expect (Model.of_weights(List.filled(count, state)) is not none) == (1 <= count <= 8)

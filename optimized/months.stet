@@ -3,13 +3,14 @@
 import bitsback
 import random
 import ../demo/machine { Machine }
-import ./limits { check_size, sizes_of }
+import ./limits { check, check_size, sizes_of }
 
 const hour = 3600
 const day = 24 * hour
 
 pub fn check_all() {
   check_hours()
+  check_small_sample()
   check_any_activity()
 }
 
@@ -24,6 +25,16 @@ fn check_hours() {
       check_size(sizes_of(month).kept, limit, "{hours} hours after {days} days")
     }
   }
+}
+
+// A sample that's under the default size gets no second look, so it can miss the busy hours.
+fn check_small_sample() {
+  var machine = Machine.new(1)
+  month = with_activity(quiet("."), 10 * day, machine.run(3 * hour))
+  model = bitsback.fit(month, sample_size: 65_535)
+  check(model.states() == 1 and model.output_frequency(0, 'o') == 1, "a small sample's model")
+  check(sizes_of(month, model).kept == 11_880, "the month with a small sample")
+  check(sizes_of(month).kept == 3891, "the month with the default sample")
 }
 
 pub fn quiet(pattern: Str) -> List<u8> { List.filled_by(30 * day, i => pattern[i % pattern.size]) }

@@ -16,6 +16,7 @@ pub fn check_all() {
 
   check_new_codes(model, first, second.map(new_code))
   check_no_model(model, day)
+  check_todays_choices()
   check_noise(model, first, second)
   check_alarms()
 }
@@ -51,6 +52,22 @@ fn check_no_model(fitted: Model, day: [u8]) {
   bytes = in_pieces(Encoder.new(none, 600, adapt: true), day, 600)
   check(bytes.size * 100 <= plain_size(day, fitted, 600) * 110, "a day with no model")
   check(bitsback.decompress(bytes) == day, "decoding a day with no model")
+}
+
+// These sizes aren't a promise about the format. They show when a change to the watcher or to
+// fitting has changed what the encoder chooses.
+fn check_todays_choices() {
+  var machine = Machine.new(1)
+  day = machine.run(86_400)
+  for (block_size, bytes, stored) in [(600, 15_231, 0), (60, 23_440, 4)] {
+    var encoder = Encoder.new(none, BlockSize(block_size), adapt: true)
+    _ = encoder.write(day)
+    sizes = encoder.finish().sizes
+    check(
+      (sizes.kept, sizes.new_models, sizes.stored_blocks) == (bytes, 2, stored),
+      "the day in blocks of {block_size}",
+    )
+  }
 }
 
 fn check_noise(model: Model, first: [u8], second: [u8]) {

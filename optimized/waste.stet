@@ -16,6 +16,7 @@ pub fn check_all() {
   check_first_block(five)
   check_first_block(List.filled_by(1_000_000, i => u8(248 + i / 3600 % 8)))
   check_quiet_codes()
+  check_both_pairs_of_calls()
 }
 
 // Returns the bytes of a stack that holds `lent` and then a block, and checks that both come back.
@@ -53,4 +54,22 @@ fn shifts(first_code: u8) -> List<u8> {
     at = i % 11_400
     if at < 600 { day[i % 86_400] } else { first_code + u8((at - 600) / 3600) }
   })
+}
+
+// One stack can hold blocks from the older calls and the newer, but doesn't say which is which.
+fn check_both_pairs_of_calls() {
+  var machine = Machine.new(1), stack = Stack.new()
+  day = machine.run(86_400)
+  (model, first, second) = (bitsback.fit(day), day[..1000], day[1000..2000])
+  stack.push_bytes("a note")
+  bitsback.push_block(edit stack, model, first)
+  bitsback.push_symbols(edit stack, model, second)
+
+  var misread = copy stack
+  others = bitsback.pop_block(edit misread, model, 1000)
+  check(others.size == 1000 and others != second, "popping by the wrong call")
+
+  check(bitsback.pop_symbols(edit stack, model, 1000) == second, "popping by the newer call")
+  check(bitsback.pop_block(edit stack, model, 1000) == first, "popping by the older call")
+  check(stack.pop_bytes(6) == "a note".bytes and stack == Stack.new(), "the note under both")
 }

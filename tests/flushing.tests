@@ -1,6 +1,6 @@
 // What a caller sees of streams that are flushed.
 
-import bitsback { BlockSize, Compressed, Decoder, Encoder, Model }
+import bitsback { BlockSize, Compressed, Decoder, Encoder, Model, StateWeights }
 import codec
 import random
 import ../core/samples
@@ -226,6 +226,36 @@ test "with a bit flipped, it gives every flush before the damage, and never a wr
       expect not was_accepted or found == symbols
     }
   }
+}
+
+test "a frame that's damaged to look longer is waited for, and refused once enough has arrived" {
+  var encoder = Encoder.new(bitsback.fit([])), decoder = Decoder.new()
+  header = encoder.flush()
+  var first = encoder.write("abc") + encoder.flush()
+  second = encoder.write("def") + encoder.flush()
+  expect first[0] == 0x22
+  first[0] = 0x32
+
+  decoder.write(header + first)
+  expect decoder.next() is none
+  expect decoder.finish() fails :truncated
+  decoder.write(second)
+  expect decoder.next() fails :bad_block(16)
+}
+
+// This is a weakness of the format, which the owner has accepted and the README warns of.
+test "a cut and a flipped bit together can make a flush pass for the end" {
+  model = Model.of_weights([
+    StateWeights { transitions: [1, 1], outputs: [('.', 1)] },
+    StateWeights { transitions: [1, 1], outputs: [('o', 1)] },
+  ]) else never
+
+  var encoder = Encoder.new(model)
+  var bytes = encoder.write("!") + encoder.flush()
+  expect codec.hex(bytes.last_items(9)) == "1e012100c4fbae7e05"
+  expect bitsback.decompress(bytes, 1000) fails :truncated
+  bytes[bytes.size - 1] = 0x01
+  expect bitsback.decompress(bytes, 1000) == "!".bytes
 }
 
 // Stored streams have to stay readable, so these bytes may only change with the format's version.
