@@ -17,8 +17,10 @@ import ./context { Context }
 import ./estimates { Estimate, Tally, mark_bits }
 import ./fitting
 import ./format { LaterSlot, Source, max_models }
-import ./groups { Block, Group, is_short, min_model_bits }
+import ./watcher/groups { Block, Group, is_short, min_model_bits }
 import ./model { Model }
+import ./watcher/pause { Pause }
+import ./watcher/slots { Slots }
 
 // The recent symbols are forgotten once they fill a window. Only tests use a smaller one.
 type WindowSize = Int where 1 <= it <= fitting.default_sample_size
@@ -53,21 +55,10 @@ pub type Watcher {
   // Until then, the burst mustn't bring another in its place.
   awaited: Size? = none,
 
-  // What the last change's models have really saved, less their cost.
-  earned: F64 = 0.0,
-  newest: LaterSlot? = none,
-
-  // The bits that have to pass after a change, before the next is looked for. This grows while
-  // changes are over too soon for their models to pay.
-  pause: F64 = 0.0,
-  pause_left: F64 = 0.0,
+  pause: Pause = Pause.new(),
 
   // How many recent symbols the next fit needs, if one is still owed to the last change.
   refit_at: Size? = none,
-
-  // The slot of a model that was fitted to fewer of the recent symbols, which a better one
-  // replaces.
-  draft: LaterSlot? = none,
 
   // What the last few fits of a window left, newest first. They could hide a small change for ever,
   // so they're forgotten after 16 quiet windows, then 256, 4,096 and so on.
@@ -76,8 +67,7 @@ pub type Watcher {
   windows: Int = 0,  // How many have been quiet since a model was sent.
   unseen: Int = 0,   // How many have passed since the last look.
 
-  // The slot that has gone unused for longest comes first.
-  slots: List<LaterSlot> = List.filled_by(max_models - 1, i => i + 1),
+  slots: Slots = Slots.new(),
 }
 
 // The latest blocks, which will be judged when their bits reach `due`.
@@ -99,8 +89,8 @@ pub fn Watcher.watch(
   // However long the stream is, only a few of its symbols are kept.
   claim @recent.size < 65_536
 
-  if LaterSlot.of(estimate.slot) is some(slot) { @touch(slot) }
-  if estimate.slot == @newest { @earned += estimate.lead }
+  if LaterSlot.of(estimate.slot) is some(slot) { @slots.mark_used(slot) }
+  @pause.count_block(estimate)
 
   // A model that comes with the last block has no others to pay for it.
   is_last = block.size < context.block_size and not is_flushed
@@ -109,18 +99,21 @@ pub fn Watcher.watch(
     @refit_at = none
   }
 
-  if @recent.is_empty() { @draft = none }
+  if @recent.is_empty() { @slots.keep_draft() }
   @recent.extend(block)
   @blocks.push(Block { size: u32(block.size), bits: F32(estimate.bits) })
   @stretch.blocks += 1
   @stretch.bits += estimate.bits
-  @pause_left -= estimate.bits
 
   is_full = is_last or @recent.size >= @window_size
   if is_full { @drop_stale_offer(context) }
   reason = @reason_to_fit(context, is_full)
   if reason is some(why) {
-    if why != :more_symbols { @start_change() }
+    if why != :more_symbols {
+      @pause.start()
+      @slots.keep_draft()
+    }
+
     fitted = @groups_to_fit(context)
     @refit(context, fitted)
     @awaited = @offered.map(_ => fitted[0].block_size())
@@ -142,13 +135,16 @@ pub fn Watcher.watch(
 type Reason = tally | more_symbols | lag
 
 fn Watcher.reason_to_fit(edit self, context: Context, is_full: Bool) -> Reason? {
-  is_paused = @pause_left > 0.0
+  is_paused = not @pause.is_over()
   is_due = is_full or (not is_paused and @awaited is none and @stretch.bits >= @stretch.due)
   if is_due and @judge_stretch(context, if is_paused { urgent_saving } else { min_saving }) {
     return :tally
   }
 
-  if @refit_at is some(size) and @recent.size >= size and @earned > 0.0 { return :more_symbols }
+  if @refit_at is some(size) and @recent.size >= size and @pause.has_change_paid() {
+    return :more_symbols
+  }
+
   if is_full and not is_paused and @lags_more_than_usual(context) { :lag } else { none }
 }
 
@@ -156,26 +152,15 @@ fn Watcher.reason_to_fit(edit self, context: Context, is_full: Bool) -> Reason? 
 pub fn Watcher.offer(self) -> Source? {
   claim result is none | some(:new(_, _))
 
-  :new(@free_slot(), try @offered)
+  :new(@slots.next(), try @offered)
 }
 
 // `saved` is how many bytes that saved on its own block, which is negative if it cost more.
 pub fn Watcher.offer_was_sent(edit self, saved: Int) {
-  @earned += 8.0 * F64(saved)
+  @pause.count_model(@slots.fill(), saved)
   @offered = none
   @awaited = none
-  slot = @free_slot()
-  @touch(slot)
-  @draft = slot
-  @newest = slot
   @windows = 0
-}
-
-fn Watcher.free_slot(self) -> LaterSlot { @draft else @slots[0] }
-
-fn Watcher.touch(edit self, slot: LaterSlot) {
-  @slots.retain(other => other != slot)
-  @slots.push(slot)
 }
 
 fn Watcher.forget(edit self) {
@@ -221,16 +206,6 @@ fn Watcher.judge_stretch(edit self, context: Context, share: F64) -> Bool {
 
   if may_grow { @stretch.due = 2.0 * @stretch.bits } else { @stretch = Stretch {} }
   false
-}
-
-fn Watcher.start_change(edit self) {
-  @pause = if @earned < 0.0 { 2.0 * max(@pause, min_stretch_bits) } else { @pause / 2.0 }
-  @pause_left = @pause
-
-  // The fit itself is a cost, even if nothing gets sent.
-  @earned = -min_model_bits
-  @newest = none
-  @draft = none
 }
 
 fn Watcher.lags_more_than_usual(edit self, context: Context) -> Bool {

@@ -3,9 +3,9 @@
 // long blocks could save.
 
 import parallel
-import ./chances { Chances }
-import ./estimates { Tally, mark_bits }
-import ./fitting
+import ../chances { Chances }
+import ../estimates { Tally, mark_bits }
+import ../fitting
 
 // A block is short if the typical one is over this many times as long.
 const shortness = 4
