@@ -17,16 +17,11 @@ import ./context { Context }
 import ./estimates { Estimate, Tally, mark_bits }
 import ./fitting
 import ./format { LaterSlot, Source, max_models }
-import ./watcher/groups { Block, Group, is_short, min_model_bits }
+import ./watcher/groups { Group, is_short, min_model_bits }
 import ./model { Model }
 import ./watcher/pause { Pause }
 import ./watcher/slots { Slots }
-
-// The recent symbols are forgotten once they fill a window. Only tests use a smaller one.
-type WindowSize = Int where 1 <= it <= fitting.default_sample_size
-
-// Small blocks are judged together, in stretches that have taken at least this much.
-const min_stretch_bits = 2048.0
+import ./watcher/window { Window, WindowSize, default_window_size }
 
 // How many times more symbols each fit after a change has than the one before.
 const growth = 4
@@ -45,10 +40,7 @@ const min_lag = 0.03
 const max_windows_per_look = 6
 
 pub type Watcher {
-  window_size: WindowSize = fitting.default_sample_size,
-  recent: List<u8> = [],  // Whole blocks, since the last change or the last full window.
-  blocks: List<Block> = [],
-  stretch: Stretch = Stretch {},
+  window: Window,
   offered: Model? = none,  // It waits until the stream has saved enough bytes to send it.
 
   // An offer that's made during a burst waits for a block of about this size, or the window's end.
@@ -70,13 +62,12 @@ pub type Watcher {
   slots: Slots = Slots.new(),
 }
 
-// The latest blocks, which will be judged when their bits reach `due`.
-type Stretch { blocks: Size = 0, bits: F64 = 0.0, due: F64 = min_stretch_bits }
-
 // A lag that a fit couldn't remove. It says nothing about symbols that are unlike its sample.
 type UsualLag { lag: F64, sample: List<u8> }
 
-pub fn Watcher.new() -> Watcher { Watcher {} }
+pub fn Watcher.new(window_size: WindowSize = default_window_size) -> Watcher {
+  Watcher { window: Window.new(window_size) }
+}
 
 // Looks at the next block, before it's written. Returns whether it took the time for a fit.
 pub fn Watcher.watch(
@@ -87,65 +78,78 @@ pub fn Watcher.watch(
   is_flushed: Bool = false,
 ) -> Bool {
   // However long the stream is, only a few of its symbols are kept.
-  claim @recent.size < 65_536
+  claim @window.symbols.size < 65_536
 
   if LaterSlot.of(estimate.slot) is some(slot) { @slots.mark_used(slot) }
   @pause.count_block(estimate)
 
-  // A model that comes with the last block has no others to pay for it.
+  // A model that comes with the last block has no others to pay for it, so that block is a whole
+  // window by itself.
   is_last = block.size < context.block_size and not is_flushed
   if is_last {
-    @forget()
+    @window.clear()
     @refit_at = none
   }
 
-  if @recent.is_empty() { @slots.keep_draft() }
-  @recent.extend(block)
-  @blocks.push(Block { size: u32(block.size), bits: F32(estimate.bits) })
-  @stretch.blocks += 1
-  @stretch.bits += estimate.bits
-
-  is_full = is_last or @recent.size >= @window_size
-  if is_full { @drop_stale_offer(context) }
-  reason = @reason_to_fit(context, is_full)
-  if reason is some(why) {
-    if why != :more_symbols {
-      @pause.start()
-      @slots.keep_draft()
-    }
-
-    fitted = @groups_to_fit(context)
-    @refit(context, fitted)
-    @awaited = @offered.map(_ => fitted[0].block_size())
-
-    // A window in which the tally changed still has some of the old symbols.
-    is_done = is_full and why != :tally
-    if is_done {
-      for group in fitted { @take_as_usual(context, group) }
-    }
-
-    @refit_at = if is_done { none } else { min(growth * @recent.size, @window_size) }
-  }
-
+  if @window.symbols.is_empty() { @slots.keep_draft() }
+  @window.add(block, estimate.bits)
+  did_fit = @review(context, ends_window: is_last or @window.is_full())
   if @awaited is some(size) and not is_short(block.size, size) { @awaited = none }
-  if is_last or @recent.size >= @window_size { @forget() }
-  reason is not none
+
+  // A window that began again at a change may have room left.
+  if @window.is_full() { @window.clear() }
+  did_fit
 }
 
-type Reason = tally | more_symbols | lag
+// Fits a model if there's a sign of a change, or if the last change is owed another fit. Returns
+// whether it did.
+fn Watcher.review(edit self, context: Context, ends_window: Bool) -> Bool {
+  if ends_window { @drop_stale_offer(context) }
 
-fn Watcher.reason_to_fit(edit self, context: Context, is_full: Bool) -> Reason? {
-  is_paused = not @pause.is_over()
-  is_due = is_full or (not is_paused and @awaited is none and @stretch.bits >= @stretch.due)
-  if is_due and @judge_stretch(context, if is_paused { urgent_saving } else { min_saving }) {
-    return :tally
+  if (ends_window or @is_stretch_due()) and @judge_stretch(context) is some(simple) {
+    // The symbols before the stretch are from before the change. So may its first ones be, which
+    // is why this fit is never final.
+    @window.cut_to_stretch()
+    @start_change()
+    @offered = simple
+    @fit(context, is_final: false)
+  } else if @is_refit_due() {
+    @fit(context, is_final: ends_window)
+  } else if ends_window and @pause.is_over() and @lags_more_than_usual(context) {
+    @start_change()
+    @fit(context, is_final: true)
+  } else {
+    return false
   }
 
-  if @refit_at is some(size) and @recent.size >= size and @pause.has_change_paid() {
-    return :more_symbols
-  }
+  true
+}
 
-  if is_full and not is_paused and @lags_more_than_usual(context) { :lag } else { none }
+fn Watcher.is_stretch_due(self) -> Bool {
+  @window.is_stretch_due() and @pause.is_over() and @awaited is none
+}
+
+fn Watcher.is_refit_due(self) -> Bool {
+  @refit_at is some(size) and @window.symbols.size >= size and @pause.has_change_paid()
+}
+
+fn Watcher.start_change(edit self) {
+  @pause.start()
+  @slots.keep_draft()
+}
+
+// Fits a model to the window. The lag that a change's final fit leaves is usual for such symbols.
+fn Watcher.fit(edit self, context: Context, is_final: Bool) {
+  fitted = @groups_to_fit(context)
+  @refit(context, fitted)
+  @awaited = @offered.map(_ => fitted[0].block_size())
+
+  if is_final {
+    for group in fitted { @take_as_usual(context, group) }
+    @refit_at = none
+  } else {
+    @refit_at = min(growth * @window.symbols.size, @window.capacity)
+  }
 }
 
 // Returns a model that's worth sending, and the slot for it.
@@ -163,25 +167,18 @@ pub fn Watcher.offer_was_sent(edit self, saved: Int) {
   @windows = 0
 }
 
-fn Watcher.forget(edit self) {
-  @recent.clear()
-  @blocks.clear()
-  @stretch = Stretch {}
-}
-
-fn Watcher.groups(self) -> List<Group> { groups.of(@recent, @blocks) }
-
 fn Watcher.drop_stale_offer(edit self, context: Context) {
   @awaited = none
-  if @offered.take() is some(model) and @profit(context, model, @groups()) > 0.0 {
+  if @offered.take() is some(model) and @profit(context, model, @window.groups()) > 0.0 {
     @offered = model
   }
 }
 
-// Returns whether a model of one state would have paid, and saved this share of the stretch. If so,
-// it offers that model, and forgets the older symbols.
-fn Watcher.judge_stretch(edit self, context: Context, share: F64) -> Bool {
-  judged = groups.of(@recent, @blocks.last_items(@stretch.blocks))
+// Returns a model of one state, if that would have paid on the stretch. If not, the stretch either
+// ends or is given longer.
+fn Watcher.judge_stretch(edit self, context: Context) -> Model? {
+  share = if @pause.is_over() { min_saving } else { urgent_saving }
+  judged = @window.stretch_groups()
   var may_grow = false
   for group in judged {
     tally = Tally.of(group.symbols)
@@ -190,13 +187,7 @@ fn Watcher.judge_stretch(edit self, context: Context, share: F64) -> Bool {
 
     if saving > max(tally.model_bits(), min_model_bits) {
       simple = fitting.fit(group.symbols, states: 1, sample_size: max(group.symbols.size, 1))
-      if @profit(context, simple, judged) > 0.0 {
-        @offered = simple
-        @recent.remove_range(0, @recent.size - judged.sum(kept => kept.symbols.size))
-        @blocks.remove_range(0, @blocks.size - @stretch.blocks)
-        @stretch = Stretch {}
-        return true
-      }
+      if @profit(context, simple, judged) > 0.0 { return simple }
     }
 
     // A saving that's too small for a model may grow with the stretch. But even noise seems to save
@@ -204,8 +195,8 @@ fn Watcher.judge_stretch(edit self, context: Context, share: F64) -> Bool {
     if saving > tally.model_bits() / 8.0 { may_grow = true }
   }
 
-  if may_grow { @stretch.due = 2.0 * @stretch.bits } else { @stretch = Stretch {} }
-  false
+  if may_grow { @window.extend_stretch() } else { @window.start_stretch() }
+  none
 }
 
 fn Watcher.lags_more_than_usual(edit self, context: Context) -> Bool {
@@ -218,13 +209,13 @@ fn Watcher.lags_more_than_usual(edit self, context: Context) -> Bool {
   // A look takes a third as long as coding the window, so they get rarer while nothing changes.
   // Whole blocks can make a window up to twice as long, and fewer of those may then pass.
   @unseen += 1
-  length = @recent.size.clamp(@window_size, 2 * @window_size)
-  if @unseen < min(@windows.ceil_div(16), max_windows_per_look * @window_size / length) {
+  length = @window.symbols.size.clamp(@window.capacity, 2 * @window.capacity)
+  if @unseen < min(@windows.ceil_div(16), max_windows_per_look * @window.capacity / length) {
     return false
   }
 
   @unseen = 0
-  @groups().any(group => @is_unusual(context, group))
+  @window.groups().any(group => @is_unusual(context, group))
 }
 
 fn Watcher.is_unusual(self, context: Context, group: Group) -> Bool {
@@ -242,14 +233,14 @@ fn Watcher.take_as_usual(edit self, context: Context, group: Group) {
 // If the long blocks need a model, it's for them alone. They may need all of its states, and it
 // mustn't lose to a rival that saves each short block less than a whole byte, and is never sent.
 fn Watcher.groups_to_fit(self, context: Context) -> List<Group> {
-  var both = @groups()
+  var both = @window.groups()
   if both.size > 1 and @is_unusual(context, both[0]) { both.truncate(1) }
   both
 }
 
 // Fits some groups, and offers that model if it does better than the present offer.
 fn Watcher.refit(edit self, context: Context, fitted: [Group]) {
-  model = fitting.fit(@training(context, fitted), none, @window_size)
+  model = fitting.fit(@training(context, fitted), none, @window.capacity)
   rival = @offered.take()
   to_beat = rival.map(other => @profit(context, other, fitted)) else 0.0
   @offered = if @profit(context, model, fitted) > max(to_beat, 0.0) { model } else { rival }
@@ -259,7 +250,7 @@ fn Watcher.refit(edit self, context: Context, fitted: [Group]) {
 // could miss its rare alarms, so an eighth of this one is the pieces that cost the most.
 fn Watcher.training(self, context: Context, fitted: [Group]) -> List<u8> {
   symbols = fitted.flat_map(group => copy group.symbols)
-  if symbols.size <= @window_size { return symbols }
+  if symbols.size <= @window.capacity { return symbols }
 
   models = context.models.map(model => Chances.of(model))
   pieces = symbols.chunks(fitting.max_piece_size).list()
@@ -267,9 +258,9 @@ fn Watcher.training(self, context: Context, fitted: [Group]) -> List<u8> {
   dearest = List
     .filled_by(pieces.size, i => i)
     .sorted_by(i => -bits[i])
-    .first_items(@window_size / 8 / fitting.max_piece_size)
+    .first_items(@window.capacity / 8 / fitting.max_piece_size)
     .flat_map(i => copy pieces[i])
-  concat(fitting.sample(symbols, @window_size - dearest.size)) + dearest
+  concat(fitting.sample(symbols, @window.capacity - dearest.size)) + dearest
 }
 
 // Returns how many bits one more model would have saved on some blocks, beyond what it has to.

@@ -14,7 +14,7 @@ fn watched(
   can_afford: Bool = true,
   window: WindowSize = window_size,
 ) -> Outcome {
-  var watcher = Watcher { window_size: window }, fits = List<Int>()
+  var watcher = Watcher.new(window), fits = List<Int>()
   var context =
     Context.of(format.Header { model: samples.blurry_model(), block_size, adapts: true })
   for i, block in symbols.chunks(block_size).list() {
@@ -101,12 +101,12 @@ test "symbols that cost almost nothing aren't fitted again, once they have a mod
 }
 
 test "a large block's training has its rare alarm, wherever that is" {
-  blocks: List<Block> = [Block { size: 100_000, bits: 100_000.0 }]
-  var watcher = Watcher { window_size: 8192, recent: moods(100_000), blocks }
+  var watcher = Watcher.new(8192), block = moods(100_000)
   at = each(3000, 41_500, 77_000)
-  watcher.recent[at..][..50].fill('!')
+  block[at..][..50].fill('!')
+  watcher.window.add(block, bits: 100_000.0)
   context = Context.of(format.Header { model: samples.blurry_model(), block_size: 100_000 })
-  training = watcher.training(context, watcher.groups())
+  training = watcher.training(context, watcher.window.groups())
   expect training.size == 8192 and training.count(symbol => symbol == '!') >= 50
 }
 
