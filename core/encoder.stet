@@ -415,7 +415,7 @@ fn Encoder.with_new_model(edit self, plan: Plan, block: [u8], start: Start) -> C
   }
 
   _ = @watcher.watch(@context, block, plan.estimate, start.is_flushed)
-  source = try @watcher.offer()
+  source = try @watcher.offered()
   :new(_, model) = source else never
   choice = code_block(model, @context, block, start).choice(source, adapts: true)
 

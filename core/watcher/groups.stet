@@ -29,7 +29,7 @@ pub data Group {
   long_bits: F64 = 0.0,
 }
 
-pub fn is_short(size: Size, typical: Size) -> Bool { size * shortness < typical }
+pub fn is_dwarfed(size: Size, typical: Size) -> Bool { size * shortness < typical }
 
 // Returns the long ones among the blocks that end `symbols`, and then the short ones if there are
 // any.
@@ -43,7 +43,7 @@ pub fn of(symbols: [u8], blocks: [Block]) -> List<Group> {
 
   var long = Group {}, short = Group {}, at = symbols.size - total
   for block in blocks {
-    edit group = if is_short(block.size, typical) { short } else { long }
+    edit group = if is_dwarfed(block.size, typical) { short } else { long }
     group.symbols.extend(symbols[at..][..block.size])
     group.blocks += 1
     group.bits += F64(block.bits)

@@ -40,6 +40,14 @@ pub fn Window.clear(edit self) {
   @start_stretch()
 }
 
+// Call this once a block has been dealt with. A full window starts afresh, but one that has since
+// been cut to its stretch may have room again, and then goes on.
+pub fn Window.make_room(edit self) {
+  claim @symbols.size < @capacity
+
+  if @is_full() { @clear() }
+}
+
 pub fn Window.groups(self) -> List<Group> { groups.of(@symbols, @blocks) }
 
 pub fn Window.stretch_groups(self) -> List<Group> { groups.of(@symbols, @stretch_blocks()) }

@@ -8,6 +8,10 @@ test "a full window has room again once it's cut to its stretch" {
   expect window.is_full() and not window.is_stretch_due()
 
   window.cut_to_stretch()
+  window.make_room()
   expect window.groups() == [Group { symbols: "new".bytes, blocks: 2, bits: 2000.0 }]
-  expect not window.is_full()
+
+  window.add("est", 1000.0)
+  window.make_room()
+  expect window.symbols.is_empty()
 }
