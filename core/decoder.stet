@@ -7,7 +7,7 @@ import parallel
 import system
 import ./bits_back
 import ./context { Context }
-import ./format { Frame, Source, Start, frame_at, read_frame, read_header }
+import ./format { BlockSize, Ending, Frame, Source, Start, frame_at, read_frame, read_header }
 import ./likeliest
 import ./stack { Popped, Stack }
 import ./stream { joined, symbols_in, symbols_of }
@@ -231,15 +231,13 @@ fn Decoder.next_blocks(edit self) -> List<u8>? fails DecodeError {
       and @symbols == old @symbols + symbols_for(batch, i)
     invariant @context == if i > 0 { first.after(batch[i - 1].0.source) } else { first }
     invariant output.size <= i * block_size
-    invariant @has_ended == (i > 0 and stream.is_last(first, batch[i - 1].0))
+    invariant @has_ended == (i > 0 and stream.ending_of(first, batch[i - 1].0) is :last)
 
     // A short block isn't known to be the last until it's decoded, so a batch may go on past it.
     if @has_ended { break }
 
     checksum = crc.crc32(@checksum, block.symbols)
-    is_flushed = 0 < block.symbols.size < block_size
-      and block.given_back == Start { checksum, is_flushed: true }.stack()
-    if block.given_back != Start { checksum, is_flushed }.stack() {
+    ending = block.checked_ending(checksum, block_size) else {
       if i > 0 { break }
       proof a_bad_frame_is_final(self)
       fail :bad_block(@offset())
@@ -252,8 +250,8 @@ fn Decoder.next_blocks(edit self) -> List<u8>? fails DecodeError {
     @checksum = checksum
     @symbols += block.symbols.size
     @used += block.frame_size
-    @has_ended = block.symbols.size < block_size and not is_flushed
-    if is_flushed { @was_flushed = true }
+    @has_ended = ending is :last
+    if ending is :flushed { @was_flushed = true }
     proof a_block_is_checked(old self, earlier, before, block.symbols, self)
   }
 
@@ -300,7 +298,7 @@ fn Decoder.whole_frames(self, context: Context) -> List<(Frame, Size)> fails Dec
     if frame.source is :new(_, _) { break }
 
     // Until a stream has been flushed, what follows a short block is likely to be stray bytes.
-    if frame.is_short and not @was_flushed { break }
+    if frame.is_short() and not @was_flushed { break }
   }
 
   frames
@@ -308,6 +306,19 @@ fn Decoder.whole_frames(self, context: Context) -> List<(Frame, Size)> fails Dec
 
 // `given_back` is what's left of the block's stack, or none if it has no stack or no model.
 data Block { symbols: List<u8>, given_back: Stack?, source: Source, frame_size: Size }
+
+// Returns what ended the block, or none if it fails its check.
+fn Block.checked_ending(self, checksum: u32, block_size: BlockSize) -> Ending? {
+  ending: Ending = if @symbols.size == block_size {
+    :full
+  } else if @symbols.size > 0 and @given_back == Start { checksum, ending: :flushed }.stack() {
+    :flushed
+  } else {
+    :last
+  }
+
+  if @given_back == Start { checksum, ending }.stack() { ending } else { none }
+}
 
 fn decode(context: Context, frame: Frame, frame_size: Size) -> Block {
   proved require frame.fits(context.block_size, context.adapts)
@@ -321,7 +332,7 @@ fn decode(context: Context, frame: Frame, frame_size: Size) -> Block {
 
   source = frame.source
   if source is :stored {
-    start = Start { checksum: frame.payload.load_le32(0), is_flushed: frame.has_flush_mark }.stack()
+    start = Start { checksum: frame.payload.load_le32(0), ending: frame.ending else never }.stack()
     return Block { symbols: frame.payload[4..], given_back: start, source, frame_size }
   }
 

@@ -73,7 +73,7 @@ test "a forged payload is refused, with any model" (
 ) {
   header = format.Header { model: samples.random_model(states, seed), block_size: 256 }
   var decoder = Decoder.new()
-  decoder.write(header.to_bytes() + Frame { method, count, is_short: true, payload }.to_bytes())
+  decoder.write(header.to_bytes() + Frame { method, count, ending: none, payload }.to_bytes())
   expect decoder.next() fails :bad_block(_)
 }
 
@@ -87,11 +87,11 @@ fn stream_of(blocks: [(Source, u32)]) -> List<u8> {
     var stack = Stack.of_word(checksum)
     likeliest.push(edit stack, numbered(number), "ababababab")
     payload = stack.to_bytes()
-    bytes += Frame { source, count: block_size, is_short: false, payload }.to_bytes(adapts: true)
+    bytes += Frame { source, count: block_size, ending: :full, payload }.to_bytes(adapts: true)
   }
 
   payload = checksum.le_bytes()
-  bytes + Frame { source: :stored, count: 0, is_short: true, payload }.to_bytes(adapts: true)
+  bytes + Frame { source: :stored, count: 0, ending: :last, payload }.to_bytes(adapts: true)
 }
 
 fn numbered(number: u32) -> Model {
@@ -131,20 +131,19 @@ test "a forged stream can't make a decoder keep more than eight models" (
   expect decoder.finish() succeeds
 }
 
-// Lays out a stream from each block's symbols, and whether it says that it was flushed.
-fn flushed_stream(blocks: [(Str, Bool)], is_stored: Bool) -> List<u8> {
+// Lays out a stream from each block's symbols, and how it says that it ended.
+fn flushed_stream(blocks: [(Str, Ending)], is_stored: Bool) -> List<u8> {
   header = format.Header { model: numbered(1), block_size, adapts: is_stored }
   var bytes = header.to_bytes(), checksum = format.header_checksum(bytes)
-  for (symbols, is_flushed) in blocks {
+  for (symbols, ending) in blocks {
     checksum = crc.crc32(checksum, symbols)
-    var stack = Start { checksum, is_flushed }.stack()
+    var stack = Start { checksum, ending }.stack()
     likeliest.push(edit stack, header.model, symbols)
     payload = if is_stored { concat([checksum.le_bytes(), symbols]) } else { stack.to_bytes() }
     bytes += Frame {
       source: if is_stored { :stored } else { :known(0) },
       count: symbols.size,
-      is_short: symbols.size < block_size,
-      has_flush_mark: is_stored and is_flushed,
+      ending: if is_stored { ending } else if symbols.size == block_size { :full } else { none },
       payload,
     }.to_bytes(header.adapts)
   }
@@ -153,7 +152,7 @@ fn flushed_stream(blocks: [(Str, Bool)], is_stored: Bool) -> List<u8> {
 }
 
 test "a stream goes on after a flushed block, and one call then returns several" {
-  blocks = [("ab", true), ("ababababab", false), ("b", true), ("aa", false)]
+  blocks = [("ab", Ending.flushed), ("ababababab", :full), ("b", :flushed), ("aa", :last)]
   count = each(3, 4)
   var decoder = Decoder.new()
   decoder.write(flushed_stream(blocks[..count], is_stored: each(false, true)))
@@ -168,7 +167,8 @@ test "a stream goes on after a flushed block, and one call then returns several"
 }
 
 test "a block after the last is refused, even if it passes its check" {
-  (blocks, is_stored) = ([("a", true), ("ab", false), ("b", each(false, true))], each(false, true))
+  blocks = [("a", Ending.flushed), ("ab", :last), ("b", each(Ending.last, Ending.flushed))]
+  is_stored = each(false, true)
   var decoder = Decoder.new()
   decoder.write(flushed_stream(blocks, is_stored))
   expect decoder.next() == "a".bytes and decoder.next() == "ab".bytes
@@ -177,6 +177,6 @@ test "a block after the last is refused, even if it passes its check" {
 
 test "a flushed block that's empty or full is refused" {
   var decoder = Decoder.new()
-  decoder.write(flushed_stream([(each("", "ababababab"), true)], is_stored: each(false, true)))
+  decoder.write(flushed_stream([(each("", "ababababab"), :flushed)], is_stored: each(false, true)))
   expect decoder.next() fails :bad_block(_)
 }

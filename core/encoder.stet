@@ -10,7 +10,9 @@ import ./chances { Chances }
 import ./context { Context }
 import ./estimates { Estimate }
 import ./fitting
-import ./format { BlockSize, Frame, Header, Method, Source, Start, header_at, starting_bits }
+import ./format {
+  BlockSize, Ending, Frame, Header, Method, Source, Start, header_at, starting_bits,
+}
 import ./likeliest
 import ./model { Model }
 import ./stack { Popped, Stack }
@@ -181,14 +183,14 @@ pub fn Encoder.write(edit self, symbols: [u8]) -> List<u8> {
       if batch.size == batch_size {
         spec before = @output()
         spec added = all_of(batch)
-        @add_blocks(replace(edit batch, []))
+        @add_full_blocks(replace(edit batch, []))
         proof additions_join((old self).output(), coded, before, added, @output(), has_end: false)
         spec coded += added
       }
     }
 
     spec before = @output()
-    @add_blocks(batch)
+    @add_full_blocks(batch)
     proof additions_join(
       (old self).output(),
       coded,
@@ -227,7 +229,7 @@ pub fn Encoder.flush(edit self) -> List<u8> {
   }
 
   block = replace(edit @waiting, [])
-  if not block.is_empty() { _ = @add_run([block[..]], is_flushed: true) }
+  if not block.is_empty() { _ = @add_run([block[..]], :flushed) }
 
   spec output = @output()
   @sent += @unsent.size
@@ -260,42 +262,32 @@ pub fn Encoder.finish(take self) -> Compressed {
   }
 
   last = replace(edit @waiting, [])
-  @add_blocks([last[..]])
+  _ = @add_run([last[..]], :last)
   proof the_stream_is_whole(old self, @output())
   Compressed { bytes: @unsent, sizes: @sizes }
 }
 
-fn Encoder.add_blocks(edit self, blocks: [[u8]]) {
-  proved require are_blocks(blocks, @context.block_size)
-  claim adds(
-    (old self).output(),
-    all_of(blocks),
-    @output(),
-    have_end(blocks, blocks.size, @context.block_size),
-  )
+fn Encoder.add_full_blocks(edit self, blocks: [[u8]]) {
+  proved require are_blocks(blocks, :full, @context.block_size)
+  claim adds((old self).output(), all_of(blocks), @output(), has_end: false)
   claim @is_like(old self) and @sizes.blocks == old @sizes.blocks + blocks.size
 
   // A new model makes the rest of a run's work useless, so the runs after it start short.
   var done = 0, run_size = batch_size
   while done < blocks.size {
-    invariant adds(
-      (old self).output(),
-      all_of(blocks[..done]),
-      @output(),
-      have_end(blocks, done, @context.block_size),
-    )
+    invariant adds((old self).output(), all_of(blocks[..done]), @output(), has_end: false)
     decreases blocks.size - done
 
     spec before = @output()
     run = blocks[done..].first_items(run_size)
-    count = @add_run(run)
+    count = @add_run(run, :full)
     proof additions_join(
       (old self).output(),
       all_of(blocks[..done]),
       before,
       all_of(run[..count]),
       @output(),
-      have_end(run, count, @context.block_size),
+      has_end: false,
     )
     done += count
     run_size = 2 * count + 2
@@ -303,30 +295,21 @@ fn Encoder.add_blocks(edit self, blocks: [[u8]]) {
 }
 
 // Codes blocks side by side, and adds them until one brings a new model. Returns how many it added.
-fn Encoder.add_run(edit self, blocks: [[u8]], is_flushed: Bool = false) -> Size {
-  proved require blocks.size >= 1 and are_blocks(blocks, @context.block_size)
-  proved require if is_flushed {
-    blocks.size == 1 and 0 < blocks[0].size < @context.block_size
-  }
-
+fn Encoder.add_run(edit self, blocks: [[u8]], ending: Ending) -> Size {
+  proved require blocks.size >= 1 and are_blocks(blocks, ending, @context.block_size)
   claim 1 <= result <= blocks.size and @is_like(old self)
   claim @sizes.blocks == old @sizes.blocks + result
-  claim adds(
-    (old self).output(),
-    all_of(blocks[..result]),
-    @output(),
-    have_end(blocks, result, @context.block_size) and not is_flushed,
-  )
+  claim adds((old self).output(), all_of(blocks[..result]), @output(), ending is :last)
 
   var starts = List<Start>(), checksum = @checksum
   for i, block in blocks {
     invariant starts.size == i and checksum == checksum_after(@checksum, blocks, i)
     invariant every k in 0..i {
-      starts[k] == Start { checksum: checksum_after(@checksum, blocks, k + 1), is_flushed }
+      starts[k] == Start { checksum: checksum_after(@checksum, blocks, k + 1), ending }
     }
 
     checksum = crc.crc32(checksum, block)
-    starts.push(Start { checksum, is_flushed })
+    starts.push(Start { checksum, ending })
   }
 
   context = @context
@@ -338,12 +321,7 @@ fn Encoder.add_run(edit self, blocks: [[u8]], is_flushed: Bool = false) -> Size 
     invariant @context == old @context and @is_like(old self)
     invariant @sizes.blocks == old @sizes.blocks + i
     invariant @checksum == checksum_after(old @checksum, blocks, i)
-    invariant adds(
-      (old self).output(),
-      all_of(blocks[..i]),
-      @output(),
-      have_end(blocks, i, @context.block_size) and not is_flushed,
-    )
+    invariant adds((old self).output(), all_of(blocks[..i]), @output(), i > 0 and ending is :last)
 
     spec before = @output()
     prove plan.is_for(@context, blocks[i], starts[i])
@@ -355,7 +333,7 @@ fn Encoder.add_run(edit self, blocks: [[u8]], is_flushed: Bool = false) -> Size 
       before,
       blocks[i],
       @output(),
-      blocks[i].size < @context.block_size and not is_flushed,
+      ending is :last,
     )
     if better is not none { return i + 1 }
   }
@@ -366,19 +344,14 @@ fn Encoder.add_run(edit self, blocks: [[u8]], is_flushed: Bool = false) -> Size 
 fn Encoder.add_frame(edit self, choice: Choice, plain_size: Size, block: [u8], start: Start) {
   proved require choice.is_for(@context, block, start)
     and start.checksum == crc32_of(@checksum, block)
-  proved require if start.is_flushed { 0 < block.size < @context.block_size }
+  proved require start.ending.allows(block.size, @context.block_size)
   proved require if @context.adapts {
     @can_afford(choice, block.size, plain_size)
   } else {
     choice.source is :known(0) and choice.frame.size == plain_size
   }
 
-  claim adds(
-    (old self).output(),
-    block,
-    @output(),
-    block.size < @context.block_size and not start.is_flushed,
-  )
+  claim adds((old self).output(), block, @output(), start.ending is :last)
   claim @sizes.blocks == old @sizes.blocks + 1
   claim @context == (old @context).after(choice.source)
     and @checksum == start.checksum
@@ -408,20 +381,19 @@ fn Encoder.add_frame(edit self, choice: Choice, plain_size: Size, block: [u8], s
 // Shows a block to the watcher. If that offers a model which helps the block, and the stream can
 // afford it, this returns the block's frame with that model.
 fn Encoder.with_new_model(edit self, plan: Plan, block: [u8], start: Start) -> Choice? {
-  proved require @context.adapts and block.size <= @context.block_size - Int(start.is_flushed)
+  proved require @context.adapts and start.ending.allows(block.size, @context.block_size)
   claim @output() == (old self).output() and @sizes == old @sizes and @is_like(old self)
   claim if result is some(choice) {
     choice.is_for(@context, block, start) and @can_afford(choice, block.size, plan.plain_size)
   }
 
-  _ = @watcher.watch(@context, block, plan.estimate, start.is_flushed)
+  _ = @watcher.watch(@context, block, plan.estimate, start.ending)
   source = try @watcher.offered()
   :new(_, model) = source else never
   choice = code_block(model, @context, block, start).choice(source, adapts: true)
 
   // Later blocks can pay for the model, if there are any.
-  is_last = block.size < @context.block_size and not start.is_flushed
-  owed = if is_last { 0 } else { format.new_model_size(model) }
+  owed = if start.ending is :last { 0 } else { format.new_model_size(model) }
   saved = plan.choice.frame.size - choice.frame.size
   if saved + owed <= 0 { return none }
   if choice.frame.size > @room_for(block.size, plan.plain_size) { return none }
@@ -446,7 +418,7 @@ type Plan { choice: Choice, plain_size: Size, estimate: Estimate = Estimate {} }
 
 // `models` has the chances of the context's models, if the stream adapts.
 fn plan_block(context: Context, models: [Chances], symbols: [u8], start: Start) -> Plan {
-  proved require symbols.size <= context.block_size - Int(start.is_flushed)
+  proved require start.ending.allows(symbols.size, context.block_size)
   proved require models.size <= context.models.size
   claim result.is_for(context, symbols, start)
   claim never panics except [likeliest.cost_of]
@@ -472,28 +444,21 @@ fn smaller(take a: Choice, take b: Choice) -> Choice {
 }
 
 fn store_block(context: Context, symbols: [u8], start: Start) -> Choice {
-  proved require symbols.size <= context.block_size - Int(start.is_flushed) and context.adapts
+  proved require start.ending.allows(symbols.size, context.block_size) and context.adapts
   claim result.is_for(context, symbols, start) and result.source is :stored
   claim result.frame.size <= symbols.size + max_overhead
 
   payload = concat([start.checksum.le_bytes(), symbols])
-  is_short = symbols.size < context.block_size
-  frame = Frame {
-    source: :stored,
-    count: symbols.size,
-    is_short,
-    has_flush_mark: start.is_flushed,
-    payload,
-  }.to_bytes(adapts: true)
-
+  stored = Frame { source: :stored, count: symbols.size, ending: start.ending, payload }
+  frame = stored.to_bytes(adapts: true)
   Choice { source: :stored, bits_back_size: frame.size, likeliest_path_size: frame.size, frame }
 }
 
 // A block's payload by each method.
-type Coded { count: Size, is_short: Bool, drawn: List<u8>, named: List<u8> }
+type Coded { count: Size, ending: Ending, drawn: List<u8>, named: List<u8> }
 
 fn code_block(model: Model, context: Context, symbols: [u8], start: Start) -> Coded {
-  proved require symbols.size <= context.block_size - Int(start.is_flushed)
+  proved require start.ending.allows(symbols.size, context.block_size)
   claim result.is_for(model, context, symbols, start)
 
   var drawn = start.stack(), named = start.stack()
@@ -501,7 +466,7 @@ fn code_block(model: Model, context: Context, symbols: [u8], start: Start) -> Co
   likeliest.push(edit named, model, symbols)
   Coded {
     count: symbols.size,
-    is_short: symbols.size < context.block_size,
+    ending: start.ending,
     drawn: drawn.to_bytes(),
     named: named.to_bytes(),
   }
@@ -565,5 +530,6 @@ fn Coded.frame(self, method: Method, source: Source) -> Frame {
     :likeliest_path => @named[..]
   }
 
-  Frame { source, method, count: @count, is_short: @is_short, payload }
+  ending: Ending? = if @ending is :full { :full } else { none }
+  Frame { source, method, count: @count, ending, payload }
 }

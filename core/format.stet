@@ -88,20 +88,36 @@ table meaning_of(version: u8) -> (Draw, Bool)? {
   else => none
 }
 
-// What a block's stack holds before its symbols are pushed.
-pub data Start { checksum: u32, is_flushed: Bool = false }
+// What ended a block. One that isn't full is *short*.
+pub type Ending = full | flushed | last
 
-pub fn Start.stack(self) -> Stack { Stack.of_head(u64(@checksum) + (u64(@is_flushed) << 32)) }
+// Whether a block of `count` symbols can end in this way. A block that fills up is ended at once,
+// so a flush or the stream's end always finds it short. A flush with nothing waiting ends no block.
+pub spec fn Ending.allows(self, count: Int, block_size: BlockSize) -> Bool {
+  match self {
+    :full => count == block_size
+    :flushed => 0 < count < block_size
+    :last => 0 <= count < block_size
+  }
+}
+
+// What a block's stack holds before its symbols are pushed.
+pub data Start { checksum: u32, ending: Ending }
+
+pub fn Start.stack(self) -> Stack {
+  Stack.of_head(u64(@checksum) + (u64(@ending is :flushed) << 32))
+}
 
 // A stored block has no method, and its payload is its starting bits and then its symbols.
 pub data Frame {
   source: Source = :known(0),
   method: Method = :likeliest_path,
   count: Size,
-  is_short: Bool,
-  has_flush_mark: Bool = false,  // Only a stored block needs one, since it has no stack.
+  ending: Ending?,  // It's none for a short block that's coded, since only its stack can tell.
   payload: [u8],
 }
+
+pub fn Frame.is_short(self) -> Bool { @ending != :full }
 
 // What was found at the start of some bytes. A whole one comes with its size.
 pub type Reading<T> = whole(T, Size) | incomplete | invalid
@@ -152,9 +168,9 @@ fn checked_start(header: [u8]) -> [u8; 3] {
 // Whether a stream with this block size can have the frame.
 pub spec fn Frame.fits(self, block_size: BlockSize, adapts: Bool) -> Bool {
   @count <= block_size
-    and @is_short == (@count < block_size)
-    and @payload.size <= max_payload_size(@count) + Int(@is_short)
-    and (not @has_flush_mark or (@source is :stored and @is_short))
+    and @is_short() == (@count < block_size)
+    and @payload.size <= max_payload_size(@count) + Int(@is_short())
+    and (@ending is none) == (@is_short() and @source is not :stored)
     and (adapts or @source is :known(0))
     and (@source is not :stored or (@method == :likeliest_path and @payload.size == 4 + @count))
 }
@@ -185,16 +201,17 @@ pub fn Frame.to_bytes(self, adapts: Bool = false) -> List<u8> {
       out.put_le16(u16(saved.size))
       out + saved + @coded_bytes()
     }
-    :stored if @has_flush_mark => {
+    :stored if @ending == :flushed => {
       var out: List<u8> = [flushed_stored_mark]
       leb128.put(edit out, u64(@count))
       out + @payload
     }
-    :stored => {
-      var out: List<u8> = [if @is_short { last_stored_mark } else { stored_mark }]
-      if @is_short { out.put_le32(u32(@count)) }
+    :stored if @ending == :last => {
+      var out: List<u8> = [last_stored_mark]
+      out.put_le32(u32(@count))
       out + @payload
     }
+    :stored => concat([[stored_mark], @payload])
   }
 }
 
@@ -202,23 +219,23 @@ pub fn Frame.to_bytes(self, adapts: Bool = false) -> List<u8> {
 fn Frame.coded_bytes(self) -> List<u8> {
   claim result.size >= 1 and result.size == @coded_size()
   claim every block_size: BlockSize {
-    if @fits(block_size, adapts: true) and not @has_flush_mark {
+    if @fits(block_size, adapts: true) and @source is not :stored {
       read_coded(result, block_size) == :whole(Frame { ..self, source: :known(0) }, result.size)
     }
   }
 
-  tag = u64(4 * @payload.size + 2 * Int(@is_short) + Int(@method == :bits_back))
+  tag = u64(4 * @payload.size + 2 * Int(@is_short()) + Int(@method == :bits_back))
   var out = List<u8>()
   leb128.put(edit out, tag)
-  if @is_short { leb128.put(edit out, u64(@count)) }
+  if @is_short() { leb128.put(edit out, u64(@count)) }
   out.extend(@payload)
   out
 }
 
 pub spec fn Frame.coded_size(self) -> Int {
-  tag = 4 * @payload.size + 2 * Int(@is_short) + Int(@method == :bits_back)
+  tag = 4 * @payload.size + 2 * Int(@is_short()) + Int(@method == :bits_back)
   leb128.encoding(tag).size
-    + (if @is_short { leb128.encoding(@count).size } else { 0 })
+    + (if @is_short() { leb128.encoding(@count).size } else { 0 })
     + @payload.size
 }
 
@@ -237,10 +254,10 @@ pub fn read_frame(bytes: [u8], block_size: BlockSize, adapts: Bool = false) -> R
   if not adapts or mark >= mark_count { return read_coded(bytes, block_size) }
   match mark {
     0..=7 => marked(read_coded(bytes[1..], block_size), :known(mark), 1)
-    format.stored_mark => read_stored(bytes, 1, block_size, is_short: false)
+    format.stored_mark => read_stored(bytes, 1, block_size, :full)
     format.last_stored_mark => {
       count = bytes.le32(1) else return :incomplete
-      if count >= block_size { :invalid } else { read_stored(bytes, 5, count, is_short: true) }
+      if count >= block_size { :invalid } else { read_stored(bytes, 5, count, :last) }
     }
     format.new_model_mark => read_new_model(bytes, block_size)
     format.flushed_stored_mark => read_flushed_stored(bytes, block_size)
@@ -273,16 +290,10 @@ fn marked(take reading: Reading<Frame>, take source: Source, size: Size) -> Read
   }
 }
 
-fn read_stored(
-  bytes: [u8],
-  at: Size,
-  count: Size,
-  is_short: Bool,
-  has_flush_mark: Bool = false,
-) -> Reading<Frame> {
+fn read_stored(bytes: [u8], at: Size, count: Size, ending: Ending) -> Reading<Frame> {
   end = at + starting_bits / 8 + count
   if end > bytes.size { return :incomplete }
-  :whole(Frame { source: :stored, count, is_short, has_flush_mark, payload: bytes[at..end] }, end)
+  :whole(Frame { source: :stored, count, ending, payload: bytes[at..end] }, end)
 }
 
 fn read_flushed_stored(bytes: [u8], block_size: BlockSize) -> Reading<Frame> {
@@ -291,7 +302,7 @@ fn read_flushed_stored(bytes: [u8], block_size: BlockSize) -> Reading<Frame> {
   var at = 1
   count = leb128.read(bytes, edit at) else return unreadable_number(bytes[1..])
   if count >= block_size { return :invalid }
-  read_stored(bytes, at, Int(count), is_short: true, has_flush_mark: true)
+  read_stored(bytes, at, Int(count), :flushed)
 }
 
 // Reads a frame that has no mark.
@@ -317,7 +328,8 @@ fn read_coded(bytes: [u8], block_size: BlockSize) -> Reading<Frame> {
   end = at + Int(tag / 4)
   if end > bytes.size { return :incomplete }
   method: Method = if (tag & 1) != 0 { :bits_back } else { :likeliest_path }
-  :whole(Frame { method, count, is_short, payload: bytes[at..end] }, end)
+  ending: Ending? = if is_short { none } else { :full }
+  :whole(Frame { method, count, ending, payload: bytes[at..end] }, end)
 }
 
 fn unreadable_number(bytes: [u8]) -> Reading<Frame> {
@@ -336,7 +348,7 @@ pub spec fn max_frame_size(count: Size, adapts: Bool) -> Int {
 }
 
 pub spec fn Frame.max_size(self, adapts: Bool) -> Int {
-  max_frame_size(@count, adapts) + Int(@is_short)
+  max_frame_size(@count, adapts) + Int(@is_short())
 }
 
 const longest_frame = max_mark_size + 2 * leb128.max_size + max_payload_size(max_block_size)

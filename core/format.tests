@@ -21,8 +21,8 @@ test "impossible headers are invalid" {
 }
 
 test "frames, worked by hand" {
-  full = Frame { method: :bits_back, count: 500, is_short: false, payload: "xy" }
-  last = Frame { method: :likeliest_path, count: 200, is_short: true, payload: "z" }
+  full = Frame { method: :bits_back, count: 500, ending: :full, payload: "xy" }
+  last = Frame { method: :likeliest_path, count: 200, ending: none, payload: "z" }
   expect full.to_bytes() == [9, 'x', 'y'] and last.to_bytes() == [6, 0xc8, 1, 'z']
 
   frame = each(full, last)
@@ -51,19 +51,19 @@ fn expect_marked(frame: Frame, bytes: [u8]) {
 }
 
 test "the starting model needs a mark only if its payload is short" {
-  expect_marked(Frame { count: 2, is_short: false, payload: "wxyz" }, concat([[16], "wxyz"]))
-  expect_marked(Frame { method: :bits_back, count: 1, is_short: true, payload: "xyz" }, concat([
+  expect_marked(Frame { count: 2, ending: :full, payload: "wxyz" }, concat([[16], "wxyz"]))
+  expect_marked(Frame { method: :bits_back, count: 1, ending: none, payload: "xyz" }, concat([
     [0, 15, 1],
     "xyz",
   ]))
 }
 
 test "stored frames, worked by hand" {
-  full = Frame { source: :stored, count: 2, is_short: false, payload: "wxyzab" }
-  last = Frame { source: :stored, count: 1, is_short: true, payload: "wxyza" }
+  full = Frame { source: :stored, count: 2, ending: :full, payload: "wxyzab" }
+  last = Frame { source: :stored, count: 1, ending: :last, payload: "wxyza" }
   expect_marked(full, concat([[8], "wxyzab"]))
   expect_marked(last, concat([[9, 1, 0, 0, 0], "wxyza"]))
-  expect_marked(Frame { ..last, has_flush_mark: true }, concat([[11, 1], "wxyza"]))
+  expect_marked(Frame { ..last, ending: :flushed }, concat([[11, 1], "wxyza"]))
 }
 
 test "impossible marks are invalid" {
@@ -75,7 +75,7 @@ test "impossible marks are invalid" {
 
 test "frames with an earlier model and a new one, worked by hand" {
   flat: List<u8> = [1, 0xfe, 0xff, 7, 0xff, 3, 255]
-  earlier = Frame { source: :known(7), count: 2, is_short: false, payload: "wxyz" }
+  earlier = Frame { source: :known(7), count: 2, ending: :full, payload: "wxyz" }
   new = Frame { ..earlier, source: :new(3, Model.from_bytes(flat) else never) }
   expect_marked(earlier, concat([[7, 16], "wxyz"]))
   expect_marked(new, concat([[10, 3, 7, 0], flat, [16], "wxyz"]))

@@ -4,7 +4,7 @@
 import crc { crc32_of }
 import ./bits_back
 import ./context { Context }
-import ./format { Frame, frame_at, header_at }
+import ./format { Ending, Frame, frame_at, header_at }
 import ./likeliest
 import ./stack { Bits, Popped, Stack }
 
@@ -32,7 +32,7 @@ pub spec fn symbols_in(context: Context, checksum: u32, bytes: [u8], has_end: Bo
 
   :whole(frame, size) = frame_at(bytes, context.block_size, context.adapts) else return none
   block = try block_in(context, checksum, frame)
-  if is_last(context, frame) {
+  if ending_of(context, frame) is :last {
     return if has_end and size == bytes.size { block } else { none }
   }
 
@@ -53,21 +53,19 @@ pub spec fn context_after(context: Context, bytes: [u8]) -> Context {
 // have one, and nothing else.
 pub spec fn block_in(context: Context, checksum: u32, frame: Frame) -> List<u8>? {
   popped = try popped_from(context, frame)
-  start = starting_bits(crc32_of(checksum, popped.symbols), is_flushed(context, frame))
+  start = starting_bits(crc32_of(checksum, popped.symbols), ending_of(context, frame))
   if popped.rest == start { popped.symbols } else { none }
 }
 
-pub spec fn starting_bits(checksum: u32, is_flushed: Bool) -> Bits {
-  Bits { head: u64(checksum) + if is_flushed { 1 << 32 } else { 0 }, words: [] }
+pub spec fn starting_bits(checksum: u32, ending: Ending) -> Bits {
+  Bits { head: u64(checksum) + if ending is :flushed { 1 << 32 } else { 0 }, words: [] }
 }
 
-pub spec fn is_flushed(context: Context, frame: Frame) -> Bool {
-  popped = popped_from(context, frame) else return false
-  frame.is_short and frame.count > 0 and popped.rest.head >= 1 << 32
-}
-
-pub spec fn is_last(context: Context, frame: Frame) -> Bool {
-  frame.is_short and not is_flushed(context, frame)
+// A short block was flushed if it has symbols, and a bit above its checksum.
+pub spec fn ending_of(context: Context, frame: Frame) -> Ending {
+  if frame.ending == :full { return :full }
+  popped = popped_from(context, frame) else return :last
+  if frame.count > 0 and popped.rest.head >= 1 << 32 { :flushed } else { :last }
 }
 
 pub spec fn popped_from(context: Context, frame: Frame) -> Popped? {
@@ -77,7 +75,7 @@ pub spec fn popped_from(context: Context, frame: Frame) -> Popped? {
 
   if frame.source is :stored {
     if frame.payload.size != 4 + frame.count { return none }
-    start = starting_bits(frame.payload.load_le32(0), frame.has_flush_mark)
+    start = starting_bits(frame.payload.load_le32(0), try frame.ending)
     return Popped { symbols: frame.payload[4..], rest: start }
   }
 
@@ -141,7 +139,7 @@ pub proof fn the_end_is_final(
 
   format.more_bytes_keep_a_frame(bytes, later, context.block_size, context.adapts)
   if frame_at(bytes, context.block_size, context.adapts) is :whole(frame, size)
-      and not is_last(context, frame)
+      and ending_of(context, frame) is not :last
       and block_in(context, checksum, frame) is some(block) {
     the_end_is_final(
       context.after(frame.source),
@@ -163,7 +161,7 @@ pub proof fn one_more_frame(
   frame: Frame,
   block: [u8],
 ) {
-  spec has_end = is_last(context_after(context, first), frame)
+  spec has_end = ending_of(context_after(context, first), frame) is :last
 
   require symbols_in(context, checksum, first, has_end: false) == some(symbols)
   require frame_at(bytes, context.block_size, context.adapts) == :whole(frame, bytes.size)

@@ -15,7 +15,7 @@ import ./chances { Chances }
 import ./context { Context }
 import ./estimates { Estimate, Tally, mark_bits }
 import ./fitting
-import ./format { LaterSlot, Source }
+import ./format { Ending, LaterSlot, Source }
 import ./model { Model }
 import ./watcher/groups { Group, min_model_bits }
 import ./watcher/lags { Lags }
@@ -51,7 +51,7 @@ pub fn Watcher.watch(
   context: Context,
   block: [u8],
   estimate: Estimate,
-  is_flushed: Bool = false,
+  ending: Ending,
 ) -> Bool {
   // However long the stream is, only a few of its symbols are kept.
   claim @window.symbols.size < 65_536
@@ -61,15 +61,14 @@ pub fn Watcher.watch(
 
   // A model that comes with the last block has no others to pay for it, so that block is a whole
   // window by itself.
-  is_last = block.size < context.block_size and not is_flushed
-  if is_last {
+  if ending is :last {
     @window.clear()
     @refit_at = none
   }
 
   if @window.symbols.is_empty() { @slots.keep_draft() }
   @window.add(block, estimate.bits)
-  did_fit = @review(context, ends_window: is_last or @window.is_full())
+  did_fit = @review(context, ends_window: ending is :last or @window.is_full())
   @offer.see_block(block.size)
   @window.make_room()
   did_fit

@@ -20,7 +20,8 @@ fn watched(
   for i, block in symbols.chunks(block_size).list() {
     models = context.models.map(model => Chances.of(model))
     estimate = estimates.of_block(models, block, estimates.information(models[0], block))
-    if watcher.watch(context, block, estimate) { fits.push((i + 1) * block_size) }
+    ending: Ending = if block.size == block_size { :full } else { :last }
+    if watcher.watch(context, block, estimate, ending) { fits.push((i + 1) * block_size) }
     if can_afford and watcher.offered() is some(:new(slot, model)) {
       saved = (estimate.bits - estimates.information(Chances.of(model), block)) / 8.0
       watcher.offer_was_sent((saved.to_int() else never) - format.new_model_size(model))

@@ -58,9 +58,7 @@ fn decode_forgery(model: Model, count: Size) {
     payload = stack.to_bytes()
     source = format.Source.new(1 + i % 7, copy model)
     decoder.write(
-      Frame { source, method: :bits_back, count: 1, is_short: false, payload }.to_bytes(
-        adapts: true
-      )
+      Frame { source, method: :bits_back, count: 1, ending: :full, payload }.to_bytes(adapts: true)
     )
     if decoder.next() != ".".bytes { panic("forged block {i} didn't come back") }
   }

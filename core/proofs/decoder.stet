@@ -71,7 +71,7 @@ proof fn a_block_is_checked(
       is :whole(frame, size)
     and stream.block_in(context, before.checksum, frame) == some(block)
     and after.used == before.used + size
-    and after.has_ended == stream.is_last(context, frame)
+    and after.has_ended == (stream.ending_of(context, frame) is :last)
     and after.context == context.after(frame.source)
   require after.input == before.input, after.max_symbols == before.max_symbols
   require after.checksum == crc32_of(before.checksum, block),

@@ -16,12 +16,12 @@ spec fn is_frame_of(
   :whole(frame, size) = format.frame_at(bytes, context.block_size, context.adapts) else return false
   size == bytes.size
     and frame.source == source
-    and frame.is_short == (symbols.size < context.block_size)
+    and frame.is_short() == (symbols.size < context.block_size)
     and stream.popped_from(context, frame) == some(all_popped(symbols, start))
 }
 
 spec fn all_popped(symbols: [u8], start: Start) -> Popped {
-  Popped { symbols, rest: stream.starting_bits(start.checksum, start.is_flushed) }
+  Popped { symbols, rest: stream.starting_bits(start.checksum, start.ending) }
 }
 
 spec fn Choice.is_for(self, context: Context, symbols: [u8], start: Start) -> Bool {
@@ -46,9 +46,8 @@ spec fn Coded.is_for(self, model: Model, context: Context, symbols: [u8], start:
   drawn = Stack.from_bytes(@drawn) else return false
   named = Stack.from_bytes(@named) else return false
   @count == symbols.size
-    and @count <= context.block_size
-    and @is_short == (@count < context.block_size)
-    and max(@drawn.size, @named.size) <= 4 * @count + 6 + Int(@is_short)
+    and @ending.allows(@count, context.block_size)
+    and max(@drawn.size, @named.size) <= 4 * @count + 6 + Int(@ending is not :full)
     and bits_back.popped(drawn.bits(), model, @count, context.draw) == all_popped(symbols, start)
     and likeliest.popped(named.bits(), model, @count) == all_popped(symbols, start)
 }
@@ -80,16 +79,10 @@ spec fn Encoder.is_like(self, other: Encoder) -> Bool {
     and @adapts() == other.adapts()
 }
 
-// Whether only the last of some blocks may be short.
-spec fn are_blocks(blocks: [[u8]], block_size: Int) -> Bool {
-  every i, block in blocks {
-    block.size <= block_size and (block.size == block_size or i == blocks.size - 1)
-  }
-}
-
-// Whether the first `count` of them finish the stream.
-spec fn have_end(blocks: [[u8]], count: Int, block_size: Int) -> Bool {
-  0 < count <= blocks.size and blocks[count - 1].size < block_size
+// Whether some blocks can all end in this way. Only full ones come several at a time.
+spec fn are_blocks(blocks: [[u8]], ending: Ending, block_size: BlockSize) -> Bool {
+  (ending is :full or blocks.size == 1)
+    and every block in blocks { ending.allows(block.size, block_size) }
 }
 
 spec fn all_of(blocks: [[u8]]) -> List<u8> { blocks.flat_map(block => block) }
