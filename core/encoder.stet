@@ -203,11 +203,8 @@ pub fn Encoder.write(edit self, symbols: [u8]) -> List<u8> {
     @waiting.extend(rest)
   }
 
-  spec output = @output()
-  @sent += @unsent.size
-  bytes = replace(edit @unsent, [])
-  proof a_write_follows(old self, symbols, coded, output, self)
-  bytes
+  proof a_write_follows(old self, symbols, coded, self)
+  @send()
 }
 
 // Ends the present block early, if any symbols are waiting, and returns the bytes that are ready. A
@@ -231,11 +228,8 @@ pub fn Encoder.flush(edit self) -> List<u8> {
   block = replace(edit @waiting, [])
   if not block.is_empty() { _ = @add_run([block[..]], :flushed) }
 
-  spec output = @output()
-  @sent += @unsent.size
-  bytes = replace(edit @unsent, [])
-  proof a_write_follows(old self, [], block, output, self)
-  bytes
+  proof a_write_follows(old self, [], block, self)
+  @send()
 }
 
 // Returns the stream's remaining bytes, and the sizes of all of it.
@@ -265,6 +259,19 @@ pub fn Encoder.finish(take self) -> Compressed {
   _ = @add_run([last[..]], :last)
   proof the_stream_is_whole(old self, @output())
   Compressed { bytes: @unsent, sizes: @sizes }
+}
+
+// Hands over the bytes that are ready.
+fn Encoder.send(edit self) -> List<u8> {
+  claim result == old @unsent and @unsent.is_empty() and @sent == old @sent + result.size
+  claim every past: Past {
+    if (old self).follows(past) {
+      @follows(Past { symbols: past.symbols, bytes: past.bytes + result })
+    }
+  }
+
+  @sent += @unsent.size
+  replace(edit @unsent, [])
 }
 
 fn Encoder.add_full_blocks(edit self, blocks: [[u8]]) {

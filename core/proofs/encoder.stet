@@ -136,23 +136,16 @@ proof fn additions_join(
   stream.frames_join(first.context, first.checksum, a, earlier, b, has_end)
 }
 
-proof fn a_write_follows(
-  before: Encoder,
-  symbols: [u8],
-  coded: [u8],
-  output: Output,
-  after: Encoder,
-) {
-  require adds(before.output(), coded, output, has_end: false)
-  require after.output() == Output { ..output, unsent: [] }, after.header_size == before.header_size
-  require after.sent == before.sent + output.unsent.size
+proof fn a_write_follows(before: Encoder, symbols: [u8], coded: [u8], after: Encoder) {
+  require adds(before.output(), coded, after.output(), has_end: false)
+  require after.header_size == before.header_size, after.sent == before.sent
   require coded + after.waiting == before.waiting + symbols
   claim every past: Past {
     if before.follows(past) {
-      after.follows(Past { symbols: past.symbols + symbols, bytes: past.bytes + output.unsent })
+      after.follows(Past { symbols: past.symbols + symbols, bytes: past.bytes })
     }
   } by {
-    the_stream_goes_on(before, past, coded, output, has_end: false)
+    the_stream_goes_on(before, past, coded, after.output(), has_end: false)
   }
 }
 
