@@ -43,7 +43,13 @@ import ./model { Model }
 import ./stack { Stack }
 
 const magic: [u8; 2] = ['B', 'B']
-const fixed_header_size = 9
+
+// Where each field of a header begins, up to the model.
+const version_at = magic.size
+const block_size_at = version_at + 1
+const model_size_at = block_size_at + 4
+const fixed_header_size = model_size_at + 2
+
 pub const max_header_size = fixed_header_size + 65_535
 
 pub const starting_bits = 32
@@ -139,11 +145,11 @@ pub fn read_header(bytes: [u8]) -> Reading<Header> {
   claim if result is :incomplete { bytes.size < max_header_size }
 
   if not magic.starts_with(bytes.first_items(magic.size)) { return :invalid }
-  version = bytes.get(magic.size) else return :incomplete
+  version = bytes.get(version_at) else return :incomplete
   (draw, adapts) = meaning_of(version) else return :invalid
   if bytes.size < fixed_header_size { return :incomplete }
-  block_size = BlockSize.of(bytes.load_le32(3)) else return :invalid
-  end = fixed_header_size + Int(bytes.load_le16(7))
+  block_size = BlockSize.of(bytes.load_le32(block_size_at)) else return :invalid
+  end = fixed_header_size + Int(bytes.load_le16(model_size_at))
   if end > bytes.size { return :incomplete }
   model = Model.from_bytes(bytes[fixed_header_size..end]) else return :invalid
   :whole(Header { model, block_size, adapts, draw }, end)
@@ -153,16 +159,19 @@ pub fn read_header(bytes: [u8]) -> Reading<Header> {
 pub fn header_checksum(bytes: [u8]) -> u32 {
   claim result == checksum_of_header(bytes)
 
-  crc.crc32(crc.crc32(0, checked_start(bytes)), bytes[min(3, bytes.size)..])
+  crc.crc32(0, as_unadapted(bytes))
 }
 
-pub spec fn checksum_of_header(bytes: [u8]) -> u32 {
-  crc32_of(crc32_of(0, checked_start(bytes)), bytes[min(3, bytes.size)..])
-}
+pub spec fn checksum_of_header(bytes: [u8]) -> u32 { crc32_of(0, as_unadapted(bytes)) }
 
-// Returns the three bytes that a header would begin with if its stream didn't adapt.
-fn checked_start(header: [u8]) -> [u8; 3] {
-  ['B', 'B', if header.get(2) is some(1 | 2) { 1 } else { 3 }]
+// Returns the bytes that a header would have if its stream didn't adapt.
+fn as_unadapted(header: [u8]) -> List<u8> {
+  var bytes = copy header
+  if header.get(version_at) is some(version) and meaning_of(version) is some((draw, _)) {
+    bytes[version_at] = version_of(draw, adapts: false)
+  }
+
+  bytes
 }
 
 // Whether a stream with this block size can have the frame.
