@@ -112,7 +112,7 @@ pub fn push_block(edit onto: Stack, by: Model, symbols: [u8]) {
   claim never panics
   claim terminates
 
-  bits_back.push(edit onto, by, symbols, :plain)
+  bits_back.push(edit onto, by, symbols, :unkeyed)
 }
 
 // Undoes a `push_block`. It can't undo a `push_symbols`, and a stack doesn't say which it holds.
@@ -120,7 +120,7 @@ pub fn pop_block(edit from: Stack, by: Model, count: Size) -> List<u8> {
   claim never panics
   claim terminates
 
-  bits_back.pop(edit from, by, count, :plain)
+  bits_back.pop(edit from, by, count, :unkeyed)
 }
 
 // Returns the state that outputs each symbol, on the single likeliest path.

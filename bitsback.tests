@@ -146,7 +146,7 @@ test "this stream is refused with any bit flipped" {
 }
 
 test "if both methods write the same payload, the method's bit can flip" {
-  // With one state and one symbol, two plain draws undo each other, and keyed ones don't.
+  // With one state and one symbol, two unkeyed draws undo each other, and keyed ones don't.
   older = codec.from_hex("42420100000100070001feff07ff03ff16013b617914f2") else never
   expect decompress(older) == "a".bytes and harmless_flips(older) == [(16, 0)]
 

@@ -23,16 +23,16 @@ import ./stack { Bits, Popped, Span, Stack, slot_count }
 //
 // Each state has a slot, even one that's nearly impossible, and drawing that wastes up to 32 bits.
 // It also pushes two spans of one slot, which decide all the bits that the next draw would read. So
-// a `plain` draw can repeat such a mistake for thousands of symbols. A `keyed` one mixes in a key
-// that changes with each symbol, so it's fair whatever those bits are.
-pub type Draw = plain | keyed
+// an `unkeyed` draw can repeat such a mistake for thousands of symbols. A `keyed` one mixes in a
+// key that changes with each symbol, so it's fair whatever those bits are.
+pub type Draw = unkeyed | keyed
 
 // Returns a state's key, from the low bits of the number of symbols after it. The factor is odd, so
 // 65,536 draws in a row get every key, and it comes from the golden ratio, which spreads them
 // evenly.
 inline fn Draw.key(self, count: u16) -> u16 {
   match self {
-    :plain => 0
+    :unkeyed => 0
     :keyed => count *% 40_503
   }
 }

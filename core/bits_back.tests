@@ -1,6 +1,6 @@
 import random
 import ./model { StateWeights }
-import ./plain
+import ./textbook
 import ./samples
 
 fn stack_holding(bytes: [u8]) -> Stack {
@@ -47,7 +47,7 @@ fn waste(model: Model, draw: Draw, start: u32 = 0x9e37_79b9) -> F64 {
   symbols = samples.outputs_of(model, 8000, 1)
   var stack = Stack.of_word(start)
   push(edit stack, model, symbols, draw)
-  F64(8 * stack.to_bytes().size - 32) - plain.information(model, symbols)
+  F64(8 * stack.to_bytes().size - 32) - textbook.information(model, symbols)
 }
 
 test "a block costs its information, and nothing for its path" {
@@ -61,7 +61,7 @@ test "states that are nearly impossible waste little" {
   // which comes to 1.24 bits.
   states = each(1..=8)
   model = samples.random_model(states, u32(states))
-  expect -1.25 < waste(model, :plain) < 9.0 + 32.0
+  expect -1.25 < waste(model, :unkeyed) < 9.0 + 32.0
 
   // Some stacks draw several by chance, so that's an average.
   wastes = List.filled_by(20, i => waste(model, :keyed, 0x9e37_79b9 + u32(i)))
@@ -92,7 +92,7 @@ test "a block wastes little, whatever its codes and whatever the stack holds" (
   codes = List.filled_by(states, i => first_code +% (u8(i) *% (step | 1)))
   model = sharp_model(codes, u32(length) + 1)
   symbols = List.filled_by(20_000, i => codes[i / (Int(length) + 1) % states])
-  information = plain.information(model, symbols) / 8.0
+  information = textbook.information(model, symbols) / 8.0
 
   var rng = random.new(seed)
   for held in [lent, rng.bytes(16), List.filled(16, u8(0)), List.filled(16, u8(255))] {
@@ -119,7 +119,7 @@ fn drawn_path(take stack: Stack, model: Model, count: Size, draw: Draw) -> List<
     previous = path.last() else never
     state = model.transitions[previous].pop(edit stack)
     symbol = model.outputs[state].pop(edit stack)
-    stack.push(plain_span(model, seen, state, previous))
+    stack.push(slow_span(model, seen, state, previous))
     stack.stir(draw.key(u16(count - i)))
     path.push(state)
     seen.push(symbol)
@@ -137,14 +137,14 @@ test "each path is drawn as often as it explains the symbols" {
     drawn.increment(drawn_path(stack, model, 4, draw))
   }
 
-  for path in plain.all_paths(model, 4) {
-    bits = plain.path_information(model, path, "abab") - plain.information(model, "abab")
+  for path in textbook.all_paths(model, 4) {
+    bits = textbook.path_information(model, path, "abab") - textbook.information(model, "abab")
     expected = 4000.0 * 2.0.pow(-bits)
     expect (F64(drawn.get(path) else 0) - expected).abs() <= 4.0 * expected.sqrt() + 1.0
   }
 }
 
-// The rest is a plain version of the encoder, with no vectors and no guessing. It filters from the
+// The rest is a slow version of the encoder, with no vectors and no guessing. It filters from the
 // start for each symbol, and keeps its belief in range by doubling it.
 
 fn tree_sum(terms: [F32]) -> F32 {
@@ -153,16 +153,16 @@ fn tree_sum(terms: [F32]) -> F32 {
 }
 
 fn moving_to(model: Model, belief: [F32], to: Size) -> List<F32> {
-  List.filled_by(belief.size, from => belief[from] * F32(plain.transition(model, from, to)))
+  List.filled_by(belief.size, from => belief[from] * F32(textbook.transition(model, from, to)))
 }
 
 // Returns the slots for being in `state` after `seen`, given the state that comes next.
-fn plain_span(model: Model, seen: [u8], next: Size?, state: Size) -> Span {
+fn slow_span(model: Model, seen: [u8], next: Size?, state: Size) -> Span {
   states = model.states()
   var belief = model.first.frequencies().map(frequency => F32(frequency))
   for symbol in seen {
     belief = List.filled_by(states, to => {
-      tree_sum(moving_to(model, belief, to)) * F32(plain.output(model, to, symbol))
+      tree_sum(moving_to(model, belief, to)) * F32(textbook.output(model, to, symbol))
     })
 
     while belief.all(chance => chance < 1.0) { belief = belief.map(chance => chance * 2.0) }
@@ -177,23 +177,23 @@ fn plain_span(model: Model, seen: [u8], next: Size?, state: Size) -> Span {
   Span { start: edges[state], size: edges[state + 1] - edges[state] }
 }
 
-fn plain_borrow(edit stack: Stack, model: Model, seen: [u8], next: Size?, key: Int) -> Size {
+fn slow_borrow(edit stack: Stack, model: Model, seen: [u8], next: Size?, key: Int) -> Size {
   stack.stir(u16(key % 65_536))
-  spans = List.filled_by(model.states(), state => plain_span(model, seen, next, state))
+  spans = List.filled_by(model.states(), state => slow_span(model, seen, next, state))
   drawn = spans.find_where(span => span.has(stack.slot())) else never
   stack.pop(spans[drawn])
   drawn
 }
 
-test "the encoder writes what a plain one does" (states: StateCount, seed: u32, draw: Draw) {
+test "the encoder writes what a slow one does" (states: StateCount, seed: u32, draw: Draw) {
   model = samples.random_model(states, seed)
   symbols = samples.outputs_of(model, 8, seed) + "?!" + samples.outputs_of(model, 4, ~seed)
 
   factor = if draw is :keyed { 40_503 } else { 0 }
   var expected = Stack.of_word(seed)
-  var state = plain_borrow(edit expected, model, symbols, none, 0)
+  var state = slow_borrow(edit expected, model, symbols, none, 0)
   for i, symbol in reverse symbols {
-    previous = plain_borrow(edit expected, model, symbols[..i], state, factor * (symbols.size - i))
+    previous = slow_borrow(edit expected, model, symbols[..i], state, factor * (symbols.size - i))
     expected.push(model.outputs[state].spans[symbol])
     expected.push(model.transitions[previous].spans[state])
     state = previous

@@ -333,7 +333,7 @@ fn Encoder.add_run(edit self, blocks: [[u8]], ending: Ending) -> Size {
     spec before = @output()
     prove plan.is_for(@context, blocks[i], starts[i])
     better = if @context.adapts { @with_new_model(plan, blocks[i], starts[i]) } else { none }
-    @add_frame(better else plan.choice, plan.plain_size, blocks[i], starts[i])
+    @add_frame(better else plan.choice, plan.unadapted_size, blocks[i], starts[i])
     proof additions_join(
       (old self).output(),
       all_of(blocks[..i]),
@@ -348,14 +348,14 @@ fn Encoder.add_run(edit self, blocks: [[u8]], ending: Ending) -> Size {
   blocks.size
 }
 
-fn Encoder.add_frame(edit self, choice: Choice, plain_size: Size, block: [u8], start: Start) {
+fn Encoder.add_frame(edit self, choice: Choice, unadapted_size: Size, block: [u8], start: Start) {
   proved require choice.is_for(@context, block, start)
     and start.checksum == crc32_of(@checksum, block)
   proved require start.ending.allows(block.size, @context.block_size)
   proved require if @context.adapts {
-    @can_afford(choice, block.size, plain_size)
+    @can_afford(choice, block.size, unadapted_size)
   } else {
-    choice.source is :known(0) and choice.frame.size == plain_size
+    choice.source is :known(0) and choice.frame.size == unadapted_size
   }
 
   claim adds((old self).output(), block, @output(), start.ending is :last)
@@ -370,7 +370,7 @@ fn Encoder.add_frame(edit self, choice: Choice, plain_size: Size, block: [u8], s
   @sizes.kept += choice.frame.size
   @sizes.bits_back += choice.bits_back_size
   @sizes.likeliest_path += choice.likeliest_path_size
-  @sizes.without_adapting += plain_size
+  @sizes.without_adapting += unadapted_size
   @sizes.starting_bits += starting_bits
   @sizes.symbols += block.size
   @sizes.blocks += 1
@@ -391,7 +391,7 @@ fn Encoder.with_new_model(edit self, plan: Plan, block: [u8], start: Start) -> C
   proved require @context.adapts and start.ending.allows(block.size, @context.block_size)
   claim @output() == (old self).output() and @sizes == old @sizes and @is_like(old self)
   claim if result is some(choice) {
-    choice.is_for(@context, block, start) and @can_afford(choice, block.size, plan.plain_size)
+    choice.is_for(@context, block, start) and @can_afford(choice, block.size, plan.unadapted_size)
   }
 
   _ = @watcher.watch(@context, block, plan.estimate, start.ending)
@@ -403,17 +403,17 @@ fn Encoder.with_new_model(edit self, plan: Plan, block: [u8], start: Start) -> C
   owed = if start.ending is :last { 0 } else { format.new_model_size(model) }
   saved = plan.choice.frame.size - choice.frame.size
   if saved + owed <= 0 { return none }
-  if choice.frame.size > @room_for(block.size, plan.plain_size) { return none }
+  if choice.frame.size > @room_for(block.size, plan.unadapted_size) { return none }
   @watcher.offer_was_sent(saved)
   choice
 }
 
 // Returns the longest frame for the next block that keeps an adapting stream within its limits.
-fn Encoder.room_for(self, count: Size, plain_size: Size) -> Int {
+fn Encoder.room_for(self, count: Size, unadapted_size: Size) -> Int {
   blocks = @sizes.blocks + 1
-  if_plain = @sizes.without_adapting + plain_size + blocks
+  if_unadapted = @sizes.without_adapting + unadapted_size + blocks
   if_stored = @header_size + @sizes.symbols + count + max_overhead * blocks
-  min(if_plain, if_stored) - @sizes.kept
+  min(if_unadapted, if_stored) - @sizes.kept
 }
 
 // One way to write a block. A stored block has the same size by both methods.
@@ -421,7 +421,7 @@ type Choice { source: Source, frame: List<u8>, bits_back_size: Size, likeliest_p
   claim @frame.size == min(@bits_back_size, @likeliest_path_size)
 
 // The smallest way to write a block with no new model, and its frame's size without adapting.
-type Plan { choice: Choice, plain_size: Size, estimate: Estimate = Estimate {} }
+type Plan { choice: Choice, unadapted_size: Size, estimate: Estimate = Estimate {} }
 
 // `models` has the chances of the context's models, if the stream adapts.
 fn plan_block(context: Context, models: [Chances], symbols: [u8], start: Start) -> Plan {
@@ -432,9 +432,9 @@ fn plan_block(context: Context, models: [Chances], symbols: [u8], start: Start) 
   claim terminates
 
   coded = code_block(context.models[0], context, symbols, start)
-  plain = coded.choice(:known(0), adapts: false)
-  plain_size = plain.frame.size
-  if not context.adapts { return Plan { choice: plain, plain_size } }
+  unadapted = coded.choice(:known(0), adapts: false)
+  unadapted_size = unadapted.frame.size
+  if not context.adapts { return Plan { choice: unadapted, unadapted_size } }
 
   var best = coded.choice(:known(0), adapts: true)
   estimate = estimates.of_block(models, symbols, coded.bits())
@@ -443,7 +443,7 @@ fn plan_block(context: Context, models: [Chances], symbols: [u8], start: Start) 
     best = smaller(best, recoded.choice(:known(estimate.slot), adapts: true))
   }
 
-  Plan { choice: smaller(best, store_block(context, symbols, start)), plain_size, estimate }
+  Plan { choice: smaller(best, store_block(context, symbols, start)), unadapted_size, estimate }
 }
 
 fn smaller(take a: Choice, take b: Choice) -> Choice {
@@ -489,7 +489,7 @@ fn Coded.choice(self, source: Source, adapts: Bool) -> Choice {
   proved require @count <= format.max_block_size
   claim result.source == source
   claim if source is :known(0) {
-    @plain_size() <= result.frame.size <= @plain_size() + Int(adapts)
+    @unadapted_size() <= result.frame.size <= @unadapted_size() + Int(adapts)
   }
 
   claim every context: Context, symbols: List<u8>, start: Start {

@@ -1,6 +1,6 @@
 import random
 import ./model { StateCount }
-import ./plain
+import ./textbook
 import ./samples
 
 test "a block's information is what the textbook says" (
@@ -10,7 +10,7 @@ test "a block's information is what the textbook says" (
 ) {
   model = samples.random_model(states, seed)
   block = samples.outputs_of(model, 100, seed) + symbols
-  expect (information(Chances.of(model), block) - plain.information(model, block)).abs() < 0.01
+  expect (information(Chances.of(model), block) - textbook.information(model, block)).abs() < 0.01
 }
 
 test "a block goes to the model that suits it, and never costs more than storing it" {

@@ -1,6 +1,6 @@
 import random
 import ./model { StateWeights }
-import ./plain
+import ./textbook
 import ./samples
 
 test "it finds how many moods there are, and codes as well as the true model" {
@@ -13,26 +13,26 @@ test "it finds how many moods there are, and codes as well as the true model" {
   symbols = samples.outputs_of(truth, 4000, 1)
   found = fit(symbols, none, default_sample_size)
   expect found.states() == 3
-  expect plain.information(found, symbols) < plain.information(truth, symbols) + 8.0
+  expect textbook.information(found, symbols) < textbook.information(truth, symbols) + 8.0
 }
 
 test "it finds a cycle" {
   symbols = "aab".repeat(400)
   found = fit(symbols, none, default_sample_size)
-  expect found.states() == 3 and plain.information(found, symbols) < 20.0
+  expect found.states() == 3 and textbook.information(found, symbols) < 20.0
 }
 
 test "it finds a cycle that two or three states do nothing for" {
   symbols = "aabb".repeat(100)
   found = fit(symbols, none, default_sample_size)
-  expect found.states() == 4 and plain.information(found, symbols) < 20.0
+  expect found.states() == 4 and textbook.information(found, symbols) < 20.0
 }
 
 type Period = Int where 1 <= it <= 8
 
 // What some symbols and their model take together.
 fn bits_with(model: Model, symbols: [u8]) -> F64 {
-  plain.information(model, symbols) + 8.0 * F64(model.to_bytes().size)
+  textbook.information(model, symbols) + 8.0 * F64(model.to_bytes().size)
 }
 
 test "giving the number of states never beats leaving it out" (

@@ -29,7 +29,7 @@
 //             Then as above, with that model
 //   11        stored, and flushed: LEB128 for the number of symbols, and then as for 8
 //
-// Versions 1 and 2 are no longer written. They're the same as 3 and 4, but their paths have plain
+// Versions 1 and 2 are no longer written. They're the same as 3 and 4, but their paths have unkeyed
 // draws (bits_back.stet), and the version counts as 1 in their checks.
 
 part proofs/format
@@ -79,16 +79,16 @@ pub type Source = known(Slot) | new(LaterSlot, Model) | stored
 pub data Header { model: Model, block_size: BlockSize, adapts: Bool = false, draw: Draw = :keyed }
 
 table version_of(draw: Draw, adapts: Bool) -> u8 {
-  :plain | false => 1
-  :plain | true  => 2
-  :keyed | false => 3
-  :keyed | true  => 4
+  :unkeyed | false => 1
+  :unkeyed | true  => 2
+  :keyed   | false => 3
+  :keyed   | true  => 4
 }
 
 // Undoes `version_of`.
 table meaning_of(version: u8) -> (Draw, Bool)? {
-  1    => (:plain, false)
-  2    => (:plain, true)
+  1    => (:unkeyed, false)
+  2    => (:unkeyed, true)
   3    => (:keyed, false)
   4    => (:keyed, true)
   else => none

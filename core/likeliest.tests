@@ -1,18 +1,18 @@
 import ./bits_back
 import ./model { StateCount }
-import ./plain
+import ./textbook
 import ./samples
 
 test "no path is likelier" (states: StateCount, seed: u32, odd_one: u8) {
   model = samples.random_model(states, seed)
   symbols = [odd_one] + samples.outputs_of(model, if states <= 3 { 4 } else { 1 }, seed)
-  found = plain.path_information(model, path(model, symbols), symbols)
-  for other in plain.all_paths(model, symbols.size) {
-    expect found <= plain.path_information(model, other, symbols) + 0.0001
+  found = textbook.path_information(model, path(model, symbols), symbols)
+  for other in textbook.all_paths(model, symbols.size) {
+    expect found <= textbook.path_information(model, other, symbols) + 0.0001
   }
 }
 
-test "a long path costs what a plain search finds, however unlikely its symbols" {
+test "a long path costs what a slow search finds, however unlikely its symbols" {
   states = each(1..=8)
   model = samples.random_model(states, u32(states))
   symbols = samples.outputs_of(model, 500, 1)
@@ -22,12 +22,13 @@ test "a long path costs what a plain search finds, however unlikely its symbols"
   var best = List.filled(states, F64(states).log2())
   for symbol in symbols {
     best = List.filled_by(states, to => {
-      costs = List.filled_by(states, from => best[from] - plain.transition(model, from, to).log2())
-      (costs.min_by(cost => cost) else never) - plain.output(model, to, symbol).log2()
+      costs =
+        List.filled_by(states, from => best[from] - textbook.transition(model, from, to).log2())
+      (costs.min_by(cost => cost) else never) - textbook.output(model, to, symbol).log2()
     })
   }
 
-  found = plain.path_information(model, path(model, symbols), symbols)
+  found = textbook.path_information(model, path(model, symbols), symbols)
   expect (found - (best.min_by(cost => cost) else never)).abs() < 0.01
 }
 
@@ -61,8 +62,8 @@ test "bits-back coding saves what it costs to name one path among many" {
   push(edit with_path, model, symbols)
   bits_back.push(edit with_bits_back, model, symbols, :keyed)
 
-  choice =
-    plain.path_information(model, path(model, symbols), symbols) - plain.information(model, symbols)
+  choice = textbook.path_information(model, path(model, symbols), symbols)
+    - textbook.information(model, symbols)
   saved = with_path.to_bytes().size - with_bits_back.to_bytes().size
   expect choice > 1000.0 and (F64(8 * saved) - choice).abs() < 10.0
 }

@@ -1,15 +1,15 @@
 import ./model { StateCount }
-import ./plain
+import ./textbook
 import ./samples
 
 test "the counts are those of all paths, each by its chance" (seed: u32, odd_one: u8) {
   model = samples.random_model(1 + seed % 3, seed)
   piece = samples.outputs_of(model, 2, seed) + [odd_one, 0]
-  information = plain.information(model, piece)
+  information = textbook.information(model, piece)
 
   var expected = Counts {}
-  for path in plain.all_paths(model, piece.size) {
-    chance = 2.0.pow(information - plain.path_information(model, path, piece))
+  for path in textbook.all_paths(model, piece.size) {
+    chance = 2.0.pow(information - textbook.path_information(model, path, piece))
     for i, symbol in piece {
       expected.transitions[path[i]][path[i + 1]] += chance
       expected.outputs[symbol][path[i + 1]] += chance
@@ -35,7 +35,7 @@ test "each symbol is counted once, however unlikely it is" (states: StateCount, 
     + samples.outputs_of(samples.random_model(8, ~seed), 50, seed)
 
   counts = Counts.of(model, [piece[..], []])
-  expect (counts.bits - plain.information(model, piece)).abs() < 0.01
+  expect (counts.bits - textbook.information(model, piece)).abs() < 0.01
   expect (counts.transitions.sum(row => row.sum()) - 200.0).abs() < 0.01
   expect (counts.outputs[7].sum() - F64(piece.count(symbol => symbol == 7))).abs() < 0.01
 }
@@ -50,7 +50,8 @@ test "training finds the model that made the symbols" {
 
   found = train(guess, symbols.chunks(1000).list(), 100, 0.05).model
   for state in 0..2 {
-    expect (plain.transition(found, state, 0) - plain.transition(truth, state, 0)).abs() < 0.03
-    expect (plain.output(found, state, 'a') - plain.output(truth, state, 'a')).abs() < 0.03
+    expect (textbook.transition(found, state, 0) - textbook.transition(truth, state, 0)).abs()
+      < 0.03
+    expect (textbook.output(found, state, 'a') - textbook.output(truth, state, 'a')).abs() < 0.03
   }
 }

@@ -35,9 +35,9 @@ spec fn Plan.is_for(self, context: Context, symbols: [u8], start: Start) -> Bool
   @choice.is_for(context, symbols, start)
     and @choice.source is not :new(_, _)
     and if context.adapts {
-      @choice.frame.size <= min(@plain_size + 1, symbols.size + 12)
+      @choice.frame.size <= min(@unadapted_size + 1, symbols.size + 12)
     } else {
-      @choice.source is :known(0) and @choice.frame.size == @plain_size
+      @choice.source is :known(0) and @choice.frame.size == @unadapted_size
     }
 }
 
@@ -59,14 +59,14 @@ spec fn Coded.can_use(self, context: Context, source: Source, symbols: [u8], sta
 }
 
 // The size of the smaller frame, with no mark.
-spec fn Coded.plain_size(self) -> Int {
+spec fn Coded.unadapted_size(self) -> Int {
   min(@frame(:bits_back, :known(0)).coded_size(), @frame(:likeliest_path, :known(0)).coded_size())
 }
 
 // Whether an adapting stream would keep to its limits with one more frame, of `count` symbols.
-spec fn Encoder.can_afford(self, choice: Choice, count: Int, plain_size: Int) -> Bool {
+spec fn Encoder.can_afford(self, choice: Choice, count: Int, unadapted_size: Int) -> Bool {
   (kept, blocks) = (@sizes.kept + choice.frame.size, @sizes.blocks + 1)
-  kept <= @sizes.without_adapting + plain_size + blocks
+  kept <= @sizes.without_adapting + unadapted_size + blocks
     and kept <= @header_size + @sizes.symbols + count + 12 * blocks
 }
 
