@@ -63,24 +63,39 @@ pub fn Tally.bits(self) -> F64 {
 
 pub fn Tally.model_bits(self) -> F64 { bits_per_frequency * F64(@counts.count(n => n > 0)) }
 
+// Returns about what it costs to learn the frequencies as the symbols go by, in place of being sent
+// them. Learning one from n symbols takes about log2(n) / 2 bits. That's at most 8 for 65,536
+// symbols, which is half of the 16 that it takes in a model.
+fn Tally.learning_bits(self) -> F64 { @model_bits() / 2.0 }
+
+// Returns about what the symbols take if their frequencies aren't known beforehand.
+pub fn Tally.bits_if_learned(self) -> F64 { @bits() + @learning_bits() }
+
+// The most symbols that a predictor learns from, before it starts afresh.
+pub const max_predicted_size = 8192
+
 // Returns about what a predictor that learns as it goes would take, if it looked at the last one or
 // two symbols, or the one that was a cycle ago. That notices order, which a tally can't, but a
 // model may not be able to match it.
 pub fn by_recent_symbols(piece: [u8]) -> F64 {
-  require piece.size <= max_piece_size
+  require piece.size <= max_predicted_size
 
   tally = Tally.of(piece)
   distance = cycle_length(piece) else 1
-  bits = min(learned(piece, tally, distance, mix: 0), learned(piece, tally, 1, mix: 101))
-  bits + F64(piece.size) * unused_slot_bits + tally.model_bits() / 2.0
+  by_one = learned(piece, tally, distance, mix: 0)
+  by_two = learned(piece, tally, 1, mix: pair_mix)
+  min(by_one, by_two) + F64(piece.size) * unused_slot_bits + tally.learning_bits()
 }
 
-pub const max_piece_size = 8192
+// Hashes the last two symbols into one byte, so that the predictor needs 256 rows and not 65,536.
+// It's odd, so a change in either symbol changes the byte. And its first multiples lie far apart,
+// so no two pairs from seven neighboring codes share a row.
+const pair_mix = 101
 
 // Returns whether two samples follow about the same rules, in that learning them together costs
 // little more than learning them apart.
 pub fn are_alike(a: [u8], b: [u8]) -> Bool {
-  require a.size + b.size <= max_piece_size
+  require a.size + b.size <= max_predicted_size
 
   // Two parts of one text differ a little in each pair of the codes that they share.
   (first, second) = (Tally.of(a).counts, Tally.of(b).counts)
@@ -92,8 +107,7 @@ pub fn are_alike(a: [u8], b: [u8]) -> Bool {
 
 // With many codes, looking at the last symbols does worse than a tally.
 fn to_learn(sample: [u8]) -> F64 {
-  tally = Tally.of(sample)
-  min(by_recent_symbols(sample), tally.bits() + tally.model_bits() / 2.0)
+  min(by_recent_symbols(sample), Tally.of(sample).bits_if_learned())
 }
 
 // With more leeway than this many give, any two samples that use every code would be alike.
@@ -102,10 +116,13 @@ const max_shared_codes = 64
 // How many symbols back a predictor looks. A model can't follow a longer cycle than this.
 type Distance = Int where 1 <= it <= max_states
 
+// A cycle is looked for in this many symbols.
+const cycle_search_size = 1024
+
 // Returns the distance at which the piece's start repeats itself, if the last two symbols are a
 // much worse guide.
 fn cycle_length(piece: [u8]) -> Distance? {
-  start = piece.first_items(1024)
+  start = piece.first_items(cycle_search_size)
   repeats = List.filled_by(max_states, i => repeats_at(start, i + 1))
   best = repeats.find_max_by(count => count) else never
   if repeats[best] > max(repeats[0], repeats[1]) + start.size / 16 { best + 1 } else { none }
@@ -120,7 +137,8 @@ fn repeats_at(symbols: [u8], distance: Distance) -> Int {
 // How many symbols a tally's word is worth, against what has followed the same symbols before.
 const tally_weight = 8.0
 
-// It goes by the symbol at that distance, plus the one before last multiplied by `mix`.
+// It goes by the symbol at that distance, plus the one before last multiplied by `mix`. `history`
+// holds the last eight symbols, with the latest in its lowest byte.
 fn learned(piece: [u8], tally: Tally, distance: Distance, mix: u8) -> F64 {
   guesses = tally.shares(tally_weight)
   var seen = List.filled(alphabet_size, [u16(0); alphabet_size]), totals = [u16(0); alphabet_size]
@@ -181,7 +199,11 @@ pub fn by_pairs(window: [u8], piece_size: Size) -> List<F64> {
       var chance = 1.0 / F64(alphabet_size)
       for i in 1..run.size {
         (a, b) = (run[i - 1], run[i])
-        seen = (pairs[min(a, b)][max(a, b)] - 1) << Int(a == b)
+        others = pairs[min(a, b)][max(a, b)] - 1
+
+        // This is the share of b among the two neighbors of each a. In a pair of equal symbols,
+        // each is the other's neighbor, so the shift counts that pair twice.
+        seen = others << Int(a == b)
         chance *= (F64(seen) + guesses[b]) / (2.0 * F64(tally.counts[a]) + pairs_tally_weight)
       }
 

@@ -27,7 +27,7 @@ test "a tally, worked by hand" {
 }
 
 test "the predictor sees a cycle of eight, though the last two symbols say nothing of the next" {
-  expect by_recent_symbols("aaababbb".repeat(max_piece_size / 8)) < 8192.0 / 20.0
+  expect by_recent_symbols("aaababbb".repeat(max_predicted_size / 8)) < 8192.0 / 20.0
 }
 
 test "pairs show two moods of 128 codes, and no order in noise" {
@@ -40,7 +40,7 @@ test "pairs show two moods of 128 codes, and no order in noise" {
 
 test "the predictor sees order in the last two symbols, and none in noise" {
   var rng = random.new(1)
-  expect by_recent_symbols("aabb".repeat(max_piece_size / 4)) < 8192.0 / 20.0
-  expect by_recent_symbols(List.filled_by(max_piece_size, i => u8.wrap(i))) < 3.0 * 8192.0
-  expect by_recent_symbols(rng.bytes(max_piece_size)) > 8.0 * 8192.0
+  expect by_recent_symbols("aabb".repeat(max_predicted_size / 4)) < 8192.0 / 20.0
+  expect by_recent_symbols(List.filled_by(max_predicted_size, i => u8.wrap(i))) < 3.0 * 8192.0
+  expect by_recent_symbols(rng.bytes(max_predicted_size)) > 8.0 * 8192.0
 }

@@ -14,7 +14,7 @@ pub type SampleSize = Int where it >= 1
 pub const default_sample_size = 65_536
 
 // A sample is made of pieces, and a few long ones could miss a common mood by chance.
-pub const max_piece_size = 1024
+pub const max_sampled_piece_size = 1024
 const min_pieces = 64
 
 // Every way to add a state gets a short trial, and only the best is trained to the end.
@@ -35,6 +35,10 @@ const probe_size = 128
 const min_waste_share = 0.02
 const min_waste_bits = 512.0
 const max_missed_share = 0.1
+
+// Two models are compared on all the symbols in blocks of this size, so that cores can share the
+// work.
+const judged_block_size = 65_536
 
 // Unless `states` is given, it tries each number of them, and returns the model for which the
 // sample and the model's own bytes are smallest together. The same input gives the same model, on
@@ -79,14 +83,13 @@ data Probe { bits: F64, waste: F64 }
 
 fn Probe.of(chances: Chances, symbols: [u8]) -> Probe {
   bits = estimates.information(chances, symbols)
-  tally = Tally.of(symbols)
-  simple = min(tally.bits() + tally.model_bits() / 2.0, 8.0 * F64(symbols.size))
+  simple = min(Tally.of(symbols).bits_if_learned(), 8.0 * F64(symbols.size))
   Probe { bits, waste: max(bits - simple, 0.0) }
 }
 
 fn judged(take model: Model, symbols: [u8]) -> Trained {
   chances = Chances.of(model)
-  blocks = symbols.chunks(default_sample_size).list()
+  blocks = symbols.chunks(judged_block_size).list()
   bits = parallel.map(blocks, block => estimates.information(chances, block)).sum()
   Trained { model, bits }
 }
@@ -120,9 +123,9 @@ fn total_bits(trained: Trained) -> F64 { trained.bits + 8.0 * F64(trained.model.
 
 // Returns all the symbols, or pieces of them that make up `size` and run from the start to the end.
 pub fn sample(symbols: [u8], size: SampleSize) -> List<[u8]> {
-  if symbols.size <= size { return symbols.chunks(max_piece_size).list() }
+  if symbols.size <= size { return symbols.chunks(max_sampled_piece_size).list() }
 
-  count = max(size.ceil_div(max_piece_size), min(size, min_pieces))
+  count = max(size.ceil_div(max_sampled_piece_size), min(size, min_pieces))
   left_out = symbols.size - size
   gap = left_out / max(count - 1, 1)
   var rng = random.new(0), pieces = List<[u8]>(), taken = 0

@@ -89,7 +89,7 @@ test "a sample has the size that was asked for, and runs from the start to the e
   size = each(1, 1024, 1025, 2999, 4096)
   pieces = sample(symbols, size)
   expect pieces.sum(piece => piece.size) == min(size, symbols.size)
-  expect pieces.all(piece => 1 <= piece.size <= max_piece_size)
+  expect pieces.all(piece => 1 <= piece.size <= max_sampled_piece_size)
   expect pieces.first()?.first() == symbols.first()
   if pieces.size > 1 { expect pieces.last()?.last() == symbols.last() }
 }

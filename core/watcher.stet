@@ -183,12 +183,12 @@ fn Watcher.training(self, context: Context, fitted: [Group]) -> List<u8> {
   if symbols.size <= @window.capacity { return symbols }
 
   models = context.models.map(model => Chances.of(model))
-  pieces = symbols.chunks(fitting.max_piece_size).list()
+  pieces = symbols.chunks(fitting.max_sampled_piece_size).list()
   bits = parallel.map(pieces, piece => estimates.of_blocks(models, piece, fitted[0].block_size()))
   dearest = List
     .filled_by(pieces.size, i => i)
     .sorted_by(i => -bits[i])
-    .first_items(@window.capacity / 8 / fitting.max_piece_size)
+    .first_items(@window.capacity / 8 / fitting.max_sampled_piece_size)
     .flat_map(i => copy pieces[i])
   concat(fitting.sample(symbols, @window.capacity - dearest.size)) + dearest
 }

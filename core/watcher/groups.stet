@@ -62,7 +62,7 @@ pub fn Group.bits_by(self, models: [Chances]) -> F64 {
 
 // Returns as much as `estimates.are_alike` can compare.
 pub fn Group.sample(self) -> List<u8> {
-  concat(fitting.sample(@symbols, estimates.max_piece_size / 2))
+  concat(fitting.sample(@symbols, estimates.max_predicted_size / 2))
 }
 
 fn Group.has_many_codes(self) -> Bool {
@@ -74,7 +74,7 @@ fn Group.has_many_codes(self) -> Bool {
 // it's better at, as a share of the latter.
 pub fn Group.lag(self, models: [Chances]) -> F64 {
   block_size = @block_size()
-  most = estimates.max_piece_size
+  most = estimates.max_predicted_size
   piece_size = if block_size < most { most - most % block_size } else { most }
   pieces = @symbols.chunks(piece_size).list()
   (now, predicted) = parallel.both_complete(
