@@ -1,10 +1,10 @@
-// Checks that a burst doesn't hide a lasting change. test/hiding.sh builds and runs this.
+// Checks that a burst doesn't hide a lasting change.
 
 import bitsback { Encoder, Model }
 import random
 import ../demo/machine { Machine }
-import ./changes { all_codes, block_size, check_noticed, moods, size_after }
-import ./limits { check, check_size }
+import ../test/helpers/changes { all_codes, block_size, check_noticed, moods, size_after }
+import ../test/helpers/checks { check, check_size }
 
 fn main() {
   check_text()

@@ -1,10 +1,10 @@
-// Checks that an adapting stream notices lasting changes. test/noticing.sh builds and runs this.
+// Checks that an adapting stream notices lasting changes.
 
 import bitsback
 import random
 import ../demo/machine { Machine }
-import ./changes { all_codes, block_size, check_noticed, moods, size_after }
-import ./limits { check, check_size, sizes_of }
+import ../test/helpers/changes { all_codes, block_size, check_noticed, moods, size_after }
+import ../test/helpers/checks { check, check_size, sizes_of }
 
 fn main() {
   check_moods()

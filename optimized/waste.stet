@@ -5,11 +5,11 @@ import random
 import ../core/chances { Chances }
 import ../core/estimates
 import ../demo/machine { Machine }
-import ./limits { check, check_size, sizes_of }
+import ../test/helpers/checks { check, check_size, sizes_of }
 
 const block_size = 65_536
 
-pub fn check_all() {
+fn main() {
   five = List.filled_by(1_000_000, i => u8(i / 3000 % 5))
   check_size(size_on("a note", bitsback.fit(five), five), 2000, "five phases on a note")
   check_size(sizes_of(five).bits_back, 2100, "five phases by bits-back coding")

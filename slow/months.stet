@@ -4,8 +4,8 @@
 
 import bitsback
 import ../demo/machine { Machine }
-import ../optimized/limits { check_size, sizes_of }
-import ../optimized/months { quiet, with_activity }
+import ../test/helpers/checks { check_size, sizes_of }
+import ../test/helpers/months { quiet, with_activity }
 
 fn main() {
   var machine = Machine.new(1)

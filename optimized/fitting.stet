@@ -3,12 +3,10 @@
 import bitsback
 import random
 import ../demo/machine { Machine }
-import ./limits { check, check_size, sizes_of }
+import ../test/helpers/checks { check, check_size, sizes_of }
+import ../test/helpers/months { day, hour, quiet, with_activity }
 
-const hour = 3600
-const day = 24 * hour
-
-pub fn check_all() {
+fn main() {
   check_hours()
   check_small_sample()
   check_any_activity()
@@ -35,13 +33,6 @@ fn check_small_sample() {
   check(model.states() == 1 and model.output_frequency(0, 'o') == 1, "a small sample's model")
   check(sizes_of(month, model).kept == 11_880, "the month with a small sample")
   check(sizes_of(month).kept == 3891, "the month with the default sample")
-}
-
-pub fn quiet(pattern: Str) -> List<u8> { List.filled_by(30 * day, i => pattern[i % pattern.size]) }
-
-pub fn with_activity(take month: List<u8>, at: Size, activity: [u8]) -> List<u8> {
-  for i, symbol in activity { month[at + i] = symbol }
-  month
 }
 
 // The last has the quiet codes alone, so only its order may be new.

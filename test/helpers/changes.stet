@@ -2,7 +2,7 @@
 
 import bitsback { Encoder, Model }
 import random
-import ./limits { check, check_size, sizes_of }
+import ./checks { check, check_size, sizes_of }
 
 pub const block_size = 65_536
 

@@ -8,7 +8,7 @@ import ../demo/machine { Machine }
 const default_block = 65_536
 const largest_block = 1 << 24
 
-pub fn check_all() {
+fn main() {
   var machine = Machine.new(7), rng = random.new(7)
   day = machine.run(86_400)
   model = bitsback.fit(day)

@@ -1,4 +1,4 @@
-// Runs the sizes that are too slow for an ordinary test.
+// Codes the largest block, and a stream that's never held whole.
 
 import bitsback { Decoder, Encoder }
 import crc

@@ -1,7 +1,14 @@
+// What a caller sees of fitting, compressing and the bare coder.
+
+import bitsback {
+  Encoder, Model, Stack, StateCount, StateWeights, compress, decompress, fit, likeliest_states,
+  pop_symbols, push_symbols,
+}
 import codec
 import crc
 import random
-import ./core/samples
+import ../core/format
+import ../core/samples
 
 type SmallBlock = Int where 1 <= it <= 40
 type FewSymbols = List<u8> where it.size <= 60
@@ -68,7 +75,7 @@ test "a stream that was written earlier still decodes" {
 // Adding floats in another order moves the end of a span only once in a few hundred symbols, so
 // they're long. The first eight have one model of each size, in which every term of every sum
 // counts. Each also has a run of symbols that its model never saw.
-const stored_streams = embed "stored/"
+const stored_streams = embed "../stored/"
 
 // The checksum is the CRC-32 of the symbols that were compressed.
 table Stored   | symbols: Int | checksum: u32 | bits_back_blocks: Int {

@@ -1,84 +1,0 @@
-// Checks that the memory that a stream needs doesn't grow with its length.
-
-import bitsback { BlockSize, Decoder, Encoder, Model }
-import tasks
-import unix
-import ../demo/machine { Machine }
-
-// An encoder that writes straight to a decoder.
-type Pipe { encoder: Encoder, decoder: Decoder, sent: Int = 0, received: Int = 0 }
-
-fn Pipe.new(model: Model, block_size: BlockSize) -> Pipe {
-  Pipe { encoder: Encoder.new(model, block_size), decoder: Decoder.new() }
-}
-
-// Sends `count` pieces of a sample, each from another place in it.
-fn Pipe.send(edit self, sample: [u8], piece_size: Size, count: Size, flush: Bool = false) {
-  for i in 0..count {
-    @decoder.write(@encoder.write(sample[i * 7919 % (sample.size - piece_size)..][..piece_size]))
-    if flush { @decoder.write(@encoder.flush()) }
-    @sent += piece_size
-    while @decoder.next() is some(more) { @received += more.size }
-  }
-}
-
-fn Pipe.finish(take self) {
-  @decoder.write((take @encoder).finish().bytes)
-  while @decoder.next() is some(more) { @received += more.size }
-  @decoder.finish()
-  if @received != @sent {
-    panic("{@sent} symbols were sent, and {@received} came back")
-  }
-}
-
-fn main() {
-  var machine = Machine.new(7)
-  sample = machine.run(400_000)
-  model = bitsback.fit(sample[..20_000])
-  check_all_cores(model, sample)
-  check_one_core(model, sample)
-}
-
-// On several cores we can only ask the system, which also counts the freed memory that the
-// allocator keeps. Small blocks make that small, and so does running this check first.
-fn check_all_cores(model: Model, sample: [u8]) {
-  var pipe = Pipe.new(model, 1024)
-  pipe.send(sample, piece_size: 16_000, count: 1000)
-  before = resident_bytes()
-  pipe.send(sample, piece_size: 16_000, count: 5000)
-  growth = resident_bytes() - before
-  pipe.finish()
-  if growth > 4 << 20 {
-    panic("80 million symbols took {growth} more bytes of memory")
-  }
-}
-
-// The runtime counts each byte that an isolated task holds, and stops the task at its limit.
-fn check_one_core(model: Model, sample: [u8]) {
-  // Keeping even one byte for each of these 200,000 blocks, or for each call, would go over.
-  tasks.isolated(limits: tasks.Limits { memory: 200_000 }, () => {
-    var pipe = Pipe.new(model, 16)
-    pipe.send(sample, piece_size: 15, count: 213_334)
-    pipe.finish()
-  })
-
-  // The same goes for flushes, whose blocks take only the memory of their own symbols.
-  tasks.isolated(limits: tasks.Limits { memory: 200_000 }, () => {
-    var pipe = Pipe.new(model, 65_536)
-    pipe.send(sample, piece_size: 3, count: 200_000, flush: true)
-    pipe.finish()
-  })
-
-  // A block of the default size takes 2 MB, and this stream has over 4 MB even when it's
-  // compressed.
-  tasks.isolated(limits: tasks.Limits { memory: 3 << 20 }, () => {
-    var pipe = Pipe.new(model, 65_536)
-    pipe.send(sample, piece_size: 300_000, count: 100)
-    pipe.finish()
-  })
-}
-
-fn resident_bytes() -> Int {
-  :ok(process) = unix.Machine.process(unix.Process.pid()) else panic("this process is running")
-  process.memory else panic("the system reports a process's memory")
-}
