@@ -1,12 +1,11 @@
 // Adapts to long streams, and checks their sizes against what the owner asked for. slow/ has the
 // times.
 
-import bitsback { BlockSize, Compressed, Encoder, Model }
+import bitsback { BlockSize, Encoder, Model }
 import random
 import tasks
 import ../demo/machine { Machine }
-
-const default_block = 65_536
+import ../test/helpers/checks { adapted, check, default_block_size }
 
 fn main() {
   var machine = Machine.new(7)
@@ -27,14 +26,14 @@ fn check_new_codes(model: Model, before: [u8], after: [u8]) {
   symbols = before + after
   (model_before, model_after) = (bitsback.fit(before), bitsback.fit(after))
 
-  sizes = adapted(symbols, model, default_block).sizes
-  apart =
-    plain_size(before, model_before, default_block) + plain_size(after, model_after, default_block)
+  sizes = adapted(symbols, model, default_block_size).sizes
+  apart = unadapted_size(before, model_before, default_block_size)
+    + unadapted_size(after, model_after, default_block_size)
   check(sizes.kept * 100 <= apart * 105 and sizes.new_models >= 1, "new codes")
   check(sizes.without_adapting > 1_000_000, "new codes without adapting")
 
   bytes = adapted(symbols, model, 600).bytes
-  small_apart = plain_size(before, model_before, 600) + plain_size(after, model_after, 600)
+  small_apart = unadapted_size(before, model_before, 600) + unadapted_size(after, model_after, 600)
   check(bytes.size * 100 <= small_apart * 110, "new codes in small blocks")
 
   // An isolated task has only one core.
@@ -50,7 +49,7 @@ fn check_new_codes(model: Model, before: [u8], after: [u8]) {
 
 fn check_no_model(fitted: Model, day: [u8]) {
   bytes = in_pieces(Encoder.new(none, 600, adapt: true), day, 600)
-  check(bytes.size * 100 <= plain_size(day, fitted, 600) * 110, "a day with no model")
+  check(bytes.size * 100 <= unadapted_size(day, fitted, 600) * 110, "a day with no model")
   check(bitsback.decompress(bytes) == day, "decoding a day with no model")
 }
 
@@ -74,9 +73,9 @@ fn check_noise(model: Model, first: [u8], second: [u8]) {
   var rng = random.new(7)
   noise = rng.bytes(300_000)
   header_size = 9 + model.to_bytes().size
-  check(adapted(noise, model, default_block).bytes.size <= header_size + 300_060, "noise")
+  check(adapted(noise, model, default_block_size).bytes.size <= header_size + 300_060, "noise")
 
-  sizes = adapted(first + noise + second, model, default_block).sizes
+  sizes = adapted(first + noise + second, model, default_block_size).sizes
   apart = bitsback.compress(first).bytes.size + bitsback.compress(second).bytes.size
   check(
     (sizes.kept - 300_000) * 100 <= apart * 102 and sizes.stored_blocks >= 3,
@@ -90,7 +89,7 @@ fn check_alarms() {
     for i in 0..500 { symbols[at + i] = "EFW"[rng.below(3)] }
   }
 
-  for block_size in [default_block, 1 << 20] {
+  for block_size in [default_block_size, 1 << 20] {
     bytes = bitsback.compress(symbols, block_size: block_size, adapt: true).bytes
     check(
       bytes.size <= 8000 and bitsback.decompress(bytes) == symbols,
@@ -99,19 +98,7 @@ fn check_alarms() {
   }
 }
 
-// Compresses some symbols, and checks all that must hold of any adapting stream.
-fn adapted(symbols: [u8], model: Model, block_size: BlockSize) -> Compressed {
-  packed = bitsback.compress(symbols, model, block_size, adapt: true)
-  (size, blocks) = (packed.bytes.size, symbols.size / block_size + 1)
-  plain = plain_size(symbols, model, block_size)
-  check(bitsback.decompress(packed.bytes) == symbols, "decoding")
-  check(packed.sizes.without_adapting == plain, "the size without adapting")
-  check(size <= plain + blocks, "the limit of a byte for each block")
-  check(size <= 9 + model.to_bytes().size + symbols.size + 12 * blocks, "the limit of 12 bytes")
-  packed
-}
-
-fn plain_size(symbols: [u8], model: Model, block_size: BlockSize) -> Int {
+fn unadapted_size(symbols: [u8], model: Model, block_size: BlockSize) -> Int {
   bitsback.compress(symbols, model, block_size).bytes.size
 }
 
@@ -119,8 +106,4 @@ fn in_pieces(take encoder: Encoder, symbols: [u8], piece_size: Size) -> List<u8>
   var bytes = List<u8>()
   for piece in symbols.chunks(piece_size) { bytes += encoder.write(piece) }
   bytes + encoder.finish().bytes
-}
-
-fn check(is_right: Bool, what: Str) {
-  if not is_right { panic("{what} went wrong") }
 }

@@ -4,8 +4,8 @@ import bitsback { BlockSize, Compressed, Decoder, Encoder, Model }
 import random
 import tasks
 import ../demo/machine { Machine }
+import ../test/helpers/checks { check, default_block_size }
 
-const default_block = 65_536
 const largest_block = 1 << 24
 
 fn main() {
@@ -22,7 +22,7 @@ fn main() {
   // A day whose codes change at noon, flushed each minute.
   symbols = day[..43_200] + day[43_200..].map(symbol => symbol ^ 64)
   small = bitsback.compress(symbols, model, 60, adapt: true).sizes
-  sizes = flushed(symbols, model, default_block, 60, adapt: true).sizes
+  sizes = flushed(symbols, model, default_block_size, 60, adapt: true).sizes
   check(sizes.kept <= small.kept + 2 * 1440, "adapting between flushes")
 
   // An isolated task has only one core.
@@ -52,8 +52,4 @@ fn flushed(
   bytes += rest.bytes
   check(bitsback.decompress(bytes) == symbols, "decoding flushes of {piece_size}")
   Compressed { bytes, sizes: rest.sizes }
-}
-
-fn check(is_right: Bool, what: Str) {
-  if not is_right { panic("{what} went wrong") }
 }

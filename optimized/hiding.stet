@@ -3,8 +3,8 @@
 import bitsback { Encoder, Model }
 import random
 import ../demo/machine { Machine }
-import ../test/helpers/changes { all_codes, block_size, check_noticed, moods, size_after }
-import ../test/helpers/checks { check, check_size }
+import ../test/helpers/changes { all_codes, check_noticed, moods, size_after }
+import ../test/helpers/checks { check, check_size, default_block_size }
 
 fn main() {
   check_text()
@@ -26,15 +26,15 @@ fn doubled(symbols: [u8]) -> List<u8> { List.filled_by(2 * symbols.size, i => sy
 fn check_text() {
   var machine = Machine.new(1)
   model = bitsback.fit(machine.run(86_400))
-  text = repeated(status_line, 3 * block_size)
+  text = repeated(status_line, 3 * default_block_size)
 
   var young = copy machine
-  before = young.run(20 * block_size) + text + young.run(3 * block_size)
-  after = sorted(young.run(300 * block_size))
+  before = young.run(20 * default_block_size) + text + young.run(3 * default_block_size)
+  after = sorted(young.run(300 * default_block_size))
   check_size(size_after(model, before, after), 380_000, "sorted pieces after text")
 
-  earlier = machine.run(300 * block_size) + text + machine.run(3 * block_size)
-  later = doubled(machine.run(150 * block_size))
+  earlier = machine.run(300 * default_block_size) + text + machine.run(3 * default_block_size)
+  later = doubled(machine.run(150 * default_block_size))
   check_size(size_after(model, earlier, later), 2_460_000, "doubled symbols after text")
 }
 
@@ -54,9 +54,9 @@ type Change = sorted_pieces | doubled_symbols | four_moods | swapped_codes
 
 fn Change.symbols(self, edit machine: Machine) -> List<u8> {
   match self {
-    :sorted_pieces => sorted(machine.run(8 * block_size))
-    :doubled_symbols => doubled(machine.run(4 * block_size))
-    :swapped_codes => swapped(machine.run(8 * block_size))
+    :sorted_pieces => sorted(machine.run(8 * default_block_size))
+    :doubled_symbols => doubled(machine.run(4 * default_block_size))
+    :swapped_codes => swapped(machine.run(8 * default_block_size))
     :four_moods => moods(all_codes(), 4, 100, blocks: 8)
   }
 }
@@ -67,9 +67,9 @@ fn check_any_burst() {
   model = bitsback.fit(machine.run(86_400))
   for burst in Burst.all {
     for change in Change.all {
-      start = machine.run(rng.below(3 * block_size))
-      length = rng.below(3 * block_size)
-      gap = (-start.size - length).floor_mod(block_size) + rng.below(2) * block_size
+      start = machine.run(rng.below(3 * default_block_size))
+      length = rng.below(3 * default_block_size)
+      gap = (-start.size - length).floor_mod(default_block_size) + rng.below(2) * default_block_size
       before = start + burst.symbols(length) + machine.run(gap)
       check_noticed(model, before, change.symbols(edit machine), "{change} after {burst}")
     }

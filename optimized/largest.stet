@@ -4,6 +4,7 @@ import bitsback { Decoder, Encoder }
 import crc
 import random
 import ../demo/machine { Machine }
+import ../test/helpers/checks { check }
 
 const largest_block = 1 << 24
 
@@ -40,8 +41,4 @@ fn main() {
 fn is_bad_block(bytes: [u8]) -> Bool {
   _ = bitsback.decompress(bytes) catch e { return e is :bad_block(_) }
   false
-}
-
-fn check(is_right: Bool, what: Str) {
-  if not is_right { panic("{what} went wrong") }
 }

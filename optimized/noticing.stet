@@ -3,8 +3,8 @@
 import bitsback
 import random
 import ../demo/machine { Machine }
-import ../test/helpers/changes { all_codes, block_size, check_noticed, moods, size_after }
-import ../test/helpers/checks { check, check_size, sizes_of }
+import ../test/helpers/changes { all_codes, check_noticed, moods, size_after }
+import ../test/helpers/checks { check, check_size, default_block_size, sizes_of }
 
 fn main() {
   check_moods()
@@ -16,7 +16,7 @@ fn main() {
 fn check_moods() {
   var machine = Machine.new(1)
   model = bitsback.fit(machine.run(86_400))
-  quiet = machine.run(300 * block_size)
+  quiet = machine.run(300 * default_block_size)
   for count in [4, 2] {
     symbols = moods(all_codes(), count, 100, blocks: 100)
     limit = sizes_of(symbols).kept * 105 / 100
@@ -28,7 +28,7 @@ fn check_moods() {
 
 fn check_cycle() {
   var rng = random.new(1)
-  model = bitsback.fit(List.filled_by(block_size, _ => "ab"[rng.below(2)]))
+  model = bitsback.fit(List.filled_by(default_block_size, _ => "ab"[rng.below(2)]))
   sizes = sizes_of("aaababbb".repeat(1_000_000), model, adapt: true)
   check_size(sizes.kept, 80_000, "a cycle of eight")
   check(sizes.new_models >= 1, "a model for a cycle of eight")
@@ -56,11 +56,11 @@ fn check_any_cycle() {
     for pattern in 1..1 << length {
       if not is_first_of_its_kind(pattern, length) { continue }
       codes = rng.bytes(2)
-      symbols = List.filled_by(8 * block_size, i => {
+      symbols = List.filled_by(8 * default_block_size, i => {
         codes[if rng.below(100) == 0 { rng.below(2) } else { (pattern >> (i % length)) & 1 }]
       })
 
-      var shuffled = copy symbols[..block_size]
+      var shuffled = copy symbols[..default_block_size]
       rng.shuffle(edit shuffled)
       name = "the cycle {pattern.to_radix(2, length)}"
       check_noticed(bitsback.fit(shuffled, states: 1), [], symbols, name)

@@ -5,9 +5,7 @@ import random
 import ../core/chances { Chances }
 import ../core/estimates
 import ../demo/machine { Machine }
-import ../test/helpers/checks { check, check_size, sizes_of }
-
-const block_size = 65_536
+import ../test/helpers/checks { check, check_size, default_block_size, sizes_of }
 
 fn main() {
   five = List.filled_by(1_000_000, i => u8(i / 3000 % 5))
@@ -32,7 +30,7 @@ fn size_on(lent: [u8], model: Model, symbols: [u8]) -> Int {
 }
 
 fn check_first_block(symbols: [u8]) {
-  (model, block) = (bitsback.fit(symbols), symbols[..block_size])
+  (model, block) = (bitsback.fit(symbols), symbols[..default_block_size])
   information = (estimates.information(Chances.of(model), block) / 8.0).to_int() else never
   var rng = random.new(1)
   for _ in 0..1000 {

@@ -6,6 +6,7 @@
 import bitsback { BlockSize, Model }
 import random
 import ../demo/machine { Machine }
+import ../test/helpers/checks { check, check_adapted }
 
 const largest_block = 1 << 24
 
@@ -14,8 +15,8 @@ fn main() {
   model = bitsback.fit(machine.run(86_400))
   symbols = machine.run(64_000_000)
 
-  (adapting, plain) = times("the machine", symbols, model, 65_536)
-  check(adapting <= plain * 2, "the time for a machine that stays the same")
+  (adapting, unadapted) = times("the machine", symbols, model, 65_536)
+  check(adapting <= unadapted * 2, "the time for a machine that stays the same")
 
   (for_noise, _) = times("noise", rng.bytes(16_000_000), model, 65_536)
   check(for_noise < 10s, "the time for noise")
@@ -31,20 +32,12 @@ fn times(name: Str, symbols: [u8], model: Model, block_size: BlockSize) -> (Dura
   start = Clock.monotonic()
   packed = bitsback.compress(symbols, model, block_size, adapt: true)
   middle = Clock.monotonic()
-  plain = bitsback.compress(symbols, model, block_size)
+  unadapted = bitsback.compress(symbols, model, block_size)
   end = Clock.monotonic()
 
-  (size, blocks) = (packed.bytes.size, symbols.size / block_size + 1)
-  Console.print(
-    "{name}: {size} bytes in {(middle - start).ms()} ms, against {plain.bytes.size} in {(end - middle).ms()} ms"
-  )
-  check(bitsback.decompress(packed.bytes) == symbols, "decoding {name}")
-  check(packed.sizes.without_adapting == plain.bytes.size, "the size of {name} without adapting")
-  check(size <= plain.bytes.size + blocks, "the limit of a byte for each block")
-  check(size <= 9 + model.to_bytes().size + symbols.size + 12 * blocks, "the limit of 12 bytes")
-  (middle - start, end - middle)
-}
-
-fn check(is_right: Bool, what: Str) {
-  if not is_right { panic("{what} went wrong") }
+  (with_it, without) = (middle - start, end - middle)
+  Console.print("{name}: {packed.bytes.size} bytes in {with_it.ms()} ms")
+  Console.print("  without adapting: {unadapted.bytes.size} bytes in {without.ms()} ms")
+  check_adapted(packed, unadapted, symbols, model, blocks: symbols.size / block_size + 1)
+  (with_it, without)
 }

@@ -1,20 +1,9 @@
 // What a caller sees of streams that adapt.
 
-import bitsback { BlockSize, Compressed, Decoder, Encoder, Model }
+import bitsback { Decoder, Encoder }
 import random
 import ../core/samples
-
-// Compresses some symbols, and expects all that must hold of any adapting stream.
-fn adapted(symbols: [u8], model: Model, block_size: BlockSize) -> Compressed {
-  packed = bitsback.compress(symbols, model, block_size, adapt: true)
-  plain = bitsback.compress(symbols, model, block_size).bytes
-  (size, blocks) = (packed.bytes.size, symbols.size / block_size + 1)
-  expect bitsback.decompress(packed.bytes) == symbols
-  expect packed.sizes.kept == size and packed.sizes.without_adapting == plain.size
-  expect size <= plain.size + blocks
-  expect size <= 9 + model.to_bytes().size + symbols.size + 12 * blocks
-  packed
-}
+import ./helpers/checks { adapted }
 
 fn noise(count: Size) -> List<u8> {
   var rng = random.new(count)
@@ -45,7 +34,7 @@ test "any symbols come back within the limits, with any model and block size" (
   block_size: SmallBlock,
 ) {
   model = samples.random_model(states, seed)
-  _ = adapted(samples.outputs_of(model, count, seed) + strangers, model, block_size)
+  expect adapted(samples.outputs_of(model, count, seed) + strangers, model, block_size) succeeds
 }
 
 // The same moods, in three other symbols for each number.
@@ -70,7 +59,7 @@ test "small blocks adapt, though none of them could pay for a model" {
 }
 
 test "the limits hold wherever a stream of small blocks ends" {
-  for count in 240..=400 by 8 { _ = adapted(moods(count), bitsback.fit([]), 8) }
+  for count in 240..=400 by 8 { expect adapted(moods(count), bitsback.fit([]), 8) succeeds }
 }
 
 test "the last block gets a model only if it pays for it" {

@@ -5,6 +5,7 @@ import codec
 import random
 import ../core/samples
 import ../demo/machine { Machine }
+import ./helpers/checks { check_adapted }
 
 fn machine_symbols(count: Size) -> List<u8> {
   var machine = Machine.new(7)
@@ -140,26 +141,23 @@ fn noise(count: Size) -> List<u8> {
 }
 
 // Flushes an adapting stream after each piece, and expects it to keep to its limits.
-fn adapted(symbols: [u8], model: Model, piece_size: Size) -> Compressed {
+fn adapted_with_flushes(symbols: [u8], model: Model, piece_size: Size) -> Compressed {
   packed = flushed_every(Link.new(model, adapt: true), symbols, piece_size)
-  plain = flushed_every(Link.new(model), symbols, piece_size).bytes
-  (size, blocks) = (packed.bytes.size, symbols.size.ceil_div(piece_size) + 1)
-  expect packed.sizes.without_adapting == plain.size and packed.sizes.blocks == blocks
-  expect size <= plain.size + blocks
-  expect size <= 9 + model.to_bytes().size + symbols.size + 12 * blocks
+  unadapted = flushed_every(Link.new(model), symbols, piece_size)
+  check_adapted(packed, unadapted, symbols, model, blocks: symbols.size.ceil_div(piece_size) + 1)
   packed
 }
 
 test "flushed noise is stored, with 6 bytes for each flush" {
   model = samples.blurry_model()
-  sizes = adapted(noise(1000), model, 100).sizes
+  sizes = adapted_with_flushes(noise(1000), model, 100).sizes
   expect sizes.stored_blocks == 10
   expect sizes.kept == 9 + sizes.model_bytes + 1000 + 10 * 6 + 6
 }
 
 test "a stream that's flushed often adapts as well as one with small blocks" {
   (symbols, model, piece_size) = (machine_symbols(4000), bitsback.fit([]), each(4, 16, 200))
-  sizes = adapted(symbols, model, piece_size).sizes
+  sizes = adapted_with_flushes(symbols, model, piece_size).sizes
   small = bitsback.compress(symbols, model, piece_size, adapt: true).sizes
   count_bytes = if piece_size < 128 { 1 } else { 2 }
   expect sizes.new_models >= 1 and sizes.kept <= small.kept + (count_bytes + 1) * sizes.blocks
@@ -168,8 +166,8 @@ test "a stream that's flushed often adapts as well as one with small blocks" {
 test "no model is sent if flushes come too often for naming it to pay" {
   // A model would save about a bit for each symbol, and naming it costs 8 for each flush.
   model = bitsback.fit(".o*!abc".repeat(100), states: 1)
-  expect adapted(machine_symbols(4000), model, 4).sizes.new_models == 0
-  expect adapted(machine_symbols(4000), model, 100).sizes.new_models >= 1
+  expect adapted_with_flushes(machine_symbols(4000), model, 4).sizes.new_models == 0
+  expect adapted_with_flushes(machine_symbols(4000), model, 100).sizes.new_models >= 1
 }
 
 fn few_runs() -> List<Text> { ["aaabaaaab", "bbcbbabcbbbcaaaa", "?", "WXYZ", "ab"] }

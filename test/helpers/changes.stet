@@ -2,9 +2,7 @@
 
 import bitsback { Encoder, Model }
 import random
-import ./checks { check, check_size, sizes_of }
-
-pub const block_size = 65_536
+import ./checks { check, check_size, default_block_size, sizes_of }
 
 // Adapts to `before` and then `after`, and returns the bytes for the latter's whole blocks.
 pub fn size_after(model: Model?, before: [u8], after: [u8]) -> Int {
@@ -18,7 +16,7 @@ pub fn size_after(model: Model?, before: [u8], after: [u8]) -> Int {
 pub fn moods(codes: [u8], count: Size, length: Size, blocks: Size) -> List<u8> {
   var rng = random.new(1), mood = 0
   share = codes.size / count
-  List.filled_by(blocks * block_size, _ => {
+  List.filled_by(blocks * default_block_size, _ => {
     if rng.below(length) == 0 { mood = rng.below(count) }
     codes[share * mood + rng.below(share)]
   })
@@ -28,7 +26,8 @@ pub fn all_codes() -> List<u8> { List.filled_by(256, i => u8(i)) }
 
 // Checks that a change is served as well as by its own fit, from its seventh block at the latest.
 pub fn check_noticed(model: Model?, before: [u8], change: [u8], what: Str) {
-  (early, late) = (change[..7 * block_size], change[7 * block_size..][..block_size])
+  (early, late) =
+    (change[..7 * default_block_size], change[7 * default_block_size..][..default_block_size])
   limit = sizes_of(late).kept * 103 / 100
   check_size(size_after(model, before + early, late), limit, what)
 }
