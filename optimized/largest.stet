@@ -1,10 +1,10 @@
 // Codes the largest block, and a stream that's never held whole.
 
-import bitsback { Decoder, Encoder }
-import crc
+import bitsback
 import random
 import ../demo/machine { Machine }
 import ../test/helpers/checks { check }
+import ../test/helpers/pipe { Pipe }
 
 const largest_block = 1 << 24
 
@@ -24,18 +24,9 @@ fn main() {
   check(is_bad_block(packed.bytes[..header_size] + [5, 1]), "a forged frame")
 
   // A stream that's never held whole, by either end.
-  var encoder = Encoder.new(model), decoder = Decoder.new(), sent = u32(0), received = u32(0)
-  for _ in 0..40 {
-    piece = machine.run(300_000)
-    sent = crc.crc32(sent, piece)
-    decoder.write(encoder.write(piece))
-    while decoder.next() is some(more) { received = crc.crc32(received, more) }
-  }
-
-  decoder.write(encoder.finish().bytes)
-  while decoder.next() is some(more) { received = crc.crc32(received, more) }
-  decoder.finish()
-  check(received == sent, "a long stream")
+  var pipe = Pipe.new(model, records: false)
+  for _ in 0..40 { pipe.write(machine.run(300_000)) }
+  _ = pipe.finish()
 }
 
 fn is_bad_block(bytes: [u8]) -> Bool {

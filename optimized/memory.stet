@@ -1,38 +1,14 @@
 // Checks that the memory that a stream needs doesn't grow with its length or its models.
 
-import bitsback { BlockSize, Decoder, Encoder, Model, Stack }
+import bitsback { BlockSize, Decoder, Model, Sizes, Stack }
 import crc
 import random
 import tasks
 import unix
 import ../core/format { Frame, Header }
 import ../demo/machine { Machine }
-
-// An encoder that writes straight to a decoder.
-type Pipe { encoder: Encoder, decoder: Decoder, sent: Int = 0, received: Int = 0 }
-
-fn Pipe.new(model: Model, block_size: BlockSize) -> Pipe {
-  Pipe { encoder: Encoder.new(model, block_size), decoder: Decoder.new() }
-}
-
-// Sends `count` pieces of a sample, each from another place in it.
-fn Pipe.send(edit self, sample: [u8], piece_size: Size, count: Size, flush: Bool = false) {
-  for i in 0..count {
-    @decoder.write(@encoder.write(sample[i * 7919 % (sample.size - piece_size)..][..piece_size]))
-    if flush { @decoder.write(@encoder.flush()) }
-    @sent += piece_size
-    while @decoder.next() is some(more) { @received += more.size }
-  }
-}
-
-fn Pipe.finish(take self) {
-  @decoder.write((take @encoder).finish().bytes)
-  while @decoder.next() is some(more) { @received += more.size }
-  @decoder.finish()
-  if @received != @sent {
-    panic("{@sent} symbols were sent, and {@received} came back")
-  }
-}
+import ../test/helpers/checks { check, check_size }
+import ../test/helpers/pipe { Pipe }
 
 fn main() {
   var machine = Machine.new(7)
@@ -43,42 +19,48 @@ fn main() {
   check_adapting()
 }
 
+// Sends `count` pieces of a sample, each from another place in it.
+fn send(edit pipe: Pipe, sample: [u8], piece_size: Size, count: Size, flush: Bool = false) {
+  for i in 0..count {
+    pipe.write(sample[i * 7919 % (sample.size - piece_size)..][..piece_size])
+    if flush { _ = pipe.flush() }
+  }
+}
+
 // On several cores we can only ask the system, which also counts the freed memory that the
 // allocator keeps. Small blocks make that small, and so does running this check first.
 fn check_all_cores(model: Model, sample: [u8]) {
-  var pipe = Pipe.new(model, 1024)
-  pipe.send(sample, piece_size: 16_000, count: 1000)
+  var pipe = Pipe.new(model, 1024, records: false)
+  send(edit pipe, sample, piece_size: 16_000, count: 1000)
   before = resident_bytes()
-  pipe.send(sample, piece_size: 16_000, count: 5000)
+  send(edit pipe, sample, piece_size: 16_000, count: 5000)
   growth = resident_bytes() - before
-  pipe.finish()
-  if growth > 4 << 20 {
-    panic("80 million symbols took {growth} more bytes of memory")
-  }
+  _ = pipe.finish()
+  check_size(growth, 4 << 20, "the memory for 80 million more symbols")
 }
 
 // The runtime counts each byte that an isolated task holds, and stops the task at its limit.
 fn check_one_core(model: Model, sample: [u8]) {
   // Keeping even one byte for each of these 200,000 blocks, or for each call, would go over.
   tasks.isolated(limits: tasks.Limits { memory: 200_000 }, () => {
-    var pipe = Pipe.new(model, 16)
-    pipe.send(sample, piece_size: 15, count: 213_334)
-    pipe.finish()
+    var pipe = Pipe.new(model, 16, records: false)
+    send(edit pipe, sample, piece_size: 15, count: 213_334)
+    _ = pipe.finish()
   })
 
   // The same goes for flushes, whose blocks take only the memory of their own symbols.
   tasks.isolated(limits: tasks.Limits { memory: 200_000 }, () => {
-    var pipe = Pipe.new(model, 65_536)
-    pipe.send(sample, piece_size: 3, count: 200_000, flush: true)
-    pipe.finish()
+    var pipe = Pipe.new(model, 65_536, records: false)
+    send(edit pipe, sample, piece_size: 3, count: 200_000, flush: true)
+    _ = pipe.finish()
   })
 
   // A block of the default size takes 2 MB, and this stream has over 4 MB even when it's
   // compressed.
   tasks.isolated(limits: tasks.Limits { memory: 3 << 20 }, () => {
-    var pipe = Pipe.new(model, 65_536)
-    pipe.send(sample, piece_size: 300_000, count: 100)
-    pipe.finish()
+    var pipe = Pipe.new(model, 65_536, records: false)
+    send(edit pipe, sample, piece_size: 300_000, count: 100)
+    _ = pipe.finish()
   })
 }
 
@@ -95,7 +77,7 @@ fn check_adapting() {
   // A fit takes about 2.7 MB, and each of these models 7 KB, so keeping them all would go over.
   tasks.isolated(limits: tasks.Limits { memory: 3_200_000 }, () => {
     sizes = send_blocks(model, 300, 200, i => sample[..300].map(symbol => symbol +% u8(i + 1)))
-    if sizes.new_models < 150 { panic("only {sizes.new_models} models were sent") }
+    check(sizes.new_models >= 150, "sending 150 models")
   })
 
   // So would keeping these 4 million symbols, or their 2 MB of frames.
@@ -112,21 +94,20 @@ fn check_adapting() {
   tasks.isolated(limits: tasks.Limits { memory: 700_000 }, () => decode_forgery(model, 5000))
 }
 
-// Sends blocks from an encoder straight to a decoder.
+// Writes whole blocks to an adapting stream, and checks that each comes out at once.
 fn send_blocks(
   model: Model,
   block_size: BlockSize,
   count: Size,
   block: fn(Int) -> List<u8>,
-) -> bitsback.Sizes {
-  var encoder = Encoder.new(model, block_size, adapt: true), decoder = Decoder.new()
+) -> Sizes {
+  var pipe = Pipe.new(model, block_size, adapt: true, records: false)
   for i in 0..count {
-    symbols = block(i)
-    decoder.write(encoder.write(symbols))
-    if decoder.next() != symbols { panic("block {i} didn't come back") }
+    pipe.write(block(i))
+    check(pipe.received() == (i + 1) * block_size, "block {i}")
   }
 
-  encoder.finish().sizes
+  pipe.finish().sizes
 }
 
 // No encoder would write this, since every block has one symbol and a new model.
@@ -143,6 +124,6 @@ fn decode_forgery(model: Model, count: Size) {
     decoder.write(
       Frame { source, method: :bits_back, count: 1, ending: :full, payload }.to_bytes(adapts: true)
     )
-    if decoder.next() != ".".bytes { panic("forged block {i} didn't come back") }
+    check(decoder.next() == ".".bytes, "forged block {i}")
   }
 }
