@@ -43,7 +43,7 @@ test "bytes can arrive in pieces of any size, and only one frame waits" (count: 
 }
 
 test "the blocks before a lost, repeated or spoiled one are returned, and no others" {
-  symbols = samples.outputs_of(samples.blurry_model(), 55, 1)
+  symbols = samples.blurry(55)
   var parts = parts_of(symbols)
   match each(0..5) {
     0 => { _ = parts.remove(3) }

@@ -159,18 +159,18 @@ test "a write of more than one batch gives the same bytes as many small ones" {
   expect bytes + encoder.finish().bytes == encode(model, symbols, 1).bytes
 }
 
-type Kind = moods | noise | new_codes | newer_codes
+type Kind = blurry | noise | new_codes | newer_codes
 type RunLength = Int where 0 <= it <= 600
 
 fn changing(runs: [(Kind, RunLength)], seed: u32) -> List<u8> {
   var rng = random.new(seed)
   runs.flat_map(((kind, count)) => {
-    moods = samples.outputs_of(samples.blurry_model(), count, seed)
+    blurry = samples.outputs_of(samples.blurry_model(), count, seed)
     match kind {
-      :moods => moods
+      :blurry => blurry
       :noise => rng.bytes(count)
-      :new_codes => moods.map(symbol => symbol ^ 8)
-      :newer_codes => moods.map(symbol => symbol ^ 16)
+      :new_codes => blurry.map(symbol => symbol ^ 8)
+      :newer_codes => blurry.map(symbol => symbol ^ 16)
     }
   })
 }

@@ -33,9 +33,9 @@ test "the predictor sees a cycle of eight, though the last two symbols say nothi
 test "pairs show two moods of 128 codes, and no order in noise" {
   var rng = random.new(1)
   noise = rng.bytes(65_536)
-  moods = List.filled_by(noise.size, i => (noise[i] & 254) | u8(i / 200 % 2))
+  two_moods = List.filled_by(noise.size, i => (noise[i] & 254) | u8(i / 200 % 2))
   expect by_pairs(noise, 8192).all(bits => bits > 8.0 * 8192.0)
-  expect by_pairs(moods, 8192).all(bits => 7.0 < bits / 8192.0 < 7.7)
+  expect by_pairs(two_moods, 8192).all(bits => 7.0 < bits / 8192.0 < 7.7)
 }
 
 test "the predictor sees order in the last two symbols, and none in noise" {

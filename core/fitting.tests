@@ -80,8 +80,7 @@ test "a few strays aren't worth a second fit, and nor is noise or what the model
   expect missed_pieces(fit(strays[1..1000], 1, default_sample_size), strays).is_empty()
   expect missed_pieces(flat_model(), rng.bytes(70_000)).is_empty()
 
-  moods = samples.blurry_model()
-  expect missed_pieces(moods, samples.outputs_of(moods, 70_000, 1)).is_empty()
+  expect missed_pieces(samples.blurry_model(), samples.blurry(70_000)).is_empty()
 }
 
 test "a sample has the size that was asked for, and runs from the start to the end" {

@@ -32,3 +32,11 @@ pub fn outputs_of(model: Model, count: Size, seed: u32) -> List<u8> {
     model.outputs[state].symbol_at(u16.wrap(rng.next()))
   })
 }
+
+// Symbols that the blurry model suits.
+pub fn blurry(count: Size) -> List<u8> { outputs_of(blurry_model(), count, 1) }
+
+pub fn noise(count: Size) -> List<u8> {
+  var rng = random.new(count)
+  rng.bytes(count)
+}

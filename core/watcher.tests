@@ -1,6 +1,6 @@
 import random
 import ../demo/machine { Machine }
-import ./samples
+import ./samples { blurry }
 
 const window_size = 4000
 
@@ -32,8 +32,6 @@ fn watched(
   Outcome { fits, context }
 }
 
-fn moods(count: Size) -> List<u8> { samples.outputs_of(samples.blurry_model(), count, 1) }
-
 fn new_codes(count: Size) -> List<u8> {
   var machine = Machine.new(1)
   machine.run(count)
@@ -41,7 +39,7 @@ fn new_codes(count: Size) -> List<u8> {
 
 test "symbols that the model suits are never fitted, and nor is noise" {
   var rng = random.new(1)
-  symbols = moods(20 * window_size) + rng.bytes(20 * window_size) + moods(window_size)
+  symbols = blurry(20 * window_size) + rng.bytes(20 * window_size) + blurry(window_size)
   expect watched(symbols, each(10, 400, window_size)).fits.is_empty()
 }
 
@@ -57,18 +55,18 @@ test "an offer that waits isn't fitted over and over" {
 }
 
 test "a change in the order of the symbols is fitted, though it leaves their tally as it was" {
-  sorted = moods(4 * window_size).chunks(500).list().flat_map(piece => piece.sorted())
-  outcome = watched(moods(4 * window_size) + sorted, each(400, window_size))
+  sorted = blurry(4 * window_size).chunks(500).list().flat_map(piece => piece.sorted())
+  outcome = watched(blurry(4 * window_size) + sorted, each(400, window_size))
   expect outcome.fits == [5 * window_size] and outcome.context.models.size == 2
 }
 
-fn sorted_moods(count: Size) -> List<u8> {
-  moods(count).chunks(250).list().flat_map(piece => piece.sorted())
+fn sorted_blurry(count: Size) -> List<u8> {
+  blurry(count).chunks(250).list().flat_map(piece => piece.sorted())
 }
 
 // Expects a fit within seven windows of 1,000, for a change that comes after this many symbols.
 fn expect_noticed_after(start: Size, block_size: format.BlockSize) {
-  fits = watched(moods(start) + sorted_moods(9000), block_size, window: 1000).fits
+  fits = watched(blurry(start) + sorted_blurry(9000), block_size, window: 1000).fits
   expect start < (fits.first() else 0) <= start + 7000
 }
 
@@ -92,7 +90,7 @@ test "symbols that no model can follow are fitted less and less often" {
 
 test "nor are they fitted again when they return, in turn with others" {
   letters = "abcdefghijklmnopqrstuvwxyz".repeat(window_size).bytes[..2 * window_size]
-  round = letters + letters.upper_ascii() + moods(window_size)
+  round = letters + letters.upper_ascii() + blurry(window_size)
   expect watched(round.repeat(3), window_size).fits.all(at => at <= round.size)
 }
 
@@ -102,7 +100,7 @@ test "symbols that cost almost nothing aren't fitted again, once they have a mod
 }
 
 test "a large block's training has its rare alarm, wherever that is" {
-  var watcher = Watcher.new(8192), block = moods(100_000)
+  var watcher = Watcher.new(8192), block = blurry(100_000)
   at = each(3000, 41_500, 77_000)
   block[at..][..50].fill('!')
   watcher.window.add(block, bits: 100_000.0)

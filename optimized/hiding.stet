@@ -3,7 +3,7 @@
 import bitsback { Encoder, Model }
 import random
 import ../demo/machine { Machine }
-import ../test/helpers/changes { all_codes, check_noticed, moods, size_after }
+import ../test/helpers/changes { all_codes, check_noticed, moods_with_own_codes, size_after }
 import ../test/helpers/checks { check, check_size, default_block_size }
 
 fn main() {
@@ -57,7 +57,7 @@ fn Change.symbols(self, edit machine: Machine) -> List<u8> {
     :sorted_pieces => sorted(machine.run(8 * default_block_size))
     :doubled_symbols => doubled(machine.run(4 * default_block_size))
     :swapped_codes => swapped(machine.run(8 * default_block_size))
-    :four_moods => moods(all_codes(), 4, 100, blocks: 8)
+    :four_moods => moods_with_own_codes(all_codes(), 4, 100, blocks: 8)
   }
 }
 

@@ -3,7 +3,7 @@
 import bitsback
 import random
 import ../demo/machine { Machine }
-import ../test/helpers/changes { all_codes, check_noticed, moods, size_after }
+import ../test/helpers/changes { all_codes, check_noticed, moods_with_own_codes, size_after }
 import ../test/helpers/checks { check, check_size, default_block_size, sizes_of }
 
 fn main() {
@@ -18,7 +18,7 @@ fn check_moods() {
   model = bitsback.fit(machine.run(86_400))
   quiet = machine.run(300 * default_block_size)
   for count in [4, 2] {
-    symbols = moods(all_codes(), count, 100, blocks: 100)
+    symbols = moods_with_own_codes(all_codes(), count, 100, blocks: 100)
     limit = sizes_of(symbols).kept * 105 / 100
     check_size(sizes_of(symbols, bitsback.fit([]), adapt: true).kept, limit, "{count} moods")
     check_size(sizes_of(symbols, model, adapt: true).kept, limit, "{count} moods from a model")
@@ -41,10 +41,18 @@ fn check_any_moods() {
     var codes = all_codes()
     rng.shuffle(edit codes)
     length = [300, 4, 30][count % 3]
-    check_noticed(none, [], moods(codes, count, length, blocks: 8), "{count} moods of {length}")
+    check_noticed(
+      none,
+      [],
+      moods_with_own_codes(codes, count, length, blocks: 8),
+      "{count} moods of {length}",
+    )
   }
 
-  (two, four) = (moods(all_codes(), 2, 100, blocks: 3), moods(all_codes(), 4, 100, blocks: 8))
+  (two, four) = (
+    moods_with_own_codes(all_codes(), 2, 100, blocks: 3),
+    moods_with_own_codes(all_codes(), 4, 100, blocks: 8),
+  )
   check_noticed(none, two, four, "two moods that become four")
 }
 

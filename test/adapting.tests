@@ -1,20 +1,13 @@
 // What a caller sees of streams that adapt.
 
-import bitsback { Decoder, Encoder }
-import random
-import ../core/samples
+import bitsback { Encoder }
+import ../core/samples { blurry, noise }
 import ./helpers/checks { adapted }
-
-fn noise(count: Size) -> List<u8> {
-  var rng = random.new(count)
-  rng.bytes(count)
-}
-
-fn moods(count: Size) -> List<u8> { samples.outputs_of(samples.blurry_model(), count, 1) }
+import ./helpers/damage { expect_safe_flips }
 
 test "noise is stored, and what the model suits is still coded" {
   sizes =
-    adapted(moods(200) + noise(300) + moods(100) + noise(50), samples.blurry_model(), 100).sizes
+    adapted(blurry(200) + noise(300) + blurry(100) + noise(50), samples.blurry_model(), 100).sizes
   expect sizes.blocks == 7 and sizes.stored_blocks == 4
 }
 
@@ -37,11 +30,11 @@ test "any symbols come back within the limits, with any model and block size" (
   expect adapted(samples.outputs_of(model, count, seed) + strangers, model, block_size) succeeds
 }
 
-// The same moods, in three other symbols for each number.
-fn recoded(count: Size, number: u8) -> List<u8> { moods(count).map(symbol => symbol + 3 * number) }
+// The blurry model's moods, in three other codes for each number.
+fn recoded(count: Size, number: u8) -> List<u8> { blurry(count).map(symbol => symbol + 3 * number) }
 
 test "new codes get a model, which is used again when they return" {
-  (before, after) = (moods(2000), recoded(2000, 1))
+  (before, after) = (blurry(2000), recoded(2000, 1))
   sizes = adapted(before + after + before + after, samples.blurry_model(), 2000).sizes
   expect sizes.new_models == 1 and sizes.stored_blocks == 0
 
@@ -54,12 +47,12 @@ test "new codes get a model, which is used again when they return" {
 test "small blocks adapt, though none of them could pay for a model" {
   // Storing saves nothing over the flat model, so only the byte for each block can pay.
   block_size = each(4, 16)
-  sizes = adapted(moods(4000), bitsback.fit([]), block_size).sizes
+  sizes = adapted(blurry(4000), bitsback.fit([]), block_size).sizes
   expect sizes.new_models >= 1 and sizes.kept < sizes.without_adapting - 1000
 }
 
 test "the limits hold wherever a stream of small blocks ends" {
-  for count in 240..=400 by 8 { expect adapted(moods(count), bitsback.fit([]), 8) succeeds }
+  for count in 240..=400 by 8 { expect adapted(blurry(count), bitsback.fit([]), 8) succeeds }
 }
 
 test "the last block gets a model only if it pays for it" {
@@ -70,13 +63,13 @@ test "the last block gets a model only if it pays for it" {
 test "a model that's in use outlasts any number of others, and so does the starting one" {
   var symbols = List<u8>()
   for number in 2..=13 { symbols += recoded(300, 1) + recoded(300, u8(number)) }
-  sizes = adapted(symbols + moods(300), samples.blurry_model(), 300).sizes
+  sizes = adapted(symbols + blurry(300), samples.blurry_model(), 300).sizes
   expect sizes.new_models == 13 and sizes.stored_blocks == 0
 }
 
 // Blocks of 300: by the starting model, by a new one, stored, by that model again, and stored.
 fn a_bit_of_everything() -> List<u8> {
-  moods(300) + "x".repeat(300).bytes + noise(300) + "x".repeat(300).bytes + noise(20)
+  blurry(300) + "x".repeat(300).bytes + noise(300) + "x".repeat(300).bytes + noise(20)
 }
 
 // Returns the stream's header, and then each block's frame.
@@ -101,33 +94,11 @@ test "a stream with a new model and a stored block is refused if it's cut, goes 
   }
 }
 
-// Returns what a decoder gives before it stops, and whether it accepted the stream.
-fn salvaged(bytes: [u8]) -> (List<u8>, Bool) {
-  var decoder = Decoder.new(10_000), symbols = List<u8>()
-  decoder.write(bytes)
-  {
-    while decoder.next() is some(more) { symbols += more }
-    decoder.finish()
-  } catch _ {
-    return (symbols, false)
-  }
-
-  (symbols, true)
-}
-
 test "with a bit flipped, it gives every block before the damage, and never a wrong symbol" {
   symbols = a_bit_of_everything()
   parts = parts_of(symbols)
   part = each(0..parts.size)
-  for offset in 0..parts[part].size {
-    for bit in 0..8 {
-      var damaged = copy parts
-      damaged[part][offset] ^= u8(1) << bit
-      (found, was_accepted) = salvaged(damaged.flatten())
-      expect symbols.starts_with(found) and found.size >= 300 * (part - 1)
-      expect not was_accepted or found == symbols
-    }
-  }
+  expect_safe_flips(parts, part, symbols, safe: 300 * max(part - 1, 0))
 }
 
 // Version 2 wrote this. Never write it again: a later encoder may choose other models, but these

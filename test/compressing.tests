@@ -35,7 +35,7 @@ test "every symbol that was missing from the training data comes back" {
 }
 
 test "a stream of moods is fitted, and bits-back coding wins" {
-  symbols = samples.outputs_of(samples.blurry_model(), 5000, 1)
+  symbols = samples.blurry(5000)
   packed = compress(symbols)
   expect packed.sizes.kept == packed.sizes.bits_back < packed.sizes.likeliest_path * 95 / 100
   expect decompress(packed.bytes) == symbols

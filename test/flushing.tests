@@ -2,10 +2,10 @@
 
 import bitsback { Compressed, Decoder, Encoder, Model, StateWeights }
 import codec
-import random
-import ../core/samples
+import ../core/samples { noise }
 import ../demo/machine { Machine }
 import ./helpers/checks { check_adapted }
+import ./helpers/damage { expect_safe_flips }
 import ./helpers/pipe { Pipe }
 
 fn machine_symbols(count: Size) -> List<u8> {
@@ -80,11 +80,6 @@ test "every symbol can be flushed by itself" {
   expect Pipe.new(machine_model()).flush_every(machine_symbols(1000), 1).sizes.blocks == 1001
 }
 
-fn noise(count: Size) -> List<u8> {
-  var rng = random.new(count)
-  rng.bytes(count)
-}
-
 // Flushes an adapting stream after each piece, and expects it to keep to its limits.
 fn adapted_with_flushes(symbols: [u8], model: Model, piece_size: Size) -> Compressed {
   packed = Pipe.new(model, adapt: true).flush_every(symbols, piece_size)
@@ -125,20 +120,6 @@ fn parts_of(runs: [Text], adapt: Bool) -> List<List<u8>> {
   parts + [encoder.finish().bytes]
 }
 
-// Returns what a decoder gives before it stops, and whether it accepted the stream.
-fn salvaged(bytes: [u8]) -> (List<u8>, Bool) {
-  var decoder = Decoder.new(10_000), symbols = List<u8>()
-  decoder.write(bytes)
-  {
-    while decoder.next() is some(more) { symbols += more }
-    decoder.finish()
-  } catch _ {
-    return (symbols, false)
-  }
-
-  (symbols, true)
-}
-
 test "a flushed stream is refused if it's cut, goes on or is too long" {
   bytes = parts_of(few_runs(), each(false, true)).flatten()
   for size in 0..bytes.size { expect bitsback.decompress(bytes[..size]) fails :truncated }
@@ -159,16 +140,7 @@ test "a flush that's lost or repeated is noticed" {
 test "with a bit flipped, it gives every flush before the damage, and never a wrong symbol" {
   (symbols, parts) = (few_runs().join("").into_bytes(), parts_of(few_runs(), each(false, true)))
   part = each(0..parts.size)
-  for offset in 0..parts[part].size {
-    for bit in 0..8 {
-      var damaged = copy parts
-      damaged[part][offset] ^= u8(1) << bit
-      (found, was_accepted) = salvaged(damaged.flatten())
-      expect symbols.starts_with(found)
-        and found.starts_with(few_runs()[..max(part - 1, 0)].join(""))
-      expect not was_accepted or found == symbols
-    }
-  }
+  expect_safe_flips(parts, part, symbols, safe: few_runs()[..max(part - 1, 0)].join("").size)
 }
 
 test "a frame that's damaged to look longer is waited for, and refused once enough has arrived" {

@@ -13,7 +13,7 @@ pub fn size_after(model: Model?, before: [u8], after: [u8]) -> Int {
 }
 
 // The codes are shared out among the moods, and the mood is drawn afresh once in `length` symbols.
-pub fn moods(codes: [u8], count: Size, length: Size, blocks: Size) -> List<u8> {
+pub fn moods_with_own_codes(codes: [u8], count: Size, length: Size, blocks: Size) -> List<u8> {
   var rng = random.new(1), mood = 0
   share = codes.size / count
   List.filled_by(blocks * default_block_size, _ => {
