@@ -68,7 +68,7 @@ test "a model that's in use outlasts any number of others, and so does the start
 }
 
 // Blocks of 300: by the starting model, by a new one, stored, by that model again, and stored.
-fn a_bit_of_everything() -> List<u8> {
+pub fn a_bit_of_everything() -> List<u8> {
   blurry(300) + "x".repeat(300).bytes + noise(300) + "x".repeat(300).bytes + noise(20)
 }
 
@@ -99,12 +99,4 @@ test "with a bit flipped, it gives every block before the damage, and never a wr
   parts = parts_of(symbols)
   part = each(0..parts.size)
   expect_safe_flips(parts, part, symbols, safe: 300 * max(part - 1, 0))
-}
-
-// Version 2 wrote this. Never write it again: a later encoder may choose other models, but these
-// bytes still have to decode.
-const stored_stream: [u8] = embed "../stored/adapting.bb"
-
-test "an adapting stream that was written earlier still decodes" {
-  expect bitsback.decompress(stored_stream) == a_bit_of_everything()
 }

@@ -7,7 +7,6 @@ import bitsback {
 import codec
 import crc
 import random
-import ../core/format
 import ../core/samples
 
 type SmallBlock = Int where 1 <= it <= 40
@@ -57,51 +56,6 @@ test "a small sample isn't just the start" {
 test "noise grows by only a few bytes" {
   var rng = random.new(1)
   expect compress(rng.bytes(1000)).bytes.size <= 1000 + 16 + 4 + 4
-}
-
-// Stored streams have to stay readable, so these bytes may only change with the format's version.
-test "a stream that was written earlier still decodes" {
-  symbols = "aaaaaaabaaaabbcbbabcbbbcaaaaaaabaaabaaaacbbbbcbabbaaaaab?"
-  header = "32000000230002ca9907b266016080b00680cc01019ce6cc0196b306016080cc0180e40480cc01019b"
-  older = "424201{header}309c101f95ec61a92869dc0b1c1e07052f74d44ad723"
-  newer = "424203{header}2d0fae4439f0428d9b3649bd1e074b11e83d376930"
-  expect codec.hex(compress(symbols, samples.blurry_model(), 50).bytes) == newer
-  expect decompress(codec.from_hex(each(older, newer)) else never, 1000) == symbols.bytes
-}
-
-// Version 1 wrote each NAME.bb, and version 3 wrote NAME.3.bb. Never write them again: if one
-// fails, the format has changed.
-//
-// Adding floats in another order moves the end of a span only once in a few hundred symbols, so
-// they're long. The first eight have one model of each size, in which every term of every sum
-// counts. Each also has a run of symbols that its model never saw.
-const stored_streams = embed "../stored/"
-
-// The checksum is the CRC-32 of the symbols that were compressed.
-table Stored   | symbols: Int | checksum: u32 | bits_back_blocks: Int {
-  states_1     | 4000         | 0x838d_7c29   | 0
-  states_2     | 4000         | 0x30b2_1fa9   | 2
-  states_3     | 4000         | 0xed64_6584   | 2
-  states_4     | 4000         | 0xfb12_6f80   | 2
-  states_5     | 4000         | 0xb49b_99ee   | 2
-  states_6     | 4000         | 0x872a_6bb2   | 2
-  states_7     | 4000         | 0xca64_c24c   | 2
-  states_8     | 4000         | 0x725b_d375   | 2
-  lopsided     | 4000         | 0x498f_c924   | 1   // Eight states, with chances down to 2^-16.
-  short_blocks | 2000         | 0xfcbc_8a27   | 36  // Of 41, the last of which is empty.
-}
-
-test "long stored streams still decode, and are still written the same way" {
-  stored = each(Stored.all)
-  (_, older) = stored_streams.first_where(file => file.0 == "{stored.name}.bb") else never
-  (_, bytes) = stored_streams.first_where(file => file.0 == "{stored.name}.3.bb") else never
-  symbols = decompress(bytes)
-  expect decompress(older) == symbols
-  expect symbols.size == stored.symbols and crc.crc32(0, symbols) == stored.checksum
-
-  :whole(header, _) = format.read_header(bytes) else never
-  packed = compress(symbols, header.model, header.block_size)
-  expect packed.bytes == bytes and packed.sizes.bits_back_blocks == stored.bits_back_blocks
 }
 
 test "a block borrows the caller's own bits, and gives them back" {

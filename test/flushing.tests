@@ -110,10 +110,10 @@ test "no model is sent if flushes come too often for naming it to pay" {
   expect adapted_with_flushes(machine_symbols(4000), model, 100).sizes.new_models >= 1
 }
 
-fn few_runs() -> List<Text> { ["aaabaaaab", "bbcbbabcbbbcaaaa", "?", "WXYZ", "ab"] }
+pub fn few_runs() -> List<Text> { ["aaabaaaab", "bbcbbabcbbbcaaaa", "?", "WXYZ", "ab"] }
 
 // Returns a stream in blocks of 10, cut after the header and after each run's flush.
-fn parts_of(runs: [Text], adapt: Bool) -> List<List<u8>> {
+pub fn parts_of(runs: [Text], adapt: Bool) -> List<List<u8>> {
   var encoder = Encoder.new(samples.blurry_model(), 10, adapt)
   var parts: List<List<u8>> = [encoder.flush()]
   for run in runs { parts.push(encoder.write(run) + encoder.flush()) }
@@ -171,27 +171,4 @@ test "a cut and a flipped bit together can make a flush pass for the end" {
   expect bitsback.decompress(bytes, 1000) fails :truncated
   bytes[bytes.size - 1] = 0x01
   expect bitsback.decompress(bytes, 1000) == "!".bytes
-}
-
-// Stored streams have to stay readable, so these bytes may only change with the format's version.
-test "flushed streams that were written earlier still decode" {
-  (version, middle) = each(
-    (1, "1e015b168deef0d003360426a87e23609194ea8328dd4803"),
-    (2, "0b0129db9eb73f0b042672d7135758595a"),
-    (3, "1e0129379312ab50033604628614cf7ab3d57fab10a5d104"),
-    (4, "0b016debe57d3f0b044fd3b0945758595a"),
-  )
-
-  header = "42420{version}0a000000230002ca9907b266016080b00680cc01019ce6cc0196b306016080cc0180e40480cc01019b"
-  stored = header
-    + if version <= 2 {
-      "1a09d5018a37f2041896f145105ff81a06ccfff7ab0c02{middle}1602585aef5c1d1300d82b56e3"
-    } else {
-      "1a09fd651f5b3c04185dde52778a5e1a06e4df8bc55b03{middle}16024645568a1e1300c1fab8f6"
-    }
-
-  expect bitsback.decompress(codec.from_hex(stored) else never) == few_runs().join("").bytes
-  if version >= 3 {
-    expect codec.hex(parts_of(few_runs(), version == 4).flatten()) == stored
-  }
 }
