@@ -282,6 +282,7 @@ fn Encoder.add_full_blocks(edit self, blocks: [[u8]]) {
   // A new model makes the rest of a run's work useless, so the runs after it start short.
   var done = 0, run_size = batch_size
   while done < blocks.size {
+    // The stream has grown by just the blocks that are done.
     invariant adds((old self).output(), all_of(blocks[..done]), @output(), has_end: false)
     decreases blocks.size - done
 
