@@ -36,7 +36,7 @@ To see the moods that it finds, run `stet build demo/main.stet -o tmp/demo` in t
 - `sizes.kept` is the number of bytes returned, and is no more than `sizes.bits_back` or `sizes.likeliest_path`. Only an adapting stream reports new models or stored blocks.
 - An adapting stream is at most `sizes.without_adapting` plus one byte for each block. It's also at most its header, its symbols and 12 bytes for each block. Flushed blocks count, and so does the last, even if it's empty.
 - Each end has at most eight models that blocks can name, and never loses the starting one. Between calls, an encoder has less than a block waiting, and fewer than 65,536 recent symbols to fit to.
-- `Decoder.next` returns no more symbols than 16 full blocks have. When it returns none, it's holding under 26 bytes plus 4 times the block size, and 65,539 more if the stream adapts. Until the header is whole, it holds under 65,544.
+- `Decoder.next` returns no more symbols than 16 full blocks have. When it returns none, the bytes that are waiting are fewer than 26 plus 4 times the block size, and 65,539 more if the stream adapts. Until the header is whole, they're fewer than 65,544.
 
 The proofs assume IEEE floats, and don't cover running out of memory or time. What they say of encoding holds for calls that return: the encoder's 64-bit counts, and the range of the costs that come from `log2`, are checked at run time. proved.stet states the round trips, and core/stream.stet says what a stream means.
 
@@ -89,7 +89,7 @@ fn main() {
 }
 ```
 
-A flush costs about 7 to 9 bytes, most of which any block costs. The next block has room for a whole block size. A flush never ends the stream, so one that stops there is incomplete.
+A flush costs about 7 to 9 bytes. For a few symbols, that's about 1.25 more than a full block of them would. The next block has room for a whole block size. A flush never ends the stream, so one that stops there is incomplete.
 
 An encoder needs about 32 bytes for each symbol of a block, on each core that it uses. That's 2 MB at the default `block_size` of 65,536. A decoder works on up to 16 blocks at once, and needs up to about 6 bytes for each of their symbols. On several cores, the system may show some tens of MB more, which the allocator keeps.
 
